@@ -1,0 +1,37 @@
+// paired-reads --listen HOST:PORT [--data DIR]
+//
+// Receives pairs of sequence files, and publishes shards in which every read has its partner.
+import cli
+import net
+import tasks
+import server/listener
+import server/saved_state
+import ./runs { database }
+import ./talk
+
+data Options is cli.Cli {
+  listen: net.Address,  // where clients connect
+  data: cli.File?,      // the folder for shards and saved progress (data by default)
+}
+
+fn serve(address: net.Address) {
+  has_listened = listener.serve(
+    address.host,
+    address.port,
+    talk.options,
+    port => Console.line("listening on {address.line_with_port(port)}"),
+    connection => talk.handle_connection(edit connection),
+    talk.send_goodbye,
+  )
+  if not has_listened { tasks.quit(1) }
+}
+
+// The exit code is 2 for a bad option, 3 if the data is in use, 4 if it's damaged, and 1 for any
+// other failure.
+fn main() {
+  options = cli.read<Options>("paired-reads")
+  folder: Path = options.data?.path() else "data"
+  with saved_state.Store = database.open_in("{folder}/store", saved_state.Options {}) {
+    database.upkeep().run(() => serve(options.listen))
+  }
+}
