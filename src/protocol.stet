@@ -1,5 +1,6 @@
 // The lines that clients send, and the reasons for refusing them. README.md describes the protocol.
-import ./runs { LookAhead, Name, Settings, ShardCount }
+import ./pairing { LookAhead }
+import ./runs { Name, Settings, ShardCount }
 
 pub const max_line_size = 256
 

@@ -1,0 +1,97 @@
+import ./fastq
+
+fn records_named(names: [Text]) -> List<Record> {
+  var parser = fastq.Parser(fastq.Position {})
+  parser.feed(names.map(name => "@{name}\nA\n+\nI\n").join("")).records
+}
+
+fn name_of(record: Record) -> Text { record.name().utf8_lossy() }
+
+data Placed { pairs: List<Text> = [], unpaired: Both<List<Text>> = Both { first: [], second: [] } }
+
+// Runs a pairer to its end. Whenever it needs a file, it's given `batch_size` more records.
+fn place(first: [Text], second: [Text], look_ahead: LookAhead, batch_size: Int = 1) -> Placed {
+  var pairer = Pairer(look_ahead), placed = Placed {}
+  var files = Both {
+    first: Deque.of(records_named(first)),
+    second: Deque.of(records_named(second)),
+  }
+
+  loop {
+    match pairer.step() {
+      :paired(pair) => placed.pairs.push(name_of(pair.first))
+      :unpaired(side, record) => placed.unpaired.at(side).push(name_of(record))
+      :needs(side) => for _ in 0..batch_size {
+        if files.at(side).pop_front() is some(record) {
+          pairer.add(side, record)
+        } else {
+          pairer.end_file(side)
+        }
+      }
+      :finished => return placed
+    }
+  }
+}
+
+// Each letter is a record's name. Returns the pairs, and then each file's unpaired records.
+fn place_letters(first: Str, second: Str, look_ahead: LookAhead) -> Text {
+  Placed { pairs, unpaired } = place(letters(first), letters(second), look_ahead)
+  "{pairs.join("")}|{unpaired.first.join("")}|{unpaired.second.join("")}"
+}
+
+fn letters(text: Str) -> List<Text> { text.char_list().map(letter => "{letter}") }
+
+test place_letters {
+  "", "", 2         => "||"
+  "abc", "abc", 2   => "abc||"
+  "abc", "", 2      => "|abc|"
+  "", "abc", 2      => "||abc"
+  "axyb", "ab", 2   => "ab|xy|"
+  "ab", "axyb", 2   => "ab||xy"
+  "axyb", "apqb", 2 => "ab|xy|pq"
+  "abx", "abpqr", 2 => "ab|x|pqr"
+  "ab", "axyzb", 2  => "a|b|xyzb"
+  "aab", "ab", 2    => "ab|a|"
+  "abc", "bac", 2   => "bc|a|a"
+  "bcda", "abcd", 3 => "bcd|a|a"
+}
+
+// How many records only the first file has, and how many only the second, before a common one.
+data Gap { first: GapSize, second: GapSize }
+type GapSize = Int where 0 <= it <= 3
+
+test "if no gap is longer than the look-ahead, every read with a partner is paired" (
+  gaps: List<Gap>,
+) {
+  var files = Both { first: List<Text>(), second: List<Text>() }, expected = Placed {}
+  for i, gap in gaps {
+    for (side, size) in [(Side.first, gap.first), (Side.second, gap.second)] {
+      loners = List.filled_by(size, j => "{side.name}-{i}-{j}")
+      files.at(side).append(loners + ["common-{i}"])
+      expected.unpaired.at(side).append(loners)
+    }
+
+    expected.pairs.push("common-{i}")
+  }
+
+  expect place(files.first, files.second, 3) == expected
+}
+
+// With so few names, they often repeat and come in different orders.
+type Name = a | b | c | d | e
+type SmallLookAhead = Int where 1 <= it <= 4
+
+test "every record is placed once, however the files arrive" (
+  first_names: List<Name>,
+  second_names: List<Name>,
+  look_ahead: SmallLookAhead,
+) {
+  first = first_names.map(name => "{name.name}")
+  second = second_names.map(name => "{name.name}")
+  placed = place(first, second, look_ahead)
+  expect (placed.pairs + placed.unpaired.first).sorted() == first.sorted()
+  expect (placed.pairs + placed.unpaired.second).sorted() == second.sorted()
+  for batch_size in [2, 5, 1_000] {
+    expect place(first, second, look_ahead, batch_size) == placed
+  }
+}
