@@ -14,3 +14,8 @@
 5. No shard has more than one pair more than another.
 6. Damaged or incomplete data is never published, and what I'm told is published survives a power failure.
 7. The file that gets ahead is made to wait, and the file that's behind never waits for it.
+
+## Other rules
+- If two reads come in different orders in the two files, the pairing that skips fewer records wins, and the other read goes unpaired in both. In a tie, the first file's record is skipped.
+- A name that repeats is paired once for each time that both files have it in step.
+- After a gap that's longer than the look-ahead, the files get back in step, but some reads that have partners go unpaired meanwhile: up to about four times the length of the gap.

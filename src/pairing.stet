@@ -1,7 +1,8 @@
 // Pairs the records of two files by name.
 //
-// Each step depends only on the next `look_ahead + 1` records of each file, and isn't taken until
-// all of those have arrived. That's why timing, chunk sizes and restarts can't change the result.
+// Each step depends only on `misses` and the next `look_ahead + 1` records of each file, and isn't
+// taken until the records that it depends on have arrived. That's why timing, chunk sizes and
+// restarts can't change the result.
 import ./fastq { Record }
 import ./sides { Both, Side }
 
@@ -19,10 +20,15 @@ pub type Step =
 // The records of one file that have arrived and haven't been placed.
 type Window { records: Deque<Record> = Deque(), has_ended: Bool = false }
 
-pub type Pairer { look_ahead: LookAhead, windows: Both<Window> }
+pub type Pairer {
+  look_ahead: LookAhead,
+  pub readonly misses: Size,  // How many records have gone unpaired since the last pair.
+  windows: Both<Window>,
+}
 
-pub fn Pairer.new(look_ahead: LookAhead) -> Pairer {
-  Pairer { look_ahead, windows: Both { first: Window {}, second: Window {} } }
+// To carry on where another pairer stopped, pass its `misses`, and add what it hadn't placed.
+pub fn Pairer.new(look_ahead: LookAhead, misses: Size = 0) -> Pairer {
+  Pairer { look_ahead, misses, windows: Both { first: Window {}, second: Window {} } }
 }
 
 pub fn Pairer.add(edit self, side: Side, take record: Record) {
@@ -34,8 +40,14 @@ pub fn Pairer.end_file(edit self, side: Side) { @windows.at(side).has_ended = tr
 // Places the next record or pair, or says why it can't.
 pub fn Pairer.step(edit self) -> Step {
   match @choose() {
-    :pair => :paired(Pair { first: @take_next(:first), second: @take_next(:second) })
-    :skip(side) => :unpaired(side, @take_next(side))
+    :pair => {
+      @misses = 0
+      :paired(Pair { first: @take_next(:first), second: @take_next(:second) })
+    }
+    :skip(side) => {
+      @misses += 1
+      :unpaired(side, @take_next(side))
+    }
     :wait_for(side) => :needs(side)
     :finish => :finished
   }
@@ -68,7 +80,20 @@ fn Pairer.choose(self) -> Choice {
     if second.has_name_at(distance, first.records[0]) { return :skip(:second) }
   }
 
-  :skip(:first)
+  :skip(side_to_search(@misses, @look_ahead))
+}
+
+// When no partner is in sight, either file may be the one with a long gap. So the files take turns
+// at being skipped, for twice as long each time, which sooner or later brings them back in step.
+fn side_to_search(misses: Size, look_ahead: LookAhead) -> Side {
+  var side = Side.first, left: Int = misses, turn: Int = look_ahead
+  while left >= turn {
+    left -= turn
+    turn *= 2
+    side = side.other()
+  }
+
+  side
 }
 
 fn Window.is_short_of(self, count: Int) -> Bool { not @has_ended and @records.size < count }

@@ -77,9 +77,25 @@ test "if no gap is longer than the look-ahead, every read with a partner is pair
   expect place(files.first, files.second, 3) == expected
 }
 
+type LongGapSize = Int where 1 <= it <= 200
+type SmallLookAhead = Int where 1 <= it <= 4
+
+test "the files get back in step after a gap of any length" (
+  side: Side,
+  gap_size: LongGapSize,
+  look_ahead: SmallLookAhead,
+) {
+  common = List.filled_by(4 * gap_size + 10, i => "common-{i}")
+  var files = Both { first: common, second: common }
+  files.at(side) = List.filled_by(gap_size, i => "loner-{i}") + common
+
+  placed = place(files.first, files.second, look_ahead)
+  lost = common.size - placed.pairs.size
+  expect lost <= 4 * gap_size and placed.pairs == common[lost..]
+}
+
 // With so few names, they often repeat and come in different orders.
 type Name = a | b | c | d | e
-type SmallLookAhead = Int where 1 <= it <= 4
 
 test "every record is placed once, however the files arrive" (
   first_names: List<Name>,
