@@ -1,6 +1,7 @@
 // The lines that clients send, and the reasons for refusing them. README.md describes the protocol.
 import ./pairing { LookAhead }
-import ./runs { Name, Settings, ShardCount }
+import ./runs { Name, Settings }
+import ./shards { ShardCount }
 
 pub const max_line_size = 256
 

@@ -3,12 +3,12 @@ import server/rules
 import server/saved_state
 import server/store
 import ./pairing { LookAhead }
+import ./shards { ShardCount }
 
 const max_runs = 1_000_000
 
 // A name is also a folder's name, so it's kept to lower case for disks that ignore case.
 pub type Name = Text where is_name(it)
-pub type ShardCount = Int where 1 <= it <= 256
 
 fn is_name(text: Str) -> Bool {
   1 <= text.size <= 100 and text.bytes.all(c => c is 'a'..='z' | '0'..='9' | '-' | '_')

@@ -1,0 +1,133 @@
+// Deals pairs out to a run's shards in turn, and writes them and the unpaired records to files.
+// The files grow in a hidden folder, which is published by giving it the run's name.
+import io
+import tasks
+import ./fastq { Record }
+import ./pairing { Pair }
+import ./sides { Both, Side }
+
+const max_parallel_writes = 8
+
+pub type ShardCount = Int where 1 <= it <= 256
+
+// How much a run's files hold. Anything past these sizes is left over from an interruption.
+pub data Tally {
+  pair_count: Size = 0,
+  unpaired_counts: Both<Size> = Both { first: 0, second: 0 },
+  shard_sizes: List<Both<Size>>,
+  unpaired_sizes: Both<Size> = Both { first: 0, second: 0 },
+} where shard_sizes.size > 0
+
+pub fn Tally.new(shard_count: ShardCount) -> Tally {
+  Tally { shard_sizes: List.filled(shard_count, Both<Size> { first: 0, second: 0 }) }
+}
+
+// One file's size on disk, and the text that's waiting to follow it.
+type Tail { written: Size, waiting: List<u8> = [] }
+
+pub type Output {
+  pair_count: Size,
+  unpaired_counts: Both<Size>,
+  shards: List<Both<Tail>>,
+  unpaired: Both<Tail>,
+  pub readonly waiting_size: Size = 0,
+} where shards.size > 0
+
+pub fn Output.new(tally: Tally) -> Output {
+  Output {
+    pair_count: tally.pair_count,
+    unpaired_counts: tally.unpaired_counts,
+    shards: tally.shard_sizes.map(sizes => tails_at(sizes)),
+    unpaired: tails_at(tally.unpaired_sizes),
+  }
+}
+
+fn tails_at(sizes: Both<Size>) -> Both<Tail> {
+  Both { first: Tail { written: sizes.first }, second: Tail { written: sizes.second } }
+}
+
+fn sizes_of(tails: Both<Tail>) -> Both<Size> {
+  Both {
+    first: tails.first.written + tails.first.waiting.size,
+    second: tails.second.written + tails.second.waiting.size,
+  }
+}
+
+pub fn Output.add_pair(edit self, pair: Pair) {
+  edit shard = @shards[@pair_count % @shards.size]
+  shard.first.waiting.extend(pair.first.text)
+  shard.second.waiting.extend(pair.second.text)
+  @pair_count += 1
+  @waiting_size += pair.first.text.size + pair.second.text.size
+}
+
+pub fn Output.add_unpaired(edit self, side: Side, record: Record) {
+  @unpaired.at(side).waiting.extend(record.text)
+  @unpaired_counts.at(side) += 1
+  @waiting_size += record.text.size
+}
+
+// ## Files
+
+pub data Folders { hidden: Path, published: Path }
+
+pub fn Folders.new(parent: Path, run: Str) -> Folders {
+  Folders { hidden: "{parent}/.{run}", published: "{parent}/{run}" }
+}
+
+// Someone else has shortened or removed a file that the run had saved.
+pub data Shortened { file: Text }
+
+// Creates the files, or cuts them back to the sizes that this output starts from.
+pub fn Output.prepare_files(self, folders: Folders) {
+  io.make_folders(folders.hidden)
+  @each_file((name, tail) => {
+    file = io.open_to_write("{folders.hidden}/{name}", durable: false)
+    if file.size() < tail.written { fail Shortened { file: name } }
+    file.resize(tail.written)
+    file.sync()
+  })
+
+  io.sync(folders.hidden)
+}
+
+// Makes all that has been added durable, and returns what the files then hold.
+pub fn Output.write(edit self, folders: Folders) -> Tally {
+  @each_file((name, tail) => if not tail.waiting.is_empty() {
+    file = io.open_to_write("{folders.hidden}/{name}", create: false)
+    if file.size() < tail.written { fail Shortened { file: name } }
+    file.write_at_yielding(tail.written, tail.waiting)
+    file.sync()
+  })
+
+  tally = Tally {
+    pair_count: @pair_count,
+    unpaired_counts: @unpaired_counts,
+    shard_sizes: @shards.map(shard => sizes_of(shard)),
+    unpaired_sizes: sizes_of(@unpaired),
+  }
+
+  self = Output(tally)
+  tally
+}
+
+fn Output.each_file(self, visit: concurrent fn(Str, Tail) fails io.Error | Shortened) {
+  tasks.each_index(@shards.size + 1, max_tasks: max_parallel_writes, i => {
+    for side in Side.all {
+      if i < @shards.size {
+        visit("shard-{(i + 1).zero_pad(3)}_R{side.number}.fastq", @shards[i].at(side))
+      } else {
+        visit("unpaired_R{side.number}.fastq", @unpaired.at(side))
+      }
+    }
+  })
+}
+
+// It's safe to call this again after a failure or a crash. It never replaces a published folder.
+pub fn publish(folders: Folders) {
+  if io.exists(folders.hidden) or not io.exists(folders.published) {
+    io.rename_new(folders.hidden, folders.published)
+  } else {
+    io.sync_parent(folders.published)
+  }
+}

@@ -1,0 +1,89 @@
+import system { FakeDisk }
+import ./fastq
+import ./pairing { Pairer }
+
+with Fs, Disk, FileInfo, FileControl = FakeDisk.new()
+
+fn oak() -> Folders { Folders("out", "oak") }
+
+fn text_of(name: Str, side: Side) -> Text { "@{name}/{side.number}\nA\n+\nI\n" }
+
+fn record(name: Str, side: Side) -> Record {
+  var parser = fastq.Parser(fastq.Position {})
+  parser.feed(text_of(name, side)).records[0]
+}
+
+fn add_pairs(edit output: Output, names: [Str]) {
+  var pairer = Pairer(1)
+  for name in names {
+    for side in Side.all { pairer.add(side, record(name, side)) }
+    :paired(pair) = pairer.step() else panic("the names are the same")
+    output.add_pair(pair)
+  }
+}
+
+fn started(tally: Tally) -> Output {
+  output = Output(tally)
+  output.prepare_files(oak())
+  output
+}
+
+fn holds(stem: Str, side: Side, names: [Str]) -> Bool {
+  text = io.read_text("out/oak/{stem}_R{side.number}.fastq")
+  text == names.map(name => text_of(name, side)).join("")
+}
+
+test "pairs go to the shards in turn, and the published files survive a power failure" {
+  var output = started(Tally(2))
+  add_pairs(edit output, ["a", "b", "c"])
+  _ = output.write(oak())
+  output.add_unpaired(:second, record("x", :second))
+  add_pairs(edit output, ["d", "e"])
+  tally = output.write(oak())
+  expect tally.pair_count == 5 and tally.unpaired_counts == Both { first: 0, second: 1 }
+  expect not io.exists("out/oak")
+
+  publish(oak())
+  Disk.restart(each(0..5))
+  expect io.list_names("out") == ["oak"] and io.list_names("out/oak").size == 6
+  for side in Side.all {
+    expect holds("shard-001", side, ["a", "c", "e"]) and holds("shard-002", side, ["b", "d"])
+  }
+
+  expect holds("unpaired", :first, []) and holds("unpaired", :second, ["x"])
+}
+
+test "starting again from a tally drops what was written after it" {
+  var output = started(Tally(2))
+  add_pairs(edit output, ["a"])
+  tally = output.write(oak())
+  add_pairs(edit output, ["lost-1", "lost-2"])
+  _ = output.write(oak())
+
+  output = started(tally)
+  add_pairs(edit output, ["b"])
+  _ = output.write(oak())
+  publish(oak())
+  expect holds("shard-001", :first, ["a"]) and holds("shard-002", :first, ["b"])
+}
+
+test "a file that has lost saved records isn't added to" {
+  var output = started(Tally(1))
+  add_pairs(edit output, ["a"])
+  tally = output.write(oak())
+  io.save("out/.oak/shard-001_R2.fastq", "@a")
+
+  add_pairs(edit output, ["b"])
+  expect output.write(oak()) fails Shortened { .. }
+  expect started(tally) fails Shortened { .. }
+}
+
+test "publishing can be repeated, but it needs the files and replaces nothing" {
+  expect publish(oak()) fails io.Error { reason: :missing, .. }
+  _ = started(Tally(1))
+  publish(oak())
+  publish(oak())
+
+  _ = started(Tally(1))
+  expect publish(oak()) fails io.Error { reason: :exists, .. }
+}
