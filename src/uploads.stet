@@ -1,0 +1,149 @@
+// The runs that are being uploaded now. This is where a run's two senders meet its worker.
+//
+// Each file has an inbox with room for one batch, and the worker empties only the inbox of the file
+// that it needs. So a sender that gets ahead finds its inbox full, and has to wait.
+//
+// Nothing here is saved. If an upload is lost, its senders resume from the run's saved progress.
+import shared_state { SharedState, Table, Visitor }
+import ./fastq { Batch, Position }
+import ./runs { Name }
+import ./sides { Both, Side }
+
+pub const max_uploads = 32
+
+pub shared port Uploads = SharedState<State>
+
+// Uploads and senders get their ids from `next_id`, so a sender's id is above its upload's.
+pub type State { uploads: Table<Name, Upload> = Table(), next_id: Int = 0 }
+
+type Upload { id: Int, stage: Stage, streams: Both<Stream> }
+type Stage = needs_worker | opening | open
+
+type Stream {
+  sender_id: Int? = none,
+  received: Position = Position {},  // The end of the last batch that went into the inbox.
+  end: Position? = none,             // Where the file ends, if a sender has ever said so.
+  has_ended: Bool = false,           // Whether the last batch has gone into the inbox.
+  inbox: Delivery? = none,
+}
+
+pub data Delivery { batch: Frozen<Batch>, is_last: Bool }
+
+pub type Sender { pub readonly run: Name, pub readonly side: Side, id: Int }
+pub type Worker { pub readonly run: Name, upload_id: Int }
+
+pub type Rejection =
+  | busy      // Too many runs are being uploaded.
+  | replaced  // A newer connection is sending this file.
+  | closed    // The upload is over, because the run was published or its worker failed.
+  | mismatch  // The file doesn't end where an earlier sender ended it.
+
+fn State.visit_tables(edit self, edit visitor: Visitor) { @uploads.visit(edit visitor) }
+
+pub fn new() -> SharedState<State> { shared_state.new(State {}, State.visit_tables) }
+
+fn State.new_id(edit self) -> Int {
+  @next_id += 1
+  @next_id
+}
+
+// ## For senders
+
+// The newest sender wins, because the older one may be a connection that died without a word.
+pub fn State.join(edit self, run: Name, side: Side) -> Sender {
+  if not @uploads.has(run) {
+    if @uploads.size() >= max_uploads { fail Rejection.busy }
+    streams = Both { first: Stream {}, second: Stream {} }
+    @uploads.put(run, Upload { id: @new_id(), stage: :needs_worker, streams })
+  }
+
+  id = @new_id()
+  @uploads.at_to_edit(run).streams.at(side).sender_id = id
+  Sender { run, side, id }
+}
+
+pub fn State.leave(edit self, sender: Sender) {
+  edit upload = @uploads.get_to_edit(sender.run) else return
+  edit stream = upload.streams.at(sender.side)
+  if stream.sender_id == sender.id { stream.sender_id = none }
+}
+
+fn State.upload_of(self, sender: Sender) -> read Upload fails Rejection {
+  upload = @uploads.get(sender.run) else fail Rejection.closed
+  if upload.id > sender.id { fail Rejection.closed }
+  if upload.streams.at(sender.side).sender_id != sender.id { fail Rejection.replaced }
+  upload
+}
+
+// Returns where the sender has to start, or none until the worker has opened the upload.
+pub fn State.start_of(self, sender: Sender) -> Position? {
+  upload = @upload_of(sender)
+  if upload.stage is :open { upload.streams.at(sender.side).received } else { none }
+}
+
+// Returns false, and changes nothing, if the sender has to wait.
+pub fn State.deliver(edit self, sender: Sender, delivery: Delivery) -> Bool {
+  if not @has_room(sender) { return false }
+
+  edit stream = @uploads.at_to_edit(sender.run).streams.at(sender.side)
+  reached = delivery.batch.end
+  if stream.end is some(end)
+      and (reached.offset > end.offset or (delivery.is_last and reached != end)) {
+    fail Rejection.mismatch
+  }
+
+  // A sender that reconnects after the end has nothing new to deliver.
+  if stream.has_ended { return true }
+
+  stream.inbox = delivery
+  stream.received = reached
+  stream.has_ended = delivery.is_last
+  if delivery.is_last { stream.end = reached }
+  true
+}
+
+pub fn State.has_room(self, sender: Sender) -> Bool {
+  stream = @upload_of(sender).streams.at(sender.side)
+  stream.has_ended or stream.inbox is none
+}
+
+// Whether the other file can be expected to catch up.
+pub fn State.has_partner(self, sender: Sender) -> Bool {
+  other = @upload_of(sender).streams.at(sender.side.other())
+  other.sender_id is not none or other.has_ended
+}
+
+// ## For workers
+
+pub fn State.assign_worker(edit self) -> Worker? {
+  run = copy try @uploads.keys_where((_, upload) => upload.stage is :needs_worker).first()
+  edit upload = @uploads.at_to_edit(run)
+  upload.stage = :opening
+  Worker { run, upload_id: upload.id }
+}
+
+pub fn State.open(edit self, worker: Worker, starts: Both<Position>, ends: Both<Position?>) {
+  edit upload = @uploads.at_to_edit(worker.run)
+  upload.stage = :open
+  for side in Side.all {
+    upload.streams.at(side).received = starts.at(side)
+    upload.streams.at(side).end = ends.at(side)
+  }
+}
+
+pub fn State.has_delivery(self, worker: Worker, side: Side) -> Bool {
+  @uploads.at(worker.run).streams.at(side).inbox is not none
+}
+
+pub fn State.take_delivery(edit self, worker: Worker, side: Side) -> Delivery? {
+  @uploads.at_to_edit(worker.run).streams.at(side).inbox.take()
+}
+
+pub fn State.has_senders(self, worker: Worker) -> Bool {
+  Side.all.any(side => @uploads.at(worker.run).streams.at(side).sender_id is not none)
+}
+
+// It's safe to call this twice, even if the run has a new upload by then.
+pub fn State.close(edit self, worker: Worker) {
+  if @uploads.get(worker.run)?.id == worker.upload_id { @uploads.remove(worker.run) }
+}

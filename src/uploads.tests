@@ -1,0 +1,81 @@
+fn at(offset: Size) -> Position { Position { offset } }
+
+fn up_to(offset: Size, is_last: Bool = false) -> Delivery {
+  Delivery { batch: Frozen.of(Batch { records: [], end: at(offset) }), is_last }
+}
+
+fn State.start_worker(edit self, first_end: Position? = none) -> Worker {
+  worker = @assign_worker() else panic("no upload needs a worker")
+  @open(worker, Both { first: at(10), second: at(20) }, Both { first: first_end, second: none })
+  worker
+}
+
+test "an upload gets one worker, which says where each file starts" {
+  var state = State {}
+  (first, second) = (state.join("oak", :first), state.join("oak", :second))
+  expect state.start_of(first) is none
+
+  _ = state.start_worker()
+  expect state.assign_worker() is none
+  expect state.start_of(first) == at(10) and state.start_of(second) == at(20)
+}
+
+test "a sender waits until the worker takes its last batch, and the other sender doesn't" {
+  var state = State {}
+  (first, second) = (state.join("oak", :first), state.join("oak", :second))
+  worker = state.start_worker()
+  expect state.deliver(first, up_to(30))
+  expect not state.deliver(first, up_to(40))
+  expect state.deliver(second, up_to(50))
+
+  expect state.take_delivery(worker, :first)?.batch.end == at(30)
+  expect state.deliver(first, up_to(40))
+}
+
+test "a newer sender takes over after the last batch that was delivered" {
+  var state = State {}
+  older = state.join("oak", :first)
+  worker = state.start_worker()
+  expect state.deliver(older, up_to(30))
+
+  newer = state.join("oak", :first)
+  expect state.deliver(older, up_to(40)) fails :replaced
+  state.leave(older)
+  expect state.start_of(newer) == at(30) and state.has_senders(worker)
+  state.leave(newer)
+  expect not state.has_senders(worker)
+}
+
+test "a closed upload's sender and worker can't touch the next one" {
+  var state = State {}
+  older = state.join("oak", :first)
+  worker = state.start_worker()
+  state.close(worker)
+  expect state.deliver(older, up_to(30)) fails :closed
+
+  newer = state.join("oak", :first)
+  _ = state.start_worker()
+  state.close(worker)
+  expect state.deliver(older, up_to(30)) fails :closed
+  expect state.start_of(newer) == at(10)
+}
+
+test "a file has only one end, which reaches the worker once" {
+  var state = State {}
+  sender = state.join("oak", :first)
+  worker = state.start_worker(first_end: at(30))
+  expect state.deliver(sender, up_to(31)) fails :mismatch
+  expect state.deliver(sender, up_to(29, is_last: true)) fails :mismatch
+
+  expect state.deliver(sender, up_to(30, is_last: true))
+  expect state.take_delivery(worker, :first)?.is_last == true
+  expect state.deliver(sender, up_to(30, is_last: true))
+  expect not state.has_delivery(worker, :first)
+}
+
+test "a run over the limit is refused, but a run that has begun can get its second sender" {
+  var state = State {}
+  for i in 0..max_uploads { _ = state.join("run-{i}", :first) }
+  expect state.join("oak", :first) fails :busy
+  expect state.join("run-0", :second) succeeds
+}
