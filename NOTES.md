@@ -13,7 +13,7 @@
 4. A read isn't left unpaired when its partner is within the look-ahead, unless the two files disagree about the order.
 5. No shard has more than one pair more than another.
 6. Damaged or incomplete data is never published, and what I'm told is published survives a power failure.
-7. The file that gets ahead is made to wait, and the file that's behind never waits for it.
+7. The file that gets ahead is made to wait, but the two files never wait for each other.
 
 ## Other rules
 - If two reads come in different orders in the two files, the pairing that skips fewer records wins, and the other read goes unpaired in both. In a tie, the first file's record is skipped.

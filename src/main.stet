@@ -8,13 +8,15 @@ import server/listener
 import server/saved_state
 import ./runs { database }
 import ./talk
+import ./uploads { Uploads }
+import ./worker
 
 data Options is cli.Cli {
   listen: net.Address,  // where clients connect
   data: cli.File?,      // the folder for shards and saved progress (data by default)
 }
 
-fn serve(address: net.Address) {
+fn serve(address: net.Address, config: worker.Config) {
   has_listened = listener.serve(
     address.host,
     address.port,
@@ -22,6 +24,7 @@ fn serve(address: net.Address) {
     port => Console.line("listening on {address.line_with_port(port)}"),
     connection => talk.handle_connection(edit connection),
     talk.send_goodbye,
+    background: () => worker.run_workers(config),
   )
   if not has_listened { tasks.quit(1) }
 }
@@ -31,7 +34,8 @@ fn serve(address: net.Address) {
 fn main() {
   options = cli.read<Options>("paired-reads")
   folder: Path = options.data?.path() else "data"
+  config = worker.Config { shards_folder: "{folder}/shards" }
   with saved_state.Store = database.open_in("{folder}/store", saved_state.Options {}) {
-    database.upkeep().run(() => serve(options.listen))
+    with Uploads = uploads.new() { database.upkeep().run(() => serve(options.listen, config)) }
   }
 }

@@ -3,7 +3,9 @@ import server/rules
 import server/saved_state
 import server/store
 import ./pairing { LookAhead }
-import ./shards { ShardCount }
+import ./fastq { Position }
+import ./shards { ShardCount, Tally }
+import ./sides { Both, Side }
 
 const max_runs = 1_000_000
 
@@ -16,7 +18,26 @@ fn is_name(text: Str) -> Bool {
 
 pub data Settings { shard_count: ShardCount, look_ahead: LookAhead }
 
-pub data Run { settings: Settings }
+// A moment between two steps of pairing, with all that it takes to carry on from there.
+pub data Progress {
+  // The records before these positions are in the run's files, and no others are.
+  placed: Both<Position> = Both { first: Position {}, second: Position {} },
+  ends: Both<Position?> = Both { first: none, second: none },
+  misses: Size = 0,
+  tally: Tally,
+}
+
+pub fn Progress.is_complete(self) -> Bool {
+  Side.all.all(side => @ends.at(side) == @placed.at(side))
+}
+
+fn Progress.counts_each_record_once(self) -> Bool {
+  Side.all.all(
+    side => @placed.at(side).record_count == @tally.pair_count + @tally.unpaired_counts.at(side)
+  )
+}
+
+pub data Run { settings: Settings, progress: Progress, is_published: Bool = false }
 
 pub type State { runs: store.Table<Name, Run> = store.Table(max_rows: max_runs) }
 
@@ -31,6 +52,23 @@ pub State is saved_state.Stored {
       (_, was, now) => was is none or was?.settings == now?.settings,
     )
     tx.guard_rule("a run keeps its settings", settings_are_fixed)
+
+    counts_match = after.runs.all_new_values(
+      before.runs,
+      run => run.progress,
+      progress => progress.counts_each_record_once(),
+    )
+    tx.guard_rule("as many records are placed as were read", counts_match)
+
+    only_complete = after.runs.all_new_values(
+      before.runs,
+      run => run,
+      run => not run.is_published or run.progress.is_complete(),
+    )
+    tx.guard_rule("only a complete run is published", only_complete)
+
+    published_is_fixed = after.runs.all_old_rows(before.runs, run => not run.is_published)
+    tx.guard_rule("a published run never changes", published_is_fixed)
   }
 }
 
@@ -39,7 +77,27 @@ pub State is saved_state.Stored {
 pub fn create(name: Name, settings: Settings) -> Bool {
   database.change(rules.no_caller(), (state, _) => {
     if state.runs.get(name) is some(run) { return run.settings == settings }
-    state.runs.insert(name, Run { settings })
+    state.runs.insert(name, Run {
+      settings,
+      progress: Progress { tally: Tally(settings.shard_count) },
+    })
+
     true
+  })
+}
+
+pub fn find(name: Name) -> Run? { database.state().runs.get(name) }
+
+pub fn save_progress(name: Name, progress: Progress) {
+  update(name, run => { run.progress = progress })
+}
+
+pub fn mark_published(name: Name) {
+  update(name, run => { run.is_published = true })
+}
+
+fn update(name: Name, make_edit: pure fn(edit Run)) {
+  database.change(rules.no_caller(), (state, _) => {
+    if not state.runs.update(name, make_edit) { panic("runs are never removed") }
   })
 }

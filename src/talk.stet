@@ -1,32 +1,63 @@
 // Handles one connection: it reads each request, carries it out, and sends the reply.
+import crc
 import net
-import server/listener
+import tasks
+import server/config
+import server/listener { Connection }
+import ./fastq { Malformed, Parser, Position }
 import ./protocol { Refusal }
-import ./runs
+import ./runs { Name }
+import ./sides { Side }
+import ./uploads { Delivery, Rejection, Sender }
 
-pub const options: listener.Options = listener.Options { shutdown_timeout: 8s }
+// How long a sender that's ahead may wait while nobody is sending the other file.
+const max_wait_alone = 1m
 
-pub fn handle_connection(edit connection: listener.Connection) {
+pub const options: listener.Options = listener.Options {
+  shutdown_timeout: 8s,
+  memory_per_connection: 4 * protocol.max_chunk_size,
+  // A chunk of the smallest records takes many times its size once it's parsed.
+  limits: tasks.Limits { cpu: :per_slice(10s), memory: 64 * protocol.max_chunk_size },
+}
+
+pub fn handle_connection(edit connection: Connection) {
   run_commands(edit connection) catch Refusal(refusal) { connection.send(refusal.reply()) }
 }
 
-fn run_commands(edit connection: listener.Connection) {
-  loop {
-    match protocol.parse_command(read_request(edit connection)) else fail Refusal.command {
-      :create(name, settings) => {
-        create(name, settings)
-        connection.send("OK\n")
-      }
-    }
+// The listener calls this whenever a connection ends, unless handle_connection returned normally.
+pub fn send_goodbye(socket: net.Conn, reason: listener.EndReason) {
+  match reason {
+    :too_long => _ = Net.write(socket, Refusal.command.reply())
+    :full => _ = Net.write(socket, Refusal.busy.reply())
+    :draining => _ = Net.write(socket, Refusal.down.reply())
+    :idle | :stopped(_) | :closed | :aborted => {}
   }
 }
 
-fn read_request(edit connection: listener.Connection) -> List<u8> {
+fn run_commands(edit connection: Connection) {
+  loop {
+    match protocol.parse_command(read_request(edit connection)) else fail Refusal.command {
+      :create(name, settings) => create(name, settings)
+      :send(name, side) => receive_file(edit connection, name, side) catch e {
+        match e {
+          Refusal(refusal) => fail refusal
+          Malformed(malformed) => fail Refusal.record(malformed)
+          Rejection(rejection) => fail refusal_for(rejection, name)
+          listener.EndReason(reason) => fail reason
+        }
+      }
+    }
+
+    connection.send("OK\n")
+  }
+}
+
+fn read_request(edit connection: Connection) -> List<u8> {
   connection.mark_idle()  // A shutdown doesn't wait for a connection that is between requests.
   connection.read_line(protocol.max_line_size)
 }
 
-fn create(name: runs.Name, settings: runs.Settings) {
+fn create(name: Name, settings: runs.Settings) {
   has_those_settings = runs.create(name, settings) catch e {
     Log.line("can't create run {name}: {e}")
     fail Refusal.down
@@ -35,10 +66,99 @@ fn create(name: runs.Name, settings: runs.Settings) {
   if not has_those_settings { fail Refusal.exists }
 }
 
-// The listener calls this whenever a connection ends, unless handle_connection returned normally.
-pub fn send_goodbye(socket: net.Conn, reason: listener.EndReason) {
-  match reason {
-    :too_long => _ = Net.write(socket, Refusal.command.reply())
-    :full | :draining | :idle | :stopped(_) | :closed | :aborted => {}
+fn refusal_for(rejection: Rejection, name: Name) -> Refusal {
+  match rejection {
+    :busy => :busy
+    :replaced => :replaced
+    :mismatch => :mismatch
+    :closed => if runs.find(name)?.is_published == true { :mismatch } else { :down }
+  }
+}
+
+// ## Receiving a file
+
+// However the connection ends, even in a panic, its sender leaves the upload.
+unique type Seat { sender: Sender } cleanup leave(sender)
+
+fn leave(sender: Sender) { uploads.change(state => state.leave(sender)) }
+
+// Returns once the run is published, with the file that this client has.
+fn receive_file(edit connection: Connection, name: Name, side: Side) {
+  if runs.find(name) is none { fail Refusal.unknown }
+  seat = Seat { sender: uploads.change(state => state.join(name, side)) }
+  start = wait_for_start(edit connection, seat.sender)
+  connection.send("OK {start.offset} {start.checksum.hex(8)}\n")
+
+  var parser = Parser(start)
+  loop {
+    match protocol.parse_file_command(read_request(edit connection)) else fail Refusal.command {
+      :chunk(offset, size, checksum) => {
+        if offset != parser.offset() { fail Refusal.offset }
+        chunk = connection.read_exact(size)
+        if crc.crc32(0, chunk) != checksum { fail Refusal.checksum }
+        deliver(edit connection, seat.sender, parser.feed(chunk), is_last: false)
+        connection.send("OK {parser.offset()}\n")
+      }
+      :end(size, checksum) => {
+        last = parser.finish()
+        if last.end.offset != size or last.end.checksum != checksum { fail Refusal.mismatch }
+        return finish(edit connection, seat.sender, last)
+      }
+    }
+  }
+}
+
+// A published run's file starts at its end, so a sender that missed the last reply can ask again.
+fn wait_for_start(edit connection: Connection, sender: Sender) -> Position {
+  {
+    wait_until(edit connection, sender, state => state.start_of(sender) is not none)
+    uploads.read(state => state.start_of(sender)) else panic("an upload stays open")
+  } catch Rejection(:closed) {
+    published_end(sender) else fail Rejection.closed
+  }
+}
+
+fn deliver(edit connection: Connection, sender: Sender, take batch: fastq.Batch, is_last: Bool) {
+  if not config.has_memory_for_growth() { fail Refusal.busy }
+  delivery = Delivery { batch: Frozen.of(batch), is_last }
+  while not uploads.change(state => state.deliver(sender, delivery)) {
+    wait_until(edit connection, sender, state => state.has_room(sender))
+  }
+}
+
+// Delivers the last batch, and waits for the worker to close the upload.
+fn finish(edit connection: Connection, sender: Sender, last: fastq.Batch) {
+  {
+    deliver(edit connection, sender, last, is_last: true)
+    wait_until(edit connection, sender, _ => false)
+  } catch Rejection(:closed) {}
+
+  if published_end(sender) != last.end { fail Rejection.closed }
+}
+
+fn published_end(sender: Sender) -> Position? {
+  run = try runs.find(sender.run)
+  if run.is_published { run.progress.ends.at(sender.side) } else { none }
+}
+
+// Fails as soon as the sender is no longer part of the upload.
+fn wait_until(
+  edit connection: Connection,
+  sender: Sender,
+  is_ready: pure fn(uploads.State) -> Bool fails Rejection,
+) {
+  connection.flush()
+  var had_partner_at = Clock.monotonic()
+  while not uploads.read(is_ready) {
+    if uploads.read(state => state.has_partner(sender)) { had_partner_at = Clock.monotonic() }
+    if Clock.monotonic() - had_partner_at >= max_wait_alone { fail Refusal.alone }
+    if listener.is_draining() { fail Refusal.down }
+
+    // A client may close its sending side and still read, so that doesn't end the wait.
+    _ = connection.wait_for(
+      uploads.changed,
+      1s,
+      () => uploads.read(state => not state.is_current(sender) or is_ready(state)) catch _ { true },
+    )
   }
 }

@@ -5,6 +5,7 @@
 //
 // Nothing here is saved. If an upload is lost, its senders resume from the run's saved progress.
 import shared_state { SharedState, Table, Visitor }
+import tasks
 import ./fastq { Batch, Position }
 import ./runs { Name }
 import ./sides { Both, Side }
@@ -42,6 +43,20 @@ fn State.visit_tables(edit self, edit visitor: Visitor) { @uploads.visit(edit vi
 
 pub fn new() -> SharedState<State> { shared_state.new(State {}, State.visit_tables) }
 
+// Every wait for an upload is a wait on this.
+pub const changed = tasks.Notify.new()
+
+pub fn change<R: Owned, E>(make_edit: pure fn(edit State) -> R fails E) -> R fails E {
+  shared_state.change(Uploads, (state, tx) => {
+    tx.wake_all(changed)
+    make_edit(edit state)
+  })
+}
+
+pub fn read<R: Owned, E>(look: pure fn(State) -> R fails E) -> R fails E {
+  shared_state.read(Uploads, look)
+}
+
 fn State.new_id(edit self) -> Int {
   @next_id += 1
   @next_id
@@ -73,6 +88,10 @@ fn State.upload_of(self, sender: Sender) -> read Upload fails Rejection {
   if upload.id > sender.id { fail Rejection.closed }
   if upload.streams.at(sender.side).sender_id != sender.id { fail Rejection.replaced }
   upload
+}
+
+pub fn State.is_current(self, sender: Sender) -> Bool {
+  @uploads.get(sender.run) is some(upload) and upload.streams.at(sender.side).sender_id == sender.id
 }
 
 // Returns where the sender has to start, or none until the worker has opened the upload.
@@ -115,8 +134,12 @@ pub fn State.has_partner(self, sender: Sender) -> Bool {
 
 // ## For workers
 
+pub fn State.run_without_worker(self) -> Name? {
+  @uploads.keys_where((_, upload) => upload.stage is :needs_worker).first()
+}
+
 pub fn State.assign_worker(edit self) -> Worker? {
-  run = copy try @uploads.keys_where((_, upload) => upload.stage is :needs_worker).first()
+  run = try @run_without_worker()
   edit upload = @uploads.at_to_edit(run)
   upload.stage = :opening
   Worker { run, upload_id: upload.id }
