@@ -1,7 +1,8 @@
-// paired-reads --listen HOST:PORT [--data DIR]
+// paired-reads --listen HOST:PORT [--data DIR] [--save-every BYTES]
 //
 // Receives pairs of sequence files, and publishes shards in which every read has its partner.
 import cli
+import io
 import net
 import tasks
 import server/listener
@@ -13,7 +14,8 @@ import ./worker
 
 data Options is cli.Cli {
   listen: net.Address,  // where clients connect
-  data: cli.File?,      // the folder for shards and saved progress (data by default)
+  data: cli.File?,  // the folder for shards and saved progress (data by default)
+  save_every: worker.SaveInterval = 32 << 20,  // how many bytes a run places between saves
 }
 
 fn serve(address: net.Address, config: worker.Config) {
@@ -34,7 +36,8 @@ fn serve(address: net.Address, config: worker.Config) {
 fn main() {
   options = cli.read<Options>("paired-reads")
   folder: Path = options.data?.path() else "data"
-  config = worker.Config { shards_folder: "{folder}/shards" }
+  io.make_folders(folder)
+  config = worker.Config { shards_folder: "{folder}/shards", save_every: options.save_every }
   with saved_state.Store = database.open_in("{folder}/store", saved_state.Options {}) {
     with Uploads = uploads.new() { database.upkeep().run(() => serve(options.listen, config)) }
   }

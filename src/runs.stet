@@ -37,7 +37,12 @@ fn Progress.counts_each_record_once(self) -> Bool {
   )
 }
 
-pub data Run { settings: Settings, progress: Progress, is_published: Bool = false }
+pub data Run {
+  settings: Settings,
+  progress: Progress,
+  attempts: Size = 0,  // How many workers have started on it.
+  is_published: Bool = false,
+}
 
 pub type State { runs: store.Table<Name, Run> = store.Table(max_rows: max_runs) }
 
@@ -87,6 +92,16 @@ pub fn create(name: Name, settings: Settings) -> Bool {
 }
 
 pub fn find(name: Name) -> Run? { database.state().runs.get(name) }
+
+// Returns the run that a new worker has to carry on with. This is a write and not just a read,
+// because the last worker's failed save may still have reached the disk. Once this one has too, a
+// crash can't bring back progress whose files the new worker has cut short.
+pub fn begin_attempt(name: Name) -> Run {
+  database.change(rules.no_caller(), (state, _) => {
+    _ = state.runs.update(name, run => if not run.is_published { run.attempts += 1 })
+    state.runs.get(name) else panic("runs are never removed")
+  })
+}
 
 pub fn save_progress(name: Name, progress: Progress) {
   update(name, run => { run.progress = progress })

@@ -69,10 +69,10 @@ pub fn Output.add_unpaired(edit self, side: Side, record: Record) {
 
 // ## Files
 
-pub data Folders { hidden: Path, published: Path }
+pub data Folders { parent: Path, hidden: Path, published: Path }
 
 pub fn Folders.new(parent: Path, run: Str) -> Folders {
-  Folders { hidden: "{parent}/.{run}", published: "{parent}/{run}" }
+  Folders { parent, hidden: "{parent}/.{run}", published: "{parent}/{run}" }
 }
 
 // Someone else has shortened or removed a file that the run had saved.
@@ -80,6 +80,8 @@ pub data Shortened { file: Text }
 
 // Creates the files, or cuts them back to the sizes that this output starts from.
 pub fn Output.prepare_files(self, folders: Folders) {
+  // After an attempt that failed partway, one call would make only the deepest name durable.
+  io.make_folders(folders.parent)
   io.make_folders(folders.hidden)
   @each_file((name, tail) => {
     file = io.open_to_write("{folders.hidden}/{name}", durable: false)

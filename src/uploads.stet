@@ -166,6 +166,13 @@ pub fn State.has_senders(self, worker: Worker) -> Bool {
   Side.all.any(side => @uploads.at(worker.run).streams.at(side).sender_id is not none)
 }
 
+// Returns whether it closed the upload.
+pub fn State.close_if_deserted(edit self, worker: Worker) -> Bool {
+  if @has_senders(worker) { return false }
+  @close(worker)
+  true
+}
+
 // It's safe to call this twice, even if the run has a new upload by then.
 pub fn State.close(edit self, worker: Worker) {
   if @uploads.get(worker.run)?.id == worker.upload_id { @uploads.remove(worker.run) }

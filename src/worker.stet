@@ -6,7 +6,10 @@ import ./shards { Folders, Output }
 import ./sides { Side }
 import ./uploads { Delivery, Worker }
 
-pub data Config { shards_folder: Path }
+// How many bytes of a run's output may wait in memory before they're written and saved.
+pub type SaveInterval = Int where 1 <= it <= 1 << 30
+
+pub data Config { shards_folder: Path, save_every: SaveInterval }
 
 pub fn run_workers(config: Config) {
   tasks.workers(
@@ -30,13 +33,14 @@ fn next_assignment() -> Assignment? {
 }
 
 fn work(worker: Worker, config: Config) {
-  run = runs.find(worker.run) else panic("senders only join runs that exist")
+  if runs.find(worker.run)?.is_published == true { return }
+  run = runs.begin_attempt(worker.run)
   if run.is_published { return }
 
   folders = Folders(config.shards_folder, worker.run)
   if not run.progress.is_complete() {
     var job = Job(worker, run, folders)
-    if not job.pair_to_end() { return }
+    if not job.pair_to_end(config.save_every) { return }
   }
 
   shards.publish(folders)
@@ -58,10 +62,11 @@ fn Job.new(worker: Worker, run: Run, folders: Folders) -> Job {
 }
 
 // Returns false if the senders leave, or the server stops, before every record is placed.
-fn Job.pair_to_end(edit self) -> Bool {
+fn Job.pair_to_end(edit self, save_every: SaveInterval) -> Bool {
   @output.prepare_files(@folders)
   uploads.change(state => state.open(@worker, @progress.placed, @progress.ends))
   loop {
+    if @output.waiting_size >= save_every { @save() }
     match @pairer.step() {
       :paired(pair) => {
         @output.add_pair(pair)
@@ -88,19 +93,24 @@ fn Job.pair_to_end(edit self) -> Bool {
   }
 }
 
-// Returns none, and closes the upload, if nobody is left to send anything.
-fn Job.wait_for_delivery(self, side: Side) -> Delivery? {
-  _ = uploads.changed.wait_until(
-    forever,
-    () => uploads.read(
-      state => state.has_delivery(@worker, side) or not state.has_senders(@worker)
-    ),
-  )
-  uploads.change(state => {
-    delivery = state.take_delivery(@worker, side)
-    if delivery is none { state.close(@worker) }
-    delivery
-  })
+// If nobody is left to send anything, this saves, closes the upload and returns none.
+fn Job.wait_for_delivery(edit self, side: Side) -> Delivery? {
+  worker = copy @worker
+  loop {
+    _ = uploads.changed.wait_until(
+      forever,
+      () => uploads.read(
+        state => state.has_delivery(worker, side) or not state.has_senders(worker)
+      ),
+    )
+    if uploads.change(state => state.take_delivery(worker, side)) is some(next) { return next }
+
+    // A sender may come back during the save.
+    if @output.waiting_size > 0 { @save() }
+    if tasks.is_canceled() or uploads.change(state => state.close_if_deserted(worker)) {
+      return none
+    }
+  }
 }
 
 fn Job.receive(edit self, side: Side, delivery: Delivery) {
@@ -114,6 +124,8 @@ fn Job.receive(edit self, side: Side, delivery: Delivery) {
 // The files are synced first, so saved progress never counts a record that could still be lost.
 fn Job.save(edit self) {
   @progress.misses = @pairer.misses
-  @progress.tally = @output.write(@folders)
-  runs.save_progress(@worker.run, @progress)
+  as_cleanup(() => {  // A shutdown gives this a few seconds to finish.
+    @progress.tally = @output.write(@folders)
+    runs.save_progress(@worker.run, @progress)
+  })
 }

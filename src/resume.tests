@@ -1,0 +1,164 @@
+// Interrupts uploads in every way, and checks that resuming them gives the same shards.
+import server/scenarios { close, kill, power_loss, send_sigterm, set_disk_fault, start, wait }
+import ./client {
+  ask, chunk, end, exchange, expect_published, published, reads, resumes_at, upload,
+}
+import ./main
+
+with scenarios
+
+// The run "oak" has two shards, and looks two records ahead.
+fn with_run(save_every: Int, scene: fn()) {
+  settings: List<Text> = [
+    "--listen",
+    "127.0.0.1:8090",
+    "--data",
+    "out",
+    "--save-every",
+    "{save_every}",
+  ]
+  scenarios.run(main.main, settings: settings.map(setting => setting[..]), () => {
+    expect ask("setup", "CREATE oak 2 2") == "OK"
+    scene()
+  })
+}
+
+const rarely = 1 << 20
+
+// Opens a connection that's named after the file's number, and sends the start of the file.
+fn send_start(number: Int, file: Str, size: Int) {
+  expect ask("{number}", "SEND oak {number}") == "OK 0 00000000"
+  expect exchange("{number}", chunk(file, 0, size)) == "OK {size}"
+}
+
+type Interruption = disconnect | shutdown | crash | blackout
+
+fn interrupt(how: Interruption) {
+  match how {
+    :disconnect => {}
+    :shutdown => send_sigterm()
+    :crash => kill()
+    :blackout => power_loss()
+  }
+
+  for connection in ["1", "2"] { close(connection) }
+  if how is not :disconnect { start([]) }
+  wait(5s)
+}
+
+test "a sender that reconnects resumes after its last whole record" {
+  with_run(rarely, () => {
+    files = [reads("abc", 1), reads("abc", 2)]
+    send_start(1, files[0], 30)
+    send_start(2, files[1], 5)
+    close("1")
+    expect ask("again", "SEND oak 1") == resumes_at(files[0], 22)
+    expect upload("rest", "oak", files) == ["OK", "OK"]
+    expect_published("oak", ["ac", "b"], unpaired: ["", ""])
+  })
+}
+
+test "once both senders are cut off, each file resumes after its last record that was saved" {
+  (how, save_every, saved_pairs) = each(
+    (Interruption.disconnect, rarely, 3),
+    (Interruption.shutdown, rarely, 3),
+    (Interruption.crash, rarely, 0),
+    (Interruption.crash, 48, 2),
+    (Interruption.blackout, 48, 2),
+  )
+  with_run(save_every, () => {
+    files = [reads("abcde", 1), reads("abcde", 2)]
+    send_start(1, files[0], 50)
+    send_start(2, files[1], 40)
+    interrupt(how)
+
+    expect ask("1", "SEND oak 1") == resumes_at(files[0], 11 * saved_pairs)
+    expect ask("2", "SEND oak 2") == resumes_at(files[1], 13 * saved_pairs)
+    expect upload("rest", "oak", files) == ["OK", "OK"]
+    expect_published("oak", ["ace", "bd"], unpaired: ["", ""])
+  })
+}
+
+test "an interruption during the search after a long gap doesn't change the shards" {
+  with_run(1, () => {
+    files = [reads("abcdefghij", 1), reads("awxyzbcdefghij", 2)]
+    send_start(1, files[0], 11 * each(5, 6, 10))
+    send_start(2, files[1], 13 * each(4, 5, 7))
+    interrupt(:crash)
+    expect upload("rest", "oak", files) == ["OK", "OK"]
+    expect_published("oak", ["aegi", "dfhj"], unpaired: ["bc", "wxyzbc"])
+  })
+}
+
+test "a run isn't finished with another file than the one it began with" {
+  with_run(1, () => {
+    files = [reads("abc", 1), reads("abc", 2)]
+    send_start(1, files[0], 11)
+    send_start(2, files[1], 13)
+    interrupt(:crash)
+
+    other = reads("xbc", 1)
+    expect ask("1", "SEND oak 1") == resumes_at(files[0], 11)
+    expect exchange("1", chunk(other, 11, 33)) == "OK 33"
+    expect ask("1", end(other)) == "ERR mismatch"
+    expect published("oak", "shard-001", 1) is none
+  })
+}
+
+test "a file can't grow once records have gone unpaired because it had ended" {
+  with_run(1, () => {
+    files = [reads("a", 1), reads("abc", 2)]
+    send_start(1, files[0], 11)
+    expect ask("1", end(files[0])) == ""
+    send_start(2, files[1], 26)
+    interrupt(:crash)
+
+    expect ask("1", "SEND oak 1") == resumes_at(files[0], 11)
+    expect exchange("1", chunk(reads("ab", 1), 11, 22)) == "ERR mismatch"
+    expect upload("rest", "oak", files) == ["OK", "OK"]
+    expect_published("oak", ["a", ""], unpaired: ["", "bc"])
+  })
+}
+
+test "a full disk ends the upload, which resumes once there's room" {
+  with_run(1, () => {
+    files = [reads("abc", 1), reads("abc", 2)]
+    send_start(1, files[0], 11)
+    send_start(2, files[1], 13)
+    set_disk_fault(:full)
+    expect exchange("1", chunk(files[0], 11, 22)) == "OK 22"
+    expect exchange("2", chunk(files[1], 13, 26)) == "OK 26"
+    expect exchange("1", chunk(files[0], 22, 33)) == "ERR down"
+
+    set_disk_fault(:ok)
+    expect upload("rest", "oak", files) == ["OK", "OK"]
+    expect_published("oak", ["ac", "b"], unpaired: ["", ""])
+  })
+}
+
+test "a shutdown tells a waiting sender, and doesn't wait for its partner" {
+  with_run(rarely, () => {
+    file = reads("a", 1)
+    send_start(1, file, 11)
+    expect ask("1", end(file)) == ""
+    since = scenarios.checkpoint()
+    send_sigterm()
+    expect since.exit_codes() == [0]
+    expect exchange("1", "") == "ERR down"
+  })
+}
+
+// This runs many times, with a crash, a power failure, a full disk or a failed sync at each write.
+test "whatever fails, the run is published whole or not at all, and resuming gives the same shards" {
+  with_run(40, () => {
+    files = [reads("abxcd", 1), reads("apbcd", 2)]
+    replies = simulate(() => upload("first", "oak", files, chunk_size: 30))
+    if replies.has("OK") or published("oak", "shard-001", 1) is not none {
+      expect_published("oak", ["ac", "bd"], unpaired: ["x", "p"])
+    }
+
+    expect upload("second", "oak", files) == ["OK", "OK"]
+    power_loss()
+    expect_published("oak", ["ac", "bd"], unpaired: ["x", "p"])
+  })
+}
