@@ -10,7 +10,10 @@ pub const max_chunk_size = 1 << 20
 
 pub type ChunkSize = Int where 1 <= it <= max_chunk_size
 
-pub type Command = create(name: Name, settings: Settings) | send(name: Name, side: Side)
+pub type Command =
+  | create(name: Name, settings: Settings)
+  | send(name: Name, side: Side)
+  | status(name: Name)
 
 // What may follow SEND.
 pub type FileCommand =
@@ -53,6 +56,7 @@ pub fn parse_command(line: [u8]) -> Command? {
       shard_count: try ShardCount.of(try shards.parse_digits(10)),
       look_ahead: try LookAhead.of(try look_ahead.parse_digits(10)),
     })
+    ["STATUS", name] => :status(try Name.of(name))
     ["SEND", name, "1"] => :send(try Name.of(name), :first)
     ["SEND", name, "2"] => :send(try Name.of(name), :second)
     else => none

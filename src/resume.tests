@@ -162,3 +162,18 @@ test "whatever fails, the run is published whole or not at all, and resuming giv
     expect_published("oak", ["ac", "bd"], unpaired: ["x", "p"])
   })
 }
+
+test "STATUS gives both resume offsets, and the counts once the run is published" {
+  with_run(24, () => {
+    files = [reads("abxc", 1), reads("abpqc", 2)]
+    expect ask("stranger", "STATUS elm") == "ERR unknown"
+    expect ask("before", "STATUS oak") == "OK unfinished 0 0"
+    send_start(1, files[0], 30)
+    send_start(2, files[1], 15)
+    expect ask("during", "STATUS oak") == "OK unfinished 22 13"
+    interrupt(:crash)
+    expect ask("after", "STATUS oak") == "OK unfinished 11 13"
+    expect upload("rest", "oak", files) == ["OK", "OK"]
+    expect ask("last", "STATUS oak") == "OK published 44 65 3 1 2"
+  })
+}

@@ -36,8 +36,10 @@ pub fn send_goodbye(socket: net.Conn, reason: listener.EndReason) {
 
 fn run_commands(edit connection: Connection) {
   loop {
-    match protocol.parse_command(read_request(edit connection)) else fail Refusal.command {
+    command = protocol.parse_command(read_request(edit connection)) else fail Refusal.command
+    reply = match command {
       :create(name, settings) => create(name, settings)
+      :status(name) => status(name)
       :send(name, side) => receive_file(edit connection, name, side) catch e {
         match e {
           Refusal(refusal) => fail refusal
@@ -48,7 +50,7 @@ fn run_commands(edit connection: Connection) {
       }
     }
 
-    connection.send("OK\n")
+    connection.send("{reply}\n")
   }
 }
 
@@ -57,13 +59,25 @@ fn read_request(edit connection: Connection) -> List<u8> {
   connection.read_line(protocol.max_line_size)
 }
 
-fn create(name: Name, settings: runs.Settings) {
+fn create(name: Name, settings: runs.Settings) -> Text {
   has_those_settings = runs.create(name, settings) catch e {
     Log.line("can't create run {name}: {e}")
     fail Refusal.down
   }
 
   if not has_those_settings { fail Refusal.exists }
+  "OK"
+}
+
+fn status(name: Name) -> Text {
+  run = runs.find(name) else fail Refusal.unknown
+  starts = uploads.read(state => state.received(name)) else run.progress.placed
+  offsets = "{starts.first.offset} {starts.second.offset}"
+  if not run.is_published { return "OK unfinished {offsets}" }
+
+  tally = run.progress.tally
+  unpaired = tally.unpaired_counts
+  "OK published {offsets} {tally.pair_count} {unpaired.first} {unpaired.second}"
 }
 
 fn refusal_for(rejection: Rejection, name: Name) -> Refusal {
@@ -82,8 +96,8 @@ unique type Seat { sender: Sender } cleanup leave(sender)
 
 fn leave(sender: Sender) { uploads.change(state => state.leave(sender)) }
 
-// Returns once the run is published, with the file that this client has.
-fn receive_file(edit connection: Connection, name: Name, side: Side) {
+// Returns the last reply, once the run is published with the file that this client has.
+fn receive_file(edit connection: Connection, name: Name, side: Side) -> Text {
   if runs.find(name) is none { fail Refusal.unknown }
   seat = Seat { sender: uploads.change(state => state.join(name, side)) }
   start = wait_for_start(edit connection, seat.sender)
@@ -102,7 +116,8 @@ fn receive_file(edit connection: Connection, name: Name, side: Side) {
       :end(size, checksum) => {
         last = parser.finish()
         if last.end.offset != size or last.end.checksum != checksum { fail Refusal.mismatch }
-        return finish(edit connection, seat.sender, last)
+        finish(edit connection, seat.sender, last)
+        return "OK"
       }
     }
   }

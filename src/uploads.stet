@@ -62,6 +62,13 @@ fn State.new_id(edit self) -> Int {
   @next_id
 }
 
+// Returns where new senders would start, or none if the run has no open upload.
+pub fn State.received(self, run: Name) -> Both<Position>? {
+  upload = try @uploads.get(run)
+  if upload.stage is not :open { return none }
+  Both { first: upload.streams.first.received, second: upload.streams.second.received }
+}
+
 // ## For senders
 
 // The newest sender wins, because the older one may be a connection that died without a word.
@@ -96,8 +103,8 @@ pub fn State.is_current(self, sender: Sender) -> Bool {
 
 // Returns where the sender has to start, or none until the worker has opened the upload.
 pub fn State.start_of(self, sender: Sender) -> Position? {
-  upload = @upload_of(sender)
-  if upload.stage is :open { upload.streams.at(sender.side).received } else { none }
+  _ = @upload_of(sender)
+  (try @received(sender.run)).at(sender.side)
 }
 
 // Returns false, and changes nothing, if the sender has to wait.
