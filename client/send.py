@@ -1,0 +1,108 @@
+#!/usr/bin/env python3
+"""Uploads two FASTQ files as one run, and resumes after each interruption."""
+import argparse
+import os
+import socket
+import sys
+import time
+import zlib
+from concurrent.futures import ThreadPoolExecutor
+
+CHUNK_SIZE = 1 << 20
+MAX_TRIES = 10  # in a row, without getting any further
+WORTH_RETRYING = {"ERR checksum", "ERR alone", "ERR busy", "ERR down"}
+
+
+class Refused(Exception):
+    """Trying again wouldn't help."""
+
+
+class Connection:
+    def __init__(self, address):
+        host, _, port = address.rpartition(":")
+        self.socket = socket.create_connection((host.strip("[]"), int(port)))
+        self.socket.setsockopt(socket.SOL_SOCKET, socket.SO_KEEPALIVE, 1)
+        self.socket.setsockopt(socket.IPPROTO_TCP, socket.TCP_NODELAY, 1)
+        self.replies = self.socket.makefile()
+
+    def __enter__(self):
+        return self
+
+    def __exit__(self, *_):
+        self.replies.close()
+        self.socket.close()
+
+    def ask(self, line, body=b""):
+        """Returns the words after OK."""
+        self.socket.sendall(line.encode() + b"\n" + body)
+        reply = self.replies.readline()
+        if not reply.endswith("\n"):
+            raise ConnectionError("the server closed the connection")
+        if reply.strip() in WORTH_RETRYING:
+            raise ConnectionError(reply.strip())
+        if not reply.startswith("OK"):
+            raise Refused(reply.strip())
+        return reply.split()[1:]
+
+
+class Sender:
+    def __init__(self, file):
+        self.file = file
+        self.furthest = 0
+        # The checksum up to each multiple of CHUNK_SIZE, so that a retry needn't read it all again.
+        self.marks = [0]
+
+    def checksum_up_to(self, offset):
+        """Leaves the file at that offset."""
+        while len(self.marks) <= offset // CHUNK_SIZE:
+            self.file.seek((len(self.marks) - 1) * CHUNK_SIZE)
+            self.marks.append(zlib.crc32(self.file.read(CHUNK_SIZE), self.marks[-1]))
+        self.file.seek(offset - offset % CHUNK_SIZE)
+        return zlib.crc32(self.file.read(offset % CHUNK_SIZE), self.marks[offset // CHUNK_SIZE])
+
+    def send_rest(self, server, run, number):
+        offset_word, checksum_word = server.ask(f"SEND {run} {number}")
+        offset = int(offset_word)
+        checksum = self.checksum_up_to(offset)
+        if checksum != int(checksum_word, 16):
+            raise Refused("this run began with another file")
+        while chunk := self.file.read(CHUNK_SIZE):
+            server.ask(f"CHUNK {offset} {len(chunk)} {zlib.crc32(chunk):08x}", chunk)
+            offset, checksum = offset + len(chunk), zlib.crc32(chunk, checksum)
+            self.furthest = max(self.furthest, offset)
+        server.ask(f"END {offset} {checksum:08x}")
+
+
+def upload(options, number, file):
+    """Returns the run's status once it's published."""
+    sender, tries = Sender(file), 0
+    while True:
+        before = sender.furthest
+        try:
+            with Connection(options.address) as server:
+                server.ask(f"CREATE {options.run} {options.shards} {options.look_ahead}")
+                sender.send_rest(server, options.run, number)
+                return server.ask(f"STATUS {options.run}")
+        except (Refused, OSError) as error:
+            tries = 1 if sender.furthest > before else tries + 1
+            print(f"{file.name}: {error}", file=sys.stderr, flush=True)
+            if isinstance(error, Refused) or tries == MAX_TRIES:
+                os._exit(1)  # The other file's thread would wait for this one in vain.
+            time.sleep(0.1 * 2**tries)
+
+
+def main():
+    parser = argparse.ArgumentParser(description=__doc__)
+    parser.add_argument("address", metavar="HOST:PORT")
+    parser.add_argument("run")
+    parser.add_argument("files", nargs=2, type=argparse.FileType("rb"), metavar="FILE")
+    parser.add_argument("--shards", type=int, default=8)
+    parser.add_argument("--look-ahead", type=int, default=1000)
+    options = parser.parse_args()
+    with ThreadPoolExecutor(2) as pool:
+        status, _ = pool.map(upload, [options] * 2, [1, 2], options.files)
+    print("published {} pairs, and {} + {} unpaired reads".format(*status[3:]))
+
+
+if __name__ == "__main__":
+    main()

@@ -1,0 +1,105 @@
+#!/usr/bin/env python3
+"""Runs the built server with the real client, for what a simulation can't show: real sockets and
+files, a real kill, and the largest sizes that the limits allow."""
+import os
+import random
+import subprocess
+import sys
+import time
+from pathlib import Path
+
+CLIENT = Path(__file__).resolve().parent.parent / "client" / "send.py"
+ADDRESS = f"127.0.0.1:{os.environ['PORT']}"
+children = []
+
+
+def start(command):
+    children.append(subprocess.Popen(command, stdout=subprocess.PIPE, text=True))
+    return children[-1]
+
+
+def start_server(*options):
+    server = start([os.environ["PROGRAM"], "--listen", ADDRESS, "--data", "data", *options])
+    assert server.stdout.readline().startswith("listening"), "the server didn't start"
+    return server
+
+
+class Run:
+    """Two files. Each fragment is a record for each of them, or None where that read is missing."""
+
+    def __init__(self, name, fragments, shards, look_ahead):
+        self.name, self.fragments, self.shards = name, fragments, shards
+        paths = [f"{name}_R{side + 1}.fastq" for side in (0, 1)]
+        for side, path in enumerate(paths):
+            Path(path).write_bytes(b"".join(reads[side] or b"" for reads in fragments))
+        options = ["--shards", str(shards), "--look-ahead", str(look_ahead)]
+        self.client = start([sys.executable, CLIENT, ADDRESS, name, *paths, *options])
+
+    def check(self):
+        assert self.client.wait(timeout=120) == 0, f"{self.name} wasn't uploaded"
+        folder = Path("data/shards", self.name)
+        assert len(list(folder.iterdir())) == 2 * self.shards + 2
+        pairs = [reads for reads in self.fragments if all(reads)]
+        for side in (0, 1):
+            for i in range(self.shards):
+                path = folder / f"shard-{i + 1:03}_R{side + 1}.fastq"
+                expected = b"".join(reads[side] for reads in pairs[i :: self.shards])
+                assert path.read_bytes() == expected, f"{path} is wrong"
+            path = folder / f"unpaired_R{side + 1}.fastq"
+            expected = b"".join(reads[side] for reads in self.fragments if not reads[1 - side])
+            assert path.read_bytes() == expected, f"{path} is wrong"
+
+
+def record(number, side, length):
+    header = f"@A00123:45:HXXXXDSX7:1:1101:{number:08} {side + 1}:N:0:ACGTACGT"
+    return f"{header}\n{'ACGT'[number % 4] * length}\n+\n{'F' * length}\n".encode()
+
+
+def ordinary(count):
+    """About one read in a hundred is missing, and the second file is the smaller."""
+    rng = random.Random(count)
+    fragments = [[record(i, 0, 150), record(i, 1, rng.randrange(151))] for i in range(count)]
+    for reads in rng.sample(fragments, count // 50):
+        reads[rng.randrange(2)] = None
+    return fragments
+
+
+def survives_kills():
+    server = start_server("--save-every", "1000000")
+    run = Run("killed", ordinary(200_000), shards=4, look_ahead=1000)
+    shard = Path("data/shards/.killed/shard-001_R1.fastq")
+    for size in (1_000_000, 4_000_000, 7_000_000):
+        deadline = time.monotonic() + 60
+        while not shard.exists() or shard.stat().st_size < size:
+            assert time.monotonic() < deadline, "the upload got no further"
+            time.sleep(0.001)
+        server.kill()
+        server.wait()
+        server = start_server("--save-every", "1000000")
+    run.check()
+    return server
+
+
+def takes_the_largest_sizes():
+    server = start_server()
+    largest = [[record(i, side, 4068) for side in (0, 1)] for i in range(20_001)]
+    assert len(largest[0][0]) == 8192
+    for reads in largest[:10_000]:
+        reads[0] = None
+    Run("largest", largest, shards=256, look_ahead=10_000).check()
+    Run("smallest", [[b"@a\n\n+\n\n"] * 2] * 500_000, shards=1, look_ahead=1).check()
+
+    fragments = ordinary(5_000)
+    for run in [Run(f"many-{i}", fragments, shards=2, look_ahead=100) for i in range(32)]:
+        run.check()
+    return server
+
+
+try:
+    for scenario in (survives_kills, takes_the_largest_sizes):
+        server = scenario()
+        server.terminate()
+        assert server.wait(timeout=15) == 0, "the server didn't stop cleanly"
+finally:
+    for child in children:
+        child.kill()
