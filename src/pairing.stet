@@ -32,6 +32,9 @@ pub fn Pairer.new(look_ahead: LookAhead, misses: Size = 0) -> Pairer {
 }
 
 pub fn Pairer.add(edit self, side: Side, take record: Record) {
+  claim @pending(side) == (old self).pending(side) + [record]
+  claim @pending(side.other()) == (old self).pending(side.other())
+
   @windows.at(side).records.push_back(record)
 }
 
@@ -39,6 +42,20 @@ pub fn Pairer.end_file(edit self, side: Side) { @windows.at(side).has_ended = tr
 
 // Places the next record or pair, or says why it can't.
 pub fn Pairer.step(edit self) -> Step {
+  // **Exactly once.** What a step places is just what it takes from the front of each file.
+  claim (old self).pending(:first) == placed_by(result, :first) + @pending(:first)
+  claim (old self).pending(:second) == placed_by(result, :second) + @pending(:second)
+  claim if result is :finished {
+    every side: Side { @windows.at(side).has_ended and @pending(side).size == 0 }
+  }
+
+  // **No needless waits.** It only asks for a file that's still coming and isn't far ahead.
+  claim if result is :needs(side) {
+    not @windows.at(side).has_ended and @pending(side).size <= @look_ahead
+  }
+
+  claim if result is :unpaired(side, _) { (old self).may_skip(side) }
+
   match @choose() {
     :pair => {
       @misses = 0
@@ -75,12 +92,28 @@ fn Pairer.choose(self) -> Choice {
 
   // The files are in the same order. So if one file's next record is further on in the other, the
   // records that come before it there have no partners.
-  for distance in 1..=@look_ahead {
-    if first.has_name_at(distance, second.records[0]) { return :skip(:first) }
-    if second.has_name_at(distance, first.records[0]) { return :skip(:second) }
+  distance = @nearest_partner() else return :skip(side_to_search(@misses, @look_ahead))
+  :skip(if first.has_name_at(distance, second.records[0]) { :first } else { :second })
+}
+
+// Returns the shortest distance at which either file has the partner of the other's next record.
+fn Pairer.nearest_partner(self) -> Size? {
+  require @windows.first.records.size > 0 and @windows.second.records.size > 0
+
+  claim if result is some(distance) { 1 <= distance <= @look_ahead and @any_partner_at(distance) }
+  claim every distance in 1..(result else @look_ahead + 1) { not @any_partner_at(distance) }
+
+  Both { first, second } = @windows
+  (first_next, second_next) = (first.records[0], second.records[0])
+  for distance in 1..@look_ahead + 1 {
+    invariant every nearer in 1..distance { not @any_partner_at(nearer) }
+
+    if first.has_name_at(distance, second_next) or second.has_name_at(distance, first_next) {
+      return distance
+    }
   }
 
-  :skip(side_to_search(@misses, @look_ahead))
+  none
 }
 
 // When no partner is in sight, either file may be the one with a long gap. So the files take turns
@@ -100,4 +133,55 @@ fn Window.is_short_of(self, count: Int) -> Bool { not @has_ended and @records.si
 
 fn Window.has_name_at(self, index: Size, wanted: Record) -> Bool {
   index < @records.size and @records[index].name() == wanted.name()
+}
+
+// ## Terms for the claims
+
+spec fn Pairer.pending(self, side: Side) -> [Record] { @windows.at(side).records.stand_in() }
+
+spec fn placed_by(step: Step, side: Side) -> [Record] {
+  match step {
+    :paired(pair) => if side is :first { [pair.first] } else { [pair.second] }
+    :unpaired(from, record) => if from == side { [record] } else { [] }
+    :needs(_) | :finished => []
+  }
+}
+
+// Whether the partner of this file's next record is that far into the other file.
+spec fn Pairer.partner_is_at(self, side: Side, distance: Int) -> Bool {
+  (own, other) = (@windows.at(side).records, @windows.at(side.other()).records)
+  own.size > 0 and 0 <= distance < other.size and other[distance].name() == own[0].name()
+}
+
+spec fn Pairer.any_partner_at(self, distance: Int) -> Bool {
+  @partner_is_at(:first, distance) or @partner_is_at(:second, distance)
+}
+
+// **No needless loss.** A record goes unpaired only after a look at all of the other file that's in
+// reach. If its partner is there, the other file's next record has one that's at least as near, so
+// the files disagree about the order and can't both be paired.
+spec fn Pairer.may_skip(self, side: Side) -> Bool {
+  other = @windows.at(side.other())
+  (other.has_ended or other.records.size > @look_ahead) and every distance in 0..@look_ahead + 1 {
+    if @partner_is_at(side, distance) {
+      any nearer in 1..distance + 1 { @partner_is_at(side.other(), nearer) }
+    }
+  }
+}
+
+// Whether `later` is what this window could become, if more of its file arrived.
+spec fn Window.grows_into(self, later: Window) -> Bool {
+  @records.size <= later.records.size
+    and (every i in 0..@records.size { later.records[i] == @records[i] })
+    and if @has_ended { later.has_ended and later.records.size == @records.size }
+}
+
+// **Timing doesn't matter.** If a step can be taken, it's the one that would be taken after any
+// more of either file had arrived.
+pub proof fn more_input_changes_nothing(now: Pairer, later: Pairer) {
+  require now.look_ahead == later.look_ahead and now.misses == later.misses
+  require now.windows.first.grows_into(later.windows.first)
+  require now.windows.second.grows_into(later.windows.second)
+
+  claim now.choose() is :wait_for(_) or later.choose() == now.choose()
 }
