@@ -54,6 +54,15 @@ fn sizes_of(tails: Both<Tail>) -> Both<Size> {
 }
 
 pub fn Output.add_pair(edit self, pair: Pair) {
+  // **Matching halves.** The two records go to the ends of one shard's halves, and nowhere else.
+  spec turn = old @pair_count % old @shards.size
+
+  claim @pair_count == old @pair_count + 1 and @shards.size == old @shards.size
+  claim @shards[turn].first.waiting == (old @shards)[turn].first.waiting + pair.first.text
+  claim @shards[turn].second.waiting == (old @shards)[turn].second.waiting + pair.second.text
+  claim every i in 0..@shards.size { i == turn or @shards[i] == (old @shards)[i] }
+  claim @unpaired == old @unpaired
+
   edit shard = @shards[@pair_count % @shards.size]
   shard.first.waiting.extend(pair.first.text)
   shard.second.waiting.extend(pair.second.text)
@@ -62,9 +71,39 @@ pub fn Output.add_pair(edit self, pair: Pair) {
 }
 
 pub fn Output.add_unpaired(edit self, side: Side, record: Record) {
+  claim @unpaired.at(side).waiting == (old @unpaired).at(side).waiting + record.text
+  claim @unpaired.at(side.other()) == (old @unpaired).at(side.other())
+  claim @shards == old @shards and @pair_count == old @pair_count
+
   @unpaired.at(side).waiting.extend(record.text)
   @unpaired_counts.at(side) += 1
   @waiting_size += record.text.size
+}
+
+// How many of a run's first pairs go to this shard, given the turns that `add_pair` claims to take.
+spec fn dealt_to(shard: Int, pair_count: Int, shard_count: Int) -> Int {
+  if pair_count <= 0 or shard_count <= 0 { return 0 }
+  last = pair_count - 1
+  dealt_to(shard, last, shard_count) + if last % shard_count == shard { 1 } else { 0 }
+}
+
+// **Balance.** No shard ever has more than one pair more than another.
+pub proof fn shards_are_balanced(a: Size, b: Size, pair_count: Size, shard_count: Size) {
+  require a < shard_count and b < shard_count
+
+  claim dealt_to(a, pair_count, shard_count) <= dealt_to(b, pair_count, shard_count) + 1
+
+  exact_share(a, pair_count, shard_count)
+  exact_share(b, pair_count, shard_count)
+}
+
+proof fn exact_share(shard: Size, pair_count: Size, shard_count: Size) {
+  require shard < shard_count
+
+  claim dealt_to(shard, pair_count, shard_count)
+    == pair_count / shard_count + if shard < pair_count % shard_count { 1 } else { 0 }
+
+  if pair_count > 0 { exact_share(shard, pair_count - 1, shard_count) }
 }
 
 // ## Files

@@ -98,6 +98,13 @@ fn leave(sender: Sender) { uploads.change(state => state.leave(sender)) }
 
 // Returns the last reply, once the run is published with the file that this client has.
 fn receive_file(edit connection: Connection, name: Name, side: Side) -> Text {
+  // **Checked chunks.** Only bytes that have the checksum that the client gave are ever parsed.
+  claim before Parser.feed(_, bytes) {
+    last protocol.parse_file_command returned command
+      and command is some(:chunk(_, _, declared))
+      and crc.crc32(0, bytes) == declared
+  }
+
   if runs.find(name) is none { fail Refusal.unknown }
   seat = Seat { sender: uploads.change(state => state.join(name, side)) }
   start = wait_for_start(edit connection, seat.sender)

@@ -33,6 +33,8 @@ fn next_assignment() -> Assignment? {
 }
 
 fn work(worker: Worker, config: Config) {
+  claim before runs.mark_published(_) { shards.publish returned _ }
+
   if runs.find(worker.run)?.is_published == true { return }
   run = runs.begin_attempt(worker.run)
   if run.is_published { return }
@@ -123,6 +125,10 @@ fn Job.receive(edit self, side: Side, delivery: Delivery) {
 
 // The files are synced first, so saved progress never counts a record that could still be lost.
 fn Job.save(edit self) {
+  claim before runs.save_progress(_, progress) {
+    last Output.write returned tally and progress.tally == tally
+  }
+
   @progress.misses = @pairer.misses
   as_cleanup(() => {  // A shutdown gives this a few seconds to finish.
     @progress.tally = @output.write(@folders)
