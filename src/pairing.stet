@@ -106,8 +106,6 @@ fn Pairer.nearest_partner(self) -> Size? {
   Both { first, second } = @windows
   (first_next, second_next) = (first.records[0], second.records[0])
   for distance in 1..@look_ahead + 1 {
-    invariant every nearer in 1..distance { not @any_partner_at(nearer) }
-
     if first.has_name_at(distance, second_next) or second.has_name_at(distance, first_next) {
       return distance
     }

@@ -94,7 +94,7 @@ pub proof fn shards_are_balanced(a: Size, b: Size, pair_count: Size, shard_count
   claim dealt_to(a, pair_count, shard_count) <= dealt_to(b, pair_count, shard_count) + 1
 
   exact_share(a, pair_count, shard_count)
-  exact_share(b, pair_count, shard_count)
+  exact_share(b, pair_count, shard_count)  // So each has the same quotient, and at most one more.
 }
 
 proof fn exact_share(shard: Size, pair_count: Size, shard_count: Size) {
