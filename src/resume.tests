@@ -1,4 +1,5 @@
 // Interrupts uploads in every way, and checks that resuming them gives the same shards.
+import tasks
 import server/scenarios { close, kill, power_loss, send_sigterm, set_disk_fault, start, wait }
 import ./client {
   ask, chunk, end, exchange, expect_published, published, reads, resumes_at, upload,
@@ -175,5 +176,44 @@ test "STATUS gives both resume offsets, and the counts once the run is published
     expect ask("after", "STATUS oak") == "OK unfinished 11 13"
     expect upload("rest", "oak", files) == ["OK", "OK"]
     expect ask("last", "STATUS oak") == "OK published 44 65 3 1 2"
+  })
+}
+
+test "senders that come back while the run is being saved carry on where they were" {
+  with_run(rarely, () => {
+    files = [reads("abcde", 1), reads("abcde", 2)]
+    send_start(1, files[0], 44)
+    send_start(2, files[1], 26)
+    set_disk_fault(:slow(1s))
+    for connection in ["1", "2"] { close(connection) }
+    wait(500ms)
+    expect ask("back", "SEND oak 1") == resumes_at(files[0], 44)
+
+    set_disk_fault(:ok)
+    expect upload("rest", "oak", files) == ["OK", "OK"]
+    expect_published("oak", ["ace", "bd"], unpaired: ["", ""])
+  })
+}
+
+test "two clients that upload the same run at once don't repeat a record" {
+  with_run(24, () => {
+    files = [reads("abxcd", 1), reads("apbcd", 2)]
+    replies = simulate(only: [], () => tasks.map_index(2, i => upload("{i}", "oak", files)))
+    for side in 0..2 {
+      outcomes = [replies[0][side], replies[1][side]].sorted()
+      expect outcomes == ["ERR replaced", "OK"] or outcomes == ["OK", "OK"]
+    }
+
+    expect_published("oak", ["ac", "bd"], unpaired: ["x", "p"])
+  })
+}
+
+test "a run whose saved records have been removed isn't resumed" {
+  with_run(1, () => {
+    send_start(1, reads("a", 1), 11)
+    send_start(2, reads("a", 2), 13)
+    interrupt(:disconnect)
+    scenarios.remove_file("out/shards/.oak/shard-001_R2.fastq")
+    expect ask("back", "SEND oak 1") == "ERR down"
   })
 }

@@ -1,0 +1,42 @@
+// These tests break each rule in `State.rules` on purpose, which the server never does.
+
+// Returns whether the rules allow this edit of a run whose files have one pair and have ended.
+fn is_allowed(is_published: Bool, make_edit: fn(edit Run)) -> Bool {
+  end = Position { offset: 9, record_count: 1 }
+  var run = Run {
+    settings: Settings { shard_count: 1, look_ahead: 1 },
+    progress: Progress {
+      placed: Both { first: end, second: end },
+      ends: Both { first: end, second: end },
+      tally: Tally { ..Tally(1), pair_count: 1 },
+    },
+    is_published,
+  }
+
+  var before = State {}, tx = saved_state.fake_tx("", Moment.epoch())
+  before.runs.insert("oak", run)
+  var after = copy before
+  make_edit(edit run)
+  after.runs.put("oak", run)
+  saved_state.run_rules(before, after, edit tx)
+  tx.broken_rule is none
+}
+
+test "a run's settings can't change" {
+  expect not is_allowed(false, run => { run.settings.look_ahead = 2 })
+}
+
+test "progress that loses or repeats a record isn't saved" {
+  expect not is_allowed(false, run => { run.progress.placed.second.record_count = 2 })
+  expect not is_allowed(false, run => { run.progress.tally.unpaired_counts.first = 1 })
+}
+
+test "only a complete run is published, and then it's final" {
+  expect is_allowed(false, run => { run.is_published = true })
+  expect not is_allowed(false, run => {
+    run.progress.ends.second = none
+    run.is_published = true
+  })
+
+  expect not is_allowed(true, run => { run.is_published = false })
+}
