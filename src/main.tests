@@ -176,3 +176,30 @@ test "runs that are uploaded at the same time don't mix" {
     }
   })
 }
+
+test "a chunk has five minutes to arrive" {
+  with_server(() => {
+    expect exchange("slow", "CREATE oak 1 3\nSEND oak 1\n") == "OK\nOK 0 00000000"
+    expect ask("slow", "CHUNK 0 1000 0") == ""
+    for _ in 0..5 {
+      wait(45s)
+      expect not write_bytes("slow", "@", 5s).is_closed()
+    }
+
+    wait(30s)
+    expect write_bytes("slow", "@", 15s).is_closed()
+  })
+}
+
+test "a 33rd upload is refused until another one's senders leave" {
+  with_server(() => {
+    for i in 0..32 {
+      expect exchange("{i}", "CREATE run-{i} 1 1\nSEND run-{i} 1\n") == "OK\nOK 0 00000000"
+    }
+
+    expect exchange("early", "CREATE oak 1 1\nSEND oak 1\n") == "OK\nERR busy"
+    close("0")
+    wait(1s)
+    expect ask("later", "SEND oak 1") == "OK 0 00000000"
+  })
+}

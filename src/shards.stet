@@ -6,7 +6,7 @@ import ./fastq { Record }
 import ./pairing { Pair }
 import ./sides { Both, Side }
 
-const max_parallel_writes = 8
+pub const max_parallel_writes = 8
 
 pub type ShardCount = Int where 1 <= it <= 256
 

@@ -7,6 +7,7 @@ import server/listener { Connection }
 import ./fastq { Malformed, Parser, Position }
 import ./protocol { Refusal }
 import ./runs { Name }
+import ./shards
 import ./sides { Side }
 import ./uploads { Delivery, Rejection, Sender }
 
@@ -15,6 +16,8 @@ const max_wait_alone = 1m
 
 pub const options: listener.Options = listener.Options {
   shutdown_timeout: 8s,
+  request_read_timeout: 5m,  // A client that trickles one chunk can't hold an upload forever.
+  files_per_connection: shards.max_parallel_writes,  // These are opened by its run's worker.
   memory_per_connection: 4 * protocol.max_chunk_size,
   // A chunk of the smallest records takes many times its size once it's parsed.
   limits: tasks.Limits { cpu: :per_slice(10s), memory: 64 * protocol.max_chunk_size },
