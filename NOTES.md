@@ -5,6 +5,7 @@
 - **How far is "a limited distance"?** Each run chooses, from 1 to 10,000 records.
 - **Is a malformed record "unpaired"?** Taken as no: it has no name to trust, so its chunk is refused and the sender is told where it is.
 - **Who may upload?** The spec has no sign-in, so anyone who can reach the port may.
+- **When is a run forgotten?** Never, since the spec doesn't say. A name can't be used again, and an abandoned run keeps its hidden folder, `shards/.NAME`. Removing that frees the disk, and the run then can't be resumed.
 
 ## Rules that must always hold
 1. Both halves of a shard hold the same read names in the same order.
@@ -19,3 +20,10 @@
 - If two reads come in different orders in the two files, the pairing that skips fewer records wins, and the other read goes unpaired in both. In a tie, the first file's record is skipped.
 - A name that repeats is paired once for each time that both files have it in step.
 - After a gap that's longer than the look-ahead, the files get back in step, but some reads that have partners go unpaired meanwhile: up to about four times the length of the gap.
+- Records are published byte for byte, including CR LF. Blank lines between records are dropped, and a last record with no line break gets one.
+- A chunk with a malformed record is refused whole. A resume offset is never inside a record.
+- Once a file's END has been taken, the file can't grow or shrink, unless the upload is interrupted before the next save.
+- SEND on a published run gives the file's size, and END then confirms it. The published folder may be moved or removed once END has got `OK`.
+- A folder that's already there under a run's name is never replaced. The senders get `ERR down`, and the log says why.
+- A connection is closed after a minute of silence, unless it's waiting for a reply, and a request has five minutes to arrive.
+- The server has room for a million runs. After that, CREATE gets `ERR down`.
