@@ -1,39 +1,47 @@
 // Compares the whole server with a plain model, on generated files and interruptions.
-import server/scenarios { close, kill, power_loss, start, wait }
-import ./client { ask, chunk, exchange, expect_published, reads, resumes_at, upload }
+import server/scenarios { close, kill, power_loss, send_sigterm, start, wait }
+import ./client { ask, chunk, end, exchange, published, resumes_at, upload }
 import ./main
 
 with scenarios
 
-// What a run should publish. Each letter is a record's name.
-data Expected { shards: List<Text>, unpaired: List<Text> }
+// ## The model
+
+data Read { name: Text, text: Text }
+
+// What a run should publish from one of its files.
+data Expected { shards: List<Text>, unpaired: List<Text> = [] }
 
 // This follows README.md's description of pairing, with both files in hand.
-fn model(first: Str, second: Str, shard_count: Int, look_ahead: Int) -> Expected {
+fn model(first: [Read], second: [Read], shard_count: Int, look_ahead: Int) -> List<Expected> {
   var files = [first, second], pair_count = 0, misses = 0
-  var expected = Expected { shards: List.filled(shard_count, ""), unpaired: ["", ""] }
-  while files[0] != "" or files[1] != "" {
-    if files[0] != "" and files[1].starts_with(files[0][..1]) {
-      expected.shards[pair_count % shard_count].add(files[0][..1])
-      files = [files[0][1..], files[1][1..]]
-      (pair_count, misses) = (pair_count + 1, 0)
-    } else {
-      skipped = file_to_skip(files[0], files[1], look_ahead, misses)
-      expected.unpaired[skipped].add(files[skipped][..1])
+  var expected = List.filled(2, Expected { shards: List.filled(shard_count, "") })
+  while files.any(file => not file.is_empty()) {
+    if file_to_skip(files[0], files[1], look_ahead, misses) is some(skipped) {
+      expected[skipped].unpaired.push(files[skipped][0].text)
       files[skipped] = files[skipped][1..]
       misses += 1
+    } else {
+      for i in 0..2 {
+        expected[i].shards[pair_count % shard_count].add(files[i][0].text)
+        files[i] = files[i][1..]
+      }
+
+      (pair_count, misses) = (pair_count + 1, 0)
     }
   }
 
   expected
 }
 
-fn file_to_skip(first: Str, second: Str, look_ahead: Int, misses: Int) -> Int {
-  if second == "" { return 0 }
-  if first == "" { return 1 }
+// Returns none if the next two reads are a pair.
+fn file_to_skip(first: [Read], second: [Read], look_ahead: Int, misses: Int) -> Int? {
+  if second.is_empty() { return 0 }
+  if first.is_empty() { return 1 }
+  if first[0].name == second[0].name { return none }
   match (
-    first.first_bytes(look_ahead + 1).find(second[0]),
-    second.first_bytes(look_ahead + 1).find(first[0]),
+    first.first_items(look_ahead + 1).find_where(it => it.name == second[0].name),
+    second.first_items(look_ahead + 1).find_where(it => it.name == first[0].name),
   ) {
     (some(in_first), some(in_second)) => if in_first <= in_second { 0 } else { 1 }
     (some(_), none) => 0
@@ -42,63 +50,198 @@ fn file_to_skip(first: Str, second: Str, look_ahead: Int, misses: Int) -> Int {
   }
 }
 
-// A fragment whose read is in both files or in just one. Names repeat, and so get out of order.
-data Fragment { name: Letter, kept_in: KeptIn }
-type Letter = a | b | c | d | e | f | g | h
+// ## Generated files
+
+// Some fragments in a row, whose reads are in both files or in just one. Each stretch numbers its
+// names from 0, so names repeat and get out of order, and one may be the start of another.
+data Stretch { tile: Tile, size: StretchSize, kept_in: KeptIn, layouts: [Layout; 2] }
+type Tile = a | b | c | d | e
+type StretchSize = Int where 1 <= it <= 25
 type KeptIn = both | first | second
-type Fragments = List<Fragment> where it.size <= 40
+type Stretches = List<Stretch> where it.size <= 40
+
+data Layout { suffix: Suffix, length: Length, line_break: LineBreak, before: BlankLines }
+type Suffix = bare | slash | space | tab
+type Length = Int where 0 <= it <= 12
+
+table LineBreak | text: Str {
+  lf            | "\n"
+  cr_lf         | "\r\n"
+}
+
+table BlankLines | text: Str {
+  zero           | ""
+  lf             | "\n"
+  mixed          | "\r\n\n\r\n"
+}
+
+// A file ends with its last record's line break, without all or half of that, or with blank lines.
+type Ending = whole | no_line_break | no_line_feed | blank_lines | half_a_blank_line
+
+data File {
+  text: Text = "",
+  reads: List<Read> = [],
+  spans: List<(Int, Int)> = [],  // Where each record starts and ends.
+}
+
+fn make_file(stretches: [Stretch], number: Int, ending: Ending) -> File {
+  var file = File {}
+  for stretch in stretches {
+    if stretch.kept_in == [KeptIn.second, :first][number - 1] { continue }
+    for i in 0..stretch.size {
+      file.add("M7:{stretch.tile}:{i}", number, stretch.layouts[number - 1])
+    }
+  }
+
+  match ending {
+    :whole => {}
+    :no_line_break => file.cut_line_break(if file.text.ends_with("\r\n") { 2 } else { 1 })
+    :no_line_feed => file.cut_line_break(1)
+    :blank_lines => file.text.add("\n\r\n")
+    :half_a_blank_line => file.text.add("\r")
+  }
+
+  file
+}
+
+// A note in the header tells two reads with the same name apart.
+fn File.add(edit self, name: Str, number: Int, layout: Layout) {
+  header = match layout.suffix {
+    :bare => "@{name}"
+    :slash => "@{name}/{number}"
+    :space => "@{name} {number}:{@reads.size}"
+    :tab => "@{name}/{number}\t{@reads.size}"
+  }
+
+  lines: List<Text> = [header, "A".repeat(layout.length), "+", "@".repeat(layout.length), ""]
+  text = lines.join(layout.line_break.text)
+  @text.add(layout.before.text)
+  @spans.push((@text.size, @text.size + text.size))
+  @text.add(text)
+  @reads.push(Read { name, text })
+}
+
+// The server should then give the last record a line feed.
+fn File.cut_line_break(edit self, size: Int) {
+  (from, to) = @spans.pop() else return
+  @text.truncate(to - size)
+  @spans.push((from, to - size))
+  @reads[@reads.size - 1].text = "{@text[from..]}\n"
+}
+
+// ## Generated interruptions
+
+// How much more of each file is sent, before the upload is cut off.
+data Attempt { amounts: [Amount; 2], cut: Cut }
+type Amount = bytes(u8) | share(u8) | all_but(Small) | all | all_and_end
+type Cut = first_leaves | second_leaves | both_leave | shutdown | crash | blackout
+type Attempts = List<Attempt> where it.size <= 4
 type Small = Int where 1 <= it <= 3
 
-// How many more bytes of each file are sent, before the upload is cut off.
-data Attempt { sizes: [u8; 2], cut: Cut }
-type Cut = first_leaves | second_leaves | both_leave | crash | blackout
-type Attempts = List<Attempt> where it.size <= 4
-
-// The chunk gets no reply if its file is ahead.
-fn send_some(connection: Str, number: Int, file: Str, size: Int) {
+// The chunk gets no reply if its file is ahead, and nor does END until both files have ended.
+fn send_some(connection: Str, number: Int, file: File, amount: Amount) {
   greeting = ask(connection, "SEND oak {number}")
   offset = greeting.words().get(1)?.to_int() else panic("no offset in {greeting}")
-  expect greeting == resumes_at(file, offset)
-  to = min(offset + size, file.size)
-  if to > offset {
-    expect ["OK {to}", ""].has(exchange(connection, chunk(file, offset, to)))
+  expect greeting == resumes_at(file.text, offset)
+  expect not file.spans.any(((from, to)) => from < offset < to)
+
+  left = file.text.size - offset
+  reached = offset + match amount {
+    :bytes(size) => min(Int(size), left)
+    :share(share) => left * share / 256
+    :all_but(size) => max(left - size, 0)
+    :all | :all_and_end => left
+  }
+
+  if reached > offset {
+    reply = exchange(connection, chunk(file.text, offset, reached))
+    if reply == "" { return }
+    expect reply == "OK {reached}"
+  }
+
+  if amount is :all_and_end {
+    reply = ask(connection, end(file.text))
+    expect reply == if published("oak", "unpaired", 1) is none { "" } else { "OK" }
   }
 }
 
-test "however an upload is interrupted, the server publishes what the model does" (
-  fragments: Fragments,
-  shard_count: Small,
-  look_ahead: Small,
-  attempts: Attempts,
-) {
-  names = [KeptIn.first, :second].map(side => {
-    fragments
-      .filter(it => it.kept_in is :both or it.kept_in == side)
-      .map(it => it.name.name)
-      .join("")
-  })
+fn interrupt(connections: [Text], cut: Cut) {
+  match cut {
+    :first_leaves => close(connections[0])
+    :second_leaves => close(connections[1])
+    :both_leave => for connection in connections { close(connection) }
+    :shutdown => send_sigterm()
+    :crash => kill()
+    :blackout => power_loss()
+  }
 
-  files = [reads(names[0], 1), reads(names[1], 2)]
-  settings = ["--listen", "127.0.0.1:8090", "--data", "out", "--save-every", "30"]
+  if cut is :shutdown | :crash | :blackout { start([]) }
+  wait(1s)
+}
+
+data Setup { shard_count: Small, look_ahead: LookAhead, saves: Saves }
+type LookAhead = Int where 1 <= it <= 30
+
+table Saves | interval: Int {
+  always    | 1
+  often     | 300
+  rarely    | 1 << 20
+}
+
+fn compare(files: [File], setup: Setup, attempts: [Attempt]) {
+  interval = "{setup.saves.interval}"
+  settings = ["--listen", "127.0.0.1:8090", "--data", "out", "--save-every", interval[..]]
   scenarios.run(main.main, settings: settings, () => {
-    expect ask("setup", "CREATE oak {shard_count} {look_ahead}") == "OK"
+    expect ask("setup", "CREATE oak {setup.shard_count} {setup.look_ahead}") == "OK"
     for index, attempt in attempts {
       connections = ["{index}-1", "{index}-2"]
-      for i in 0..2 { send_some(connections[i], i + 1, files[i], attempt.sizes[i]) }
-      match attempt.cut {
-        :first_leaves => close(connections[0])
-        :second_leaves => close(connections[1])
-        :both_leave => for connection in connections { close(connection) }
-        :crash => kill()
-        :blackout => power_loss()
+      for i in 0..2 {
+        send_some(connections[i], i + 1, files[i], attempt.amounts[i])
       }
 
-      if attempt.cut is :crash | :blackout { start([]) }
-      wait(1s)
+      interrupt(connections, attempt.cut)
     }
 
-    expect upload("last", "oak", files, chunk_size: 50) == ["OK", "OK"]
-    expected = model(names[0], names[1], shard_count, look_ahead)
-    expect_published("oak", expected.shards.map(it => it[..]), expected.unpaired.map(it => it[..]))
+    expect upload("last", "oak", files.map(file => file.text), chunk_size: 50) == ["OK", "OK"]
+    expected = model(files[0].reads, files[1].reads, setup.shard_count, setup.look_ahead)
+    for i, half in expected {
+      expect published("oak", "unpaired", i + 1) == half.unpaired.join("")
+      for shard, text in half.shards {
+        expect published("oak", "shard-00{shard + 1}", i + 1) == text
+      }
+    }
+
+    unpaired = expected.map(half => half.unpaired.size)
+    sizes = "{files[0].text.size} {files[1].text.size}"
+    counts = "{files[0].reads.size - unpaired[0]} {unpaired[0]} {unpaired[1]}"
+    expect ask("status", "STATUS oak") == "OK published {sizes} {counts}"
   })
+}
+
+test "however an upload is interrupted, the server publishes what the model does" (
+  stretches: Stretches,
+  endings: [Ending; 2],
+  setup: Setup,
+  attempts: Attempts,
+) {
+  compare(
+    [make_file(stretches, 1, endings[0]), make_file(stretches, 2, endings[1])],
+    setup,
+    attempts,
+  )
+}
+
+test "an upload may be cut off in any way at the very end of a file, however that ends" {
+  layout = Layout { suffix: :slash, length: 2, line_break: :cr_lf, before: :mixed }
+  stretches = [
+    Stretch { tile: :a, size: 2, kept_in: :both, layouts: [layout; 2] },
+    Stretch { tile: :b, size: 2, kept_in: :second, layouts: [layout; 2] },
+  ]
+  ending = each(Ending.all)
+  amount = each(Amount.all_but(1), Amount.all, Amount.all_and_end)
+  compare(
+    [make_file(stretches, 1, ending), make_file(stretches, 2, ending)],
+    Setup { shard_count: 2, look_ahead: 1, saves: :always },
+    [Attempt { amounts: [amount, :all_but(1)], cut: each(Cut.all) }],
+  )
 }
