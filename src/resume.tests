@@ -217,3 +217,19 @@ test "a run whose saved records have been removed isn't resumed" {
     expect ask("back", "SEND oak 1") == "ERR down"
   })
 }
+
+test "a run isn't published if a file that gets no more records has been cut or added to" {
+  with_run(1, () => {
+    files = [reads("ab", 1), reads("ab", 2)]
+    send_start(1, files[0], 11)
+    send_start(2, files[1], 13)
+    path = "out/shards/.oak/shard-001_R2.fastq"
+    scenarios.write_file(path, reads(each("", "ax"), 2))
+    expect upload("damaged", "oak", files) == ["ERR down", "ERR down"]
+    expect published("oak", "shard-001", 1) is none
+
+    scenarios.write_file(path, reads("a", 2))
+    expect upload("restored", "oak", files) == ["OK", "OK"]
+    expect_published("oak", ["a", "b"], unpaired: ["", ""])
+  })
+}

@@ -114,8 +114,8 @@ pub fn Folders.new(parent: Path, run: Str) -> Folders {
   Folders { parent, hidden: "{parent}/.{run}", published: "{parent}/{run}" }
 }
 
-// Someone else has shortened or removed a file that the run had saved.
-pub data Shortened { file: Text }
+// A file hasn't the size that the run saved, so someone else has changed or removed it.
+pub data WrongSize { file: Text }
 
 // Creates the files, or cuts them back to the sizes that this output starts from.
 pub fn Output.prepare_files(self, folders: Folders) {
@@ -124,7 +124,7 @@ pub fn Output.prepare_files(self, folders: Folders) {
   io.make_folders(folders.hidden)
   @each_file((name, tail) => {
     file = io.open_to_write("{folders.hidden}/{name}", durable: false)
-    if file.size() < tail.written { fail Shortened { file: name } }
+    if file.size() < tail.written { fail WrongSize { file: name } }
     file.resize(tail.written)
     file.sync()
   })
@@ -136,7 +136,7 @@ pub fn Output.prepare_files(self, folders: Folders) {
 pub fn Output.write(edit self, folders: Folders) -> Tally {
   @each_file((name, tail) => if not tail.waiting.is_empty() {
     file = io.open_to_write("{folders.hidden}/{name}", create: false)
-    if file.size() < tail.written { fail Shortened { file: name } }
+    if file.size() < tail.written { fail WrongSize { file: name } }
     file.write_at_yielding(tail.written, tail.waiting)
     file.sync()
   })
@@ -152,7 +152,7 @@ pub fn Output.write(edit self, folders: Folders) -> Tally {
   tally
 }
 
-fn Output.each_file(self, visit: concurrent fn(Str, Tail) fails io.Error | Shortened) {
+fn Output.each_file(self, visit: concurrent fn(Str, Tail) fails io.Error | WrongSize) {
   tasks.each_index(@shards.size + 1, max_tasks: max_parallel_writes, i => {
     for side in Side.all {
       if i < @shards.size {
@@ -164,11 +164,22 @@ fn Output.each_file(self, visit: concurrent fn(Str, Tail) fails io.Error | Short
   })
 }
 
-// It's safe to call this again after a failure or a crash. It never replaces a published folder.
-pub fn publish(folders: Folders) {
-  if io.exists(folders.hidden) or not io.exists(folders.published) {
+// It's safe to call this again after a failure or a crash. It never replaces a published folder,
+// and only takes one for this run's if its files have the tally's sizes.
+pub fn publish(folders: Folders, tally: Tally) {
+  claim before io.rename_new(from, _) { check_sizes(from, tally) returned _ }
+
+  if io.exists(folders.hidden) {
+    check_sizes(folders.hidden, tally)
     io.rename_new(folders.hidden, folders.published)
   } else {
+    check_sizes(folders.published, tally)
     io.sync_parent(folders.published)
   }
+}
+
+fn check_sizes(folder: Path, tally: Tally) {
+  Output(tally).each_file((name, tail) => {
+    if io.stat("{folder}/{name}")?.size != tail.written { fail WrongSize { file: name } }
+  })
 }

@@ -43,7 +43,7 @@ test "pairs go to the shards in turn, and the published files survive a power fa
   expect tally.pair_count == 5 and tally.unpaired_counts == Both { first: 0, second: 1 }
   expect not io.exists("out/oak")
 
-  publish(oak())
+  publish(oak(), tally)
   Disk.restart(each(0..5))
   expect io.list_names("out") == ["oak"] and io.list_names("out/oak").size == 6
   for side in Side.all {
@@ -56,14 +56,14 @@ test "pairs go to the shards in turn, and the published files survive a power fa
 test "starting again from a tally drops what was written after it" {
   var output = started(Tally(2))
   add_pairs(edit output, ["a"])
-  tally = output.write(oak())
+  var tally = output.write(oak())
   add_pairs(edit output, ["lost-1", "lost-2"])
   _ = output.write(oak())
 
   output = started(tally)
   add_pairs(edit output, ["b"])
-  _ = output.write(oak())
-  publish(oak())
+  tally = output.write(oak())
+  publish(oak(), tally)
   expect holds("shard-001", :first, ["a"]) and holds("shard-002", :first, ["b"])
 }
 
@@ -74,16 +74,30 @@ test "a file that has lost saved records isn't added to" {
   io.save("out/.oak/shard-001_R2.fastq", "@a")
 
   add_pairs(edit output, ["b"])
-  expect output.write(oak()) fails Shortened { .. }
-  expect started(tally) fails Shortened { .. }
+  expect output.write(oak()) fails WrongSize { .. }
+  expect started(tally) fails WrongSize { .. }
 }
 
 test "publishing can be repeated, but it needs the files and replaces nothing" {
-  expect publish(oak()) fails io.Error { reason: :missing, .. }
-  _ = started(Tally(1))
-  publish(oak())
-  publish(oak())
+  tally = Tally(1)
+  expect publish(oak(), tally) fails WrongSize { .. }
+  _ = started(tally)
+  publish(oak(), tally)
+  publish(oak(), tally)
 
+  _ = started(tally)
+  expect publish(oak(), tally) fails io.Error { reason: :exists, .. }
+}
+
+test "someone else's folder isn't taken for the run, once the hidden one has been removed" {
+  io.make_folders("out/oak")
+  io.save("out/oak/notes.txt", "not a shard")
+  expect publish(oak(), Tally(1)) fails WrongSize { .. }
+}
+
+test "a run that has lost a file isn't published, even if that file was empty" {
   _ = started(Tally(1))
-  expect publish(oak()) fails io.Error { reason: :exists, .. }
+  io.remove("out/.oak/{each("shard-001", "unpaired")}_R{each(1, 2)}.fastq")
+  expect publish(oak(), Tally(1)) fails WrongSize { .. }
+  expect not io.exists("out/oak")
 }

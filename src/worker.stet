@@ -40,12 +40,14 @@ fn work(worker: Worker, config: Config) {
   if run.is_published { return }
 
   folders = Folders(config.shards_folder, worker.run)
-  if not run.progress.is_complete() {
+  var progress = run.progress
+  if not progress.is_complete() {
     var job = Job(worker, run, folders)
     if not job.pair_to_end(config.save_every) { return }
+    progress = job.progress
   }
 
-  shards.publish(folders)
+  shards.publish(folders, progress.tally)
   runs.mark_published(worker.run)
   Log.line("published run {worker.run}")
 }
