@@ -1,5 +1,8 @@
 // Parses a file of four-line records, which may arrive in pieces of any size.
+part proofs/fastq
+
 import crc
+import ./format { Read }
 
 pub const max_record_size = 8 << 10
 
@@ -18,7 +21,7 @@ pub type Record {
 pub fn Record.name(self) -> [u8] { @text[1..@name_end] }
 
 // A stretch of a file. It ends after its last record, or after blank lines that follow it.
-pub data Batch { records: List<Record>, end: Position }
+pub data Batch { start: Position, records: List<Record>, end: Position }
 
 pub type Flaw =
   | header     // The first line isn't "@" and a name.
@@ -31,43 +34,95 @@ pub data Malformed { offset: Size, flaw: Flaw }
 
 pub type Parser { parsed: Position, unparsed: List<u8> = [] }
 
-pub fn Parser.new(start: Position) -> Parser { Parser { parsed: start } }
+pub fn Parser.new(start: Position) -> Parser {
+  claim result.offset() == start.offset
+  claim every file: List<u8> {
+    if start.is_in(file) { result.is_reading(file) }
+  }
+
+  Parser { parsed: start }
+}
 
 // The offset in the file of the next byte that the parser expects.
 pub fn Parser.offset(self) -> Int { @parsed.offset + @unparsed.size }
 
 // Returns the records that this chunk completes. Discard the parser if it fails.
 pub fn Parser.feed(edit self, chunk: [u8]) -> Batch fails Malformed {
-  input = concat([@unparsed, chunk])
-  var records = List<Record>(), rest = input[..]
-  while @next_item(rest) is some(item) {
-    text = rest[..item.size]
-    rest = rest[item.size..]
-    @parsed = @parsed.after(text)
-    if item.name_end is some(name_end) {
-      @parsed.record_count += 1
-      records.push(Record { text, name_end, end: @parsed })
+  // **The records are the bytes that were sent,** wherever the chunks are cut.
+  claim every file: List<u8> {
+    if succeeds and (old self).is_reading(file) and appears_at(file, chunk, (old self).offset()) {
+      result.is_in(file) and @is_reading(file)
     }
   }
 
+  // Each batch starts where the last one ended.
+  claim if succeeds { result.start == old @parsed and result.end == @parsed }
+  claim if succeeds { @offset() == (old self).offset() + chunk.size }
+
+  input = concat([@unparsed, chunk])
+  var batch = Batch(@parsed), rest = input[..]
+  while @next_item(rest) is some(item) {
+    invariant batch.start == old @parsed and batch.end == @parsed
+    invariant rest.size <= input.size and rest == input[input.size - rest.size..]
+    invariant @parsed.offset + rest.size == batch.start.offset + input.size
+    invariant every file: List<u8> {
+      if batch.start.is_in(file) and appears_at(file, input, batch.start.offset) {
+        batch.is_in(file) and appears_at(file, rest, @parsed.offset)
+      }
+    }
+
+    batch.add(item, rest, item.size)
+    rest = rest[item.size..]
+    @parsed = batch.end
+  }
+
   @unparsed = copy rest
-  Batch { records, end: @parsed }
+  batch
 }
 
 // Ends the file. Returns its last record if that lacks a line break, and gives it one.
 pub fn Parser.finish(self) -> Batch fails Malformed {
-  if @unparsed.is_empty() { return Batch { records: [], end: @parsed } }
+  // **Nothing is left over.** So the end has the size and the checksum of all that was sent.
+  claim if succeeds { result.start == @parsed and result.end.offset == @offset() }
+  claim every file: List<u8> {
+    if succeeds and @is_reading(file) and @offset() == file.size { result.is_in(file) }
+  }
+
+  var batch = Batch(@parsed)
+  if @unparsed.is_empty() { return batch }
 
   text = concat([@unparsed, "\n"])
   item = (@next_item(text) catch _ { none }) else fail @malformed(:cut_off)
-  var end = @parsed.after(@unparsed)
-  name_end = item.name_end else return Batch { records: [], end }
-  end.record_count += 1
-  Batch { records: [Record { text, name_end, end }], end }
+  if item.size != text.size { panic("`feed` leaves no whole record unparsed") }
+  batch.add(item, text, @unparsed.size)
+  batch
 }
 
-fn Position.after(self, bytes: [u8]) -> Position {
-  Position { ..self, offset: @offset + bytes.size, checksum: crc.crc32(@checksum, bytes) }
+pub fn Batch.new(start: Position) -> Batch { Batch { start, records: [], end: start } }
+
+// Adds the item that `input` starts with. Of its bytes, `sent_size` came from the file.
+fn Batch.add(edit self, item: Item, input: [u8], sent_size: Size) {
+  spec at = old @end.offset
+
+  claim @start == old @start and @end.offset == at + sent_size
+  claim every file: List<u8> {
+    if (old self).is_in(file)
+        and item.starts(input)
+        and is_piece(input, file, at)
+        and sent_size == min(item.size, file.size - at) {
+      @is_in(file)
+    }
+  } by {
+    same_item(item, input, file, at)
+    checksum_continues(file, at, input[..sent_size])
+  }
+
+  @end.offset += sent_size
+  @end.checksum = crc.crc32(@end.checksum, input[..sent_size])
+  if item.name_end is some(name_end) {
+    @end.record_count += 1
+    @records.push(Record { text: input[..item.size], name_end, end: @end })
+  }
 }
 
 // A record, or else a blank line, which has no name.
@@ -75,6 +130,8 @@ data Item { size: Size, name_end: Size? }
 
 // Returns what `input` starts with, or none if that isn't complete yet.
 fn Parser.next_item(self, input: [u8]) -> Item? fails Malformed {
+  claim if succeeds and result is some(item) { item.starts(input) }
+
   var lines = Lines { input: input.first_items(max_record_size) }
   header = lines.next() else return @incomplete(input)
   if header.is_empty() { return Item { size: lines.used, name_end: none } }
@@ -97,6 +154,10 @@ fn Parser.malformed(self, flaw: Flaw) -> Malformed { Malformed { offset: @parsed
 
 // A name runs from the "@" to the first blank, without the "/1" or "/2" that older machines add.
 fn find_name_end(header: [u8]) -> Size? {
+  claim if result is some(end) {
+    1 < end <= header.size and header[1..end] == format.name_in(header)
+  }
+
   word = header[..header.find_in(blanks) else header.size]
   marked_name = word.strip_suffix("/1") else word.strip_suffix("/2") else word
   if marked_name.size > 1 and marked_name[0] == '@' { marked_name.size } else { none }
@@ -106,8 +167,45 @@ type Lines { input: [u8], used: Size = 0 } where used <= input.size
 
 // Returns the next whole line, without its LF or CR LF.
 fn Lines.next(edit self) -> [u8]? {
+  claim @input == old @input
+  claim if result is some(line) {
+    line == format.line(@input, old @used) and @used == format.next_line(@input, old @used)
+  }
+
   rest = @input[@used..]
   size = try rest.find('\n')
   @used += size + 1
   rest[..size].strip_suffix("\r") else rest[..size]
+}
+
+// ## Terms for the claims
+
+// Whether this describes the start of the file, and parsing from here gives the rest of its reads.
+pub spec fn Position.is_in(self, file: [u8]) -> Bool {
+  reads = format.reads_in(file)
+  @offset <= file.size
+    and @checksum == crc.crc32_of(0, file[..@offset])
+    and @record_count <= reads.size
+    and format.reads_from(file, @offset) == reads[@record_count..]
+}
+
+// Whether this is the file's read with that index, and knows where the file goes on after it.
+pub spec fn Record.is_in(self, file: [u8], index: Int) -> Bool {
+  format.reads_in(file).get(index) is some(read)
+    and @text == read.text
+    and @name() == read.name
+    and @end.record_count == index + 1
+    and @end.is_in(file)
+}
+
+// Whether this has each of the file's reads between its start and its end, once and in order.
+pub spec fn Batch.is_in(self, file: [u8]) -> Bool {
+  @end.is_in(file)
+    and @end.record_count == @start.record_count + @records.size
+    and every i, record in @records { record.is_in(file, @start.record_count + i) }
+}
+
+// Whether the parser is where it would be after reading the file up to its offset.
+pub spec fn Parser.is_reading(self, file: [u8]) -> Bool {
+  @parsed.is_in(file) and appears_at(file, @unparsed, @parsed.offset)
 }

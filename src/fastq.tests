@@ -4,7 +4,7 @@ fn parse_in_chunks(file: [u8], chunk_size: Int) -> Batch {
 
   expect parser.offset() == file.size
   last = parser.finish()
-  Batch { records: records + last.records, end: last.end }
+  Batch { start: Position {}, records: records + last.records, end: last.end }
 }
 
 fn parse(file: [u8]) -> Batch { parse_in_chunks(file, each(1, 7, 1 << 20)) }

@@ -1,7 +1,7 @@
 fn at(offset: Size) -> Position { Position { offset } }
 
 fn up_to(offset: Size, is_last: Bool = false) -> Delivery {
-  Delivery { batch: Frozen.of(Batch { records: [], end: at(offset) }), is_last }
+  Delivery { batch: Frozen.of(Batch(at(offset))), is_last }
 }
 
 fn State.start_worker(edit self, first_end: Position? = none) -> Worker {

@@ -1,0 +1,55 @@
+// Says what the reads of a whole file are, for the claims. Nothing here runs, and it shares no code
+// with the parser.
+
+pub spec data Read { name: List<u8>, text: List<u8> }
+
+pub spec fn reads_in(file: [u8]) -> [Read] { reads_from(file, 0) }
+
+// Blank lines are dropped, and any other line starts a record of four.
+pub spec fn reads_from(file: [u8], at: Int) -> [Read] {
+  decreases max(file.size - at, 0)
+
+  if not 0 <= at < file.size { return [] }
+  if line(file, at).size == 0 { return reads_from(file, next_line(file, at)) }
+  [read_at(file, at)] + reads_from(file, record_end(file, at) + 1)
+}
+
+// A read's text ends with a line feed, even if the file doesn't.
+pub spec fn read_at(file: [u8], at: Int) -> Read {
+  require 0 <= at <= file.size
+
+  Read { name: name_in(line(file, at)), text: file[at..record_end(file, at)] + ['\n'] }
+}
+
+// A name runs from the "@" to the first blank, without a final "/1" or "/2".
+pub spec fn name_in(header: [u8]) -> [u8] {
+  var end = header.find_where(byte => byte is ' ' | '\t') else header.size
+  if end >= 2 and header[end - 2] == '/' and header[end - 1] is '1' | '2' { end -= 2 }
+  header[min(1, end)..end]
+}
+
+pub spec fn record_end(file: [u8], at: Int) -> Int {
+  line_end(file, next_line(file, next_line(file, next_line(file, at))))
+}
+
+// The line that starts here, without its LF or CR LF.
+pub spec fn line(file: [u8], at: Int) -> [u8] {
+  end = line_end(file, at)
+  if not 0 <= at < end { return [] }
+  file[at..if file[end - 1] == '\r' { end - 1 } else { end }]
+}
+
+pub spec fn next_line(file: [u8], at: Int) -> Int { line_end(file, at) + 1 }
+
+// Where the next line feed is, or else where the file ends.
+pub spec fn line_end(file: [u8], at: Int) -> Int {
+  decreases max(file.size - at, 0)
+  claim min(at, file.size) <= result and 0 <= result <= file.size
+  claim result == file.size or file[result] == '\n'
+  claim if at >= 0 {
+    every i in at..result { file[i] != '\n' }
+  }
+
+  if not 0 <= at < file.size { return file.size }
+  if file[at] == '\n' { at } else { line_end(file, at + 1) }
+}
