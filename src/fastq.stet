@@ -48,10 +48,11 @@ pub fn Parser.offset(self) -> Int { @parsed.offset + @unparsed.size }
 
 // Returns the records that this chunk completes. Discard the parser if it fails.
 pub fn Parser.feed(edit self, chunk: [u8]) -> Batch fails Malformed {
-  // **The records are the bytes that were sent,** wherever the chunks are cut.
+  // **The records are the bytes that were sent,** wherever the chunks are cut. No part of a valid
+  // file is refused.
   claim every file: List<u8> {
-    if succeeds and (old self).is_reading(file) and appears_at(file, chunk, (old self).offset()) {
-      result.is_in(file) and @is_reading(file)
+    if (old self).is_reading(file) and appears_at(file, chunk, (old self).offset()) {
+      if succeeds { result.is_in(file) and @is_reading(file) } else { not format.is_valid(file) }
     }
   }
 
@@ -85,7 +86,9 @@ pub fn Parser.finish(self) -> Batch fails Malformed {
   // **Nothing is left over.** So the end has the size and the checksum of all that was sent.
   claim if succeeds { result.start == @parsed and result.end.offset == @offset() }
   claim every file: List<u8> {
-    if succeeds and @is_reading(file) and @offset() == file.size { result.is_in(file) }
+    if @is_reading(file) and @offset() == file.size {
+      if format.is_valid(file) { succeeds and result.is_in(file) } else { fails }
+    }
   }
 
   var batch = Batch(@parsed)
@@ -93,7 +96,6 @@ pub fn Parser.finish(self) -> Batch fails Malformed {
 
   text = concat([@unparsed, "\n"])
   item = (@next_item(text) catch _ { none }) else fail @malformed(:cut_off)
-  if item.size != text.size { panic("`feed` leaves no whole record unparsed") }
   batch.add(item, text, @unparsed.size)
   batch
 }
@@ -107,13 +109,12 @@ fn Batch.add(edit self, item: Item, input: [u8], sent_size: Size) {
   claim @start == old @start and @end.offset == at + sent_size
   claim every file: List<u8> {
     if (old self).is_in(file)
-        and item.starts(input)
+        and item.is_at(input, file, at)
         and is_piece(input, file, at)
         and sent_size == min(item.size, file.size - at) {
       @is_in(file)
     }
   } by {
-    same_item(item, input, file, at)
     checksum_continues(file, at, input[..sent_size])
   }
 
@@ -130,7 +131,27 @@ data Item { size: Size, name_end: Size? }
 
 // Returns what `input` starts with, or none if that isn't complete yet.
 fn Parser.next_item(self, input: [u8]) -> Item? fails Malformed {
-  claim if succeeds and result is some(item) { item.starts(input) }
+  spec at = @parsed.offset
+
+  claim every file: List<u8> {
+    if is_piece(input, file, at) {
+      if succeeds and result is some(item) {
+        item.is_at(input, file, at)
+      } else if fails or at + input.size > file.size {
+        not format.is_valid_from(file, at)
+      } else {
+        format.item_end(file, at) >= at + input.size
+      }
+    }
+  } by {
+    piece = input[..min(input.size, max_record_size)]
+    second = format.next_line(piece, 0)
+    third = format.next_line(piece, second)
+    same_line(piece, file, at, 0)
+    same_line(piece, file, at, second)
+    same_line(piece, file, at, third)
+    same_line(piece, file, at, format.next_line(piece, third))
+  }
 
   var lines = Lines { input: input.first_items(max_record_size) }
   header = lines.next() else return @incomplete(input)
@@ -170,6 +191,8 @@ fn Lines.next(edit self) -> [u8]? {
   claim @input == old @input
   claim if result is some(line) {
     line == format.line(@input, old @used) and @used == format.next_line(@input, old @used)
+  } else {
+    format.line_end(@input, old @used) == @input.size
   }
 
   rest = @input[@used..]
@@ -187,6 +210,7 @@ pub spec fn Position.is_in(self, file: [u8]) -> Bool {
     and @checksum == crc.crc32_of(0, file[..@offset])
     and @record_count <= reads.size
     and format.reads_from(file, @offset) == reads[@record_count..]
+    and format.is_valid_from(file, @offset) == format.is_valid(file)
 }
 
 // Whether this is the file's read with that index, and knows where the file goes on after it.
@@ -207,5 +231,7 @@ pub spec fn Batch.is_in(self, file: [u8]) -> Bool {
 
 // Whether the parser is where it would be after reading the file up to its offset.
 pub spec fn Parser.is_reading(self, file: [u8]) -> Bool {
-  @parsed.is_in(file) and appears_at(file, @unparsed, @parsed.offset)
+  @parsed.is_in(file)
+    and appears_at(file, @unparsed, @parsed.offset)
+    and format.item_end(file, @parsed.offset) >= @offset()
 }

@@ -10,15 +10,15 @@ pub spec fn reads_from(file: [u8], at: Int) -> [Read] {
   decreases max(file.size - at, 0)
 
   if not 0 <= at < file.size { return [] }
-  if line(file, at).size == 0 { return reads_from(file, next_line(file, at)) }
-  [read_at(file, at)] + reads_from(file, record_end(file, at) + 1)
+  later = reads_from(file, item_end(file, at) + 1)
+  if is_blank(file, at) { later } else { [read_at(file, at)] + later }
 }
 
 // A read's text ends with a line feed, even if the file doesn't.
 pub spec fn read_at(file: [u8], at: Int) -> Read {
   require 0 <= at <= file.size
 
-  Read { name: name_in(line(file, at)), text: file[at..record_end(file, at)] + ['\n'] }
+  Read { name: name_in(line(file, at)), text: file[at..item_end(file, at)] + ['\n'] }
 }
 
 // A name runs from the "@" to the first blank, without a final "/1" or "/2".
@@ -28,7 +28,32 @@ pub spec fn name_in(header: [u8]) -> [u8] {
   header[min(1, end)..end]
 }
 
-pub spec fn record_end(file: [u8], at: Int) -> Int {
+pub spec fn is_valid(file: [u8]) -> Bool { is_valid_from(file, 0) }
+
+pub spec fn is_valid_from(file: [u8], at: Int) -> Bool {
+  decreases max(file.size - at, 0)
+
+  if not 0 <= at < file.size { return true }
+  (is_blank(file, at) or is_record(file, at)) and is_valid_from(file, item_end(file, at) + 1)
+}
+
+pub spec fn is_record(file: [u8], at: Int) -> Bool {
+  bases = next_line(file, at)
+  separator = next_line(file, bases)
+  quality = next_line(file, separator)
+  line(file, at).first() == '@'
+    and name_in(line(file, at)).size > 0
+    and line(file, separator).first() == '+'
+    and quality <= file.size
+    and line(file, quality).size == line(file, bases).size
+    and next_line(file, quality) - at <= 8_192
+}
+
+pub spec fn is_blank(file: [u8], at: Int) -> Bool { line(file, at).size == 0 }
+
+// The end of the blank line that starts here, or else of the record's fourth line.
+pub spec fn item_end(file: [u8], at: Int) -> Int {
+  if is_blank(file, at) { return line_end(file, at) }
   line_end(file, next_line(file, next_line(file, next_line(file, at))))
 }
 

@@ -1,17 +1,18 @@
 // Why the parser's claims hold.
 part of fastq
 
-// Whether `input` starts with this item, and has the line feed that ends it.
-spec fn Item.starts(self, input: [u8]) -> Bool {
-  opaque
-  header = format.line(input, 0)
-  0 < @size <= input.size and match @name_end {
-    some(name_end) => header.size > 0
-      and @size == format.record_end(input, 0) + 1
-      and 1 < name_end <= @size
-      and input[1..name_end] == format.name_in(header)
-    none => header.size == 0 and @size == format.next_line(input, 0)
-  }
+// Whether this item, at the start of `input`, is the one that the file has at `at`.
+spec fn Item.is_at(self, input: [u8], file: [u8], at: Int) -> Bool {
+  0 <= at < file.size
+    and 0 < @size <= input.size
+    and at + @size == format.item_end(file, at) + 1
+    and match @name_end {
+      some(name_end) => format.is_record(file, at)
+        and 1 < name_end <= @size
+        and format.read_at(file, at).name == input[1..name_end]
+        and format.read_at(file, at).text == input[..@size]
+      none => format.is_blank(file, at)
+    }
 }
 
 // Whether `input` is the piece of the file at `at`. It may add a line feed after the file's end.
@@ -21,47 +22,27 @@ spec fn is_piece(input: [u8], file: [u8], at: Int) -> Bool {
   }
 }
 
-// A whole line of a piece is a line of the file.
+// A whole line of a piece is a line of the file, and one that's cut off goes on in the file.
 proof fn same_line(input: [u8], file: [u8], at: Int, from: Int) {
-  require is_piece(input, file, at), from >= 0, format.line_end(input, from) < input.size
+  require is_piece(input, file, at), from >= 0
 
-  claim format.line_end(file, at + from) == at + format.line_end(input, from)
-  claim format.line(file, at + from) == format.line(input, from)
+  claim if format.line_end(input, from) < input.size {
+    format.line_end(file, at + from) == at + format.line_end(input, from)
+      and format.line(file, at + from) == format.line(input, from)
+  } else {
+    from > input.size
+      or at + from > file.size
+      or format.line_end(file, at + from) >= at + input.size
+  }
 
   in_input = format.line_end(input, from)
   in_file = format.line_end(file, at + from)
-  prove input[in_input] == '\n'
-  prove in_file <= at + in_input
-  prove input[in_file - at] == '\n'
-  prove in_file == at + in_input
-}
-
-// So the item that a piece starts with is the file's next one, wherever the piece was cut.
-proof fn same_item(item: Item, input: [u8], file: [u8], at: Int) {
-  require item.starts(input), is_piece(input, file, at)
-
-  claim 0 < item.size <= input.size
-  claim if item.name_end is some(name_end) {
-    1 < name_end <= item.size
-      and format.reads_from(file, at)
-        == [Read { name: input[1..name_end], text: input[..item.size] }]
-          + format.reads_from(file, at + item.size)
-  } else {
-    format.reads_from(file, at) == format.reads_from(file, at + item.size)
+  if in_input < input.size {
+    prove input[in_input] == '\n'
+    prove in_file <= at + in_input
   }
 
-  unfold item.starts(input)
-  same_line(input, file, at, 0)
-  if item.name_end is some(name_end) {
-    bases = format.next_line(input, 0)
-    separator = format.next_line(input, bases)
-    same_line(input, file, at, bases)
-    same_line(input, file, at, separator)
-    same_line(input, file, at, format.next_line(input, separator))
-    prove format.record_end(file, at) + 1 == at + item.size
-    prove format.read_at(file, at).text == input[..item.size]
-    prove format.read_at(file, at).name == input[1..name_end]
-  }
+  prove if in_file < at + input.size { input[in_file - at] == '\n' }
 }
 
 proof fn checksum_continues(file: [u8], at: Int, more: [u8]) {
