@@ -4,7 +4,9 @@
 // taken until the records that it depends on have arrived. That's why timing, chunk sizes and
 // restarts can't change the result.
 import ./fastq { Record }
+import ./format
 import ./sides { Both, Side }
+import ./unbroken { Cursor, Input, Move }
 
 pub type LookAhead = Int where 1 <= it <= 10_000
 
@@ -55,6 +57,20 @@ pub fn Pairer.step(edit self) -> Step {
   }
 
   claim if result is :unpaired(side, _) { (old self).may_skip(side) }
+  claim @misses == match result {
+    :paired(_) => 0
+    :unpaired(_, _) => old @misses + 1
+    :needs(_) | :finished => old @misses
+  }
+
+  // **The same steps.** Whatever part of the files it has, it moves as an unbroken upload does.
+  claim every input: Input {
+    every cursor: Cursor {
+      if (old self).is_at(input, cursor) {
+        result.is_next(input, cursor) and @is_at(input, result.advance(cursor))
+      }
+    }
+  }
 
   match @choose() {
     :pair => {
@@ -77,6 +93,19 @@ fn Pairer.take_next(edit self, side: Side) -> Record {
 type Choice = pair | skip(Side) | wait_for(Side) | finish
 
 fn Pairer.choose(self) -> Choice {
+  claim every input: Input {
+    every cursor: Cursor {
+      if @is_at(input, cursor) {
+        match result {
+          :pair => input.next_move(cursor) == Move.pair
+          :skip(side) => input.next_move(cursor) == Move.skip(side)
+          :finish => input.next_move(cursor) is none
+          :wait_for(_) => true
+        }
+      }
+    }
+  }
+
   Both { first, second } = @windows
   if first.is_short_of(1) { return :wait_for(:first) }
   if second.is_short_of(1) { return :wait_for(:second) }
@@ -117,8 +146,14 @@ fn Pairer.nearest_partner(self) -> Size? {
 // When no partner is in sight, either file may be the one with a long gap. So the files take turns
 // at being skipped, for twice as long each time, which sooner or later brings them back in step.
 fn side_to_search(misses: Size, look_ahead: LookAhead) -> Side {
+  claim result == unbroken.whose_turn(:first, misses, look_ahead)
+
   var side = Side.first, left: Int = misses, turn: Int = look_ahead
   while left >= turn {
+    invariant turn > 0
+    invariant unbroken.whose_turn(side, left, turn)
+      == unbroken.whose_turn(:first, misses, look_ahead)
+
     left -= turn
     turn *= 2
     side = side.other()
@@ -135,7 +170,45 @@ fn Window.has_name_at(self, index: Size, wanted: Record) -> Bool {
 
 // ## Terms for the claims
 
-spec fn Pairer.pending(self, side: Side) -> [Record] { @windows.at(side).records.stand_in() }
+pub spec fn Pairer.pending(self, side: Side) -> [Record] { @windows.at(side).records.stand_in() }
+
+// Whether an unbroken upload would have this pairer's `misses` at the cursor, and the records that
+// it holds are the next ones of each file.
+pub spec fn Pairer.is_at(self, input: Input, cursor: Cursor) -> Bool {
+  @look_ahead == input.look_ahead
+    and @misses == cursor.misses
+    and @windows.first.is_in(input.files.first, cursor.first)
+    and @windows.second.is_in(input.files.second, cursor.second)
+}
+
+spec fn Window.is_in(self, file: [u8], from: Int) -> Bool {
+  unseen = format.reads_in(file).size - from - @records.size
+  from >= 0
+    and unseen >= 0
+    and (unseen == 0 or not @has_ended)
+    and every i in 0..@records.size { @records[i].is_in(file, from + i) }
+}
+
+// Whether this is the unbroken upload's next move, with the files' next reads. A wait always is.
+pub spec fn Step.is_next(self, input: Input, cursor: Cursor) -> Bool {
+  match self {
+    :paired(pair) => input.next_move(cursor) == Move.pair
+      and pair.first.is_in(input.files.first, cursor.first)
+      and pair.second.is_in(input.files.second, cursor.second)
+    :unpaired(side, record) => input.next_move(cursor) == Move.skip(side)
+      and record.is_in(input.files.at(side), cursor.at(side))
+    :needs(_) => true
+    :finished => input.next_move(cursor) is none
+  }
+}
+
+pub spec fn Step.advance(self, cursor: Cursor) -> Cursor {
+  match self {
+    :paired(_) => cursor.after(:pair)
+    :unpaired(side, _) => cursor.after(:skip(side))
+    :needs(_) | :finished => cursor
+  }
+}
 
 spec fn placed_by(step: Step, side: Side) -> [Record] {
   match step {
