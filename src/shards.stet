@@ -3,8 +3,9 @@
 import io
 import tasks
 import ./fastq { Record }
-import ./pairing { Pair }
+import ./pairing { Pair, Step }
 import ./sides { Both, Side }
+import ./unbroken { Cursor, Input, Pile }
 
 pub const max_parallel_writes = 8
 
@@ -19,6 +20,10 @@ pub data Tally {
 } where shard_sizes.size > 0
 
 pub fn Tally.new(shard_count: ShardCount) -> Tally {
+  claim every input: Input {
+    if input.shard_count == shard_count { result.is_at(input, Cursor {}) }
+  }
+
   Tally { shard_sizes: List.filled(shard_count, Both<Size> { first: 0, second: 0 }) }
 }
 
@@ -34,6 +39,12 @@ pub type Output {
 } where shards.size > 0
 
 pub fn Output.new(tally: Tally) -> Output {
+  claim every input: Input {
+    every cursor: Cursor {
+      if tally.is_at(input, cursor) { result.is_at(input, cursor) }
+    }
+  }
+
   Output {
     pair_count: tally.pair_count,
     unpaired_counts: tally.unpaired_counts,
@@ -62,6 +73,7 @@ pub fn Output.add_pair(edit self, pair: Pair) {
   claim @shards[turn].second.waiting == (old @shards)[turn].second.waiting + pair.second.text
   claim every i in 0..@shards.size { i == turn or @shards[i] == (old @shards)[i] }
   claim @unpaired == old @unpaired
+  claim @follows(old self, :paired(pair))
 
   edit shard = @shards[@pair_count % @shards.size]
   shard.first.waiting.extend(pair.first.text)
@@ -74,6 +86,7 @@ pub fn Output.add_unpaired(edit self, side: Side, record: Record) {
   claim @unpaired.at(side).waiting == (old @unpaired).at(side).waiting + record.text
   claim @unpaired.at(side.other()) == (old @unpaired).at(side.other())
   claim @shards == old @shards and @pair_count == old @pair_count
+  claim @follows(old self, :unpaired(side, record))
 
   @unpaired.at(side).waiting.extend(record.text)
   @unpaired_counts.at(side) += 1
@@ -134,6 +147,15 @@ pub fn Output.prepare_files(self, folders: Folders) {
 
 // Makes all that has been added durable, and returns what the files then hold.
 pub fn Output.write(edit self, folders: Folders) -> Tally {
+  claim if fails { self == old self }
+  claim every input: Input {
+    every cursor: Cursor {
+      if succeeds and (old self).is_at(input, cursor) {
+        @is_at(input, cursor) and result.is_at(input, cursor)
+      }
+    }
+  }
+
   @each_file((name, tail) => if not tail.waiting.is_empty() {
     file = io.open_to_write("{folders.hidden}/{name}", create: false)
     if file.size() < tail.written { fail WrongSize { file: name } }
@@ -182,4 +204,54 @@ fn check_sizes(folder: Path, tally: Tally) {
   Output(tally).each_file((name, tail) => {
     if io.stat("{folder}/{name}")?.size != tail.written { fail WrongSize { file: name } }
   })
+}
+
+// ## Terms for the claims
+
+// Whether these are the counts and sizes that an unbroken upload has at the cursor.
+pub spec fn Tally.is_at(self, input: Input, cursor: Cursor) -> Bool {
+  @shard_sizes.size == input.shard_count and @pair_count == cursor.pair_count and every side: Side {
+    @pair_count + @unpaired_counts.at(side) == cursor.at(side)
+      and is_half_at(input, cursor, :unpaired, side, @unpaired_sizes.at(side), [])
+      and every i, sizes in @shard_sizes {
+        is_half_at(input, cursor, :shard(i), side, sizes.at(side), [])
+      }
+  }
+}
+
+// The same, and each file has an unbroken upload's bytes waiting for it.
+pub spec fn Output.is_at(self, input: Input, cursor: Cursor) -> Bool {
+  @shards.size == input.shard_count and @pair_count == cursor.pair_count and every side: Side {
+    unpaired = @unpaired.at(side)
+    @pair_count + @unpaired_counts.at(side) == cursor.at(side)
+      and is_half_at(input, cursor, :unpaired, side, unpaired.written, unpaired.waiting)
+      and every i, shard in @shards {
+        is_half_at(input, cursor, :shard(i), side, shard.at(side).written, shard.at(side).waiting)
+      }
+  }
+}
+
+// Whether `waiting` is all that this half should have between `written` and the cursor.
+spec fn is_half_at(
+  input: Input,
+  cursor: Cursor,
+  pile: Pile,
+  side: Side,
+  written: Int,
+  waiting: [u8],
+) -> Bool {
+  whole = unbroken.text_of(input.published(pile, side))
+  0 <= written <= whole.size
+    and whole[written..] == waiting + unbroken.text_of(input.still_to_come(cursor, pile, side))
+}
+
+// Whether this output is one step on from `earlier`, in any upload whose next step that is.
+spec fn Output.follows(self, earlier: Output, step: Step) -> Bool {
+  every input: Input {
+    every cursor: Cursor {
+      if earlier.is_at(input, cursor) and step.is_next(input, cursor) {
+        @is_at(input, step.advance(cursor))
+      }
+    }
+  }
 }
