@@ -132,37 +132,64 @@ pub data WrongSize { file: Text }
 
 // Creates the files, or cuts them back to the sizes that this output starts from.
 pub fn Output.prepare_files(self, folders: Folders) {
+  claim if succeeds {
+    every index in 0..=@shards.size {
+      every side: Side {
+        cut_back(folders.hidden, @file_name(index, side), @tail(index, side)) returned _
+      }
+    }
+  }
+
   // After an attempt that failed partway, one call would make only the deepest name durable.
   io.make_folders(folders.parent)
   io.make_folders(folders.hidden)
-  @each_file((name, tail) => {
-    file = io.open_to_write("{folders.hidden}/{name}", durable: false)
-    if file.size() < tail.written { fail WrongSize { file: name } }
-    file.resize(tail.written)
-    file.sync()
-  })
-
+  @each_file((name, tail) => cut_back(folders.hidden, name, tail))
   io.sync(folders.hidden)
+}
+
+fn cut_back(folder: Path, name: Str, tail: Tail) {
+  claim if succeeds { io.File.resize(_, tail.written) returned _ }
+  claim if succeeds {
+    after io.File.resize(_, _) returned _ { io.File.sync returned _ }
+  }
+
+  file = io.open_to_write("{folder}/{name}", durable: false)
+  if file.size() < tail.written { fail WrongSize { file: name } }
+  file.resize(tail.written)
+  file.sync()
 }
 
 // Makes all that has been added durable, and returns what the files then hold.
 pub fn Output.write(edit self, folders: Folders) -> Tally {
-  claim if fails { self == old self }
+  spec output = old self
+
+  // Each file gets the text that was waiting for it, and no other.
+  claim before append(folder, name, tail) {
+    folder == folders.hidden and any index in 0..=output.shards.size {
+      any side: Side {
+        name == output.file_name(index, side) and tail == output.tail(index, side)
+      }
+    }
+  }
+
+  claim if succeeds {
+    every index in 0..=output.shards.size {
+      every side: Side {
+        append(folders.hidden, output.file_name(index, side), output.tail(index, side)) returned _
+      }
+    }
+  }
+
+  claim if fails { self == output }
   claim every input: Input {
     every cursor: Cursor {
-      if succeeds and (old self).is_at(input, cursor) {
+      if succeeds and output.is_at(input, cursor) {
         @is_at(input, cursor) and result.is_at(input, cursor)
       }
     }
   }
 
-  @each_file((name, tail) => if not tail.waiting.is_empty() {
-    file = io.open_to_write("{folders.hidden}/{name}", create: false)
-    if file.size() < tail.written { fail WrongSize { file: name } }
-    file.write_at_yielding(tail.written, tail.waiting)
-    file.sync()
-  })
-
+  @each_file((name, tail) => append(folders.hidden, name, tail))
   tally = Tally {
     pair_count: @pair_count,
     unpaired_counts: @unpaired_counts,
@@ -174,16 +201,37 @@ pub fn Output.write(edit self, folders: Folders) -> Tally {
   tally
 }
 
+fn append(folder: Path, name: Str, tail: Tail) {
+  claim before io.File.write_at_yielding(_, at, text) {
+    at == tail.written and text == tail.waiting
+  }
+
+  claim if succeeds and tail.waiting.size > 0 { io.File.write_at_yielding returned _ }
+  claim if succeeds {
+    after io.File.write_at_yielding(_, _, _) returned _ { io.File.sync returned _ }
+  }
+
+  if tail.waiting.is_empty() { return }
+  file = io.open_to_write("{folder}/{name}", create: false)
+  if file.size() < tail.written { fail WrongSize { file: name } }
+  file.write_at_yielding(tail.written, tail.waiting)
+  file.sync()
+}
+
 fn Output.each_file(self, visit: concurrent fn(Str, Tail) fails io.Error | WrongSize) {
-  tasks.each_index(@shards.size + 1, max_tasks: max_parallel_writes, i => {
-    for side in Side.all {
-      if i < @shards.size {
-        visit("shard-{(i + 1).zero_pad(3)}_R{side.number}.fastq", @shards[i].at(side))
-      } else {
-        visit("unpaired_R{side.number}.fastq", @unpaired.at(side))
-      }
-    }
+  tasks.each_index(@shards.size + 1, max_tasks: max_parallel_writes, index => {
+    for side in Side.all { visit(@file_name(index, side), @tail(index, side)) }
   })
+}
+
+// Here and in `tail`, the unpaired list has the index after the last shard's.
+fn Output.file_name(self, index: Size, side: Side) -> Text {
+  stem = if index < @shards.size { "shard-{(index + 1).zero_pad(3)}" } else { "unpaired" }
+  "{stem}_R{side.number}.fastq"
+}
+
+fn Output.tail(self, index: Size, side: Side) -> read Tail {
+  if index < @shards.size { @shards[index].at(side) } else { @unpaired.at(side) }
 }
 
 // It's safe to call this again after a failure or a crash. It never replaces a published folder,
