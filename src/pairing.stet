@@ -36,6 +36,14 @@ pub fn Pairer.new(look_ahead: LookAhead, misses: Size = 0) -> Pairer {
 pub fn Pairer.add(edit self, side: Side, take record: Record) {
   claim @pending(side) == (old self).pending(side) + [record]
   claim @pending(side.other()) == (old self).pending(side.other())
+  claim every input: Input {
+    every cursor: Cursor {
+      index = cursor.at(side) + (old self).pending(side).size
+      if (old self).is_at(input, cursor) and record.is_in(input.files.at(side), index) {
+        @is_at(input, cursor)
+      }
+    }
+  }
 
   @windows.at(side).records.push_back(record)
 }

@@ -6,6 +6,7 @@ import ./pairing { LookAhead }
 import ./fastq { Position }
 import ./shards { ShardCount, Tally }
 import ./sides { Both, Side }
+import ./unbroken { Cursor, Input }
 
 const max_runs = 1_000_000
 
@@ -28,6 +29,10 @@ pub data Progress {
 }
 
 pub fn Progress.is_complete(self) -> Bool {
+  claim every input: Input {
+    if result and @is_part_of(input) { @tally.is_whole(input) }
+  }
+
   Side.all.all(side => @ends.at(side) == @placed.at(side))
 }
 
@@ -42,6 +47,14 @@ pub data Run {
   progress: Progress,
   attempts: Size = 0,  // How many workers have started on it.
   is_published: Bool = false,
+}
+
+pub fn Run.new(settings: Settings) -> Run {
+  claim every input: Input {
+    if settings.are_of(input) { result.is_part_of(input) }
+  }
+
+  Run { settings, progress: Progress { tally: Tally(settings.shard_count) } }
 }
 
 pub type State { runs: store.Table<Name, Run> = store.Table(max_rows: max_runs) }
@@ -82,11 +95,7 @@ pub State is saved_state.Stored {
 pub fn create(name: Name, settings: Settings) -> Bool {
   database.change(rules.no_caller(), (state, _) => {
     if state.runs.get(name) is some(run) { return run.settings == settings }
-    state.runs.insert(name, Run {
-      settings,
-      progress: Progress { tally: Tally(settings.shard_count) },
-    })
-
+    state.runs.insert(name, Run(settings))
     true
   })
 }
@@ -115,4 +124,36 @@ fn update(name: Name, make_edit: pure fn(edit Run)) {
   database.change(rules.no_caller(), (state, _) => {
     if not state.runs.update(name, make_edit) { panic("runs are never removed") }
   })
+}
+
+// ## Terms for the claims
+
+pub spec fn Run.is_part_of(self, input: Input) -> Bool {
+  @settings.are_of(input) and @progress.is_part_of(input)
+}
+
+spec fn Settings.are_of(self, input: Input) -> Bool {
+  @shard_count == input.shard_count and @look_ahead == input.look_ahead
+}
+
+// Whether carrying on from here gives just what an unbroken upload has after the tally's sizes.
+pub spec fn Progress.is_part_of(self, input: Input) -> Bool {
+  @has_positions_in(input) and @tally.is_at(input, @cursor(@misses, @tally.pair_count))
+}
+
+pub spec fn Progress.has_positions_in(self, input: Input) -> Bool {
+  every side: Side {
+    file = input.files.at(side)
+    @placed.at(side).is_in(file)
+      and if @ends.at(side) is some(end) { end.is_in(file) and end.offset == file.size }
+  }
+}
+
+pub spec fn Progress.cursor(self, misses: Int, pair_count: Int) -> Cursor {
+  Cursor {
+    first: @placed.first.record_count,
+    second: @placed.second.record_count,
+    misses,
+    pair_count,
+  }
 }

@@ -28,10 +28,10 @@ pub fn Tally.new(shard_count: ShardCount) -> Tally {
 }
 
 // One file's size on disk, and the text that's waiting to follow it.
-type Tail { written: Size, waiting: List<u8> = [] }
+pub type Tail { written: Size, waiting: List<u8> = [] }
 
 pub type Output {
-  pair_count: Size,
+  pub readonly pair_count: Size,
   unpaired_counts: Both<Size>,
   shards: List<Both<Tail>>,
   unpaired: Both<Tail>,
@@ -135,7 +135,11 @@ pub fn Output.prepare_files(self, folders: Folders) {
   claim if succeeds {
     every index in 0..=@shards.size {
       every side: Side {
-        cut_back(folders.hidden, @file_name(index, side), @tail(index, side)) returned _
+        cut_back(
+          folders.hidden,
+          file_name(index, @shards.size, side),
+          @tail(index, side),
+        ) returned _
       }
     }
   }
@@ -167,7 +171,7 @@ pub fn Output.write(edit self, folders: Folders) -> Tally {
   claim before append(folder, name, tail) {
     folder == folders.hidden and any index in 0..=output.shards.size {
       any side: Side {
-        name == output.file_name(index, side) and tail == output.tail(index, side)
+        name == file_name(index, output.shards.size, side) and tail == output.tail(index, side)
       }
     }
   }
@@ -175,7 +179,11 @@ pub fn Output.write(edit self, folders: Folders) -> Tally {
   claim if succeeds {
     every index in 0..=output.shards.size {
       every side: Side {
-        append(folders.hidden, output.file_name(index, side), output.tail(index, side)) returned _
+        append(
+          folders.hidden,
+          file_name(index, output.shards.size, side),
+          output.tail(index, side),
+        ) returned _
       }
     }
   }
@@ -220,13 +228,15 @@ fn append(folder: Path, name: Str, tail: Tail) {
 
 fn Output.each_file(self, visit: concurrent fn(Str, Tail) fails io.Error | WrongSize) {
   tasks.each_index(@shards.size + 1, max_tasks: max_parallel_writes, index => {
-    for side in Side.all { visit(@file_name(index, side), @tail(index, side)) }
+    for side in Side.all {
+      visit(file_name(index, @shards.size, side), @tail(index, side))
+    }
   })
 }
 
 // Here and in `tail`, the unpaired list has the index after the last shard's.
-fn Output.file_name(self, index: Size, side: Side) -> Text {
-  stem = if index < @shards.size { "shard-{(index + 1).zero_pad(3)}" } else { "unpaired" }
+fn file_name(index: Size, shard_count: Size, side: Side) -> Text {
+  stem = if index < shard_count { "shard-{(index + 1).zero_pad(3)}" } else { "unpaired" }
   "{stem}_R{side.number}.fastq"
 }
 
@@ -288,7 +298,7 @@ spec fn is_half_at(
   written: Int,
   waiting: [u8],
 ) -> Bool {
-  whole = unbroken.text_of(input.published(pile, side))
+  whole = input.text(pile, side)
   0 <= written <= whole.size
     and whole[written..] == waiting + unbroken.text_of(input.still_to_come(cursor, pile, side))
 }
@@ -301,5 +311,25 @@ spec fn Output.follows(self, earlier: Output, step: Step) -> Bool {
         @is_at(input, step.advance(cursor))
       }
     }
+  }
+}
+
+// Whether an unbroken upload has the waiting text at just that place, in the file of this name.
+pub spec fn Tail.is_in(self, input: Input, name: Str) -> Bool {
+  any index in 0..=input.shard_count {
+    any side: Side {
+      pile = if index < input.shard_count { Pile.shard(index) } else { Pile.unpaired }
+      name == file_name(index, input.shard_count, side)
+        and appears_at(input.text(pile, side), @waiting, @written)
+    }
+  }
+}
+
+// Whether each file has the size that it has at the end of an unbroken upload.
+pub spec fn Tally.is_whole(self, input: Input) -> Bool {
+  @shard_sizes.size == input.shard_count and every side: Side {
+    @pair_count + @unpaired_counts.at(side) == input.reads(side).size
+      and @unpaired_sizes.at(side) == input.text(:unpaired, side).size
+      and every i, sizes in @shard_sizes { sizes.at(side) == input.text(:shard(i), side).size }
   }
 }

@@ -6,7 +6,7 @@ import ./format { Read }
 import ./sides { Both, Side }
 
 pub spec data Input { files: Both<List<u8>>, shard_count: Int, look_ahead: Int }
-  where shard_count > 0 and look_ahead > 0
+  where 0 < shard_count <= 256 and look_ahead > 0
 
 pub spec fn Input.reads(self, side: Side) -> [Read] { format.reads_in(@files.at(side)) }
 
@@ -16,6 +16,8 @@ pub spec type Pile = shard(Int) | unpaired
 pub spec fn Input.published(self, pile: Pile, side: Side) -> [Read] {
   @still_to_come(Cursor {}, pile, side)
 }
+
+pub spec fn Input.text(self, pile: Pile, side: Side) -> [u8] { text_of(@published(pile, side)) }
 
 pub spec fn text_of(reads: [Read]) -> [u8] { reads.flat_map(read => read.text) }
 

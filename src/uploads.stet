@@ -30,6 +30,11 @@ type Stream {
 
 pub data Delivery { batch: Frozen<Batch>, is_last: Bool }
 
+// Whether this is a stretch of the file, and is only the last if the file ends with it.
+pub spec fn Delivery.is_in(self, file: [u8]) -> Bool {
+  @batch.is_in(file) and (not @is_last or @batch.end.offset == file.size)
+}
+
 pub type Sender { pub readonly run: Name, pub readonly side: Side, id: Int }
 pub type Worker { pub readonly run: Name, upload_id: Int }
 

@@ -1,9 +1,11 @@
 // A worker pairs one run's records as they arrive, writes them, and publishes the run at its end.
 import tasks
+import ./fastq { Position }
 import ./pairing { Pairer }
 import ./runs { Run }
 import ./shards { Folders, Output }
-import ./sides { Side }
+import ./sides { Both, Side }
+import ./unbroken { Cursor, Input }
 import ./uploads { Delivery, Worker }
 
 // How many bytes of a run's output may wait in memory before they're written and saved.
@@ -33,6 +35,27 @@ fn next_assignment() -> Assignment? {
 }
 
 fn work(worker: Worker, config: Config) {
+  // **Resuming gives the same shards.** Each write has an unbroken upload's bytes at their places.
+  claim before shards.append(_, name, tail) {
+    every input: Input {
+      if is_given(input) { tail.is_in(input, name) }
+    }
+  }
+
+  // So it is for the next worker, whichever save it starts from.
+  claim before runs.save_progress(name, progress) {
+    name == worker.run and every input: Input {
+      if is_given(input) { progress.is_part_of(input) }
+    }
+  }
+
+  // And nothing is published until all of those bytes have been written.
+  claim before shards.publish(_, tally) {
+    every input: Input {
+      if is_given(input) { tally.is_whole(input) }
+    }
+  }
+
   claim before runs.mark_published(_) { shards.publish returned _ }
 
   if runs.find(worker.run)?.is_published == true { return }
@@ -52,29 +75,75 @@ fn work(worker: Worker, config: Config) {
   Log.line("published run {worker.run}")
 }
 
+// Whether the saved run and each delivery so far are from this input.
+spec fn is_given(input: Input) -> Bool {
+  (every runs.begin_attempt(_) returned run { run.is_part_of(input) }) and is_delivered(input)
+}
+
+spec fn is_delivered(input: Input) -> Bool {
+  every take_delivery(_, side) returned taken {
+    if taken is some(delivery) { delivery.is_in(input.files.at(side)) }
+  }
+}
+
 type Job {
   worker: Worker,
   folders: Folders,
   pairer: Pairer,
   output: Output,
-  progress: runs.Progress,  // Its `misses` and `tally` are brought up to date by `save`.
+  progress: runs.Progress,   // Its `misses` and `tally` are brought up to date by `save`.
+  received: Both<Position>,  // Where each file's next batch has to start.
+}
+
+spec fn Job.cursor(self) -> Cursor { @progress.cursor(@pairer.misses, @output.pair_count) }
+
+// Whether the job is at a point that an unbroken upload passes through.
+spec fn Job.is_part_of(self, input: Input) -> Bool {
+  @progress.has_positions_in(input)
+    and @pairer.is_at(input, @cursor())
+    and @output.is_at(input, @cursor())
+    and every side: Side {
+      @received.at(side).record_count == @cursor().at(side) + @pairer.pending(side).size
+    }
 }
 
 fn Job.new(worker: Worker, run: Run, folders: Folders) -> Job {
+  claim every input: Input {
+    if run.is_part_of(input) { result.is_part_of(input) }
+  }
+
   pairer = Pairer(run.settings.look_ahead, run.progress.misses)
-  Job { worker, folders, pairer, output: Output(run.progress.tally), progress: run.progress }
+  Job {
+    worker,
+    folders,
+    pairer,
+    output: Output(run.progress.tally),
+    progress: run.progress,
+    received: run.progress.placed,
+  }
 }
 
 // Returns false if the senders leave, or the server stops, before every record is placed.
 fn Job.pair_to_end(edit self, save_every: SaveInterval) -> Bool {
+  claim every input: Input {
+    if succeeds and result and (old self).is_part_of(input) and is_delivered(input) {
+      @progress.is_part_of(input) and @progress.is_complete()
+    }
+  }
+
   @output.prepare_files(@folders)
   uploads.change(state => state.open(@worker, @progress.placed, @progress.ends))
   loop {
+    invariant @worker == old @worker
+    invariant every input: Input {
+      if (old self).is_part_of(input) and is_delivered(input) { @is_part_of(input) }
+    }
+
     if @output.waiting_size >= save_every { @save() }
     match @pairer.step() {
       :paired(pair) => {
         @output.add_pair(pair)
-        @progress.placed = sides.Both { first: pair.first.end, second: pair.second.end }
+        @progress.placed = Both { first: pair.first.end, second: pair.second.end }
       }
       :unpaired(side, record) => {
         @output.add_unpaired(side, record)
@@ -101,13 +170,18 @@ fn Job.pair_to_end(edit self, save_every: SaveInterval) -> Bool {
 fn Job.wait_for_delivery(edit self, side: Side) -> Delivery? {
   worker = copy @worker
   loop {
+    invariant @worker == old @worker
+    invariant every input: Input {
+      if (old self).is_part_of(input) { @is_part_of(input) }
+    }
+
     _ = uploads.changed.wait_until(
       forever,
       () => uploads.read(
         state => state.has_delivery(worker, side) or not state.has_senders(worker)
       ),
     )
-    if uploads.change(state => state.take_delivery(worker, side)) is some(next) { return next }
+    if take_delivery(worker, side) is some(next) { return next }
 
     // A sender may come back during the save.
     if @output.waiting_size > 0 { @save() }
@@ -117,8 +191,32 @@ fn Job.wait_for_delivery(edit self, side: Side) -> Delivery? {
   }
 }
 
+fn take_delivery(worker: Worker, side: Side) -> Delivery? {
+  uploads.change(state => state.take_delivery(worker, side))
+}
+
 fn Job.receive(edit self, side: Side, delivery: Delivery) {
-  for record in delivery.batch.records { @pairer.add(side, record) }
+  // No proof follows a batch from its connection's task to this one, so this is checked.
+  require delivery.batch.start == @received.at(side)
+
+  claim every input: Input {
+    if (old self).is_part_of(input) and delivery.is_in(input.files.at(side)) { @is_part_of(input) }
+  }
+
+  for done, record in delivery.batch.records {
+    invariant @pairer.misses == old @pairer.misses
+    invariant @pairer.pending(side).size == (old @pairer).pending(side).size + done
+    invariant @pairer.pending(side.other()) == (old @pairer).pending(side.other())
+    invariant every input: Input {
+      if (old self).is_part_of(input) and delivery.is_in(input.files.at(side)) {
+        @pairer.is_at(input, @cursor())
+      }
+    }
+
+    @pairer.add(side, record)
+  }
+
+  @received.at(side) = delivery.batch.end
   if delivery.is_last {
     @pairer.end_file(side)
     @progress.ends.at(side) = delivery.batch.end
@@ -129,6 +227,18 @@ fn Job.receive(edit self, side: Side, delivery: Delivery) {
 fn Job.save(edit self) {
   claim before runs.save_progress(_, progress) {
     last Output.write returned tally and progress.tally == tally
+  }
+
+  claim before runs.save_progress(name, progress) {
+    name == old @worker.run and every input: Input {
+      if (old self).is_part_of(input) { progress.is_part_of(input) }
+    }
+  }
+
+  claim every input: Input {
+    if succeeds and (old self).is_part_of(input) {
+      @is_part_of(input) and @progress.is_part_of(input)
+    }
   }
 
   @progress.misses = @pairer.misses
