@@ -16,6 +16,23 @@ pub shared port Uploads = SharedState<State>
 
 // Uploads and senders get their ids from `next_id`, so a sender's id is above its upload's.
 pub type State { uploads: Table<Name, Upload> = Table(), next_id: Int = 0 }
+  // Only a delivery fills an inbox, and it stays there until it's taken or the upload is closed.
+  claim every method except [deliver, take_delivery, close, close_if_deserted] {
+    every run: Name {
+      every side: Side {
+        @stream(run, side).inbox == (old self).stream(run, side).inbox
+      }
+    }
+  }
+
+  // Nothing else moves the place where a file resumes.
+  claim every method except [open, deliver, close, close_if_deserted] {
+    every run: Name {
+      every side: Side {
+        @stream(run, side).received == (old self).stream(run, side).received
+      }
+    }
+  }
 
 type Upload { id: Int, stage: Stage, streams: Both<Stream> }
 type Stage = needs_worker | opening | open
@@ -108,12 +125,38 @@ pub fn State.is_current(self, sender: Sender) -> Bool {
 
 // Returns where the sender has to start, or none until the worker has opened the upload.
 pub fn State.start_of(self, sender: Sender) -> Position? {
+  claim if succeeds and result is not none { result == @stream(sender.run, sender.side).received }
+
   _ = @upload_of(sender)
   (try @received(sender.run)).at(sender.side)
 }
 
 // Returns false, and changes nothing, if the sender has to wait.
 pub fn State.deliver(edit self, sender: Sender, delivery: Delivery) -> Bool {
+  spec was = (old self).stream(sender.run, sender.side)
+
+  // **Once and in order.** A batch only goes into an empty inbox, and a new sender starts after it.
+  claim if succeeds and was.inbox is none and not was.has_ended {
+    result
+      and @stream(sender.run, sender.side) == Stream {
+        ..was,
+        inbox: delivery,
+        received: delivery.batch.end,
+        has_ended: delivery.is_last,
+        end: if delivery.is_last { delivery.batch.end } else { was.end },
+      }
+  } else {
+    @stream(sender.run, sender.side) == was and (fails or result == was.has_ended)
+  }
+
+  claim @differs_only_in(old self, sender.run, sender.side)
+  claim if succeeds { was.sender_id == sender.id }
+
+  // A file has one end, and nothing is accepted past it.
+  claim if succeeds and result and was.end is some(end) {
+    delivery.batch.end.offset <= end.offset and (not delivery.is_last or delivery.batch.end == end)
+  }
+
   if not @has_room(sender) { return false }
 
   edit stream = @uploads.at_to_edit(sender.run).streams.at(sender.side)
@@ -158,6 +201,11 @@ pub fn State.assign_worker(edit self) -> Worker? {
 }
 
 pub fn State.open(edit self, worker: Worker, starts: Both<Position>, ends: Both<Position?>) {
+  claim every side: Side {
+    stream = @stream(worker.run, side)
+    stream.received == starts.at(side) and stream.end == ends.at(side)
+  }
+
   edit upload = @uploads.at_to_edit(worker.run)
   upload.stage = :open
   for side in Side.all {
@@ -171,6 +219,11 @@ pub fn State.has_delivery(self, worker: Worker, side: Side) -> Bool {
 }
 
 pub fn State.take_delivery(edit self, worker: Worker, side: Side) -> Delivery? {
+  spec was = (old self).stream(worker.run, side)
+
+  claim result == was.inbox and @stream(worker.run, side) == Stream { ..was, inbox: none }
+  claim @differs_only_in(old self, worker.run, side)
+
   @uploads.at_to_edit(worker.run).streams.at(side).inbox.take()
 }
 
@@ -188,4 +241,20 @@ pub fn State.close_if_deserted(edit self, worker: Worker) -> Bool {
 // It's safe to call this twice, even if the run has a new upload by then.
 pub fn State.close(edit self, worker: Worker) {
   if @uploads.get(worker.run)?.id == worker.upload_id { @uploads.remove(worker.run) }
+}
+
+// ## Terms for the claims
+
+// A run that has no upload counts as having empty streams.
+spec fn State.stream(self, run: Name, side: Side) -> Stream {
+  if @uploads.get(run) is some(upload) { upload.streams.at(side) } else { Stream {} }
+}
+
+spec fn State.differs_only_in(self, earlier: State, run: Name, side: Side) -> Bool {
+  every other_run: Name {
+    every other_side: Side {
+      (other_run == run and other_side == side)
+        or @stream(other_run, other_side) == earlier.stream(other_run, other_side)
+    }
+  }
 }

@@ -56,6 +56,14 @@ fn work(worker: Worker, config: Config) {
     }
   }
 
+  // Senders start where the saved progress ends, once the files have been cut back to it.
+  claim before uploads.State.open(_, _, starts, ends) {
+    Output.prepare_files returned _
+      and last runs.begin_attempt returned run
+      and starts == run.progress.placed
+      and ends == run.progress.ends
+  }
+
   claim before runs.mark_published(_) { shards.publish returned _ }
 
   if runs.find(worker.run)?.is_published == true { return }
@@ -94,6 +102,7 @@ type Job {
   progress: runs.Progress,   // Its `misses` and `tally` are brought up to date by `save`.
   received: Both<Position>,  // Where each file's next batch has to start.
 }
+  claim every method { @worker == old @worker }
 
 spec fn Job.cursor(self) -> Cursor { @progress.cursor(@pairer.misses, @output.pair_count) }
 
@@ -125,9 +134,10 @@ fn Job.new(worker: Worker, run: Run, folders: Folders) -> Job {
 
 // Returns false if the senders leave, or the server stops, before every record is placed.
 fn Job.pair_to_end(edit self, save_every: SaveInterval) -> Bool {
+  claim if succeeds and result { @progress.is_complete() }
   claim every input: Input {
     if succeeds and result and (old self).is_part_of(input) and is_delivered(input) {
-      @progress.is_part_of(input) and @progress.is_complete()
+      @progress.is_part_of(input)
     }
   }
 
@@ -154,11 +164,7 @@ fn Job.pair_to_end(edit self, save_every: SaveInterval) -> Bool {
       }
       :needs(side) => @receive(side, @wait_for_delivery(side) else return false)
       :finished => {
-        // Blank lines may follow a file's last record.
-        for side in Side.all {
-          @progress.placed.at(side) = @progress.ends.at(side) else panic("both files have ended")
-        }
-
+        @skip_to_ends()
         @save()
         return true
       }
@@ -166,8 +172,32 @@ fn Job.pair_to_end(edit self, save_every: SaveInterval) -> Bool {
   }
 }
 
+// Blank lines may follow a file's last record.
+fn Job.skip_to_ends(edit self) {
+  claim @progress.is_complete()
+  claim every input: Input {
+    if (old self).is_part_of(input) and input.next_move((old self).cursor()) is none {
+      @is_part_of(input)
+    }
+  }
+
+  for side in Side.all {
+    @progress.placed.at(side) = @progress.ends.at(side) else panic("both files have ended")
+  }
+}
+
 // If nobody is left to send anything, this saves, closes the upload and returns none.
 fn Job.wait_for_delivery(edit self, side: Side) -> Delivery? {
+  claim every input: Input {
+    if succeeds and (old self).is_part_of(input) { @is_part_of(input) }
+  }
+
+  claim every input: Input {
+    if succeeds and result is some(delivery) and is_delivered(input) {
+      delivery.is_in(input.files.at(side))
+    }
+  }
+
   worker = copy @worker
   loop {
     invariant @worker == old @worker
@@ -240,6 +270,8 @@ fn Job.save(edit self) {
       @is_part_of(input) and @progress.is_part_of(input)
     }
   }
+
+  claim @progress.placed == old @progress.placed and @progress.ends == old @progress.ends
 
   @progress.misses = @pairer.misses
   as_cleanup(() => {  // A shutdown gives this a few seconds to finish.
