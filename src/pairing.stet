@@ -27,6 +27,11 @@ pub type Pairer {
   pub readonly misses: Size,  // How many records have gone unpaired since the last pair.
   windows: Both<Window>,
 }
+  claim every method {
+    every side: Side {
+      if (old self).has_ended(side) { @has_ended(side) }
+    }
+  }
 
 // To carry on where another pairer stopped, pass its `misses`, and add what it hadn't placed.
 pub fn Pairer.new(look_ahead: LookAhead, misses: Size = 0) -> Pairer {
@@ -56,13 +61,11 @@ pub fn Pairer.step(edit self) -> Step {
   claim (old self).pending(:first) == placed_by(result, :first) + @pending(:first)
   claim (old self).pending(:second) == placed_by(result, :second) + @pending(:second)
   claim if result is :finished {
-    every side: Side { @windows.at(side).has_ended and @pending(side).size == 0 }
+    every side: Side { @has_ended(side) and @pending(side).size == 0 }
   }
 
   // **No needless waits.** It only asks for a file that's still coming and isn't far ahead.
-  claim if result is :needs(side) {
-    not @windows.at(side).has_ended and @pending(side).size <= @look_ahead
-  }
+  claim if result is :needs(side) { not @has_ended(side) and @pending(side).size <= @look_ahead }
 
   claim if result is :unpaired(side, _) { (old self).may_skip(side) }
   claim @misses == match result {
@@ -179,6 +182,8 @@ fn Window.has_name_at(self, index: Size, wanted: Record) -> Bool {
 // ## Terms for the claims
 
 pub spec fn Pairer.pending(self, side: Side) -> [Record] { @windows.at(side).records.stand_in() }
+
+pub spec fn Pairer.has_ended(self, side: Side) -> Bool { @windows.at(side).has_ended }
 
 // Whether an unbroken upload would have this pairer's `misses` at the cursor, and the records that
 // it holds are the next ones of each file.

@@ -144,11 +144,26 @@ fn wait_for_start(edit connection: Connection, sender: Sender) -> Position {
 }
 
 fn deliver(edit connection: Connection, sender: Sender, take batch: fastq.Batch, is_last: Bool) {
+  // The batch is accepted just once before this returns, and it only waits if there was no room.
+  claim before offer(from, delivery) {
+    from == sender
+      and delivery.batch.value == batch
+      and delivery.is_last == is_last
+      and not offer returned true
+  }
+
+  claim if succeeds { offer returned true }
+  claim before wait_until(_, _, _) { last offer returned false }
+
   if not config.has_memory_for_growth() { fail Refusal.busy }
   delivery = Delivery { batch: Frozen.of(batch), is_last }
-  while not uploads.change(state => state.deliver(sender, delivery)) {
+  while not offer(sender, delivery) {
     wait_until(edit connection, sender, state => state.has_room(sender))
   }
+}
+
+fn offer(sender: Sender, delivery: Delivery) -> Bool {
+  uploads.change(state => state.deliver(sender, delivery))
 }
 
 // Delivers the last batch, and waits for the worker to close the upload.

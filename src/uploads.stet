@@ -215,6 +215,8 @@ pub fn State.open(edit self, worker: Worker, starts: Both<Position>, ends: Both<
 }
 
 pub fn State.has_delivery(self, worker: Worker, side: Side) -> Bool {
+  claim result == (@stream(worker.run, side).inbox is not none)
+
   @uploads.at(worker.run).streams.at(side).inbox is not none
 }
 
@@ -241,6 +243,14 @@ pub fn State.close_if_deserted(edit self, worker: Worker) -> Bool {
 // It's safe to call this twice, even if the run has a new upload by then.
 pub fn State.close(edit self, worker: Worker) {
   if @uploads.get(worker.run)?.id == worker.upload_id { @uploads.remove(worker.run) }
+}
+
+// **No deadlock.** A sender only waits for room if the worker has a batch to take from its inbox.
+// So the sender of the file that the worker is waiting for is never held up.
+pub proof fn one_of_them_can_go_on(state: State, sender: Sender, worker: Worker) {
+  require worker.run == sender.run
+
+  claim if state.has_room(sender) returns false { state.has_delivery(worker, sender.side) }
 }
 
 // ## Terms for the claims

@@ -134,6 +134,10 @@ fn Job.new(worker: Worker, run: Run, folders: Folders) -> Job {
 
 // Returns false if the senders leave, or the server stops, before every record is placed.
 fn Job.pair_to_end(edit self, save_every: SaveInterval) -> Bool {
+  // **The file that's ahead waits.** Its batch stays in its inbox, and the job never waits for it.
+  claim before take_delivery(_, side) { is_needed(side) }
+  claim before uploads.State.has_delivery(_, _, side) { is_needed(side) }
+
   claim if succeeds and result { @progress.is_complete() }
   claim every input: Input {
     if succeeds and result and (old self).is_part_of(input) and is_delivered(input) {
@@ -170,6 +174,10 @@ fn Job.pair_to_end(edit self, save_every: SaveInterval) -> Bool {
       }
     }
   }
+}
+
+spec fn is_needed(side: Side) -> Bool {
+  last Pairer.step returned :needs(needed) and needed == side
 }
 
 // Blank lines may follow a file's last record.
@@ -228,6 +236,10 @@ fn take_delivery(worker: Worker, side: Side) -> Delivery? {
 fn Job.receive(edit self, side: Side, delivery: Delivery) {
   // No proof follows a batch from its connection's task to this one, so this is checked.
   require delivery.batch.start == @received.at(side)
+
+  claim if delivery.is_last {
+    @pairer.has_ended(side) and @progress.ends.at(side) == delivery.batch.end
+  }
 
   claim every input: Input {
     if (old self).is_part_of(input) and delivery.is_in(input.files.at(side)) { @is_part_of(input) }
