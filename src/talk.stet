@@ -101,11 +101,35 @@ fn leave(sender: Sender) { uploads.change(state => state.leave(sender)) }
 
 // Returns the last reply, once the run is published with the file that this client has.
 fn receive_file(edit connection: Connection, name: Name, side: Side) -> Text {
-  // **Checked chunks.** Only bytes that have the checksum that the client gave are ever parsed.
-  claim before Parser.feed(_, bytes) {
+  // **Checked chunks.** Only bytes that have the checksum that the client gave are ever parsed, and
+  // only at the offset that it gave.
+  claim before Parser.feed(parser, bytes) {
     last protocol.parse_file_command returned command
-      and command is some(:chunk(_, _, declared))
+      and command is some(:chunk(offset, size, declared))
       and crc.crc32(0, bytes) == declared
+      and parser.offset() == offset
+      and bytes.size == size
+  }
+
+  // **Checked files.** A file only ends if it has the size and the checksum that END gave.
+  claim before offer(_, delivery) {
+    if delivery.is_last { is_declared(delivery.batch.end) }
+  }
+
+  claim if succeeds {
+    last finish(_, _, batch) returned _ and is_declared(batch.end)
+  }
+
+  // Each batch is delivered before the next request is read.
+  claim before read_request(_) {
+    after Parser.feed(_, _) returned batch { deliver(_, _, batch, false) returned _ }
+  }
+
+  // Whatever file the chunks are from, the worker is only offered stretches of that file.
+  claim before offer(_, delivery) {
+    every file: List<u8> {
+      if is_sending(file) { delivery.is_in(file) }
+    }
   }
 
   if runs.find(name) is none { fail Refusal.unknown }
@@ -115,6 +139,10 @@ fn receive_file(edit connection: Connection, name: Name, side: Side) -> Text {
 
   var parser = Parser(start)
   loop {
+    invariant every file: List<u8> {
+      if is_sending(file) { parser.is_reading(file) }
+    }
+
     match protocol.parse_file_command(read_request(edit connection)) else fail Refusal.command {
       :chunk(offset, size, checksum) => {
         if offset != parser.offset() { fail Refusal.offset }
@@ -131,6 +159,23 @@ fn receive_file(edit connection: Connection, name: Name, side: Side) -> Text {
       }
     }
   }
+}
+
+spec fn is_declared(end: Position) -> Bool {
+  last protocol.parse_file_command returned some(:end(size, checksum))
+    and end.offset == size
+    and end.checksum == checksum
+}
+
+// Whether the start, the chunks and any END so far all agree with this file.
+spec fn is_sending(file: [u8]) -> Bool {
+  (every wait_for_start(_, _) returned start { start.is_in(file) })
+    and (every Parser.feed(parser, chunk) returned _ {
+      appears_at(file, chunk, parser.offset() - chunk.size)
+    })
+    and every protocol.parse_file_command(_) returned command {
+      if command is some(:end(size, _)) { size == file.size }
+    }
 }
 
 // A published run's file starts at its end, so a sender that missed the last reply can ask again.
@@ -168,6 +213,13 @@ fn offer(sender: Sender, delivery: Delivery) -> Bool {
 
 // Delivers the last batch, and waits for the worker to close the upload.
 fn finish(edit connection: Connection, sender: Sender, last: fastq.Batch) {
+  // END only gets its OK if the run is saved as published, with a file that ends just there.
+  claim if succeeds {
+    last runs.find(sender.run) returned some(run)
+      and run.is_published
+      and run.progress.ends.at(sender.side) == last.end
+  }
+
   {
     deliver(edit connection, sender, last, is_last: true)
     wait_until(edit connection, sender, _ => false)

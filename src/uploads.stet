@@ -95,6 +95,10 @@ pub fn State.received(self, run: Name) -> Both<Position>? {
 
 // The newest sender wins, because the older one may be a connection that died without a word.
 pub fn State.join(edit self, run: Name, side: Side) -> Sender {
+  claim if succeeds {
+    result.run == run and result.side == side and @is_current(result)
+  }
+
   if not @uploads.has(run) {
     if @uploads.size() >= max_uploads { fail Rejection.busy }
     streams = Both { first: Stream {}, second: Stream {} }
