@@ -11,6 +11,17 @@ import ./runs { database }
 import ./talk
 import ./uploads { Uploads }
 import ./worker
+import ./shards
+
+// The claims on `work` and `receive_file` cover the whole server, since nothing goes around them.
+claim never uses runs.save_progress except [worker.work]
+claim never uses runs.mark_published except [worker.work]
+claim never uses shards.append except [worker.work]
+claim never uses shards.Output.prepare_files except [worker.work]
+claim never uses shards.publish except [worker.work]
+claim never uses uploads.State.take_delivery except [worker.take_delivery]
+claim never uses uploads.State.deliver except [talk.offer]
+claim never uses talk.offer except [talk.receive_file]
 
 data Options is cli.Cli {
   listen: net.Address,  // where clients connect

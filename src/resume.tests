@@ -233,3 +233,17 @@ test "a run isn't published if a file that gets no more records has been cut or 
     expect_published("oak", ["a", "b"], unpaired: ["", ""])
   })
 }
+
+test "a folder that's in the way is left alone, and the run isn't said to be published" {
+  with_run(rarely, () => {
+    files = [reads("ab", 1), reads("ab", 2)]
+    scenarios.write_file("out/shards/oak/notes.txt", "not a shard")
+    for label in ["first", "again"] {
+      expect upload(label, "oak", files) == ["ERR down", "ERR down"]
+    }
+
+    expect ask("status", "STATUS oak") == "OK unfinished 22 26"
+    expect scenarios.read_file("out/shards/oak/notes.txt") == "not a shard"
+    expect published("oak", "shard-001", 1) is none
+  })
+}

@@ -69,7 +69,8 @@ pub State is saved_state.Stored {
       before.runs,
       (_, was, now) => was is none or was?.settings == now?.settings,
     )
-    tx.guard_rule("a run keeps its settings", settings_are_fixed)
+    kept_settings_are_fixed = tx.keeps_rule("a run keeps its settings", settings_are_fixed)
+    proved require kept_settings_are_fixed
 
     counts_match = after.runs.all_new_values(
       before.runs,

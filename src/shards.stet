@@ -248,6 +248,11 @@ fn Output.tail(self, index: Size, side: Side) -> read Tail {
 // and only takes one for this run's if its files have the tally's sizes.
 pub fn publish(folders: Folders, tally: Tally) {
   claim before io.rename_new(from, _) { check_sizes(from, tally) returned _ }
+  claim if succeeds {
+    io.rename_new(folders.hidden, folders.published, true) returned _
+      or (check_sizes(folders.published, tally) returned _
+        and io.sync_parent(folders.published) returned _)
+  }
 
   if io.exists(folders.hidden) {
     check_sizes(folders.hidden, tally)

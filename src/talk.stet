@@ -4,6 +4,7 @@ import net
 import tasks
 import server/config
 import server/listener { Connection }
+import server/saved_state
 import ./fastq { Malformed, Parser, Position }
 import ./protocol { Refusal }
 import ./runs { Name }
@@ -24,6 +25,8 @@ pub const options: listener.Options = listener.Options {
 }
 
 pub fn handle_connection(edit connection: Connection) {
+  claim never uses files except [files.read, saved_state.Store]
+
   run_commands(edit connection) catch Refusal(refusal) { connection.send(refusal.reply()) }
 }
 

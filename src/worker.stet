@@ -1,5 +1,6 @@
 // A worker pairs one run's records as they arrive, writes them, and publishes the run at its end.
 import tasks
+import server/saved_state
 import ./fastq { Position }
 import ./pairing { Pairer }
 import ./runs { Run }
@@ -14,6 +15,14 @@ pub type SaveInterval = Int where 1 <= it <= 1 << 30
 pub data Config { shards_folder: Path, save_every: SaveInterval }
 
 pub fn run_workers(config: Config) {
+  claim never uses files except [
+    files.read,
+    Output.prepare_files,
+    shards.append,
+    shards.publish,
+    saved_state.Store,
+  ]
+
   tasks.workers(
     max_tasks: uploads.max_uploads,
     () => uploads.changed.wait_for_item(next_assignment),
