@@ -64,7 +64,6 @@ pub fn Parser.feed(edit self, chunk: [u8]) -> Batch fails Malformed {
   var batch = Batch(@parsed), rest = input[..]
   while @next_item(rest) is some(item) {
     invariant batch.start == old @parsed and batch.end == @parsed
-    invariant rest.size <= input.size and rest == input[input.size - rest.size..]
     invariant @parsed.offset + rest.size == batch.start.offset + input.size
     invariant every file: List<u8> {
       if batch.start.is_in(file) and appears_at(file, input, batch.start.offset) {
@@ -114,8 +113,6 @@ fn Batch.add(edit self, item: Item, input: [u8], sent_size: Size) {
         and sent_size == min(item.size, file.size - at) {
       @is_in(file)
     }
-  } by {
-    checksum_continues(file, at, input[..sent_size])
   }
 
   @end.offset += sent_size

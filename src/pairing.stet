@@ -162,6 +162,8 @@ fn side_to_search(misses: Size, look_ahead: LookAhead) -> Side {
   var side = Side.first, left: Int = misses, turn: Int = look_ahead
   while left >= turn {
     invariant turn > 0
+
+    // The turns that are left lead to the same side as all of them do.
     invariant unbroken.whose_turn(side, left, turn)
       == unbroken.whose_turn(:first, misses, look_ahead)
 

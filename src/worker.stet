@@ -255,7 +255,6 @@ fn Job.receive(edit self, side: Side, delivery: Delivery) {
   }
 
   for done, record in delivery.batch.records {
-    invariant @pairer.misses == old @pairer.misses
     invariant @pairer.pending(side).size == (old @pairer).pending(side).size + done
     invariant @pairer.pending(side.other()) == (old @pairer).pending(side.other())
     invariant every input: Input {

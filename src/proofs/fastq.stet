@@ -34,22 +34,4 @@ proof fn same_line(input: [u8], file: [u8], at: Int, from: Int) {
       or at + from > file.size
       or format.line_end(file, at + from) >= at + input.size
   }
-
-  in_input = format.line_end(input, from)
-  in_file = format.line_end(file, at + from)
-  if in_input < input.size {
-    prove input[in_input] == '\n'
-    prove in_file <= at + in_input
-  }
-
-  prove if in_file < at + input.size { input[in_file - at] == '\n' }
-}
-
-proof fn checksum_continues(file: [u8], at: Int, more: [u8]) {
-  require appears_at(file, more, at)
-
-  claim crc.crc32_of(crc.crc32_of(0, file[..at]), more) == crc.crc32_of(0, file[..at + more.size])
-
-  crc.crc32_of_concatenation(0, file[..at], more)
-  prove file[..at] + more == file[..at + more.size]
 }

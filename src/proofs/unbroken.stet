@@ -73,7 +73,5 @@ proof fn balanced_from(input: Input, cursor: Cursor, side: Side, a: Int, b: Int)
     -1 <= lead <= 0
   }
 
-  prove (cursor.pair_count + 1) % input.shard_count
-    == if turn + 1 == input.shard_count { 0 } else { turn + 1 }
   if input.next_move(cursor) is some(move) { balanced_from(input, cursor.after(move), side, a, b) }
 }
