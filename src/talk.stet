@@ -211,11 +211,15 @@ fn deliver(edit connection: Connection, sender: Sender, take batch: fastq.Batch,
 }
 
 fn offer(sender: Sender, delivery: Delivery) -> Bool {
+  claim before uploads.State.deliver(_, from, offered) { from == sender and offered == delivery }
+
   uploads.change(state => state.deliver(sender, delivery))
 }
 
 // Delivers the last batch, and waits for the worker to close the upload.
 fn finish(edit connection: Connection, sender: Sender, last: fastq.Batch) {
+  claim before deliver(_, _, batch, is_last) { batch == last and is_last }
+
   // END only gets its OK if the run is saved as published, with a file that ends just there.
   claim if succeeds {
     last runs.find(sender.run) returned some(run)

@@ -58,7 +58,7 @@ fn work(worker: Worker, config: Config) {
     }
   }
 
-  // And nothing is published until all of those bytes have been written.
+  // And nothing is published until each file has the size that an unbroken upload ends with.
   claim before shards.publish(_, tally) {
     every input: Input {
       if is_given(input) { tally.is_whole(input) }
@@ -239,6 +239,8 @@ fn Job.wait_for_delivery(edit self, side: Side) -> Delivery? {
 }
 
 fn take_delivery(worker: Worker, side: Side) -> Delivery? {
+  claim before uploads.State.take_delivery(_, taker, inbox) { taker == worker and inbox == side }
+
   uploads.change(state => state.take_delivery(worker, side))
 }
 
