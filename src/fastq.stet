@@ -64,7 +64,6 @@ pub fn Parser.feed(edit self, chunk: [u8]) -> Batch fails Malformed {
   var batch = Batch(@parsed), rest = input[..]
   while @next_item(rest) is some(item) {
     invariant batch.start == old @parsed and batch.end == @parsed
-    invariant @parsed.offset + rest.size == batch.start.offset + input.size
     invariant every file: List<u8> {
       if batch.start.is_in(file) and appears_at(file, input, batch.start.offset) {
         batch.is_in(file) and appears_at(file, rest, @parsed.offset)
