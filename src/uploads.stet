@@ -239,6 +239,9 @@ pub fn State.has_senders(self, worker: Worker) -> Bool {
 
 // Returns whether it closed the upload.
 pub fn State.close_if_deserted(edit self, worker: Worker) -> Bool {
+  claim @keeps_other_runs(old self, worker.run)
+  claim result or identical(self, old self)
+
   if @has_senders(worker) { return false }
   @close(worker)
   true
@@ -246,6 +249,8 @@ pub fn State.close_if_deserted(edit self, worker: Worker) -> Bool {
 
 // It's safe to call this twice, even if the run has a new upload by then.
 pub fn State.close(edit self, worker: Worker) {
+  claim @keeps_other_runs(old self, worker.run)
+
   if @uploads.get(worker.run)?.id == worker.upload_id { @uploads.remove(worker.run) }
 }
 
@@ -265,10 +270,14 @@ spec fn State.stream(self, run: Name, side: Side) -> Stream {
 }
 
 spec fn State.differs_only_in(self, earlier: State, run: Name, side: Side) -> Bool {
-  every other_run: Name {
-    every other_side: Side {
-      (other_run == run and other_side == side)
-        or @stream(other_run, other_side) == earlier.stream(other_run, other_side)
+  @keeps_other_runs(earlier, run)
+    and @stream(run, side.other()) == earlier.stream(run, side.other())
+}
+
+spec fn State.keeps_other_runs(self, earlier: State, run: Name) -> Bool {
+  every other: Name {
+    every side: Side {
+      other == run or @stream(other, side) == earlier.stream(other, side)
     }
   }
 }
