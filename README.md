@@ -53,18 +53,27 @@ Any other reply is `ERR` and a reason, and the server then closes the connection
 | `busy`, `down` | The server is full, can't save or is shutting down. Try again later |
 
 ## What's proved
-These are about the pairing and dealing of records in memory, in src/pairing.stet and src/shards.stet.
-- The two records of a pair have the same name. They're added to the two halves of one shard, and to nothing else.
-- Each step places exactly the records that it takes from the fronts of the files, and pairing only finishes when both files have ended and nothing is left.
+src/format.stet says what the reads of a whole file are, and src/unbroken.stet says what an *unbroken upload* publishes, given both files at once. Neither runs, or shares any parsing or pairing with the server. **In an unbroken upload,** both halves of a shard have the same names in the same order, every read lands exactly once, and no shard has more than one pair more than another.
+
+The server is proved to follow it, in three parts.
+- **A connection** that starts at a true place in a file, and is sent that file, passes on just its reads, in order and wherever the chunks are cut. Each has a true offset and checksum to resume from. The parser accepts every valid file, and no other.
+- **An inbox** only takes a batch from its file's current sender, and only when it's empty. The batch stays until the worker takes it, once, or the upload is closed. A new sender starts where the last batch ended, or else where the saved progress does.
+- **A worker** that starts from a new run, and is given stretches of the two files in any sizes and at any times, only writes the unbroken upload's bytes, each at its own offset. The same holds for one that starts from any progress that such a worker saved. It only publishes once it has counted all of each file's bytes as written. So resuming with the same two files gives the same shards.
+
+These are proved too:
 - A record whose partner is within the look-ahead only goes unpaired if the files disagree about the order.
-- Pairing only waits for a file that hasn't ended, and has no more records in hand than the look-ahead. What it decides is what it would have decided with more of either file.
-- No shard is dealt more than one pair more than another.
+- The worker only waits for, or takes from, a file that the pairing needs: one that hasn't ended, and has no more records in hand than the look-ahead. So a file that's ahead finds its inbox full. A batch is only held back by a full inbox, and so never while the worker has nothing to take from that file.
+- A chunk is only parsed if it has its offset and checksum. A file only ends if all of it has END's size and checksum, and END only gets `OK` if the run is saved as published with those.
+- Progress is only saved after each file's new records have been written and synced. A run is only marked as published once its folder's new name has been synced. A run keeps its settings.
 
-Three more are about the order of work. A chunk is only parsed if it has its checksum. Progress is only saved after the write of the records that it counts has succeeded. A run is only marked as published after the step that renames its folder has succeeded.
+**Where the proofs stop.** Each part takes for granted what the one before it hands over. No proof follows a batch or a start through the state that tasks share, progress through the store, or bytes into a file on the disk. None says that an upload ever finishes. They assume that Stet's libraries work as they say, and a CRC-32 can't tell every two files apart.
 
-**Checked at every save:** for each file, the records read up to the saved offset equal the pairs plus the unpaired, only a complete run is published, and a published run never changes.
+**Checked as it runs:**
+- For each batch that the worker takes, it starts just where the last one ended.
+- At each save, the records read from each file equal the pairs plus the unpaired, only a complete run is published, and a published run never changes.
+- Before publishing, each file on the disk has the size that was saved.
 
-**Only tested:** parsing records and their names, passing them from the connections to the pairing and on to the files, syncing, holding back a sender, END's check, getting back in step after a long gap, and that resuming gives the same shards. The tests compare the server with a plain model under generated interruptions, and try a crash, a power failure and a bad disk at each write. test/upload.py kills the built server during an upload, and sends it the largest sizes.
+**Only tested:** those hand-overs and checks, reading requests and wording replies, which flaw a malformed record is said to have, the names of files and folders, that a waiting sender or worker wakes when it should, the limits and timeouts, and getting back in step after a long gap. The tests compare the server with a plain model on generated files, with CR LF, blank lines and ragged ends, under generated disconnections, shutdowns, crashes and power failures. They also try a crash, a power failure and a bad disk at each write. test/upload.py kills the built server during an upload, and sends it the largest sizes.
 
 ## The code
-talk.stet and protocol.stet handle a connection, and fastq.stet parses its chunks. uploads.stet passes the records to the run's worker (worker.stet), which pairs them (pairing.stet), writes them (shards.stet) and saves its progress (runs.stet).
+talk.stet and protocol.stet handle a connection, and fastq.stet parses its chunks. uploads.stet passes the records to the run's worker (worker.stet), which pairs them (pairing.stet), writes them (shards.stet) and saves its progress (runs.stet). The lemmas are in src/proofs/, and proofs/found/ has the searches that `stet prove` saved.
