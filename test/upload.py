@@ -1,6 +1,6 @@
 #!/usr/bin/env python3
 """Runs the built server with the real client, for what a simulation can't show: real sockets and
-files, a real kill, and the largest sizes that the limits allow."""
+files, a real kill, a limit on memory, and the largest sizes that the limits allow."""
 import os
 import random
 import subprocess
@@ -13,15 +13,21 @@ ADDRESS = f"127.0.0.1:{os.environ['PORT']}"
 children = []
 
 
-def start(command):
-    children.append(subprocess.Popen(command, stdout=subprocess.PIPE, text=True))
+def start(command, env=None):
+    children.append(subprocess.Popen(command, stdout=subprocess.PIPE, text=True, env=env))
     return children[-1]
 
 
-def start_server(*options):
-    server = start([os.environ["PROGRAM"], "--listen", ADDRESS, "--data", "data", *options])
+def start_server(*options, memory=None):
+    env = {**os.environ, "STET_MEMORY": memory} if memory else None
+    server = start([os.environ["PROGRAM"], "--listen", ADDRESS, "--data", "data", *options], env)
     assert server.stdout.readline().startswith("listening"), "the server didn't start"
     return server
+
+
+def stop(server):
+    server.terminate()
+    assert server.wait(timeout=15) == 0, "the server didn't stop cleanly"
 
 
 class Run:
@@ -77,7 +83,7 @@ def survives_kills():
         server.wait()
         server = start_server("--save-every", "1000000")
     run.check()
-    return server
+    stop(server)
 
 
 def takes_the_largest_sizes():
@@ -92,14 +98,18 @@ def takes_the_largest_sizes():
     fragments = ordinary(5_000)
     for run in [Run(f"many-{i}", fragments, shards=2, look_ahead=100) for i in range(32)]:
         run.check()
-    return server
+    stop(server)
+
+
+def finishes_in_little_memory():
+    server = start_server(memory="64M")
+    Run("tight", ordinary(100_000), shards=8, look_ahead=1000).check()
+    stop(server)
 
 
 try:
-    for scenario in (survives_kills, takes_the_largest_sizes):
-        server = scenario()
-        server.terminate()
-        assert server.wait(timeout=15) == 0, "the server didn't stop cleanly"
+    for scenario in (survives_kills, takes_the_largest_sizes, finishes_in_little_memory):
+        scenario()
 finally:
     for child in children:
         child.kill()
