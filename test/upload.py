@@ -3,13 +3,17 @@
 files, a real kill, a limit on memory, and the largest sizes that the limits allow."""
 import os
 import random
+import runpy
 import subprocess
 import sys
 import time
+import zlib
+from contextlib import ExitStack
 from pathlib import Path
 
 CLIENT = Path(__file__).resolve().parent.parent / "client" / "send.py"
 ADDRESS = f"127.0.0.1:{os.environ['PORT']}"
+Connection = runpy.run_path(CLIENT)["Connection"]
 children = []
 
 
@@ -107,8 +111,42 @@ def finishes_in_little_memory():
     stop(server)
 
 
+def send_in_bursts(names, total_size, rng):
+    """One run at a time gets some pairs, while the others are silent. Any ERR raises."""
+    chunk = b"".join(record(i, 0, 150) for i in range(2_500))
+    size, checksum = len(chunk), zlib.crc32(chunk)
+    with ExitStack() as stack:
+        senders = {name: [stack.enter_context(Connection(ADDRESS)) for _ in "12"] for name in names}
+        for name in names:
+            for number, sender in enumerate(senders[name], 1):
+                sender.ask(f"CREATE {name} 4 100")
+                sender.ask(f"SEND {name} {number}")
+        offsets = dict.fromkeys(names, 0)
+        while 2 * sum(offsets.values()) < total_size:
+            name = rng.choice(names)
+            for _ in range(rng.randint(1, 12)):
+                for sender in senders[name]:
+                    sender.ask(f"CHUNK {offsets[name]} {size} {checksum:08x}", chunk)
+                offsets[name] += size
+
+
+def takes_more_than_its_memory_holds():
+    rng = random.Random(1)
+    for case, megabytes in enumerate([64, 64, 128, 128, 256, 512]):
+        save_every = rng.choice([32, 256, 1024]) << 20
+        names = [f"burst-{case}-{i}" for i in range(rng.randint(megabytes // 32, megabytes // 16))]
+        server = start_server("--save-every", str(save_every), memory=f"{megabytes}M")
+        send_in_bursts(names, megabytes << 20, rng)
+        stop(server)
+
+
 try:
-    for scenario in (survives_kills, takes_the_largest_sizes, finishes_in_little_memory):
+    for scenario in (
+        survives_kills,
+        takes_the_largest_sizes,
+        finishes_in_little_memory,
+        takes_more_than_its_memory_holds,
+    ):
         scenario()
 finally:
     for child in children:
