@@ -2,12 +2,16 @@
 import tasks
 import server/saved_state
 import ./fastq { Position }
+import ./memory
 import ./pairing { Pairer }
 import ./runs { Run }
 import ./shards { Folders, Output }
 import ./sides { Both, Side }
 import ./unbroken { Cursor, Input }
 import ./uploads { Delivery, Worker }
+
+// How often a worker that's waiting looks at whether others need its memory.
+const memory_check_interval = 1s
 
 // How many bytes of a run's output may wait in memory before they're written and saved.
 pub type SaveInterval = Int where 1 <= it <= 1 << 30
@@ -222,12 +226,16 @@ fn Job.wait_for_delivery(edit self, side: Side) -> Delivery? {
       if (old self).is_part_of(input) { @is_part_of(input) }
     }
 
-    _ = uploads.changed.wait_until(
-      forever,
+    // Output that's kept in memory could stop the next chunk from being read.
+    if @output.waiting_size > 0 and memory.is_short() { @save() }
+
+    has_news = uploads.changed.wait_until(
+      memory_check_interval,
       () => uploads.read(
         state => state.has_delivery(worker, side) or not state.has_senders(worker)
       ),
     )
+    if not has_news and not tasks.is_canceled() { continue }
     if take_delivery(worker, side) is some(next) { return next }
 
     // A sender may come back during the save.

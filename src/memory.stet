@@ -1,0 +1,10 @@
+// Says how much of the process's memory may go to things other than the chunks that are arriving.
+// The listener stops reading those when about two thirds of it is in use.
+import runtime
+
+// A list that grows can double its memory, so this is true well before the listener stops.
+pub fn is_short() -> Bool {
+  runtime.read(:memory_limit) is some(limit)
+    and runtime.read(:memory) is some(used)
+    and used > limit / 3
+}
