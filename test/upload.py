@@ -1,6 +1,7 @@
 #!/usr/bin/env python3
 """Runs the built server with the real client, for what a simulation can't show: real sockets and
 files, a real kill, a limit on memory, and the largest sizes that the limits allow."""
+import itertools
 import os
 import random
 import runpy
@@ -8,6 +9,7 @@ import subprocess
 import sys
 import time
 import zlib
+from concurrent.futures import ThreadPoolExecutor
 from contextlib import ExitStack
 from pathlib import Path
 
@@ -140,12 +142,32 @@ def takes_more_than_its_memory_holds():
         stop(server)
 
 
+def create_until_refused(prefix, shards):
+    with Connection(ADDRESS) as server:
+        try:
+            for i in itertools.count():
+                server.ask(f"CREATE {prefix}-{i} {shards} 1")
+        except ConnectionError as error:
+            return str(error)
+
+
+def works_when_full_of_runs():
+    server = start_server(memory="64M")
+    with Connection(ADDRESS) as connection:
+        connection.ask("CREATE early 8 100")
+    with ThreadPoolExecutor(6) as pool:
+        assert set(pool.map(create_until_refused, "abcdef", [256] * 6)) == {"ERR down"}
+    Run("early", ordinary(20_000), shards=8, look_ahead=100).check()
+    stop(server)
+
+
 try:
     for scenario in (
         survives_kills,
         takes_the_largest_sizes,
         finishes_in_little_memory,
         takes_more_than_its_memory_holds,
+        works_when_full_of_runs,
     ):
         scenario()
 finally:
