@@ -5,6 +5,7 @@ import itertools
 import os
 import random
 import runpy
+import shutil
 import subprocess
 import sys
 import time
@@ -152,13 +153,24 @@ def create_until_refused(prefix, shards):
 
 
 def works_when_full_of_runs():
-    server = start_server(memory="64M")
-    with Connection(ADDRESS) as connection:
-        connection.ask("CREATE early 8 100")
-    with ThreadPoolExecutor(6) as pool:
-        assert set(pool.map(create_until_refused, "abcdef", [256] * 6)) == {"ERR down"}
-    Run("early", ordinary(20_000), shards=8, look_ahead=100).check()
-    stop(server)
+    rng = random.Random(2)
+    fragments = ordinary(20_000)
+    for shards in (1, rng.randint(2, 255), 256):
+        shutil.rmtree("data", ignore_errors=True)
+        memory = f"{rng.randint(64, 96)}M"
+        prefixes = [letter * rng.randint(1, 90) for letter in "abcdef"]
+        server = start_server(memory=memory)
+        with Connection(ADDRESS) as connection:
+            for name in ("now", "restarted"):
+                connection.ask(f"CREATE {name} 8 100")
+        with ThreadPoolExecutor(6) as pool:
+            assert set(pool.map(create_until_refused, prefixes, [shards] * 6)) == {"ERR down"}
+        Run("now", fragments, shards=8, look_ahead=100).check()
+        stop(server)
+
+        server = start_server(memory=memory)
+        Run("restarted", fragments, shards=8, look_ahead=100).check()
+        stop(server)
 
 
 try:
