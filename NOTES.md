@@ -27,4 +27,4 @@
 - A folder that's already there under a run's name is never replaced. The senders get `ERR down`, and the log says why.
 - A run isn't published while one of its files is missing or hasn't the size that was saved. The senders get `ERR down`, and the log names the file. A change by someone else that keeps a file's size isn't noticed.
 - A connection is closed after a minute of silence, unless it's waiting for a reply, and a request has five minutes to arrive.
-- The server has room for a million runs. After that, CREATE gets `ERR down`.
+- The server has room for 64 runs for each MiB of its memory, up to a million. After that, CREATE of a new run gets `ERR down`, and the others can still be uploaded.

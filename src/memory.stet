@@ -2,6 +2,13 @@
 // The listener stops reading those when about two thirds of it is in use.
 import runtime
 
+// A run is kept in memory for good. One with 256 huge shards takes up to a third of this.
+const memory_per_run = 16 << 10
+
+pub fn room_for_runs() -> Int {
+  (runtime.read(:memory_limit) else Int.max_value()) / memory_per_run
+}
+
 // A list that grows can double its memory, so this is true well before the listener stops.
 pub fn is_short() -> Bool {
   runtime.read(:memory_limit) is some(limit)

@@ -2,6 +2,7 @@
 import server/rules
 import server/saved_state
 import server/store
+import ./memory
 import ./pairing { LookAhead }
 import ./fastq { Position }
 import ./shards { ShardCount, Tally }
@@ -91,11 +92,19 @@ pub State is saved_state.Stored {
   }
 }
 
+pub data NoRoom {}
+
+pub NoRoom is Shown {
+  fn text(self) -> LogLine { "the server needs more memory to keep any more runs" }
+}
+
 // Returns false if the name is taken by a run with other settings. Repeating a call is harmless, so
 // that both of a run's senders can make it.
 pub fn create(name: Name, settings: Settings) -> Bool {
+  room = memory.room_for_runs()
   database.change(rules.no_caller(), (state, _) => {
     if state.runs.get(name) is some(run) { return run.settings == settings }
+    if state.runs.size() >= room { fail NoRoom {} }
     state.runs.insert(name, Run(settings))
     true
   })

@@ -144,12 +144,14 @@ def takes_more_than_its_memory_holds():
 
 
 def create_until_refused(prefix, shards):
+    """Returns how many runs it created."""
     with Connection(ADDRESS) as server:
         try:
             for i in itertools.count():
                 server.ask(f"CREATE {prefix}-{i} {shards} 1")
         except ConnectionError as error:
-            return str(error)
+            assert str(error) == "ERR down"
+            return i
 
 
 def works_when_full_of_runs():
@@ -157,14 +159,15 @@ def works_when_full_of_runs():
     fragments = ordinary(20_000)
     for shards in (1, rng.randint(2, 255), 256):
         shutil.rmtree("data", ignore_errors=True)
-        memory = f"{rng.randint(64, 96)}M"
+        megabytes = rng.randint(64, 96)
+        memory = f"{megabytes}M"
         prefixes = [letter * rng.randint(1, 90) for letter in "abcdef"]
         server = start_server(memory=memory)
         with Connection(ADDRESS) as connection:
             for name in ("now", "restarted"):
                 connection.ask(f"CREATE {name} 8 100")
         with ThreadPoolExecutor(6) as pool:
-            assert set(pool.map(create_until_refused, prefixes, [shards] * 6)) == {"ERR down"}
+            assert 2 + sum(pool.map(create_until_refused, prefixes, [shards] * 6)) == 64 * megabytes
         Run("now", fragments, shards=8, look_ahead=100).check()
         stop(server)
 
