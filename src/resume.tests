@@ -149,6 +149,25 @@ test "a shutdown tells a waiting sender, and doesn't wait for its partner" {
   })
 }
 
+// A slow save holds the worker up, so that it's told to stop with most of a batch still in hand.
+test "a shutdown saves what has been paired, even if many unpaired records come next" {
+  with_run(24 * 1_000, () => {
+    common = "a".repeat(1_100)
+    files = [reads(common + "x".repeat(1_500), 1), reads(common + "y".repeat(1_500), 2)]
+    send_start(1, files[0], files[0].size)
+    set_disk_fault(:slow(500ms))
+    send_start(2, files[1], files[1].size)
+    send_sigterm()
+    set_disk_fault(:ok)
+    start([])
+
+    offset = ask("status", "STATUS oak").words().get(2)?.to_int() else panic("no offset")
+    expect offset >= reads(common, 1).size
+    expect upload("rest", "oak", files, chunk_size: 10_000) == ["OK", "OK"]
+    expect_published("oak", [common[..550], common[550..]], ["x".repeat(1_500), "y".repeat(1_500)])
+  })
+}
+
 // This runs many times, with a crash, a power failure, a full disk or a failed sync at each write.
 test "whatever fails, the run is published whole or not at all, and resuming gives the same shards" {
   with_run(40, () => {
