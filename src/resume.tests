@@ -150,21 +150,32 @@ test "a shutdown tells a waiting sender, and doesn't wait for its partner" {
 }
 
 // A slow save holds the worker up, so that it's told to stop with most of a batch still in hand.
-test "a shutdown saves what has been paired, even if many unpaired records come next" {
+test "a shutdown saves what has been paired, whatever work comes next" {
+  (first_name, second_name) = each(("x", "y"), ("x", ""), ("", "y"), ("a", "a"))
+  has_ended = each(false, true)
   with_run(24 * 1_000, () => {
     common = "a".repeat(1_100)
-    files = [reads(common + "x".repeat(1_500), 1), reads(common + "y".repeat(1_500), 2)]
+    rest = [first_name.repeat(1_500), second_name.repeat(1_500)]
+    files = [reads(common + rest[0], 1), reads(common + rest[1], 2)]
     send_start(1, files[0], files[0].size)
-    set_disk_fault(:slow(500ms))
+    set_disk_fault(:slow(300ms))
     send_start(2, files[1], files[1].size)
+    if has_ended {
+      for i, file in files { _ = scenarios.write_bytes("{i + 1}", "{end(file)}\n", 10ms) }
+    }
+
     send_sigterm()
     set_disk_fault(:ok)
     start([])
-
     offset = ask("status", "STATUS oak").words().get(2)?.to_int() else panic("no offset")
     expect offset >= reads(common, 1).size
+
     expect upload("rest", "oak", files, chunk_size: 10_000) == ["OK", "OK"]
-    expect_published("oak", [common[..550], common[550..]], ["x".repeat(1_500), "y".repeat(1_500)])
+    if first_name == second_name {
+      expect_published("oak", ["a".repeat(1_300), "a".repeat(1_300)], unpaired: ["", ""])
+    } else {
+      expect_published("oak", [common[..550], common[550..]], unpaired: [rest[0], rest[1]])
+    }
   })
 }
 
