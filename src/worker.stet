@@ -151,6 +151,9 @@ fn Job.pair_to_end(edit self, save_every: SaveInterval) -> Bool {
   claim before take_delivery(_, side) { is_needed(side) }
   claim before uploads.State.has_delivery(_, _, side) { is_needed(side) }
 
+  // **Stopping loses nothing.** When it returns, no record that it has placed is left unwritten.
+  claim if succeeds { @output.waiting_size == 0 }
+
   claim if succeeds and result { @progress.is_complete() }
   claim every input: Input {
     if succeeds and result and (old self).is_part_of(input) and is_delivered(input) {
@@ -177,7 +180,10 @@ fn Job.pair_to_end(edit self, save_every: SaveInterval) -> Bool {
         @progress.placed.at(side) = record.end
 
         // Looking ahead is slow enough to hold up other runs, if the files don't match at all.
-        _ = tasks.yield_now()
+        if not tasks.yield_now() {
+          @save()  // The server is shutting down.
+          return false
+        }
       }
       :needs(side) => @receive(side, @wait_for_delivery(side) else return false)
       :finished => {
@@ -209,6 +215,7 @@ fn Job.skip_to_ends(edit self) {
 
 // If nobody is left to send anything, this saves, closes the upload and returns none.
 fn Job.wait_for_delivery(edit self, side: Side) -> Delivery? {
+  claim if succeeds and result is none { @output.waiting_size == 0 }
   claim every input: Input {
     if succeeds and (old self).is_part_of(input) { @is_part_of(input) }
   }
@@ -301,6 +308,7 @@ fn Job.save(edit self) {
     }
   }
 
+  claim if succeeds { @output.waiting_size == 0 }
   claim @progress.placed == old @progress.placed and @progress.ends == old @progress.ends
 
   @progress.misses = @pairer.misses
