@@ -277,3 +277,20 @@ test "a folder that's in the way is left alone, and the run isn't said to be pub
     expect published("oak", "shard-001", 1) is none
   })
 }
+
+// This is what's left if the store is reset, and the run is sent again with fewer shards.
+test "a shard that an earlier run left in the hidden folder isn't published" {
+  with_run(rarely, () => {
+    files = [reads("abc", 1), reads("abc", 2)]
+    path = "out/shards/.oak/shard-003_R1.fastq"
+    scenarios.write_file(path, reads("c", 1))
+    since = scenarios.checkpoint()
+    expect upload("stale", "oak", files) == ["ERR down", "ERR down"]
+    expect since.was_logged("shard-003_R1.fastq")
+    expect published("oak", "shard-001", 1) is none
+
+    scenarios.remove_file(path)
+    expect upload("cleared", "oak", files) == ["OK", "OK"]
+    expect_published("oak", ["ac", "b"], unpaired: ["", ""])
+  })
+}
