@@ -101,3 +101,39 @@ test "a run that has lost a file isn't published, even if that file was empty" {
   expect publish(oak(), Tally(1)) fails WrongSize { .. }
   expect not io.exists("out/oak")
 }
+
+// A file that's in the hidden folder before the run starts, or is put there while it goes on.
+data Leftover { stem: Stem, side: Side, is_empty: Bool, is_late: Bool }
+type Stem = shard(FewShards) | unpaired | other(u8)
+type FewShards = Int where 1 <= it <= 4
+
+fn Leftover.name(self) -> Text {
+  stem = match @stem {
+    :shard(number) => "shard-00{number}"
+    :unpaired => "unpaired"
+    :other(number) => ".copy-{number}"
+  }
+
+  "{stem}_R{@side.number}.fastq"
+}
+
+fn Leftover.put(self) {
+  io.save("out/.oak/{@name()}", if @is_empty { "" } else { text_of("old", @side) })
+}
+
+test "whatever else was in its folder, a run publishes its own files or nothing" (
+  shard_count: FewShards,
+  leftovers: List<Leftover>,
+) {
+  io.make_folders("out/.oak")
+  for leftover in leftovers.filter(it => not it.is_late) { leftover.put() }
+  _ = started(Tally(shard_count))
+  for leftover in leftovers.filter(it => it.is_late) { leftover.put() }
+
+  stems = List.filled_by(shard_count, i => "shard-00{i + 1}") + ["unpaired"]
+  names = stems.flat_map(stem => ["{stem}_R1.fastq", "{stem}_R2.fastq"])
+  is_intact =
+    io.list_names("out/.oak") == names and names.all(name => io.read("out/.oak/{name}").is_empty())
+  publish(oak(), Tally(shard_count)) catch _ {}
+  expect io.exists("out/oak") == is_intact
+}
