@@ -25,6 +25,6 @@
 - Once a file's END has been taken, the file can't grow or shrink, unless the upload is interrupted before the next save.
 - SEND on a published run gives the file's size, and END then confirms it. The published folder may be moved or removed once END has got `OK`.
 - A folder that's already there under a run's name is never replaced. The senders get `ERR down`, and the log says why.
-- A run isn't published while one of its files is missing or hasn't the size that was saved. The senders get `ERR down`, and the log names the file. A change by someone else that keeps a file's size isn't noticed.
+- A run isn't published while one of its files is missing or hasn't the size that was saved, or while its hidden folder holds anything else. The senders get `ERR down`, and the log names the file. A change by someone else that keeps a file's size isn't noticed.
 - A connection is closed after a minute of silence, unless it's waiting for a reply, and a request has five minutes to arrive.
 - The server has room for 64 runs for each MiB of its memory, up to a million. After that, CREATE of a new run gets `ERR down`, and the others can still be uploaded.

@@ -130,6 +130,9 @@ pub fn Folders.new(parent: Path, run: Str) -> Folders {
 // A file hasn't the size that the run saved, so someone else has changed or removed it.
 pub data WrongSize { file: Text }
 
+// The hidden folder has a file that isn't this run's, such as a shard of an earlier run.
+pub data StrayFile { file: Text }
+
 // Creates the files, or cuts them back to the sizes that this output starts from.
 pub fn Output.prepare_files(self, folders: Folders) {
   claim if succeeds {
@@ -255,11 +258,23 @@ pub fn publish(folders: Folders, tally: Tally) {
   }
 
   if io.exists(folders.hidden) {
+    check_names(folders.hidden, tally.shard_sizes.size)
     check_sizes(folders.hidden, tally)
     io.rename_new(folders.hidden, folders.published)
   } else {
     check_sizes(folders.published, tally)
     io.sync_parent(folders.published)
+  }
+}
+
+fn check_names(folder: Path, shard_count: Size) {
+  var own_names = Set<Text>()
+  for index in 0..=shard_count {
+    for side in Side.all { own_names.add(file_name(index, shard_count, side)) }
+  }
+
+  for name in io.list_names(folder) {
+    if not own_names.has(name) { fail StrayFile { file: name } }
   }
 }
 
