@@ -149,6 +149,17 @@ test "a bad request is refused, and leaves no trace in the shards" {
   })
 }
 
+test "a record is only said to be cut off if the sender's file ends there" {
+  with_server(() => {
+    file = reads("ab", 1)
+    expect ask("setup", "CREATE oak 1 3") == "OK"
+    (size, refusal) = each((file.size, "ERR mismatch"), (15, "ERR record 11 cut_off"))
+    expect ask("1", "SEND oak 1") == "OK 0 00000000"
+    expect exchange("1", chunk(file, 0, 15)) == "OK 15"
+    expect ask("1", end(file[..size])) == refusal
+  })
+}
+
 test "a published run confirms the files that it was made from, and refuses any others" {
   with_server(() => {
     files = [reads("ab", 1), reads("ab", 2)]
