@@ -6,6 +6,7 @@ import server/config
 import server/listener { Connection }
 import server/saved_state
 import ./fastq { Malformed, Parser, Position }
+import ./format
 import ./protocol { Refusal }
 import ./runs { Name }
 import ./shards
@@ -133,6 +134,11 @@ fn receive_file(edit connection: Connection, name: Name, side: Side) -> Text {
     every file: List<u8> {
       if is_sending(file) { delivery.is_in(file) }
     }
+  }
+
+  // END never calls a valid file malformed, even if it comes too soon. `feed` claims the same.
+  claim every file: List<u8> {
+    if fails Malformed and is_sending(file) and format.is_valid(file) { Parser.feed failed }
   }
 
   if runs.find(name) is none { fail Refusal.unknown }
