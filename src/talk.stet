@@ -161,8 +161,9 @@ fn receive_file(edit connection: Connection, name: Name, side: Side) -> Text {
         connection.send("OK {parser.offset()}\n")
       }
       :end(size, checksum) => {
+        if size != parser.offset() { fail Refusal.mismatch }
         last = parser.finish()
-        if last.end.offset != size or last.end.checksum != checksum { fail Refusal.mismatch }
+        if last.end.checksum != checksum { fail Refusal.mismatch }
         finish(edit connection, seat.sender, last)
         return "OK"
       }
