@@ -176,8 +176,18 @@ def works_when_full_of_runs():
         stop(server)
 
 
+def refuses_a_pipe():
+    server = start_server()
+    Path("empty.fastq").touch()
+    command = [sys.executable, CLIENT, ADDRESS, "piped", "empty.fastq", "/dev/stdin"]
+    client = subprocess.run(command, input="", capture_output=True, text=True, timeout=30)
+    assert client.returncode == 2 and "is a pipe" in client.stderr
+    stop(server)
+
+
 try:
     for scenario in (
+        refuses_a_pipe,
         survives_kills,
         takes_the_largest_sizes,
         finishes_in_little_memory,
