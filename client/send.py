@@ -99,6 +99,9 @@ def main():
     parser.add_argument("--shards", type=int, default=8)
     parser.add_argument("--look-ahead", type=int, default=1000)
     options = parser.parse_args()
+    for file in options.files:
+        if not file.seekable():
+            parser.error(f"{file.name} is a pipe or a terminal, so it couldn't be resumed")
     with ThreadPoolExecutor(2) as pool:
         status, _ = pool.map(upload, [options] * 2, [1, 2], options.files)
     print("published {} pairs, and {} + {} unpaired reads".format(*status[3:]))
