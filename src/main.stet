@@ -15,6 +15,7 @@ import ./shards
 
 // The claims on `work` and `receive_file` cover the whole server, since nothing goes around them.
 claim never uses runs.save_progress except [worker.work]
+claim never uses runs.save_progress except [worker.Job.save]  // That syncs the files first.
 claim never uses runs.mark_published except [worker.work]
 claim never uses shards.append except [worker.work]
 claim never uses shards.Output.prepare_files except [worker.work]

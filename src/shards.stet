@@ -155,12 +155,13 @@ pub fn Output.prepare_files(self, folders: Folders) {
 }
 
 fn cut_back(folder: Path, name: Str, tail: Tail) {
+  claim before io.open_to_write(path, _, _) { path == path_of(folder, name) }
   claim if succeeds { io.File.resize(_, tail.written) returned _ }
   claim if succeeds {
     after io.File.resize(_, _) returned _ { io.File.sync returned _ }
   }
 
-  file = io.open_to_write("{folder}/{name}", durable: false)
+  file = io.open_to_write(path_of(folder, name), durable: false)
   if file.size() < tail.written { fail WrongSize { file: name } }
   file.resize(tail.written)
   file.sync()
@@ -213,6 +214,7 @@ pub fn Output.write(edit self, folders: Folders) -> Tally {
 }
 
 fn append(folder: Path, name: Str, tail: Tail) {
+  claim before io.open_to_write(path, _, _) { path == path_of(folder, name) }
   claim before io.File.write_at_yielding(_, at, text) {
     at == tail.written and text == tail.waiting
   }
@@ -223,7 +225,7 @@ fn append(folder: Path, name: Str, tail: Tail) {
   }
 
   if tail.waiting.is_empty() { return }
-  file = io.open_to_write("{folder}/{name}", create: false)
+  file = io.open_to_write(path_of(folder, name), create: false)
   if file.size() < tail.written { fail WrongSize { file: name } }
   file.write_at_yielding(tail.written, tail.waiting)
   file.sync()
@@ -242,6 +244,8 @@ fn file_name(index: Size, shard_count: Size, side: Side) -> Text {
   stem = if index < shard_count { "shard-{(index + 1).zero_pad(3)}" } else { "unpaired" }
   "{stem}_R{side.number}.fastq"
 }
+
+fn path_of(folder: Path, name: Str) -> Path { "{folder}/{name}" }
 
 fn Output.tail(self, index: Size, side: Side) -> read Tail {
   if index < @shards.size { @shards[index].at(side) } else { @unpaired.at(side) }
@@ -280,7 +284,7 @@ fn check_names(folder: Path, shard_count: Size) {
 
 fn check_sizes(folder: Path, tally: Tally) {
   Output(tally).each_file((name, tail) => {
-    if io.stat("{folder}/{name}")?.size != tail.written { fail WrongSize { file: name } }
+    if io.stat(path_of(folder, name))?.size != tail.written { fail WrongSize { file: name } }
   })
 }
 

@@ -124,6 +124,8 @@ fn receive_file(edit connection: Connection, name: Name, side: Side) -> Text {
     last finish(_, _, batch) returned _ and is_declared(batch.end)
   }
 
+  claim before uploads.State.join(_, run, file) { run == name and file == side }
+
   // Each batch is delivered before the next request is read.
   claim before read_request(_) {
     after Parser.feed(_, _) returned batch { deliver(_, _, batch, false) returned _ }
@@ -219,6 +221,9 @@ fn deliver(edit connection: Connection, sender: Sender, take batch: fastq.Batch,
 
 fn offer(sender: Sender, delivery: Delivery) -> Bool {
   claim before uploads.State.deliver(_, from, offered) { from == sender and offered == delivery }
+  claim if succeeds {
+    last uploads.State.deliver returned is_taken and result == is_taken
+  }
 
   uploads.change(state => state.deliver(sender, delivery))
 }

@@ -161,6 +161,13 @@ pub fn State.deliver(edit self, sender: Sender, delivery: Delivery) -> Bool {
     delivery.batch.end.offset <= end.offset and (not delivery.is_last or delivery.batch.end == end)
   }
 
+  // Nothing else is refused, as long as the sender is still part of the upload.
+  claim if fails and (old self).upload_of(sender) succeeds {
+    was.end is some(end)
+      and delivery.batch.end != end
+      and (delivery.is_last or delivery.batch.end.offset > end.offset)
+  }
+
   if not @has_room(sender) { return false }
 
   edit stream = @uploads.at_to_edit(sender.run).streams.at(sender.side)

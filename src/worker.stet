@@ -77,7 +77,10 @@ fn work(worker: Worker, config: Config) {
       and ends == run.progress.ends
   }
 
-  claim before runs.mark_published(_) { shards.publish returned _ }
+  claim before runs.begin_attempt(name) { name == worker.run }
+  claim before runs.mark_published(name) {
+    name == worker.run and shards.publish(Folders(config.shards_folder, name), _) returned _
+  }
 
   if runs.find(worker.run)?.is_published == true { return }
   run = runs.begin_attempt(worker.run)
