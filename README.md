@@ -61,19 +61,19 @@ The server is proved to follow it, in three parts.
 - **A worker** that starts from a new run, and is given stretches of the two files in any sizes and at any times, only writes the unbroken upload's bytes, each at its own offset. The same holds for one that starts from any progress that such a worker saved. It only publishes once it has counted all of each file's bytes as written. So resuming with the same two files gives the same shards.
 
 These are proved too:
-- A record whose partner is within the look-ahead only goes unpaired if the files disagree about the order.
+- A record whose partner is within the look-ahead only goes unpaired if the other file's next record has a match that's at least as near. That takes names that repeat or are out of order. The look-ahead counts from where the pairing has got to in the other file, so this doesn't protect the reads that follow a longer gap.
 - The worker only waits for, or takes from, a file that the pairing needs: one that hasn't ended, and has no more records in hand than the look-ahead. So a file that's ahead finds its inbox full. A batch is only held back by a full inbox, and so never while the worker has nothing to take from that file.
-- A chunk is only parsed if it has its offset and checksum. A file only ends if all of it has END's size and checksum, and END only gets `OK` if the run is saved as published with those.
+- A chunk is only parsed if it has its offset and checksum. A file only ends if all of it has END's size and checksum, and END only gets `OK` if the run is saved as published with those. END never calls a valid file malformed.
 - Progress is only saved after each file's new records have been written and synced. A run is only marked as published once its folder's new name has been synced. A run keeps its settings.
 
-**Where the proofs stop.** Each part takes for granted what the one before it hands over. No proof follows a batch or a start through the state that tasks share, progress through the store, or bytes into a file on the disk. None says that an upload ever finishes. They assume that Stet's libraries work as they say, and a CRC-32 can't tell every two files apart.
+**Where the proofs stop.** Each part takes for granted what the one before it hands over. No proof follows a batch or a start through the state that tasks share, progress through the store, or bytes into a file on the disk. None says that an upload ever finishes, or has the memory to. They assume that Stet's libraries work as they say, and a CRC-32 can't tell every two files apart.
 
 **Checked as it runs:**
 - For each batch that the worker takes, it starts just where the last one ended.
 - At each save, the records read from each file equal the pairs plus the unpaired, only a complete run is published, and a published run never changes.
-- Before publishing, each file on the disk has the size that was saved.
+- Before publishing, each file on the disk has the size that was saved, and the folder holds nothing else.
 
-**Only tested:** those hand-overs and checks, reading requests and wording replies, which flaw a malformed record is said to have, the names of files and folders, that a waiting sender or worker wakes when it should, the limits and timeouts, and getting back in step after a long gap. The tests compare the server with a plain model on generated files, with CR LF, blank lines and ragged ends, under generated disconnections, shutdowns, crashes and power failures. They also try a crash, a power failure and a bad disk at each write. test/upload.py kills the built server during an upload, and sends it the largest sizes.
+**Only tested:** those hand-overs and checks, reading requests and wording replies, which flaw a malformed record is said to have, the names of files and folders, that a waiting sender or worker wakes when it should, the limits and timeouts, saving at a shutdown or when memory is short, that every partner is found if the files are in order and have no long gap, and getting back in step after a long gap. The tests compare the server with a plain model on generated files, with CR LF, blank lines and ragged ends, under generated disconnections, shutdowns, crashes and power failures. They also try a crash, a power failure and a bad disk at each write. test/upload.py kills the built server during an upload, and sends it the largest sizes.
 
 ## The code
 talk.stet and protocol.stet handle a connection, and fastq.stet parses its chunks. uploads.stet passes the records to the run's worker (worker.stet), which pairs them (pairing.stet), writes them (shards.stet) and saves its progress (runs.stet). The lemmas are in src/proofs/, and proofs/found/ has the searches that `stet prove` saved.

@@ -32,6 +32,16 @@ test "records are kept as they were sent, and each knows where it ends" {
   expect batch.end == Position { offset: 42, checksum: crc.crc32(0, file), record_count: 3 }
 }
 
+test "a record as the Sequence Read Archive writes it" {
+  file = """
+    @SRR001666.1 071112_SLXA-EAS1_s_7:5:1:817:345 length=36
+    GGGTGATGGCCGCTGCCGATGGCGTCAAATCCCACC
+    +SRR001666.1 071112_SLXA-EAS1_s_7:5:1:817:345 length=36
+    IIIIIIIIIIIIIIIIIIIIIIIIIIIIII9IG9IC
+    """
+  expect parse(file).records.map(record => record.name().utf8_lossy()) == ["SRR001666.1"]
+}
+
 test "the last record gets a line break, which doesn't count as part of the file" {
   file = "@a\nAC\n+\nII"
   batch = parse(file)

@@ -56,6 +56,12 @@ test place_letters {
   "bcda", "abcd", 3 => "bcd|a|a"
 }
 
+// After long gaps, reads can go unpaired even though both files have them on the same line.
+expect place_letters("hijklmnabc", "tuvwxyzabc", 2) == "|hijklmnabc|tuvwxyzabc"
+
+// A name that repeats can look like a disagreement about the order.
+expect place_letters("ba", "aba", 2) == "a|b|ba"
+
 // How many records only the first file has, and how many only the second, before a common one.
 data Gap { first: GapSize, second: GapSize }
 type GapSize = Int where 0 <= it <= 3
