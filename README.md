@@ -16,9 +16,11 @@ That prints `published 3 pairs, and 1 + 0 unpaired reads`, and data/shards/trees
     shard-002_R1.fastq  shard-002_R2.fastq    cedar
     unpaired_R1.fastq   unpaired_R2.fastq     birch, in the first
 
-The client resumes by itself, or when it's run again. The server saves a run's progress after each 32 MiB of output (`--save-every BYTES`), sooner once a third of its memory is in use, when both senders have gone, and at a shutdown.
+The client resumes by itself, or when it's run again, so it needs files and not pipes. The server saves a run's progress after each 32 MiB of output (`--save-every BYTES`), sooner once a third of its memory is in use, when both senders have gone, and at a shutdown.
 
-There's no sign-in or encryption, so listen only on a network that you trust. The server takes 32 uploads at a time. On one core, two 5 GB files took about 40 s and 85 MB of memory. Files with no names in common are much slower: 60 MB/s with a look-ahead of 1,000, and 5 MB/s with 10,000.
+There's no sign-in or encryption, so listen only on a network that you trust. The server takes 32 uploads at a time. On one core, two 5 GB files took about 40 s and 85 MB of memory. Files with no names in common are much slower: 60 MB/s with a look-ahead of 1,000, and 5 MB/s with 10,000, or 0.2 MB/s if the records are the smallest possible.
+
+Allow 16 MB of memory for each upload, and at least 64 MB. A run also has to hold its look-ahead of both files, which at the largest sizes is 160 MB. One that doesn't fit gets `ERR busy`.
 
 ## How reads are paired
 A record is four lines, of up to 8 KiB in all. Its name runs from the `@` to the first blank, without a final `/1` or `/2`.
