@@ -63,7 +63,7 @@ The server is proved to follow it, in three parts.
 - **A worker** that starts from a new run, and is given stretches of the two files in any sizes and at any times, only writes the unbroken upload's bytes, each at its own offset. The same holds for one that starts from any progress that such a worker saved. It only publishes once it has counted all of each file's bytes as written. So resuming with the same two files gives the same shards.
 
 These are proved too:
-- A record whose partner is within the look-ahead only goes unpaired if the other file's next record has a match that's at least as near. That takes names that repeat or are out of order. The look-ahead counts from where the pairing has got to in the other file, so this doesn't protect the reads that follow a longer gap.
+- A record whose partner is within the look-ahead only goes unpaired if the other file's next record has a match that's at least as near. So the two files disagree about the order: one has A before B, and the other has B before A. The look-ahead counts from where the pairing has got to in the other file, so this doesn't protect the reads that follow a longer gap.
 - The worker only waits for, or takes from, a file that the pairing needs: one that hasn't ended, and has no more records in hand than the look-ahead. So a file that's ahead finds its inbox full. A batch is only held back by a full inbox, and so never while the worker has nothing to take from that file.
 - A chunk is only parsed if it has its offset and checksum. A file only ends if all of it has END's size and checksum, and END only gets `OK` if the run is saved as published with those. END never calls a valid file malformed.
 - Progress is only saved after each file's new records have been written and synced. A run is only marked as published once its folder's new name has been synced. A run keeps its settings.

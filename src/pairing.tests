@@ -59,7 +59,7 @@ test place_letters {
 // After long gaps, reads can go unpaired even though both files have them on the same line.
 expect place_letters("hijklmnabc", "tuvwxyzabc", 2) == "|hijklmnabc|tuvwxyzabc"
 
-// A name that repeats can look like a disagreement about the order.
+// A repeat can make the files disagree about the order: one has b before a, and one a before b.
 expect place_letters("ba", "aba", 2) == "a|b|ba"
 
 // How many records only the first file has, and how many only the second, before a common one.
@@ -116,4 +116,15 @@ test "every record is placed once, however the files arrive" (
   for batch_size in [2, 5, 1_000] {
     expect place(first, second, look_ahead, batch_size) == placed
   }
+}
+
+// Two sorted files never disagree about the order.
+test "names that repeat cost no pairs, as long as the files agree about the order" (
+  first_names: List<Name>,
+  second_names: List<Name>,
+) {
+  first = first_names.map(name => "{name.name}").sorted()
+  second = second_names.map(name => "{name.name}").sorted()
+  Placed { unpaired, .. } = place(first, second, 10_000)
+  expect not unpaired.first.any(name => unpaired.second.has(name))
 }
