@@ -29,6 +29,11 @@ pub fn reads(names: Str, number: Int) -> Text {
     .join("")
 }
 
+// A file with a record for each header. The record of "@ash/1" has 19 bytes.
+pub fn records(headers: [Str]) -> Text {
+  headers.map(header => "{header}\nACGT\n+\nFFFF\n").join("")
+}
+
 // Sends what the server lacks of a file, without waiting between chunks. Returns the last reply.
 pub fn send_file(connection: Str, run: Str, number: Int, file: Str, chunk_size: Int) -> Text {
   greeting = ask(connection, "SEND {run} {number}")

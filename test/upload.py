@@ -185,9 +185,23 @@ def refuses_a_pipe():
     stop(server)
 
 
+def refuses_the_wrong_half():
+    server = start_server()
+    fragments = [[record(i, side, 4) for side in (0, 1)] for i in range(2)]
+    Path("R1.fastq").write_bytes(b"".join(reads[0] for reads in fragments))
+    options = ["--shards", "1", "--look-ahead", "1"]
+    command = [sys.executable, CLIENT, ADDRESS, "twice", "R1.fastq", "R1.fastq", *options]
+    client = subprocess.run(command, capture_output=True, text=True, timeout=30)
+    assert client.returncode == 1 and "ERR record 0 mate" in client.stderr
+    assert not Path("data/shards/twice").exists()
+    Run("twice", fragments, shards=1, look_ahead=1).check()
+    stop(server)
+
+
 try:
     for scenario in (
         refuses_a_pipe,
+        refuses_the_wrong_half,
         survives_kills,
         takes_the_largest_sizes,
         finishes_in_little_memory,

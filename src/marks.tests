@@ -1,0 +1,63 @@
+// Sends files whose headers say which end they're from, as the right half and as the wrong one.
+import server/scenarios
+import ./client { ask, published, records, send_file, upload }
+import ./main
+
+with scenarios
+
+fn with_run(scene: fn()) {
+  scenarios.run(main.main, settings: ["--listen", "127.0.0.1:8090", "--data", "out"], () => {
+    expect ask("setup", "CREATE oak 1 3") == "OK"
+    scene()
+  })
+}
+
+test "the same file isn't taken as both halves, and the run can still get the right one" {
+  with_run(() => {
+    (first, second) = (records(["@ash/1", "@elm/1"]), records(["@ash/2", "@elm/2"]))
+    expect upload("twice", "oak", [first, first]) == ["ERR alone", "ERR record 0 mate"]
+    expect published("oak", "shard-001", 1) is none
+
+    expect upload("right", "oak", [first, second]) == ["OK", "OK"]
+    expect ask("status", "STATUS oak") == "OK published 38 38 2 0 0"
+    expect published("oak", "shard-001", 2) == second
+  })
+}
+
+test "a mark may be in the second word, and a header with both marks is in neither file" {
+  (header, number) = each(
+    ("@ash 2:N:0:ACGT", 1),
+    ("@ash 1:Y:0:ACGT", 2),
+    ("@ash/1 2:N:0:A", 1),
+    ("@ash/1 2:N:0:A", 2),
+  )
+  with_run(() => {
+    expect send_file("up", "oak", number, records([header]), 100) == "ERR record 0 mate"
+  })
+}
+
+test "a later record's mark is checked too, but any other flaw comes first" {
+  (rest, refusal) = each(
+    ("ACGT\n+\nFFFF\n", "ERR record 19 mate"),
+    ("ACGT\n+\nFFFF", "ERR record 19 mate"),
+    ("ACGT\n+\nFFF\n", "ERR record 19 quality"),
+    ("ACGT\n-\nFFFF\n", "ERR record 19 separator"),
+    ("ACGT\n+\nFFF", "ERR record 19 cut_off"),
+  )
+  with_run(() => {
+    file = "{records(["@ash/1"])}@elm/2\n{rest}"
+    expect send_file("up", "oak", 1, file, each(1, 100)) == refusal
+  })
+}
+
+test "records without marks are accepted in either file" {
+  archived = records(["@SRR1.1 1 length=4", "@SRR1.2 2 length=4"])
+  (first, second, status) = each(
+    (archived, archived, "OK published 62 62 2 0 0"),
+    (records(["@ash 1:N:0:ACGT"]), records(["@ash 3:N:0:ACGT"]), "OK published 28 28 1 0 0"),
+  )
+  with_run(() => {
+    expect upload("up", "oak", [first, second]) == ["OK", "OK"]
+    expect ask("status", "STATUS oak") == status
+  })
+}
