@@ -1,5 +1,6 @@
 // Says what the reads of a whole file are, for the claims. Nothing here runs, and it shares no code
 // with the parser.
+import ./sides { Side }
 
 pub spec data Read { name: List<u8>, text: List<u8> }
 
@@ -26,6 +27,21 @@ pub spec fn name_in(header: [u8]) -> [u8] {
   var end = header.find_where(byte => byte is ' ' | '\t') else header.size
   if end >= 2 and header[end - 2] == '/' and header[end - 1] is '1' | '2' { end -= 2 }
   header[min(1, end)..end]
+}
+
+// Whether the header of this read says that it's from that side. It may say so of both, or neither.
+pub spec fn has_mark(text: [u8], side: Side) -> Bool {
+  header = line(text, 0)
+  digit: u8 = if side is :first { '1' } else { '2' }
+  end = header.find_where(byte => byte is ' ' | '\t') else header.size
+  rest = header[end..]
+  second = rest[(rest.find_where(byte => byte is not ' ' | '\t') else rest.size)..]
+  (end >= 2 and header[end - 2] == '/' and header[end - 1] == digit)
+    or (second.size >= 4
+      and second[0] == digit
+      and second[1] == ':'
+      and second[2] is 'N' | 'Y'
+      and second[3] == ':')
 }
 
 pub spec fn is_valid(file: [u8]) -> Bool { is_valid_from(file, 0) }

@@ -1,6 +1,6 @@
 // Sends files whose headers say which end they're from, as the right half and as the wrong one.
 import server/scenarios
-import ./client { ask, published, records, send_file, upload }
+import ./client { ask, chunk, exchange, published, records, send_file, upload }
 import ./main
 
 with scenarios
@@ -59,5 +59,50 @@ test "records without marks are accepted in either file" {
   with_run(() => {
     expect upload("up", "oak", [first, second]) == ["OK", "OK"]
     expect ask("status", "STATUS oak") == status
+  })
+}
+
+// Words that have marks, or nearly do, at either end.
+data Word { gap: Gap, start: Piece, end: Piece }
+type Words = List<Word> where it.size <= 3
+
+table Gap | text: Str {
+  space   | " "
+  tab     | "\t"
+  several | "\t  "
+  neither | "\r"
+}
+
+table Piece  | text: Str {
+  empty      | ""
+  slash_1    | "/1"
+  slash_2    | "/2"
+  slash_3    | "/3"
+  kept_1     | "1:N:"
+  kept_2     | "2:N:"
+  filtered_1 | "1:Y:"
+  filtered_2 | "2:Y:"
+  short      | "2:N"
+  lower_case | "1:n:"
+}
+
+fn has_mark(header: Str, number: Int) -> Bool {
+  words = header.replace("\t", " ").split(' ').filter(word => not word.is_empty())
+  second = words.get(1) else ""
+  words[0].ends_with("/{number}")
+    or second.starts_with("{number}:N:")
+    or second.starts_with("{number}:Y:")
+}
+
+test "a record is refused just if it has the other file's mark" (name_end: Piece, words: Words) {
+  rest = words.map(word => "{word.gap.text}{word.start.text}{word.end.text}").join("")
+  header = "@ash{name_end.text}{rest}"
+  file = "{header}\r\nA\r\n+\r\nI\r\n"
+  with_run(() => {
+    for number in 1..=2 {
+      expect ask("{number}", "SEND oak {number}") == "OK 0 00000000"
+      expect exchange("{number}", chunk(file, 0, file.size))
+        == if has_mark(header, 3 - number) { "ERR record 0 mate" } else { "OK {file.size}" }
+    }
   })
 }

@@ -138,6 +138,11 @@ fn receive_file(edit connection: Connection, name: Name, side: Side) -> Text {
     }
   }
 
+  // **The right half.** A read that's marked as the other end never gets past its connection.
+  claim before offer(_, delivery) {
+    every record in delivery.batch.records { not format.has_mark(record.text, side.other()) }
+  }
+
   // END never calls a valid file malformed, even if it comes too soon. `feed` claims the same.
   claim every file: List<u8> {
     if fails Malformed and is_sending(file) and format.is_valid(file) { Parser.feed failed }
