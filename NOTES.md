@@ -11,6 +11,7 @@ None.
 5. No shard has more than one pair more than another.
 6. Data that arrived damaged or is incomplete is never published, and what I'm told is published survives a power failure.
 7. The file that gets ahead is made to wait, but the two files never wait for each other.
+8. A read that's marked as one end is never taken as the other.
 
 ## Other rules
 - If two reads come in different orders in the two files, the pairing that skips fewer records wins, and the other read goes unpaired in both. In a tie, the first file's record is skipped.

@@ -25,6 +25,8 @@ Allow 16 MB of memory for each upload, and at least 64 MB. A run also has to hol
 ## How reads are paired
 A record is four lines, of up to 8 KiB in all. Its name runs from the `@` to the first blank, without a final `/1` or `/2`.
 
+A header has the *mark* 1 if its first word ends in `/1`, or its second word starts with `1:N:` or `1:Y:`, and likewise for 2. Words are separated by spaces or tabs. A record with the other file's mark is refused. Records without a mark are accepted, so **unmarked files can't be checked this way:** if they're swapped, or one is sent as both halves, they're still published.
+
 1. If the next records of the two files have the same name, they're a pair. Pairs are dealt to the shards in turn.
 2. Otherwise, each of the two is looked for in the other file, up to the run's look-ahead. The file that has the nearer match has records without partners before it, so its next record goes unpaired.
 3. If neither is found, the files take turns at being skipped until they're back in step: the first for as many records as the look-ahead, the second for twice as many, and so on.
@@ -48,7 +50,7 @@ Any other reply is `ERR` and a reason, and the server then closes the connection
 |-|-|
 | `command`, `unknown`, `exists` | The line isn't a request here, there's no such run, or it has other settings |
 | `offset`, `checksum` | The chunk doesn't start where the last one ended, or was damaged |
-| `record OFFSET FLAW` | The record there is malformed: `header`, `separator`, `quality`, `too_long` or `cut_off`. Mend it, and resume |
+| `record OFFSET FLAW` | The record there is malformed: `header`, `separator`, `quality`, `too_long`, `cut_off`, or `mate` if its only flaw is the other file's mark. Mend it, and resume |
 | `mismatch` | This isn't the file that the server has received |
 | `replaced` | A newer connection is sending this file |
 | `alone` | This file has waited a minute with nobody sending the other |
@@ -58,7 +60,7 @@ Any other reply is `ERR` and a reason, and the server then closes the connection
 src/format.stet says what the reads of a whole file are, and src/unbroken.stet says what an *unbroken upload* publishes, given both files at once. Neither runs, or shares any parsing or pairing with the server. **In an unbroken upload,** both halves of a shard have the same names in the same order, every read lands exactly once, and no shard has more than one pair more than another.
 
 The server is proved to follow it, in three parts.
-- **A connection** that starts at a true place in a file, and is sent that file, passes on just its reads, in order and wherever the chunks are cut. Each has a true offset and checksum to resume from. The parser accepts every valid file, and no other.
+- **A connection** that starts at a true place in a file, and is sent that file, passes on just its reads, in order and wherever the chunks are cut. Each has a true offset and checksum to resume from. The parser accepts every valid file, and no other. Whatever it's sent, a connection never passes on a record with the other file's mark.
 - **An inbox** only takes a batch from its file's current sender, and only when it's empty. The batch stays until the worker takes it, once, or the upload is closed. A new sender starts where the last batch ended, or else where the saved progress does.
 - **A worker** that starts from a new run, and is given stretches of the two files in any sizes and at any times, only writes the unbroken upload's bytes, each at its own offset. The same holds for one that starts from any progress that such a worker saved. It only publishes once it has counted all of each file's bytes as written. So resuming with the same two files gives the same shards.
 

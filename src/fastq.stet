@@ -3,6 +3,7 @@ part proofs/fastq
 
 import crc
 import ./format { Read }
+import ./sides { Side }
 
 pub const max_record_size = 8 << 10
 
@@ -29,18 +30,20 @@ pub type Flaw =
   | quality    // The fourth line isn't as long as the second.
   | too_long   // The record has more than `max_record_size` bytes.
   | cut_off    // The file ends with something that isn't a whole record.
+  | mate       // The record has no other flaw, but it's marked as being from the other file.
 
 pub data Malformed { offset: Size, flaw: Flaw }
 
-pub type Parser { parsed: Position, unparsed: List<u8> = [] }
+pub type Parser { pub readonly side: Side, parsed: Position, unparsed: List<u8> = [] }
+  claim every method { @side == old @side }
 
-pub fn Parser.new(start: Position) -> Parser {
-  claim result.offset() == start.offset
+pub fn Parser.new(side: Side, start: Position) -> Parser {
+  claim result.side == side and result.offset() == start.offset
   claim every file: List<u8> {
     if start.is_in(file) { result.is_reading(file) }
   }
 
-  Parser { parsed: start }
+  Parser { side, parsed: start }
 }
 
 // The offset in the file of the next byte that the parser expects.
@@ -52,9 +55,15 @@ pub fn Parser.feed(edit self, chunk: [u8]) -> Batch fails Malformed {
   // file is refused.
   claim every file: List<u8> {
     if (old self).is_reading(file) and appears_at(file, chunk, (old self).offset()) {
-      if succeeds { result.is_in(file) and @is_reading(file) } else { not format.is_valid(file) }
+      if succeeds {
+        result.is_in(file) and @is_reading(file)
+      } else {
+        not format.is_valid_as(file, @side)
+      }
     }
   }
+
+  claim if succeeds { result.may_be(@side) }
 
   // Each batch starts where the last one ended.
   claim if succeeds { result.start == old @parsed and result.end == @parsed }
@@ -64,12 +73,14 @@ pub fn Parser.feed(edit self, chunk: [u8]) -> Batch fails Malformed {
   var batch = Batch(@parsed), rest = input[..]
   while @next_item(rest) is some(item) {
     invariant batch.start == old @parsed and batch.end == @parsed
+    invariant @side == old @side and batch.may_be(@side)
     invariant every file: List<u8> {
       if batch.start.is_in(file) and appears_at(file, input, batch.start.offset) {
         batch.is_in(file) and appears_at(file, rest, @parsed.offset)
       }
     }
 
+    @check_marks(rest[..item.size])
     batch.add(item, rest, item.size)
     rest = rest[item.size..]
     @parsed = batch.end
@@ -85,15 +96,22 @@ pub fn Parser.finish(self) -> Batch fails Malformed {
   claim if succeeds { result.start == @parsed and result.end.offset == @offset() }
   claim every file: List<u8> {
     if @is_reading(file) and @offset() == file.size {
-      if format.is_valid(file) { succeeds and result.is_in(file) } else { fails }
+      if succeeds {
+        format.is_valid(file) and result.is_in(file)
+      } else {
+        not format.is_valid_as(file, @side)
+      }
     }
   }
+
+  claim if succeeds { result.may_be(@side) }
 
   var batch = Batch(@parsed)
   if @unparsed.is_empty() { return batch }
 
   text = concat([@unparsed, "\n"])
   item = (@next_item(text) catch _ { none }) else fail @malformed(:cut_off)
+  @check_marks(text[..item.size])
   batch.add(item, text, @unparsed.size)
   batch
 }
@@ -180,6 +198,26 @@ fn find_name_end(header: [u8]) -> Size? {
   if marked_name.size > 1 and marked_name[0] == '@' { marked_name.size } else { none }
 }
 
+// Call this last, since a record's other flaws come first.
+fn Parser.check_marks(self, text: [u8]) fails Malformed {
+  claim fails == format.has_mark(text, @side.other())
+
+  var lines = Lines { input: text }
+  header = lines.next() else panic("an item is made of whole lines")
+  if has_mark(header, @side.other()) { fail @malformed(:mate) }
+}
+
+// Older machines end the first word with "/1", and newer ones start the second with "1:N:" or
+// "1:Y:".
+fn has_mark(header: [u8], side: Side) -> Bool {
+  first_end = header.find_in(blanks) else header.size
+  (first, second) = (header[..first_end], header[header.skip(first_end, blanks)..])
+  match side {
+    :first => first.ends_with("/1") or second.starts_with("1:N:") or second.starts_with("1:Y:")
+    :second => first.ends_with("/2") or second.starts_with("2:N:") or second.starts_with("2:Y:")
+  }
+}
+
 type Lines { input: [u8], used: Size = 0 } where used <= input.size
 
 // Returns the next whole line, without its LF or CR LF.
@@ -223,6 +261,11 @@ pub spec fn Batch.is_in(self, file: [u8]) -> Bool {
   @end.is_in(file)
     and @end.record_count == @start.record_count + @records.size
     and every i, record in @records { record.is_in(file, @start.record_count + i) }
+}
+
+// Whether none of the records is marked as being from the other side.
+pub spec fn Batch.may_be(self, side: Side) -> Bool {
+  every record in @records { not format.has_mark(record.text, side.other()) }
 }
 
 // Whether the parser is where it would be after reading the file up to its offset.

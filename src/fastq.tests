@@ -1,5 +1,5 @@
-fn parse_in_chunks(file: [u8], chunk_size: Int) -> Batch {
-  var parser = Parser(Position {}), records = List<Record>()
+fn parse_in_chunks(file: [u8], chunk_size: Int, side: Side = :first) -> Batch {
+  var parser = Parser(side, Position {}), records = List<Record>()
   for chunk in file.chunks(chunk_size) { records.append(parser.feed(chunk).records) }
 
   expect parser.offset() == file.size
@@ -7,10 +7,13 @@ fn parse_in_chunks(file: [u8], chunk_size: Int) -> Batch {
   Batch { start: Position {}, records: records + last.records, end: last.end }
 }
 
-fn parse(file: [u8]) -> Batch { parse_in_chunks(file, each(1, 7, 1 << 20)) }
+fn parse(file: [u8], side: Side = :first) -> Batch {
+  parse_in_chunks(file, each(1, 7, 1 << 20), side)
+}
 
 fn name_in(header: Str) -> Text {
-  parse("{header}\nAC\n+\nII\n").records[0].name().utf8_lossy()
+  side = if header.contains("/2") { Side.second } else { Side.first }
+  parse("{header}\nAC\n+\nII\n", side).records[0].name().utf8_lossy()
 }
 
 test name_in {
@@ -93,7 +96,7 @@ test "parsing from any record's end gives the rest of the records" (
   whole = parse_in_chunks(file, chunk_size)
   expect whole.records.map(record => record.text.utf8_lossy()) == texts
   for i, record in whole.records {
-    var parser = Parser(record.end)
+    var parser = Parser(:first, record.end)
     rest = parser.feed(file.bytes[record.end.offset..])
     expect rest.records == whole.records[i + 1..] and rest.end == whole.end
   }

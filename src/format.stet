@@ -44,6 +44,11 @@ pub spec fn has_mark(text: [u8], side: Side) -> Bool {
       and second[3] == ':')
 }
 
+// Whether the file is valid, and has no read that's marked as being from the other side.
+pub spec fn is_valid_as(file: [u8], side: Side) -> Bool {
+  is_valid(file) and every read in reads_in(file) { not has_mark(read.text, side.other()) }
+}
+
 pub spec fn is_valid(file: [u8]) -> Bool { is_valid_from(file, 0) }
 
 pub spec fn is_valid_from(file: [u8], at: Int) -> Bool {

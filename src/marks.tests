@@ -44,9 +44,11 @@ test "a later record's mark is checked too, but any other flaw comes first" {
     ("ACGT\n-\nFFFF\n", "ERR record 19 separator"),
     ("ACGT\n+\nFFF", "ERR record 19 cut_off"),
   )
+  chunk_size = each(1, 100)
   with_run(() => {
     file = "{records(["@ash/1"])}@elm/2\n{rest}"
-    expect send_file("up", "oak", 1, file, each(1, 100)) == refusal
+    files = [file, records(["@ash/2", "@elm/2"])]
+    expect upload("up", "oak", files, chunk_size) == [refusal, "ERR alone"]
   })
 }
 

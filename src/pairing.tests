@@ -1,7 +1,7 @@
 import ./fastq
 
 fn records_named(names: [Text]) -> List<Record> {
-  var parser = fastq.Parser(fastq.Position {})
+  var parser = fastq.Parser(:first, fastq.Position {})
   parser.feed(names.map(name => "@{name}\nA\n+\nI\n").join("")).records
 }
 

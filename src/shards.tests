@@ -9,7 +9,7 @@ fn oak() -> Folders { Folders("out", "oak") }
 fn text_of(name: Str, side: Side) -> Text { "@{name}/{side.number}\nA\n+\nI\n" }
 
 fn record(name: Str, side: Side) -> Record {
-  var parser = fastq.Parser(fastq.Position {})
+  var parser = fastq.Parser(side, fastq.Position {})
   parser.feed(text_of(name, side)).records[0]
 }
 

@@ -139,13 +139,13 @@ fn receive_file(edit connection: Connection, name: Name, side: Side) -> Text {
   }
 
   // **The right half.** A read that's marked as the other end never gets past its connection.
-  claim before offer(_, delivery) {
-    every record in delivery.batch.records { not format.has_mark(record.text, side.other()) }
-  }
+  claim before offer(_, delivery) { delivery.batch.may_be(side) }
 
   // END never calls a valid file malformed, even if it comes too soon. `feed` claims the same.
   claim every file: List<u8> {
-    if fails Malformed and is_sending(file) and format.is_valid(file) { Parser.feed failed }
+    if fails Malformed and is_sending(file) and format.is_valid_as(file, side) {
+      Parser.feed failed
+    }
   }
 
   if runs.find(name) is none { fail Refusal.unknown }
@@ -153,8 +153,9 @@ fn receive_file(edit connection: Connection, name: Name, side: Side) -> Text {
   start = wait_for_start(edit connection, seat.sender)
   connection.send("OK {start.offset} {start.checksum.hex(8)}\n")
 
-  var parser = Parser(start)
+  var parser = Parser(side, start)
   loop {
+    invariant parser.side == side
     invariant every file: List<u8> {
       if is_sending(file) { parser.is_reading(file) }
     }

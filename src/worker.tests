@@ -11,7 +11,7 @@ fn new_job() -> Job {
 }
 
 test "a job stops at a batch that repeats the last one, or that comes after a lost one" {
-  var parser = Parser(Position {})
+  var parser = Parser(:first, Position {})
   deliveries = ["a", "b", "c"].map(name => {
     Delivery { batch: Frozen.of(parser.feed("@{name}\nA\n+\nI\n")), is_last: false }
   })

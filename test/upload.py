@@ -116,8 +116,8 @@ def finishes_in_little_memory():
 
 def send_in_bursts(names, total_size, rng):
     """One run at a time gets some pairs, while the others are silent. Any ERR raises."""
-    chunk = b"".join(record(i, 0, 150) for i in range(2_500))
-    size, checksum = len(chunk), zlib.crc32(chunk)
+    chunks = [b"".join(record(i, side, 150) for i in range(2_500)) for side in (0, 1)]
+    size, checksums = len(chunks[0]), [zlib.crc32(chunk) for chunk in chunks]
     with ExitStack() as stack:
         senders = {name: [stack.enter_context(Connection(ADDRESS)) for _ in "12"] for name in names}
         for name in names:
@@ -128,7 +128,7 @@ def send_in_bursts(names, total_size, rng):
         while 2 * sum(offsets.values()) < total_size:
             name = rng.choice(names)
             for _ in range(rng.randint(1, 12)):
-                for sender in senders[name]:
+                for sender, chunk, checksum in zip(senders[name], chunks, checksums):
                     sender.ask(f"CHUNK {offsets[name]} {size} {checksum:08x}", chunk)
                 offsets[name] += size
 
