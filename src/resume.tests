@@ -2,7 +2,7 @@
 import tasks
 import server/scenarios { close, kill, power_loss, send_sigterm, set_disk_fault, start, wait }
 import ./client {
-  ask, chunk, end, exchange, expect_published, published, reads, resumes_at, upload,
+  ask, chunk, end, exchange, expect_published, published, reads, records, resumes_at, upload,
 }
 import ./main
 
@@ -118,6 +118,18 @@ test "a file can't grow once records have gone unpaired because it had ended" {
     expect exchange("1", chunk(reads("ab", 1), 11, 22)) == "ERR mismatch"
     expect upload("rest", "oak", files) == ["OK", "OK"]
     expect_published("oak", ["a", ""], unpaired: ["", "bc"])
+  })
+}
+
+test "part of a record after a file's END is refused" {
+  with_run(rarely, () => {
+    files = [records(["@ash/1", "@elm/1"]), records(["@ash/2", "@elm/2"])]
+    send_start(1, files[0], 38)
+    expect ask("1", end(files[0])) == ""
+    send_start(2, files[1], 19)
+
+    expect ask("late", "SEND oak 1") == "OK 38 d5b26c6d"
+    expect exchange("late", chunk("{files[0]}@oak", 38, 42)) == "ERR mismatch"
   })
 }
 
