@@ -133,6 +133,45 @@ test "part of a record after a file's END is refused" {
   })
 }
 
+// How far a run has got since its first file's END was taken.
+type Ended = in_memory | saved | published
+
+// The start of some text that follows a file's end.
+data Extra { text: ExtraText, size: ExtraSize }
+type ExtraSize = Int where 1 <= it <= 12
+
+table ExtraText | text: Str {
+  record        | "@x/1\nA\n+\nI\n"
+  wrong_half    | "@x/2\nA\n+\nI\n"
+  malformed     | "x\n"
+  blank_lines   | "\r\n\n"
+}
+
+test "any chunk that goes past a file's end is refused, and the run can still finish" (
+  ended: Ended,
+  extra: Extra,
+) {
+  with_run(1, () => {
+    files = [reads("ad", 1), reads("abcde", 2)]
+    send_start(1, files[0], 22)
+    expect ask("1", end(files[0])) == ""
+    match ended {
+      :in_memory => {}
+      :saved => {
+        send_start(2, files[1], 52)  // That saves the end, though "d" is still to be paired.
+        interrupt(:crash)
+      }
+      :published => expect upload("whole", "oak", files) == ["OK", "OK"]
+    }
+
+    offset = ask("late", "SEND oak 1").words().get(1)?.to_int() else panic("no offset")
+    longer = files[0] + extra.text.text.first_bytes(extra.size)
+    expect exchange("late", chunk(longer, offset, longer.size)) == "ERR mismatch"
+    expect upload("rest", "oak", files) == ["OK", "OK"]
+    expect_published("oak", ["a", "d"], unpaired: ["", "bce"])
+  })
+}
+
 test "a full disk ends the upload, which resumes once there's room" {
   with_run(1, () => {
     files = [reads("abc", 1), reads("abc", 2)]
