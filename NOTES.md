@@ -20,7 +20,7 @@ None.
 - Files with no names in common are published as all unpaired. That includes ones whose names end in `.1` and `.2`, as with `fastq-dump -I`.
 - Records are published byte for byte, including CR LF. Blank lines between records are dropped, and a last record with no line break gets one.
 - A chunk with a malformed record is refused whole. A resume offset is never inside a record.
-- Once a file's END has been taken, the file can't grow or shrink, unless the upload is interrupted before the next save.
+- Once a file's END has been taken, the file can't grow or shrink, unless the upload is interrupted before the next save. A chunk that goes past the end gets `ERR mismatch` whatever it holds, as long as it has the right offset and checksum.
 - SEND on a published run gives the file's size, and END then confirms it. The published folder may be moved or removed once END has got `OK`.
 - A folder that's already there under a run's name is never replaced. The senders get `ERR down`, and the log says why.
 - A run isn't published while one of its files is missing or hasn't the size that was saved, or while its hidden folder holds anything else. The senders get `ERR down`, and the log names the file.

@@ -51,7 +51,7 @@ Any other reply is `ERR` and a reason, and the server then closes the connection
 | `command`, `unknown`, `exists` | The line isn't a request here, there's no such run, or it has other settings |
 | `offset`, `checksum` | The chunk doesn't start where the last one ended, or was damaged |
 | `record OFFSET FLAW` | The record there is malformed: `header`, `separator`, `quality`, `too_long`, `cut_off`, or `mate` if its only flaw is the other file's mark. Mend it, and resume |
-| `mismatch` | This isn't the file that the server has received |
+| `mismatch` | This isn't the file that the server has received, or the chunk goes past its END |
 | `replaced` | A newer connection is sending this file |
 | `alone` | This file has waited a minute with nobody sending the other |
 | `busy`, `down` | The server is full, can't save or is shutting down. Try again later |

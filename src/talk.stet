@@ -115,6 +115,12 @@ fn receive_file(edit connection: Connection, name: Name, side: Side) -> Text {
       and bytes.size == size
   }
 
+  // Nothing is parsed past the end that an earlier sender gave the file.
+  claim before Parser.feed(parser, bytes) {
+    last end_of returned known
+      and if known is some(end) { parser.offset() + bytes.size <= end.offset }
+  }
+
   // **Checked files.** A file only ends if it has the size and the checksum that END gave.
   claim before offer(_, delivery) {
     if delivery.is_last { is_declared(delivery.batch.end) }
@@ -151,6 +157,7 @@ fn receive_file(edit connection: Connection, name: Name, side: Side) -> Text {
   if runs.find(name) is none { fail Refusal.unknown }
   seat = Seat { sender: uploads.change(state => state.join(name, side)) }
   start = wait_for_start(edit connection, seat.sender)
+  known_end = end_of(seat.sender)
   connection.send("OK {start.offset} {start.checksum.hex(8)}\n")
 
   var parser = Parser(side, start)
@@ -165,6 +172,7 @@ fn receive_file(edit connection: Connection, name: Name, side: Side) -> Text {
         if offset != parser.offset() { fail Refusal.offset }
         chunk = connection.read_exact(size)
         if crc.crc32(0, chunk) != checksum { fail Refusal.checksum }
+        if known_end is some(end) and offset + size > end.offset { fail Refusal.mismatch }
         deliver(edit connection, seat.sender, parser.feed(chunk), is_last: false)
         connection.send("OK {parser.offset()}\n")
       }
@@ -251,6 +259,10 @@ fn finish(edit connection: Connection, sender: Sender, last: fastq.Batch) {
   } catch Rejection(:closed) {}
 
   if published_end(sender) != last.end { fail Rejection.closed }
+}
+
+fn end_of(sender: Sender) -> Position? {
+  uploads.read(state => state.end_of(sender)) else published_end(sender)
 }
 
 fn published_end(sender: Sender) -> Position? {

@@ -135,6 +135,13 @@ pub fn State.start_of(self, sender: Sender) -> Position? {
   (try @received(sender.run)).at(sender.side)
 }
 
+// While the sender is current, nothing but its own last batch changes this in an open upload.
+pub fn State.end_of(self, sender: Sender) -> Position? {
+  claim result == @stream(sender.run, sender.side).end
+
+  (try @uploads.get(sender.run)).streams.at(sender.side).end
+}
+
 // Returns false, and changes nothing, if the sender has to wait.
 pub fn State.deliver(edit self, sender: Sender, delivery: Delivery) -> Bool {
   spec was = (old self).stream(sender.run, sender.side)
