@@ -1,0 +1,64 @@
+// Changes a run's files on the disk, and checks that only what the server wrote is published.
+import server/scenarios { close, read_file, send_sigterm, start, wait, write_file }
+import ./client { ask, chunk, exchange, published, records, upload }
+import ./main
+
+with scenarios
+
+fn with_server(scene: fn()) {
+  scenarios.run(main.main, settings: ["--listen", "127.0.0.1:8090", "--data", "out"], scene)
+}
+
+fn trees() -> List<Text> {
+  [records(["@ash/1", "@birch/1", "@cedar/1", "@elm/1"]), records(["@ash/2", "@cedar/2", "@elm/2"])]
+}
+
+// Sends the rest of each file without its END, and shuts the server down once it has paired them.
+fn send_and_shut_down(files: [Text]) {
+  for i, file in files {
+    offset = ask("{i}", "SEND rot {i + 1}").words().get(1)?.to_int() else panic("no offset")
+    expect exchange("{i}", chunk(file, offset, file.size)) == "OK {file.size}"
+  }
+
+  wait(1s)
+  send_sigterm()
+  for i in 0..2 { close("{i}") }
+}
+
+fn change(name: Str, from: Str, to: Str) {
+  path = "out/shards/.rot/{name}"
+  text = read_file(path) else panic("there's no {path}")
+  expect text.contains(from)
+  write_file(path, text.replace(from, to))
+}
+
+fn expect_held_up_by(name: Str, files: [Text]) {
+  since = scenarios.checkpoint()
+  expect upload("damaged", "rot", files) == ["ERR down", "ERR down"]
+  expect since.was_logged(name)
+  expect published("rot", "shard-001", 1) is none
+}
+
+fn expect_trees_published() {
+  expect upload("sound", "rot", trees()) == ["OK", "OK"]
+  expect ask("status", "STATUS rot") == "OK published 80 59 3 1 0"
+  expect published("rot", "shard-001", 1) == records(["@ash/1", "@cedar/1", "@elm/1"])
+  expect published("rot", "shard-001", 2) == trees()[1]
+  expect published("rot", "unpaired", 1) == records(["@birch/1"])
+  expect published("rot", "unpaired", 2) == ""
+}
+
+test "a file that changed during an interruption isn't published until it's put right" {
+  (name, right, wrong) =
+    each(("shard-001_R1.fastq", "@ash", "@osh"), ("unpaired_R1.fastq", "@birch", "@oirch"))
+  with_server(() => {
+    expect ask("setup", "CREATE rot 1 1") == "OK"
+    send_and_shut_down(trees())
+    change(name, right, wrong)
+    start([])
+    for _ in 0..2 { expect_held_up_by(name, trees()) }
+
+    change(name, wrong, right)
+    expect_trees_published()
+  })
+}
