@@ -137,3 +137,45 @@ test "whatever else was in its folder, a run publishes its own files or nothing"
   publish(oak(), Tally(shard_count)) catch _ {}
   expect io.exists("out/oak") == is_intact
 }
+
+// Some pairs and unpaired records are written, and then a file may be changed without changing its
+// size, and the run may start again from its tally.
+data Round { pair_count: Count, unpaired: Side?, damage: Damage?, is_resumed: Bool }
+data Damage { file: u8, at: u8, kind: DamageKind }
+type DamageKind = flip_bits(u8) | swap_with(u8)
+type Count = Int where 0 <= it <= 5
+type Rounds = List<Round> where it.size <= 6
+
+test "whatever happens to its files, a run is published just if they hold what was written" (
+  shard_count: FewShards,
+  rounds: Rounds,
+) {
+  var tally = Tally(shard_count), output = started(tally)
+  paths = io.list_names("out/.oak").map(name => path_of(oak().hidden, name))
+  var written = List.filled(paths.size, List<u8>())
+  for i, round in rounds {
+    for j in 0..round.pair_count { add_pairs(edit output, ["{i}-{j}"]) }
+    if round.unpaired is some(side) { output.add_unpaired(side, record("{i}", side)) }
+    tally = output.write(oak())
+    for j, path in paths { written[j].append(copy io.read(path)[written[j].size..]) }
+
+    if round.damage is some(damage) { damage.apply(paths[Int(damage.file) % paths.size]) }
+    if round.is_resumed { output = started(tally) }
+  }
+
+  is_intact = paths.map(path => io.read(path)) == written
+  publish(oak(), tally) catch _ {}
+  expect io.exists("out/oak") == is_intact
+}
+
+fn Damage.apply(self, path: Path) {
+  var bytes = io.read(path)
+  if bytes.is_empty() { return }
+  at = Int(@at) % bytes.size
+  match @kind {
+    :flip_bits(bits) => bytes[at] ^= bits
+    :swap_with(other) => bytes.swap(at, Int(other) % bytes.size)
+  }
+
+  io.save(path, bytes)
+}
