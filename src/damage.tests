@@ -62,3 +62,23 @@ test "a file that changed during an interruption isn't published until it's put 
     expect_trees_published()
   })
 }
+
+// The store that the last release without checksums left after `send_and_shut_down(trees())`. The
+// zeros that ended its log have been cut off.
+const old_store = embed "old_store/"
+
+fn with_old_run(scene: fn()) {
+  settings = ["--listen", "127.0.0.1:8090", "--data", "out"]
+  scenarios.run(main.main, autostart: false, settings: settings, () => {
+    for (name, bytes) in old_store { write_file("out/store/{name}", bytes) }
+    write_file("out/shards/.rot/shard-001_R1.fastq", records(["@ash/1", "@cedar/1", "@elm/1"]))
+    write_file("out/shards/.rot/shard-001_R2.fastq", trees()[1])
+    write_file("out/shards/.rot/unpaired_R1.fastq", records(["@birch/1"]))
+    write_file("out/shards/.rot/unpaired_R2.fastq", "")
+    start([])
+    expect ask("old", "STATUS rot") == "OK unfinished 80 59"
+    scene()
+  })
+}
+
+test "a run that was saved without checksums still resumes" { with_old_run(expect_trees_published) }

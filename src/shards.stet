@@ -1,5 +1,6 @@
 // Deals pairs out to a run's shards in turn, and writes them and the unpaired records to files.
 // The files grow in a hidden folder, which is published by giving it the run's name.
+import crc
 import io
 import tasks
 import ./fastq { Record }
@@ -17,6 +18,10 @@ pub data Tally {
   unpaired_counts: Both<Size> = Both { first: 0, second: 0 },
   shard_sizes: List<Both<Size>>,
   unpaired_sizes: Both<Size> = Both { first: 0, second: 0 },
+  // These are indexed as in `file_name`, and left empty where they can be, since a run is kept in
+  // memory for good. With no checksums, all that the files hold is trusted.
+  checksums: List<Both<u32>> = [],
+  trusted_sizes: List<Both<Size>> = [],  // It's empty if they're all 0.
 } where shard_sizes.size > 0
 
 pub fn Tally.new(shard_count: ShardCount) -> Tally {
@@ -28,7 +33,19 @@ pub fn Tally.new(shard_count: ShardCount) -> Tally {
 }
 
 // One file's size on disk, and the text that's waiting to follow it.
-pub type Tail { written: Size, waiting: List<u8> = [] }
+pub type Tail {
+  written: Size,
+  trusted: Size,  // How much was written by a release that kept no checksums.
+  checksum: u32,  // The CRC-32 of what has been written after that.
+  waiting: List<u8> = [],
+}
+
+fn Tally.tail(self, index: Size, side: Side) -> Tail {
+  written = (@shard_sizes.get(index) else @unpaired_sizes).at(side)
+  checksums = @checksums.get(index) else return Tail { written, trusted: written, checksum: 0 }
+  trusted = if @trusted_sizes.get(index) is some(sizes) { sizes.at(side) } else { 0 }
+  Tail { written, trusted, checksum: checksums.at(side) }
+}
 
 pub type Output {
   pub readonly pair_count: Size,
@@ -48,13 +65,48 @@ pub fn Output.new(tally: Tally) -> Output {
   Output {
     pair_count: tally.pair_count,
     unpaired_counts: tally.unpaired_counts,
-    shards: tally.shard_sizes.map(sizes => tails_at(sizes)),
-    unpaired: tails_at(tally.unpaired_sizes),
+    shards: List.filled_by(tally.shard_sizes.size, index => tally.tails(index)),
+    unpaired: tally.tails(tally.shard_sizes.size),
   }
 }
 
-fn tails_at(sizes: Both<Size>) -> Both<Tail> {
-  Both { first: Tail { written: sizes.first }, second: Tail { written: sizes.second } }
+fn Tally.tails(self, index: Size) -> Both<Tail> {
+  Both { first: @tail(index, :first), second: @tail(index, :second) }
+}
+
+// What the files will hold once all that's waiting has been written.
+fn Output.tally(self) -> Tally {
+  claim every index in 0..=@shards.size {
+    every side: Side { result.tail(index, side).follows(@tail(index, side)) }
+  }
+
+  claim every input: Input {
+    every cursor: Cursor {
+      if @is_at(input, cursor) { result.is_at(input, cursor) }
+    }
+  }
+
+  trusted_sizes = List.filled_by(@shards.size + 1, index => trusted_sizes_of(@tails(index)))
+  trusts_any = trusted_sizes.any(sizes => sizes.first > 0 or sizes.second > 0)
+  Tally {
+    pair_count: @pair_count,
+    unpaired_counts: @unpaired_counts,
+    shard_sizes: @shards.map(shard => sizes_of(shard)),
+    unpaired_sizes: sizes_of(@unpaired),
+    checksums: List.filled_by(@shards.size + 1, index => checksums_of(@tails(index))),
+    trusted_sizes: if trusts_any { trusted_sizes } else { [] },
+  }
+}
+
+fn trusted_sizes_of(tails: Both<Tail>) -> Both<Size> {
+  Both { first: tails.first.trusted, second: tails.second.trusted }
+}
+
+fn checksums_of(tails: Both<Tail>) -> Both<u32> {
+  Both {
+    first: crc.crc32(tails.first.checksum, tails.first.waiting),
+    second: crc.crc32(tails.second.checksum, tails.second.waiting),
+  }
 }
 
 fn sizes_of(tails: Both<Tail>) -> Both<Size> {
@@ -202,13 +254,7 @@ pub fn Output.write(edit self, folders: Folders) -> Tally {
   }
 
   @each_file((name, tail) => append(folders.hidden, name, tail))
-  tally = Tally {
-    pair_count: @pair_count,
-    unpaired_counts: @unpaired_counts,
-    shard_sizes: @shards.map(shard => sizes_of(shard)),
-    unpaired_sizes: sizes_of(@unpaired),
-  }
-
+  tally = @tally()
   self = Output(tally)
   tally
 }
@@ -247,9 +293,11 @@ fn file_name(index: Size, shard_count: Size, side: Side) -> Text {
 
 fn path_of(folder: Path, name: Str) -> Path { "{folder}/{name}" }
 
-fn Output.tail(self, index: Size, side: Side) -> read Tail {
-  if index < @shards.size { @shards[index].at(side) } else { @unpaired.at(side) }
+fn Output.tails(self, index: Size) -> read Both<Tail> {
+  if index < @shards.size { @shards[index] } else { @unpaired }
 }
+
+fn Output.tail(self, index: Size, side: Side) -> read Tail { @tails(index).at(side) }
 
 // It's safe to call this again after a failure or a crash. It never replaces a published folder,
 // and only takes one for this run's if its files have the tally's sizes.
@@ -290,41 +338,42 @@ fn check_sizes(folder: Path, tally: Tally) {
 
 // ## Terms for the claims
 
-// Whether these are the counts and sizes that an unbroken upload has at the cursor.
+// Whether these are the counts, sizes and checksums that an unbroken upload has at the cursor.
 pub spec fn Tally.is_at(self, input: Input, cursor: Cursor) -> Bool {
   @shard_sizes.size == input.shard_count and @pair_count == cursor.pair_count and every side: Side {
     @pair_count + @unpaired_counts.at(side) == cursor.at(side)
-      and is_half_at(input, cursor, :unpaired, side, @unpaired_sizes.at(side), [])
-      and every i, sizes in @shard_sizes {
-        is_half_at(input, cursor, :shard(i), side, sizes.at(side), [])
-      }
+      and @tail(@shard_sizes.size, side).is_at(input, cursor, :unpaired, side)
+      and every i in 0..@shard_sizes.size { @tail(i, side).is_at(input, cursor, :shard(i), side) }
   }
 }
 
 // The same, and each file has an unbroken upload's bytes waiting for it.
 pub spec fn Output.is_at(self, input: Input, cursor: Cursor) -> Bool {
   @shards.size == input.shard_count and @pair_count == cursor.pair_count and every side: Side {
-    unpaired = @unpaired.at(side)
     @pair_count + @unpaired_counts.at(side) == cursor.at(side)
-      and is_half_at(input, cursor, :unpaired, side, unpaired.written, unpaired.waiting)
-      and every i, shard in @shards {
-        is_half_at(input, cursor, :shard(i), side, shard.at(side).written, shard.at(side).waiting)
-      }
+      and @unpaired.at(side).is_at(input, cursor, :unpaired, side)
+      and every i, shard in @shards { shard.at(side).is_at(input, cursor, :shard(i), side) }
   }
 }
 
-// Whether `waiting` is all that this half should have between `written` and the cursor.
-spec fn is_half_at(
-  input: Input,
-  cursor: Cursor,
-  pile: Pile,
-  side: Side,
-  written: Int,
-  waiting: [u8],
-) -> Bool {
+// Whether `waiting` is all that this half should have between `written` and the cursor, and the
+// checksum is of what it should have before that.
+spec fn Tail.is_at(self, input: Input, cursor: Cursor, pile: Pile, side: Side) -> Bool {
   whole = input.text(pile, side)
-  0 <= written <= whole.size
-    and whole[written..] == waiting + unbroken.text_of(input.still_to_come(cursor, pile, side))
+  @describes(whole)
+    and whole[@written..] == @waiting + unbroken.text_of(input.still_to_come(cursor, pile, side))
+}
+
+// Whether the text starts with what has been written, as far as the checksum can tell.
+spec fn Tail.describes(self, text: [u8]) -> Bool {
+  @trusted <= @written <= text.size and @checksum == crc.crc32_of(0, text[@trusted..@written])
+}
+
+// Whether this is `earlier` once its waiting text has been written. Nothing more is trusted.
+spec fn Tail.follows(self, earlier: Tail) -> Bool {
+  @written == earlier.written + earlier.waiting.size
+    and @trusted == earlier.trusted
+    and @checksum == crc.crc32_of(earlier.checksum, earlier.waiting)
 }
 
 // Whether this output is one step on from `earlier`, in any upload whose next step that is.
@@ -349,11 +398,13 @@ pub spec fn Tail.is_in(self, input: Input, name: Str) -> Bool {
   }
 }
 
-// Whether each file has the size that it has at the end of an unbroken upload.
+// Whether each file has the size and the checksum that it has at the end of an unbroken upload.
 pub spec fn Tally.is_whole(self, input: Input) -> Bool {
   @shard_sizes.size == input.shard_count and every side: Side {
     @pair_count + @unpaired_counts.at(side) == input.reads(side).size
-      and @unpaired_sizes.at(side) == input.text(:unpaired, side).size
-      and every i, sizes in @shard_sizes { sizes.at(side) == input.text(:shard(i), side).size }
+      and @tail(@shard_sizes.size, side).is_all_of(input.text(:unpaired, side))
+      and every i in 0..@shard_sizes.size { @tail(i, side).is_all_of(input.text(:shard(i), side)) }
   }
 }
+
+spec fn Tail.is_all_of(self, text: [u8]) -> Bool { @written == text.size and @describes(text) }

@@ -62,7 +62,7 @@ fn work(worker: Worker, config: Config) {
     }
   }
 
-  // And nothing is published until each file has the size that an unbroken upload ends with.
+  // And nothing is published until the tally has an unbroken upload's final sizes and checksums.
   claim before shards.publish(_, tally) {
     every input: Input {
       if is_given(input) { tally.is_whole(input) }
