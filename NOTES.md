@@ -9,7 +9,7 @@ None.
 3. However my upload is cut up, delayed, interrupted or resumed, I get the same shards.
 4. A read isn't left unpaired when its partner is within the look-ahead, unless the two files disagree about the order. They disagree when one has A before B and the other has B before A, which a repeat can cause. The look-ahead counts from the other file's next record.
 5. No shard has more than one pair more than another.
-6. Data that arrived damaged or is incomplete is never published, and what I'm told is published survives a power failure.
+6. Damaged or incomplete data is never published, and what I'm told is published survives a power failure. What's published is byte for byte what the server wrote, as far as a CRC-32 can tell, even if the run lay interrupted for days.
 7. The file that gets ahead is made to wait, but the two files never wait for each other.
 8. A read that's marked as one end is never taken as the other.
 
@@ -23,7 +23,8 @@ None.
 - Once a file's END has been taken, the file can't grow or shrink, unless the upload is interrupted before the next save. A chunk that goes past the end gets `ERR mismatch` whatever it holds, as long as it has the right offset and checksum.
 - SEND on a published run gives the file's size, and END then confirms it. The published folder may be moved or removed once END has got `OK`.
 - A folder that's already there under a run's name is never replaced. The senders get `ERR down`, and the log says why.
-- A run isn't published while one of its files is missing or hasn't the size that was saved, or while its hidden folder holds anything else. The senders get `ERR down`, and the log names the file.
+- A run isn't published while one of its files is missing or hasn't the size and checksum that were saved, or while its hidden folder holds anything else. The senders get `ERR down`, and the log names the first such file. Once that's put right, their next try publishes the run. A file that's modified during the check fails it too, even if its bytes are right.
+- What a release without checksums wrote for an unfinished run is taken on trust, marks included, and only its size is checked. All that's added to it is checked.
 - A sender that closes its connection while it waits for a reply may still be reading, so it only counts as gone after its minute alone.
 - A connection is closed after a minute of silence, unless it's waiting for a reply, and a request has five minutes to arrive.
 - A run is never forgotten, so its name can't be used again. An abandoned run keeps its hidden folder, `shards/.NAME`. Removing that frees the disk, and the run then can't be resumed.

@@ -18,6 +18,8 @@ That prints `published 3 pairs, and 1 + 0 unpaired reads`, and data/shards/trees
 
 The client resumes by itself, or when it's run again, so it needs files and not pipes. The server saves a run's progress after each 32 MiB of output (`--save-every BYTES`), sooner once a third of its memory is in use, when both senders have gone, and at a shutdown.
 
+Before it publishes a run, the server reads each file back, and compares it with a CRC-32 of what it wrote. So END's `OK` takes a second read of the run. If a file has changed, the senders get `ERR down` and the log names it.
+
 There's no sign-in or encryption, so listen only on a network that you trust. The server takes 32 uploads at a time. On one core, two 5 GB files took about 40 s and 85 MB of memory. Files with no names in common are much slower: 60 MB/s with a look-ahead of 1,000, and 5 MB/s with 10,000, or 0.2 MB/s if the records are the smallest possible.
 
 Allow 16 MB of memory for each upload, and at least 64 MB. A run also has to hold its look-ahead of both files, which at the largest sizes is 160 MB. One that doesn't fit gets `ERR busy`.
@@ -54,7 +56,7 @@ Any other reply is `ERR` and a reason, and the server then closes the connection
 | `mismatch` | This isn't the file that the server has received, or the chunk goes past its END |
 | `replaced` | A newer connection is sending this file |
 | `alone` | This file has waited a minute with nobody sending the other |
-| `busy`, `down` | The server is full, can't save or is shutting down. Try again later |
+| `busy`, `down` | The server is full, can't save or publish, or is shutting down. Try again later |
 
 ## What's proved
 src/format.stet says what the reads of a whole file are, and src/unbroken.stet says what an *unbroken upload* publishes, given both files at once. Neither runs, or shares any parsing or pairing with the server. **In an unbroken upload,** both halves of a shard have the same names in the same order, every read lands exactly once, and no shard has more than one pair more than another.
@@ -62,22 +64,23 @@ src/format.stet says what the reads of a whole file are, and src/unbroken.stet s
 The server is proved to follow it, in three parts.
 - **A connection** that starts at a true place in a file, and is sent that file, passes on just its reads, in order and wherever the chunks are cut. Each has a true offset and checksum to resume from. The parser accepts every valid file, and no other. Whatever it's sent, a connection never passes on a record with the other file's mark.
 - **An inbox** only takes a batch from its file's current sender, and only when it's empty. The batch stays until the worker takes it, once, or the upload is closed. A new sender starts where the last batch ended, or else where the saved progress does.
-- **A worker** that starts from a new run, and is given stretches of the two files in any sizes and at any times, only writes the unbroken upload's bytes, each at its own offset. The same holds for one that starts from any progress that such a worker saved. It only publishes once it has counted all of each file's bytes as written. So resuming with the same two files gives the same shards.
+- **A worker** that starts from a new run, and is given stretches of the two files in any sizes and at any times, only writes the unbroken upload's bytes, each at its own offset. The same holds for one that starts from any progress that such a worker saved. It only publishes once it has counted all of each file's bytes as written, and holds the checksum of just those bytes. So resuming with the same two files gives the same shards.
 
 These are proved too:
 - A record whose partner is within the look-ahead only goes unpaired if the other file's next record has a match that's at least as near. So the two files disagree about the order: one has A before B, and the other has B before A. The look-ahead counts from where the pairing has got to in the other file, so this doesn't protect the reads that follow a longer gap.
 - The worker only waits for, or takes from, a file that the pairing needs: one that hasn't ended, and has no more records in hand than the look-ahead. So a file that's ahead finds its inbox full. A batch is only held back by a full inbox, and so never while the worker has nothing to take from that file.
 - A chunk is only parsed if it has its offset and checksum. A file only ends if all of it has END's size and checksum, and END only gets `OK` if the run is saved as published with those. END never calls a valid file malformed.
+- A folder is only published once each of its files has been read back. A file that can be read, and holds still meanwhile, passes just if it has the saved size and checksum. The checksum leaves out any start of the file that's taken on trust.
 - Progress is only saved after each file's new records have been written and synced. A run is only marked as published once its folder's new name has been synced. A run keeps its settings.
 
-**Where the proofs stop.** Each part takes for granted what the one before it hands over. No proof follows a batch or a start through the state that tasks share, progress through the store, or bytes into a file on the disk. None says that an upload ever finishes, or has the memory to. They assume that Stet's libraries work as they say, and a CRC-32 can't tell every two files apart.
+**Where the proofs stop.** Each part takes for granted what the one before it hands over. No proof follows a batch or a start through the state that tasks share, progress through the store, or bytes into a file on the disk, which is why they're read back. None says that an upload ever finishes, or has the memory to. They assume that Stet's libraries work as they say, and a CRC-32 can't tell every two files apart.
 
 **Checked as it runs:**
 - For each batch that the worker takes, it starts just where the last one ended.
 - At each save, the records read from each file equal the pairs plus the unpaired, only a complete run is published, and a published run never changes.
-- Before publishing, each file on the disk has the size that was saved, and the folder holds nothing else.
+- Before publishing, each file on the disk has the size and the checksum that were saved, none has been modified since the reading began, and the folder holds nothing else.
 
-**Only tested:** those hand-overs and checks, reading requests and wording replies, which flaw a malformed record is said to have, the names of files and folders, that a waiting sender or worker wakes when it should, the limits and timeouts, saving at a shutdown or when memory is short, that every partner is found if the files are in order and have no long gap, and getting back in step after a long gap. The tests compare the server with a plain model on generated files, with CR LF, blank lines and ragged ends, under generated disconnections, shutdowns, crashes and power failures. They also try a crash, a power failure and a bad disk at each write. test/upload.py kills the built server during an upload, and sends it the largest sizes.
+**Only tested:** those hand-overs and checks, reading requests and wording replies, which flaw a malformed record is said to have, the names of files and folders, that only what an earlier release wrote is taken on trust, that a waiting sender or worker wakes when it should, the limits and timeouts, saving at a shutdown or when memory is short, that every partner is found if the files are in order and have no long gap, and getting back in step after a long gap. The tests compare the server with a plain model on generated files, with CR LF, blank lines and ragged ends, under generated disconnections, shutdowns, crashes and power failures. They also try a crash, a power failure and a bad disk at each write. test/upload.py kills the built server during an upload, and sends it the largest sizes.
 
 ## The code
 talk.stet and protocol.stet handle a connection, and fastq.stet parses its chunks. uploads.stet passes the records to the run's worker (worker.stet), which pairs them (pairing.stet), writes them (shards.stet) and saves its progress (runs.stet). The lemmas are in src/proofs/, and proofs/found/ has the searches that `stet prove` saved.

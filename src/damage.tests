@@ -82,3 +82,17 @@ fn with_old_run(scene: fn()) {
 }
 
 test "a run that was saved without checksums still resumes" { with_old_run(expect_trees_published) }
+
+test "what's added to a run that was saved without checksums is checked" {
+  files = [trees()[0] + records(["@fir/1"]), trees()[1] + records(["@fir/2"])]
+  with_old_run(() => {
+    send_and_shut_down(files)
+    change("shard-001_R2.fastq", "@fir", "@fur")
+    start([])
+    expect_held_up_by("shard-001_R2.fastq", files)
+
+    change("shard-001_R2.fastq", "@fur", "@fir")
+    expect upload("sound", "rot", files) == ["OK", "OK"]
+    expect published("rot", "shard-001", 2) == files[1]
+  })
+}

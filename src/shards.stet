@@ -10,6 +10,8 @@ import ./unbroken { Cursor, Input, Pile }
 
 pub const max_parallel_writes = 8
 
+const read_size = 256 << 10
+
 pub type ShardCount = Int where 1 <= it <= 256
 
 // How much a run's files hold. Anything past these sizes is left over from an interruption.
@@ -182,6 +184,9 @@ pub fn Folders.new(parent: Path, run: Str) -> Folders {
 // A file hasn't the size that the run saved, so someone else has changed or removed it.
 pub data WrongSize { file: Text }
 
+// A file has the right size, but it doesn't hold what was written, or changed during the check.
+pub data Changed { file: Text }
+
 // The hidden folder has a file that isn't this run's, such as a shard of an earlier run.
 pub data StrayFile { file: Text }
 
@@ -300,21 +305,23 @@ fn Output.tails(self, index: Size) -> read Both<Tail> {
 fn Output.tail(self, index: Size, side: Side) -> read Tail { @tails(index).at(side) }
 
 // It's safe to call this again after a failure or a crash. It never replaces a published folder,
-// and only takes one for this run's if its files have the tally's sizes.
+// and only takes one for this run's if its files have the tally's sizes and checksums.
 pub fn publish(folders: Folders, tally: Tally) {
-  claim before io.rename_new(from, _) { check_sizes(from, tally) returned _ }
+  claim before io.rename_new(from, _) { check_files(from, tally) returned _ }
   claim if succeeds {
     io.rename_new(folders.hidden, folders.published, true) returned _
-      or (check_sizes(folders.published, tally) returned _
+      or (check_files(folders.published, tally) returned _
         and io.sync_parent(folders.published) returned _)
   }
 
   if io.exists(folders.hidden) {
+    // Reading a run can take minutes. Don't start in vain, or miss a file that turns up meanwhile.
     check_names(folders.hidden, tally.shard_sizes.size)
-    check_sizes(folders.hidden, tally)
+    check_files(folders.hidden, tally)
+    check_names(folders.hidden, tally.shard_sizes.size)
     io.rename_new(folders.hidden, folders.published)
   } else {
-    check_sizes(folders.published, tally)
+    check_files(folders.published, tally)
     io.sync_parent(folders.published)
   }
 }
@@ -330,10 +337,84 @@ fn check_names(folder: Path, shard_count: Size) {
   }
 }
 
-fn check_sizes(folder: Path, tally: Tally) {
-  Output(tally).each_file((name, tail) => {
-    if io.stat(path_of(folder, name))?.size != tail.written { fail WrongSize { file: name } }
-  })
+fn check_files(folder: Path, tally: Tally) {
+  claim if succeeds { check_sizes(folder, tally) returned _ }
+  claim if succeeds {
+    every index in 0..=tally.shard_sizes.size {
+      every side: Side {
+        read_back(
+          folder,
+          file_name(index, tally.shard_sizes.size, side),
+          tally.tail(index, side),
+        ) returned _
+      }
+    }
+  }
+
+  stats = check_sizes(folder, tally)
+  for index in 0..=tally.shard_sizes.size {
+    for side in Side.all {
+      read_back(folder, file_name(index, tally.shard_sizes.size, side), tally.tail(index, side))
+    }
+  }
+
+  // The first file may have been changed while the later ones were being read.
+  for name, stat in stats {
+    if io.stat(path_of(folder, name)) != stat { fail Changed { file: name } }
+  }
+}
+
+// Each read lets other tasks run, and fails if the server is shutting down.
+fn read_back(folder: Path, name: Str, tail: Tail) {
+  require tail.trusted <= tail.written
+
+  claim never uses files except [files.read]
+
+  // **Only what was written.** The file passes just if it has the checksum, or can't be read.
+  claim every contents: List<u8> {
+    if io.holds(path_of(folder, name).display(), contents) {
+      if succeeds {
+        tail.is_all_of(contents)
+      } else {
+        fails io.Error or not tail.is_all_of(contents)
+      }
+    }
+  }
+
+  file = io.open(path_of(folder, name))
+  var buffer = List.filled(read_size, u8(0)), at: Int = tail.trusted, checksum: u32 = 0
+  if file.size() != tail.written { fail WrongSize { file: name } }
+  while at < tail.written {
+    invariant every contents: List<u8> {
+      if io.holds(file.name, contents) {
+        tail.trusted <= at <= contents.size
+          and contents.size == tail.written
+          and checksum == crc.crc32_of(0, contents[tail.trusted..at])
+      }
+    }
+
+    size = file.read_at(at, edit buffer)
+    if size == 0 { fail WrongSize { file: name } }
+    checksum = crc.crc32(checksum, buffer[..size])
+    at += size
+  }
+
+  if checksum != tail.checksum { fail Changed { file: name } }
+}
+
+// Returns each file's `Stat`, by its name.
+fn check_sizes(folder: Path, tally: Tally) -> Map<Text, io.Stat> {
+  var stats = Map<Text, io.Stat>()
+  for index in 0..=tally.shard_sizes.size {
+    for side in Side.all {
+      name = file_name(index, tally.shard_sizes.size, side)
+      stat = io.stat(path_of(folder, name)) else fail WrongSize { file: name }
+      if stat.size != tally.tail(index, side).written { fail WrongSize { file: name } }
+      stats[name] = stat
+    }
+  }
+
+  stats
 }
 
 // ## Terms for the claims

@@ -179,3 +179,43 @@ fn Damage.apply(self, path: Path) {
 
   io.save(path, bytes)
 }
+
+// The run's files have 11 bytes for each pair.
+fn written(pair_count: Int) -> Tally {
+  var output = started(Tally(1))
+  add_pairs(edit output, List.filled(pair_count, "a"[..]))
+  output.write(oak())
+}
+
+test "a file that takes several reads is checked to its last byte" {
+  tally = written(50_000)
+  sound = io.read("out/.oak/shard-001_R2.fastq")
+  var damaged = copy sound
+  damaged[each(0, read_size - 1, read_size, sound.size - 1)] ^= 1
+  io.save("out/.oak/shard-001_R2.fastq", damaged)
+  expect publish(oak(), tally) fails e and e is Changed { file: "shard-001_R2.fastq" }
+
+  io.save("out/.oak/shard-001_R2.fastq", sound)
+  publish(oak(), tally)
+}
+
+test "a folder that already has the run's name is read back too" {
+  tally = written(1)
+  publish(oak(), tally)
+  io.save("out/oak/shard-001_R1.fastq", text_of("b", :first))
+  expect publish(oak(), tally) fails Changed { .. }
+}
+
+test "a run isn't published if its folder changes while it's being read back" {
+  tally = written(1)
+  name = each("shard-001_R1.fastq", "notes.txt")
+  _ = tasks.all(
+    () => publish(oak(), tally) catch _ {},
+    () => {
+      while Disk.read_at_yielding.calls.size < 2 { _ = tasks.sleep(0s) }
+      io.open_to_write("out/.oak/{name}", durable: false).write_at(0, "@b")
+    },
+  )
+
+  expect not io.exists("out/oak")
+}
