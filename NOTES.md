@@ -21,6 +21,7 @@ None.
 - Records are published byte for byte, including CR LF. Blank lines between records are dropped, and a last record with no line break gets one.
 - A chunk with a malformed record is refused whole. A resume offset is never inside a record.
 - Once a file's END has been taken, the file can't grow or shrink, unless the upload is interrupted before the next save. A chunk that goes past the end gets `ERR mismatch` whatever it holds, as long as it has the right offset and checksum.
+- If both files have been saved to their ends but the run isn't published, SEND's reply waits until it has been read back. That sender never gets `ERR alone`.
 - SEND on a published run gives the file's size, and END then confirms it. The published folder may be moved or removed once END has got `OK`.
 - A folder that's already there under a run's name is never replaced. The senders get `ERR down`, and the log says why.
 - A run isn't published while one of its files is missing or hasn't the size and checksum that were saved, or while its hidden folder holds anything else. The senders get `ERR down`, and the log names the first such file. Once that's put right, their next try publishes the run. A file that's modified during the check fails it too, even if its bytes are right.

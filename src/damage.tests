@@ -1,5 +1,5 @@
 // Changes a run's files on the disk, and checks that only what the server wrote is published.
-import server/scenarios { close, read_file, send_sigterm, start, wait, write_file }
+import server/scenarios { close, read_file, send_sigterm, set_disk_fault, start, wait, write_file }
 import ./client { ask, chunk, exchange, published, records, upload }
 import ./main
 
@@ -94,5 +94,25 @@ test "what's added to a run that was saved without checksums is checked" {
     change("shard-001_R2.fastq", "@fur", "@fir")
     expect upload("sound", "rot", files) == ["OK", "OK"]
     expect published("rot", "shard-001", 2) == files[1]
+  })
+}
+
+// Reading takes no time in a scene, so slow syncs stand in for a large run.
+test "a sender that comes back alone waits for as long as it takes to publish its run" {
+  with_server(() => {
+    expect ask("setup", "CREATE rot 1 1") == "OK"
+    send_and_shut_down(trees())
+    change("shard-001_R1.fastq", "@ash", "@osh")
+    start([])
+    expect_held_up_by("shard-001_R1.fastq", trees())
+    change("shard-001_R1.fastq", "@osh", "@ash")
+
+    set_disk_fault(:slow(25s))
+    since = scenarios.checkpoint()
+    reply = scenarios.write_bytes("back", "SEND rot {each(1, 2)}\n", 5m)
+    expect reply.bytes().starts_with("OK ")
+    expect scenarios.checkpoint().at - since.at > 70_000
+    set_disk_fault(:ok)
+    expect_trees_published()
   })
 }

@@ -35,7 +35,12 @@ pub type State { uploads: Table<Name, Upload> = Table(), next_id: Int = 0 }
   }
 
 type Upload { id: Int, stage: Stage, streams: Both<Stream> }
-type Stage = needs_worker | opening | open
+
+type Stage =
+  | needs_worker
+  | opening
+  | open
+  | complete  // Both files had been saved to their ends, so the worker only has to publish them.
 
 type Stream {
   sender_id: Int? = none,
@@ -199,10 +204,11 @@ pub fn State.has_room(self, sender: Sender) -> Bool {
   stream.has_ended or stream.inbox is none
 }
 
-// Whether the other file can be expected to catch up.
+// Whether the other file can be expected to catch up, or has no need to.
 pub fn State.has_partner(self, sender: Sender) -> Bool {
-  other = @upload_of(sender).streams.at(sender.side.other())
-  other.sender_id is not none or other.has_ended
+  upload = @upload_of(sender)
+  other = upload.streams.at(sender.side.other())
+  other.sender_id is not none or other.has_ended or upload.stage is :complete
 }
 
 // ## For workers
@@ -230,6 +236,10 @@ pub fn State.open(edit self, worker: Worker, starts: Both<Position>, ends: Both<
     upload.streams.at(side).received = starts.at(side)
     upload.streams.at(side).end = ends.at(side)
   }
+}
+
+pub fn State.mark_complete(edit self, worker: Worker) {
+  @uploads.at_to_edit(worker.run).stage = :complete
 }
 
 pub fn State.has_delivery(self, worker: Worker, side: Side) -> Bool {

@@ -88,7 +88,9 @@ fn work(worker: Worker, config: Config) {
 
   folders = Folders(config.shards_folder, worker.run)
   var progress = run.progress
-  if not progress.is_complete() {
+  if progress.is_complete() {
+    uploads.change(state => state.mark_complete(worker))
+  } else {
     var job = Job(worker, run, folders)
     if not job.pair_to_end(config.save_every) { return }
     progress = job.progress
