@@ -2,7 +2,7 @@
 // The listener stops reading those when about two thirds of it is in use.
 import runtime
 
-// A run is kept in memory for good. One with 256 huge shards takes up to a third of this.
+// A run is kept in memory for good. One with 256 huge shards takes nearly half of this.
 const memory_per_run = 16 << 10
 
 pub fn room_for_runs() -> Int {
