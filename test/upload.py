@@ -6,12 +6,15 @@ import os
 import random
 import runpy
 import shutil
+import socket
+import socketserver
 import subprocess
 import sys
+import threading
 import time
 import zlib
 from concurrent.futures import ThreadPoolExecutor
-from contextlib import ExitStack
+from contextlib import ExitStack, suppress
 from pathlib import Path
 
 CLIENT = Path(__file__).resolve().parent.parent / "client" / "send.py"
@@ -40,13 +43,13 @@ def stop(server):
 class Run:
     """Two files. Each fragment is a record for each of them, or None where that read is missing."""
 
-    def __init__(self, name, fragments, shards, look_ahead):
+    def __init__(self, name, fragments, shards, look_ahead, address=ADDRESS):
         self.name, self.fragments, self.shards = name, fragments, shards
         paths = [f"{name}_R{side + 1}.fastq" for side in (0, 1)]
         for side, path in enumerate(paths):
             Path(path).write_bytes(b"".join(reads[side] or b"" for reads in fragments))
         options = ["--shards", str(shards), "--look-ahead", str(look_ahead)]
-        self.client = start([sys.executable, CLIENT, ADDRESS, name, *paths, *options])
+        self.client = start([sys.executable, CLIENT, address, name, *paths, *options])
 
     def check(self):
         assert self.client.wait(timeout=120) == 0, f"{self.name} wasn't uploaded"
@@ -90,6 +93,45 @@ def survives_kills():
         server.wait()
         server = start_server("--save-every", "1000000")
     run.check()
+    stop(server)
+
+
+class FlakyLink(socketserver.BaseRequestHandler):
+    """Passes a connection on to the server, and cuts it once it has carried 2.5 MiB."""
+
+    cuts = []
+
+    def handle(self):
+        with Connection(ADDRESS) as server, ThreadPoolExecutor(1) as pool:
+            pool.submit(self.carry, server.socket, self.request)
+            if self.carry(self.request, server.socket):
+                self.cuts.append(self.client_address)
+
+    @staticmethod
+    def carry(source, sink):
+        """Returns whether it reached the limit."""
+        left = 5 << 19
+        with suppress(OSError):
+            while left and (data := source.recv(min(left, 1 << 16))):
+                sink.sendall(data)
+                left -= len(data)
+        for end in (source, sink):
+            with suppress(OSError):
+                end.shutdown(socket.SHUT_RDWR)
+        return left == 0
+
+
+def survives_a_flaky_link():
+    server = start_server()
+    fragments = [[record(i, side, 150) for side in (0, 1)] for i in range(112_500)]
+    assert sum(len(reads[0]) for reads in fragments) >= 40_000_000
+    with socketserver.ThreadingTCPServer(("127.0.0.1", 0), FlakyLink) as link:
+        link.daemon_threads = True
+        threading.Thread(target=link.serve_forever, daemon=True).start()
+        address = f"127.0.0.1:{link.server_address[1]}"
+        Run("flaky", fragments, shards=4, look_ahead=1000, address=address).check()
+        link.shutdown()
+    assert len(FlakyLink.cuts) >= 30
     stop(server)
 
 
@@ -203,6 +245,7 @@ try:
         refuses_a_pipe,
         refuses_the_wrong_half,
         survives_kills,
+        survives_a_flaky_link,
         takes_the_largest_sizes,
         finishes_in_little_memory,
         takes_more_than_its_memory_holds,
