@@ -1,0 +1,76 @@
+#!/usr/bin/env python3
+"""Runs the client against a scripted server, to see just when it gives up."""
+import socketserver
+import subprocess
+import sys
+import threading
+import zlib
+from pathlib import Path
+
+CLIENT = Path(__file__).resolve().parent.parent / "client" / "send.py"
+WITHOUT_SLEEPING = f"""
+import runpy, time
+time.sleep = lambda seconds: None
+runpy.run_path({str(CLIENT)!r}, run_name="__main__")
+"""
+CHUNK_SIZE = 1 << 20
+FILE = bytes(8 * CHUNK_SIZE)
+
+
+class Scripted(socketserver.StreamRequestHandler):
+    """Each of file 1's tries takes the next letter of the script, and succeeds if there's none.
+
+    f: one more chunk is taken before the connection is cut, so the client gets further
+    r: the same, but it's a chunk that was taken before
+    d: the reply is ERR down
+    c: the connection is cut at once
+    """
+
+    def handle(self):
+        server, letter, chunks_left = self.server, None, len(FILE)
+        for line in self.rfile:
+            reply = "OK"
+            match line.decode().split():
+                case ["SEND", _, "1"]:
+                    letter = server.script[server.tries : server.tries + 1]
+                    server.tries += 1
+                    if letter == "c":
+                        return
+                    offset = 0 if letter == "r" else server.taken
+                    reply = f"OK {offset} {zlib.crc32(FILE[:offset]):08x}"
+                    if letter == "d":
+                        reply = "ERR down"
+                    if letter:
+                        chunks_left = 1
+                case ["SEND", _, "2"]:
+                    reply = "OK 0 00000000"
+                case ["CHUNK", offset, size, _]:
+                    self.rfile.read(int(size))
+                    if chunks_left == 0:
+                        return
+                    chunks_left -= 1
+                    server.taken = max(server.taken, int(offset) + int(size))
+                case ["STATUS", _]:
+                    reply = "OK published 0 0 0 0 0"
+            self.wfile.write(f"{reply}\n".encode())
+
+
+def outcome(script):
+    """Returns the client's exit code, and how many tries it made."""
+    with socketserver.ThreadingTCPServer(("127.0.0.1", 0), Scripted) as server:
+        server.script, server.tries, server.taken = script, 0, 0
+        threading.Thread(target=server.serve_forever, args=[0.01], daemon=True).start()
+        address = f"127.0.0.1:{server.server_address[1]}"
+        command = [sys.executable, "-c", WITHOUT_SLEEPING, address, "oak", "R1.fastq", "R2.fastq"]
+        client = subprocess.run(command, capture_output=True, timeout=60)
+        server.shutdown()
+        return client.returncode, server.tries
+
+
+Path("R1.fastq").write_bytes(FILE)
+Path("R2.fastq").touch()
+for before in ["", "f", "d" * 9 + "f", "ff" + "c" * 9 + "f" + "r" * 9 + "f"]:
+    for letter in "dcr" if before else "dc":
+        nine, ten = before + letter * 9, before + letter * 10
+        assert outcome(nine) == (0, len(nine) + 1), f"the client didn't outlast {nine}"
+        assert outcome(ten) == (1, len(ten)), f"the client didn't give up at the end of {ten}"
