@@ -16,7 +16,7 @@ That prints `published 3 pairs, and 1 + 0 unpaired reads`, and data/shards/trees
     shard-002_R1.fastq  shard-002_R2.fastq    cedar
     unpaired_R1.fastq   unpaired_R2.fastq     birch, in the first
 
-The client resumes by itself, or when it's run again, so it needs files and not pipes. The server saves a run's progress after each 32 MiB of output (`--save-every BYTES`), sooner once a third of its memory is in use, when both senders have gone, and at a shutdown.
+The client resumes by itself, or when it's run again, so it needs files and not pipes. It gives up after ten tries in a row that get no further. The server saves a run's progress after each 32 MiB of output (`--save-every BYTES`), sooner once a third of its memory is in use, when both senders have gone, and at a shutdown.
 
 Before it publishes a run, the server reads each file back, and compares it with a CRC-32 of what it wrote. So END's `OK` takes a second read of the run. If a file has changed, the senders get `ERR down` and the log names it.
 
@@ -80,7 +80,7 @@ These are proved too:
 - At each save, the records read from each file equal the pairs plus the unpaired, only a complete run is published, and a published run never changes.
 - Before publishing, each file on the disk has the size and the checksum that were saved, none has been modified since the reading began, and the folder holds nothing else.
 
-**Only tested:** those hand-overs and checks, reading requests and wording replies, which flaw a malformed record is said to have, the names of files and folders, that only what an earlier release wrote is taken on trust, that a waiting sender or worker wakes when it should, the limits and timeouts, saving at a shutdown or when memory is short, that every partner is found if the files are in order and have no long gap, and getting back in step after a long gap. The tests compare the server with a plain model on generated files, with CR LF, blank lines and ragged ends, under generated disconnections, shutdowns, crashes and power failures. They also try a crash, a power failure and a bad disk at each write. test/upload.py kills the built server during an upload, cuts the client's connections, and sends the largest sizes.
+**Only tested:** those hand-overs and checks, reading requests and wording replies, which flaw a malformed record is said to have, the names of files and folders, that only what an earlier release wrote is taken on trust, that a waiting sender or worker wakes when it should, the limits and timeouts, saving at a shutdown or when memory is short, that every partner is found if the files are in order and have no long gap, and getting back in step after a long gap. The tests compare the server with a plain model on generated files, with CR LF, blank lines and ragged ends, under generated disconnections, shutdowns, crashes and power failures. They also try a crash, a power failure and a bad disk at each write. test/upload.py kills the built server during an upload, cuts the client's connections, and sends the largest sizes. test/patience.py checks when the client gives up.
 
 ## The code
 talk.stet and protocol.stet handle a connection, and fastq.stet parses its chunks. uploads.stet passes the records to the run's worker (worker.stet), which pairs them (pairing.stet), writes them (shards.stet) and saves its progress (runs.stet). The lemmas are in src/proofs/, and proofs/found/ has the searches that `stet prove` saved.

@@ -75,7 +75,8 @@ class Sender:
 
 def upload(options, number, file):
     """Returns the run's status once it's published."""
-    sender, tries = Sender(file), 0
+    sender = Sender(file)
+    tries = 1  # Counts the try that's about to be made, and those since the last that got further.
     while True:
         before = sender.furthest
         try:
@@ -86,9 +87,9 @@ def upload(options, number, file):
         except (Refused, OSError) as error:
             tries = 1 if sender.furthest > before else tries + 1
             print(f"{file.name}: {error}", file=sys.stderr, flush=True)
-            if isinstance(error, Refused) or tries == MAX_TRIES:
+            if isinstance(error, Refused) or tries > MAX_TRIES:
                 os._exit(1)  # The other file's thread would wait for this one in vain.
-            time.sleep(0.1 * 2**tries)
+            time.sleep(0.1 * 2 ** (tries - 1))
 
 
 def main():
