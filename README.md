@@ -69,11 +69,11 @@ The server is proved to follow it, in three parts.
 These are proved too:
 - A record whose partner is within the look-ahead only goes unpaired if the other file's next record has a match that's at least as near. So the two files disagree about the order: one has A before B, and the other has B before A. The look-ahead counts from where the pairing has got to in the other file, so this doesn't protect the reads that follow a longer gap.
 - The worker only waits for, or takes from, a file that the pairing needs: one that hasn't ended, and has no more records in hand than the look-ahead. So a file that's ahead finds its inbox full. A batch is only held back by a full inbox, and so never while the worker has nothing to take from that file.
-- A chunk is only parsed if it has its offset and checksum. A file only ends if all of it has END's size and checksum, and END only gets `OK` if the run is saved as published with those. END never calls a valid file malformed.
+- A chunk is only parsed if it has its offset and checksum, and doesn't go past an end that was found for its file. Finding that end is only tested. A file only ends if all of it has END's size and checksum, and END only gets `OK` if the run is saved as published with those. END never calls a valid file malformed.
 - A folder is only published once each of its files has been read back. A file that can be read, and holds still meanwhile, passes just if it has the saved size and checksum. The checksum leaves out any start of the file that's taken on trust.
 - Progress is only saved after each file's new records have been written and synced. A run is only marked as published once its folder's new name has been synced. A run keeps its settings.
 
-**Where the proofs stop.** Each part takes for granted what the one before it hands over. No proof follows a batch or a start through the state that tasks share, progress through the store, or bytes into a file on the disk, which is why they're read back. None says that an upload ever finishes, or has the memory to. They assume that Stet's libraries work as they say, and a CRC-32 can't tell every two files apart.
+**Where the proofs stop.** Each part takes for granted what the one before it hands over. No proof follows a batch or a start through the state that tasks share, progress through the store, or bytes into a file on the disk, which is why they're read back. None says that an upload ever finishes, or has the memory to. They assume that Stet's libraries work as they say, and a CRC-32 can't tell every two files apart. Reading back sees what the system gives, which may be a cached copy of a file that the disk has since damaged.
 
 **Checked as it runs:**
 - For each batch that the worker takes, it starts just where the last one ended.
