@@ -12,6 +12,8 @@ None.
 6. Damaged or incomplete data is never published, and what I'm told is published survives a power failure. What's published is byte for byte what the server wrote, as far as a CRC-32 can tell, even if the run lay interrupted for days.
 7. The file that gets ahead is made to wait, but the two files never wait for each other.
 8. A read that's marked as one end is never taken as the other.
+9. Packing never changes which reads I get, or where they land, and an interruption never changes a published byte.
+10. A read that was damaged inside a gzipped file is never published, whatever I send afterwards, as far as a CRC-32 can tell.
 
 ## Other rules
 - If two reads come in different orders in the two files, the pairing that skips fewer records wins, and the other read goes unpaired in both. In a tie, the first file's record is skipped.
@@ -19,14 +21,20 @@ None.
 - After a gap that's longer than the look-ahead, the files get back in step, but some reads that have partners go unpaired meanwhile: up to about four times the length of the gap.
 - Files with no names in common are published as all unpaired. That includes ones whose names end in `.1` and `.2`, as with `fastq-dump -I`.
 - Records are published byte for byte, including CR LF. Blank lines between records are dropped, and a last record with no line break gets one.
-- A chunk with a malformed record is refused whole. A resume offset is never inside a record.
+- A plain file's chunk with a malformed record is refused whole, and its resume offset is never inside a record. In a gzipped file, records before a flaw may have been kept.
+- A gzipped file resumes at most 2 MiB of sent bytes before the place where a plain one would, even after a crash. If what the server kept for that has been changed or removed, the log names it, and the file is sent again from its start.
+- A gzipped file that was only cut short resumes. After other damage, a sound copy gives the right shards if none of the damage was kept, and is otherwise refused as another file.
+- Once any of a file's text has been kept, the file can't change from plain to gzipped, or back.
+- Zeros and white space end a gzipped file, so a member after them gets `ERR gzip`. White space is a space, tab, LF, VT, FF or CR. A header's own checksum is checked, if it has one.
+- A gzipped file's END gets `ERR mismatch` for a wrong size or checksum, before `ERR gzip` for being inside a member.
+- The same reads, with the same CREATE settings, always give the same packed bytes.
 - Once a file's END has been taken, the file can't grow or shrink, unless the upload is interrupted before the next save. A chunk that goes past the end gets `ERR mismatch` whatever it holds, as long as it has the right offset and checksum.
-- If both files have been saved to their ends but the run isn't published, SEND's reply waits until it has been read back. That sender never gets `ERR alone`.
+- If both files have been saved to their ends but the run isn't published, SEND's reply waits until it has been packed, if it's to be, and read back. That sender never gets `ERR alone`.
 - SEND on a published run gives the file's size, and END then confirms it. The published folder may be moved or removed once END has got `OK`.
 - A folder that's already there under a run's name is never replaced. The senders get `ERR down`, and the log says why.
-- A run isn't published while one of its files is missing or hasn't the size and checksum that were saved, or while its hidden folder holds anything else. The senders get `ERR down`, and the log names the first such file. Once that's put right, their next try publishes the run. A file that's modified during the check fails it too, even if its bytes are right.
+- A run isn't published while one of its files is missing or hasn't the size and checksum that were saved, or while its hidden folder holds anything else. The senders get `ERR down`, and the log names the first such file. Once that's put right, their next try publishes the run. A file that's modified during the check fails it too, even if its bytes are right. In a `gzip` run that goes for the plain files and the packed ones, but the next try makes the packed ones again by itself.
 - What a release without checksums wrote for an unfinished run is taken on trust, marks included, and only its size is checked. All that's added to it is checked.
 - A sender that closes its connection while it waits for a reply may still be reading, so it only counts as gone after its minute alone.
 - A connection is closed after a minute of silence, unless it's waiting for a reply, and a request has five minutes to arrive.
-- A run is never forgotten, so its name can't be used again. An abandoned run keeps its hidden folder, `shards/.NAME`. Removing that frees the disk, and the run then can't be resumed.
+- A run is never forgotten, so its name can't be used again. An abandoned run keeps its hidden folder, `shards/.NAME`, which has all of its files. Removing that frees the disk, and the run then can't be resumed.
 - The server has room for 64 runs for each MiB of its memory, up to a million. After that, CREATE of a new run gets `ERR down`, and the others can still be uploaded.
