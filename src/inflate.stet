@@ -34,6 +34,8 @@ pub inline fn Bits.read(edit self, count: Size) -> Size fails Stop {
   Int(value)
 }
 
+pub fn Bits.align(edit self) { @at = @at.round_up(8) }
+
 // The bytes that none of the used bits are in.
 pub fn Bits.rest(self) -> [u8] { @bytes[@at.ceil_div(8)..] }
 
@@ -80,7 +82,7 @@ fn read_block_header(edit input: Bits) -> Stage fails Stop {
   is_last = input.read(1) == 1
   match input.read(2) {
     0 => {
-      input.at = input.at.round_up(8)
+      input.align()
       size = input.read(16)
       if input.read(16) != size ^ 0xffff { fail Stop.damaged }
       :stored(u16(size), is_last)
