@@ -40,3 +40,17 @@ pub fn text_of(stretches: [Stretch]) -> List<u8> {
 
   text
 }
+
+// Each record has 1 KiB, which packs to about half of that.
+pub fn random_reads(count: Int, number: Int) -> List<u8> {
+  var rng = random.new(number), text = List<u8>()
+  for i in 0..count {
+    text.extend("@{i.zero_pad(16)}/{number}\n")
+    for _ in 0..500 { text.push("ACGT".bytes[rng.below(4)]) }
+    text.extend("\n+\n")
+    for _ in 0..500 { text.push(u8(33 + rng.below(42))) }
+    text.push('\n')
+  }
+
+  text
+}
