@@ -1,4 +1,5 @@
 // Unpacks a gzipped file (RFC 1952), which may arrive in pieces of any size.
+import bytes { Bytes }
 import crc
 import ./inflate { Bits, Stop }
 
@@ -18,6 +19,8 @@ pub type Unpacker {
   stage: Stage = :start,
   pub readonly text: Prefix = Prefix {},  // What has been unpacked.
 } where used_bits <= 8 * input.size
+
+pub Unpacker is Bytes
 
 type Stage = start | header(Header) | member(Member) | between_members | padding
 
