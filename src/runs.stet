@@ -2,12 +2,15 @@
 import server/rules
 import server/saved_state
 import server/store
+import ./checkpoints
+import ./gunzip { Prefix }
 import ./memory
 import ./pairing { LookAhead }
 import ./fastq { Position }
 import ./shards { ShardCount, Tally }
 import ./sides { Both, Side }
 import ./unbroken { Cursor, Input }
+import ./unpacking { Place }
 
 const max_runs = 1_000_000
 
@@ -27,6 +30,17 @@ pub data Progress {
   ends: Both<Position?> = Both { first: none, second: none },
   misses: Size = 0,
   tally: Tally,
+  // The positions above are in a file's text. These go with them if it's gzipped.
+  checkpoints: Both<checkpoints.Saved?> = Both { first: none, second: none },
+  gzipped_ends: Both<Prefix?> = Both { first: none, second: none },
+}
+
+pub fn Progress.resume_offset(self, side: Side) -> Size {
+  @checkpoints.at(side)?.offset else @placed.at(side).offset
+}
+
+pub fn Progress.end(self, side: Side) -> Place? {
+  Place.at_end(try @ends.at(side), @gzipped_ends.at(side))
 }
 
 pub fn Progress.is_complete(self) -> Bool {

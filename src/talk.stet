@@ -5,12 +5,14 @@ import tasks
 import server/config
 import server/listener { Connection }
 import server/saved_state
-import ./fastq { Malformed, Parser, Position }
+import ./fastq { Malformed, Parser }
 import ./format
+import ./gunzip { Prefix }
 import ./protocol { Refusal }
 import ./runs { Name }
 import ./shards
 import ./sides { Side }
+import ./unpacking { Place }
 import ./uploads { Delivery, Rejection, Sender }
 
 // How long a sender that's ahead may wait while nobody is sending the other file.
@@ -78,8 +80,11 @@ fn create(name: Name, settings: runs.Settings) -> Text {
 
 fn status(name: Name) -> Text {
   run = runs.find(name) else fail Refusal.unknown
-  starts = uploads.read(state => state.received(name)) else run.progress.placed
-  offsets = "{starts.first.offset} {starts.second.offset}"
+  offsets = match uploads.read(state => state.received(name)) {
+    some(starts) => "{starts.first.sent().size} {starts.second.sent().size}"
+    none => "{run.progress.resume_offset(:first)} {run.progress.resume_offset(:second)}"
+  }
+
   if not run.is_published { return "OK unfinished {offsets}" }
 
   tally = run.progress.tally
@@ -118,23 +123,27 @@ fn receive_file(edit connection: Connection, name: Name, side: Side) -> Text {
   // Nothing is parsed past the end that an earlier sender gave the file.
   claim before Parser.feed(parser, bytes) {
     last end_of returned known
-      and if known is some(end) { parser.offset() + bytes.size <= end.offset }
+      and if known is some(end) { parser.offset() + bytes.size <= end.size }
   }
 
   // **Checked files.** A file only ends if it has the size and the checksum that END gave.
   claim before offer(_, delivery) {
-    if delivery.is_last { is_declared(delivery.batch.end) }
+    if delivery.is_last { is_declared(delivery.end().sent()) }
   }
 
   claim if succeeds {
-    last finish(_, _, batch) returned _ and is_declared(batch.end)
+    last finish(_, _, delivery) returned _ and is_declared(delivery.end().sent())
   }
 
   claim before uploads.State.join(_, run, file) { run == name and file == side }
 
   // Each batch is delivered before the next request is read.
   claim before read_request(_) {
-    after Parser.feed(_, _) returned batch { deliver(_, _, batch, false) returned _ }
+    after Parser.feed(_, _) returned batch {
+      any deliver(_, _, delivery) returned _ {
+        delivery.batch.value == batch and not delivery.is_last
+      }
+    }
   }
 
   // Whatever file the chunks are from, the worker is only offered stretches of that file.
@@ -158,9 +167,9 @@ fn receive_file(edit connection: Connection, name: Name, side: Side) -> Text {
   seat = Seat { sender: uploads.change(state => state.join(name, side)) }
   start = wait_for_start(edit connection, seat.sender)
   known_end = end_of(seat.sender)
-  connection.send("OK {start.offset} {start.checksum.hex(8)}\n")
+  connection.send("OK {start.sent().size} {start.sent().checksum.hex(8)}\n")
 
-  var parser = Parser(side, start)
+  var parser = Parser(side, start.position)
   loop {
     invariant parser.side == side
     invariant every file: List<u8> {
@@ -172,30 +181,31 @@ fn receive_file(edit connection: Connection, name: Name, side: Side) -> Text {
         if offset != parser.offset() { fail Refusal.offset }
         chunk = connection.read_exact(size)
         if crc.crc32(0, chunk) != checksum { fail Refusal.checksum }
-        if known_end is some(end) and offset + size > end.offset { fail Refusal.mismatch }
-        deliver(edit connection, seat.sender, parser.feed(chunk), is_last: false)
+        if known_end is some(end) and offset + size > end.size { fail Refusal.mismatch }
+        batch = Frozen.of(parser.feed(chunk))
+        deliver(edit connection, seat.sender, Delivery { batch, is_last: false })
         connection.send("OK {parser.offset()}\n")
       }
       :end(size, checksum) => {
         if size != parser.offset() { fail Refusal.mismatch }
         last = parser.finish()
         if last.end.checksum != checksum { fail Refusal.mismatch }
-        finish(edit connection, seat.sender, last)
+        finish(edit connection, seat.sender, Delivery { batch: Frozen.of(last), is_last: true })
         return "OK"
       }
     }
   }
 }
 
-spec fn is_declared(end: Position) -> Bool {
+spec fn is_declared(end: Prefix) -> Bool {
   last protocol.parse_file_command returned some(:end(size, checksum))
-    and end.offset == size
+    and end.size == size
     and end.checksum == checksum
 }
 
 // Whether the start, the chunks and any END so far all agree with this file.
 spec fn is_sending(file: [u8]) -> Bool {
-  (every wait_for_start(_, _) returned start { start.is_in(file) })
+  (every wait_for_start(_, _) returned start { start.position.is_in(file) })
     and (every Parser.feed(parser, chunk) returned _ {
       appears_at(file, chunk, parser.offset() - chunk.size)
     })
@@ -205,7 +215,7 @@ spec fn is_sending(file: [u8]) -> Bool {
 }
 
 // A published run's file starts at its end, so a sender that missed the last reply can ask again.
-fn wait_for_start(edit connection: Connection, sender: Sender) -> Position {
+fn wait_for_start(edit connection: Connection, sender: Sender) -> Place {
   {
     wait_until(edit connection, sender, state => state.start_of(sender) is not none)
     uploads.read(state => state.start_of(sender)) else panic("an upload stays open")
@@ -214,20 +224,16 @@ fn wait_for_start(edit connection: Connection, sender: Sender) -> Position {
   }
 }
 
-fn deliver(edit connection: Connection, sender: Sender, take batch: fastq.Batch, is_last: Bool) {
+fn deliver(edit connection: Connection, sender: Sender, delivery: Delivery) {
   // The batch is accepted just once before this returns, and it only waits if there was no room.
-  claim before offer(from, delivery) {
-    from == sender
-      and delivery.batch.value == batch
-      and delivery.is_last == is_last
-      and not offer returned true
+  claim before offer(from, offered) {
+    from == sender and offered == delivery and not offer returned true
   }
 
   claim if succeeds { offer returned true }
   claim before wait_until(_, _, _) { last offer returned false }
 
   if not config.has_memory_for_growth() { fail Refusal.busy }
-  delivery = Delivery { batch: Frozen.of(batch), is_last }
   while not offer(sender, delivery) {
     wait_until(edit connection, sender, state => state.has_room(sender))
   }
@@ -243,31 +249,33 @@ fn offer(sender: Sender, delivery: Delivery) -> Bool {
 }
 
 // Delivers the last batch, and waits for the worker to close the upload.
-fn finish(edit connection: Connection, sender: Sender, last: fastq.Batch) {
-  claim before deliver(_, _, batch, is_last) { batch == last and is_last }
+fn finish(edit connection: Connection, sender: Sender, last: Delivery) {
+  proved require last.is_last
+
+  claim before deliver(_, _, delivery) { delivery == last }
 
   // END only gets its OK if the run is saved as published, with a file that ends just there.
   claim if succeeds {
     last runs.find(sender.run) returned some(run)
       and run.is_published
-      and run.progress.ends.at(sender.side) == last.end
+      and run.progress.end(sender.side) == last.end()
   }
 
   {
-    deliver(edit connection, sender, last, is_last: true)
+    deliver(edit connection, sender, last)
     wait_until(edit connection, sender, _ => false)
   } catch Rejection(:closed) {}
 
-  if published_end(sender) != last.end { fail Rejection.closed }
+  if published_end(sender) != last.end() { fail Rejection.closed }
 }
 
-fn end_of(sender: Sender) -> Position? {
-  uploads.read(state => state.end_of(sender)) else published_end(sender)
+fn end_of(sender: Sender) -> Prefix? {
+  (uploads.read(state => state.end_of(sender)) else published_end(sender))?.sent()
 }
 
-fn published_end(sender: Sender) -> Position? {
+fn published_end(sender: Sender) -> Place? {
   run = try runs.find(sender.run)
-  if run.is_published { run.progress.ends.at(sender.side) } else { none }
+  if run.is_published { run.progress.end(sender.side) } else { none }
 }
 
 // Fails as soon as the sender is no longer part of the upload.

@@ -6,9 +6,10 @@
 // Nothing here is saved. If an upload is lost, its senders resume from the run's saved progress.
 import shared_state { SharedState, Table, Visitor }
 import tasks
-import ./fastq { Batch, Position }
+import ./fastq { Batch }
 import ./runs { Name }
 import ./sides { Both, Side }
+import ./unpacking { Checkpoint, Place }
 
 pub const max_uploads = 32
 
@@ -44,13 +45,16 @@ type Stage =
 
 type Stream {
   sender_id: Int? = none,
-  received: Position = Position {},  // The end of the last batch that went into the inbox.
-  end: Position? = none,             // Where the file ends, if a sender has ever said so.
-  has_ended: Bool = false,           // Whether the last batch has gone into the inbox.
+  received: Place = Place {},  // The end of the last batch that went into the inbox.
+  end: Place? = none,          // Where the file ends, if a sender has ever said so.
+  has_ended: Bool = false,     // Whether the last batch has gone into the inbox.
   inbox: Delivery? = none,
 }
 
-pub data Delivery { batch: Frozen<Batch>, is_last: Bool }
+// If the file is gzipped, the checkpoint is the one to resume from after this batch.
+pub data Delivery { batch: Frozen<Batch>, is_last: Bool, checkpoint: Checkpoint? = none }
+
+pub fn Delivery.end(self) -> Place { Place { position: @batch.end, checkpoint: @checkpoint } }
 
 // Whether this is a stretch of the file, and is only the last if the file ends with it.
 pub spec fn Delivery.is_in(self, file: [u8]) -> Bool {
@@ -90,7 +94,7 @@ fn State.new_id(edit self) -> Int {
 }
 
 // Returns where new senders would start, or none if the run has no open upload.
-pub fn State.received(self, run: Name) -> Both<Position>? {
+pub fn State.received(self, run: Name) -> Both<Place>? {
   upload = try @uploads.get(run)
   if upload.stage is not :open { return none }
   Both { first: upload.streams.first.received, second: upload.streams.second.received }
@@ -133,7 +137,7 @@ pub fn State.is_current(self, sender: Sender) -> Bool {
 }
 
 // Returns where the sender has to start, or none until the worker has opened the upload.
-pub fn State.start_of(self, sender: Sender) -> Position? {
+pub fn State.start_of(self, sender: Sender) -> Place? {
   claim if succeeds and result is not none { result == @stream(sender.run, sender.side).received }
 
   _ = @upload_of(sender)
@@ -141,7 +145,7 @@ pub fn State.start_of(self, sender: Sender) -> Position? {
 }
 
 // While the sender is current, nothing but its own last batch changes this in an open upload.
-pub fn State.end_of(self, sender: Sender) -> Position? {
+pub fn State.end_of(self, sender: Sender) -> Place? {
   claim result == @stream(sender.run, sender.side).end
 
   (try @uploads.get(sender.run)).streams.at(sender.side).end
@@ -157,9 +161,9 @@ pub fn State.deliver(edit self, sender: Sender, delivery: Delivery) -> Bool {
       and @stream(sender.run, sender.side) == Stream {
         ..was,
         inbox: delivery,
-        received: delivery.batch.end,
+        received: delivery.end(),
         has_ended: delivery.is_last,
-        end: if delivery.is_last { delivery.batch.end } else { was.end },
+        end: if delivery.is_last { delivery.end() } else { was.end },
       }
   } else {
     @stream(sender.run, sender.side) == was and (fails or result == was.has_ended)
@@ -170,22 +174,23 @@ pub fn State.deliver(edit self, sender: Sender, delivery: Delivery) -> Bool {
 
   // A file has one end, and nothing is accepted past it.
   claim if succeeds and result and was.end is some(end) {
-    delivery.batch.end.offset <= end.offset and (not delivery.is_last or delivery.batch.end == end)
+    delivery.batch.end.offset <= end.position.offset
+      and (not delivery.is_last or delivery.end() == end)
   }
 
   // Nothing else is refused, as long as the sender is still part of the upload.
   claim if fails and (old self).upload_of(sender) succeeds {
     was.end is some(end)
-      and delivery.batch.end != end
-      and (delivery.is_last or delivery.batch.end.offset > end.offset)
+      and delivery.end() != end
+      and (delivery.is_last or delivery.batch.end.offset > end.position.offset)
   }
 
   if not @has_room(sender) { return false }
 
   edit stream = @uploads.at_to_edit(sender.run).streams.at(sender.side)
-  reached = delivery.batch.end
+  reached = delivery.end()
   if stream.end is some(end)
-      and (reached.offset > end.offset or (delivery.is_last and reached != end)) {
+      and (reached.position.offset > end.position.offset or (delivery.is_last and reached != end)) {
     fail Rejection.mismatch
   }
 
@@ -224,7 +229,7 @@ pub fn State.assign_worker(edit self) -> Worker? {
   Worker { run, upload_id: upload.id }
 }
 
-pub fn State.open(edit self, worker: Worker, starts: Both<Position>, ends: Both<Position?>) {
+pub fn State.open(edit self, worker: Worker, starts: Both<Place>, ends: Both<Place?>) {
   claim every side: Side {
     stream = @stream(worker.run, side)
     stream.received == starts.at(side) and stream.end == ends.at(side)

@@ -1,10 +1,13 @@
-fn at(offset: Size) -> Position { Position { offset } }
+import ./fastq { Position }
+import ./gunzip
+
+fn at(offset: Size) -> Place { Place { position: Position { offset } } }
 
 fn up_to(offset: Size, is_last: Bool = false) -> Delivery {
-  Delivery { batch: Frozen.of(Batch(at(offset))), is_last }
+  Delivery { batch: Frozen.of(Batch(at(offset).position)), is_last }
 }
 
-fn State.start_worker(edit self, first_end: Position? = none) -> Worker {
+fn State.start_worker(edit self, first_end: Place? = none) -> Worker {
   worker = @assign_worker() else panic("no upload needs a worker")
   @open(worker, Both { first: at(10), second: at(20) }, Both { first: first_end, second: none })
   worker
@@ -28,7 +31,7 @@ test "a sender waits until the worker takes its last batch, and the other sender
   expect not state.deliver(first, up_to(40))
   expect state.deliver(second, up_to(50))
 
-  expect state.take_delivery(worker, :first)?.batch.end == at(30)
+  expect state.take_delivery(worker, :first)?.end() == at(30)
   expect state.deliver(first, up_to(40))
 }
 
@@ -71,6 +74,17 @@ test "a file has only one end, which reaches the worker once" {
   expect state.take_delivery(worker, :first)?.is_last == true
   expect state.deliver(sender, up_to(30, is_last: true))
   expect not state.has_delivery(worker, :first)
+}
+
+test "a gzipped file's end has to have the same bytes, and not just the same text" {
+  var state = State {}
+  sender = state.join("oak", :first)
+  ends = [7, 8].map(size => Place.at_end(at(30).position, gunzip.Prefix { size }))
+  _ = state.start_worker(first_end: ends[0])
+  plain = up_to(30, is_last: true)
+  expect state.deliver(sender, plain) fails :mismatch
+  expect state.deliver(sender, Delivery { ..plain, checkpoint: ends[1].checkpoint }) fails :mismatch
+  expect state.deliver(sender, Delivery { ..plain, checkpoint: ends[0].checkpoint })
 }
 
 test "a run over the limit is refused, but a run that has begun can get its second sender" {

@@ -1,6 +1,7 @@
 // A worker pairs one run's records as they arrive, writes them, and publishes the run at its end.
 import tasks
 import server/saved_state
+import ./checkpoints { Trail }
 import ./fastq { Position }
 import ./memory
 import ./pairing { Pairer }
@@ -8,6 +9,7 @@ import ./runs { Run }
 import ./shards { Folders, Output }
 import ./sides { Both, Side }
 import ./unbroken { Cursor, Input }
+import ./unpacking { Place }
 import ./uploads { Delivery, Worker }
 
 // How often a worker that's waiting looks at whether others need its memory.
@@ -24,6 +26,8 @@ pub fn run_workers(config: Config) {
     Output.prepare_files,
     shards.append,
     shards.publish,
+    checkpoints.save,
+    checkpoints.remove_all,
     saved_state.Store,
   ]
 
@@ -71,10 +75,10 @@ fn work(worker: Worker, config: Config) {
 
   // Senders start where the saved progress ends, once the files have been cut back to it.
   claim before uploads.State.open(_, _, starts, ends) {
-    Output.prepare_files returned _
-      and last runs.begin_attempt returned run
-      and starts == run.progress.placed
-      and ends == run.progress.ends
+    Output.prepare_files returned _ and last runs.begin_attempt returned run and every side: Side {
+      starts.at(side).position == run.progress.placed.at(side)
+        and ends.at(side) == run.progress.end(side)
+    }
   }
 
   claim before runs.begin_attempt(name) { name == worker.run }
@@ -96,6 +100,7 @@ fn work(worker: Worker, config: Config) {
     progress = job.progress
   }
 
+  checkpoints.remove_all(folders.hidden)
   shards.publish(folders, progress.tally)
   runs.mark_published(worker.run)
   Log.line("published run {worker.run}")
@@ -117,8 +122,9 @@ type Job {
   folders: Folders,
   pairer: Pairer,
   output: Output,
-  progress: runs.Progress,   // Its `misses` and `tally` are brought up to date by `save`.
+  progress: runs.Progress,   // `save` brings its `misses`, `tally` and `checkpoints` up to date.
   received: Both<Position>,  // Where each file's next batch has to start.
+  trails: Both<Trail>,
 }
   claim every method { @worker == old @worker }
 
@@ -147,6 +153,7 @@ fn Job.new(worker: Worker, run: Run, folders: Folders) -> Job {
     output: Output(run.progress.tally),
     progress: run.progress,
     received: run.progress.placed,
+    trails: Both { first: Trail(), second: Trail() },
   }
 }
 
@@ -167,7 +174,9 @@ fn Job.pair_to_end(edit self, save_every: SaveInterval) -> Bool {
   }
 
   @output.prepare_files(@folders)
-  uploads.change(state => state.open(@worker, @progress.placed, @progress.ends))
+  starts = Both { first: @load_start(:first), second: @load_start(:second) }
+  ends = Both { first: @progress.end(:first), second: @progress.end(:second) }
+  uploads.change(state => state.open(@worker, starts, ends))
   loop {
     invariant @worker == old @worker
     invariant every input: Input {
@@ -202,6 +211,13 @@ fn Job.pair_to_end(edit self, save_every: SaveInterval) -> Bool {
 
 spec fn is_needed(side: Side) -> Bool {
   last Pairer.step returned :needs(needed) and needed == side
+}
+
+fn Job.load_start(edit self, side: Side) -> Place {
+  checkpoint =
+    @progress.checkpoints.at(side).map(saved => checkpoints.load(@folders.hidden, side, saved))
+  @trails.at(side).add(checkpoint)
+  Place { position: @progress.placed.at(side), checkpoint }
 }
 
 // Blank lines may follow a file's last record.
@@ -289,9 +305,11 @@ fn Job.receive(edit self, side: Side, delivery: Delivery) {
   }
 
   @received.at(side) = delivery.batch.end
+  @trails.at(side).add(delivery.checkpoint)
   if delivery.is_last {
     @pairer.end_file(side)
     @progress.ends.at(side) = delivery.batch.end
+    @progress.gzipped_ends.at(side) = delivery.checkpoint?.pushed()
   }
 }
 
@@ -319,6 +337,16 @@ fn Job.save(edit self) {
   @progress.misses = @pairer.misses
   as_cleanup(() => {  // A shutdown gives this a few seconds to finish.
     @progress.tally = @output.write(@folders)
+    @progress.checkpoints = Both {
+      first: @save_checkpoint(:first),
+      second: @save_checkpoint(:second),
+    }
+
     runs.save_progress(@worker.run, @progress)
   })
+}
+
+fn Job.save_checkpoint(edit self, side: Side) -> checkpoints.Saved? {
+  checkpoint = try @trails.at(side).advance_to(@progress.placed.at(side))
+  checkpoints.save(@folders.hidden, side, checkpoint, @progress.checkpoints.at(side))
 }
