@@ -26,7 +26,7 @@ None.
 - A gzipped file that was only cut short resumes. After other damage, a sound copy gives the right shards if none of the damage was kept, and is otherwise refused as another file.
 - Once any of a file's text has been kept, the file can't change from plain to gzipped, or back.
 - Zeros and white space end a gzipped file, so a member after them gets `ERR gzip`. White space is a space, tab, LF, VT, FF or CR. A header's own checksum is checked, if it has one.
-- A gzipped file's END gets `ERR mismatch` for a wrong size or checksum, before `ERR gzip` for being inside a member.
+- A record that's left unfinished by a flaw in the gzip data gets `ERR gzip`, unless a whole line of it is already malformed.
 - The same reads, with the same CREATE settings, always give the same packed bytes.
 - Once a file's END has been taken, the file can't grow or shrink, unless the upload is interrupted before the next save. A chunk that goes past the end gets `ERR mismatch` whatever it holds, as long as it has the right offset and checksum.
 - If both files have been saved to their ends but the run isn't published, SEND's reply waits until it has been packed, if it's to be, and read back. That sender never gets `ERR alone`.

@@ -12,15 +12,15 @@ pub fn ask(connection: Str, line: Str) -> Text { exchange(connection, "{line}\n"
 
 pub fn checksum(bytes: [u8]) -> Text { crc.crc32(0, bytes).hex(8) }
 
-pub fn chunk(file: Str, from: Int, to: Int) -> List<u8> {
-  bytes = file.bytes[from..to]
+pub fn chunk(file: [u8], from: Int, to: Int) -> List<u8> {
+  bytes = file[from..to]
   concat(["CHUNK {from} {bytes.size} {checksum(bytes)}\n", bytes])
 }
 
-pub fn end(file: Str) -> Text { "END {file.size} {checksum(file)}" }
+pub fn end(file: [u8]) -> Text { "END {file.size} {checksum(file)}" }
 
 // The reply to SEND for a file that has been received up to `offset`.
-pub fn resumes_at(file: Str, offset: Int) -> Text { "OK {offset} {checksum(file.bytes[..offset])}" }
+pub fn resumes_at(file: [u8], offset: Int) -> Text { "OK {offset} {checksum(file[..offset])}" }
 
 // A file with a record for each letter. Those of file 1 have 11 bytes, and those of file 2 have 13.
 pub fn reads(names: Str, number: Int) -> Text {
@@ -35,7 +35,7 @@ pub fn records(headers: [Str]) -> Text {
 }
 
 // Sends what the server lacks of a file, without waiting between chunks. Returns the last reply.
-pub fn send_file(connection: Str, run: Str, number: Int, file: Str, chunk_size: Int) -> Text {
+pub fn send_file(connection: Str, run: Str, number: Int, file: [u8], chunk_size: Int) -> Text {
   greeting = ask(connection, "SEND {run} {number}")
   ["OK", offset_text, _] = greeting.words().list()[..] else return greeting
   offset = offset_text.to_int() else panic("the offset isn't a number")
@@ -56,6 +56,10 @@ pub fn send_file(connection: Str, run: Str, number: Int, file: Str, chunk_size: 
 
 // Sends both files at once, on new connections whose names start with `label`.
 pub fn upload(label: Str, run: Str, files: [Text], chunk_size: Int = 20) -> List<Text> {
+  upload_bytes(label, run, files.map(file => copy file.bytes), chunk_size)
+}
+
+pub fn upload_bytes(label: Str, run: Str, files: [List<u8>], chunk_size: Int = 20) -> List<Text> {
   tasks.map_index(2, i => {
     reply = send_file("{label}-{i + 1}", run, i + 1, files[i], chunk_size)
     scenarios.close("{label}-{i + 1}")

@@ -49,6 +49,11 @@ pub fn Parser.new(side: Side, start: Position) -> Parser {
 // The offset in the file of the next byte that the parser expects.
 pub fn Parser.offset(self) -> Int { @parsed.offset + @unparsed.size }
 
+// Returns all of the file so far, unless some of it has been parsed.
+pub fn Parser.head(self) -> [u8]? {
+  if @parsed.offset == 0 { @unparsed[..] } else { none }
+}
+
 // Returns the records that this chunk completes. Discard the parser if it fails.
 pub fn Parser.feed(edit self, chunk: [u8]) -> Batch fails Malformed {
   // **The records are the bytes that were sent,** wherever the chunks are cut. No part of a valid

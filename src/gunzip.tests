@@ -1,6 +1,5 @@
-import codec
 import gzip
-import ./samples { Packing, Stretches, member }
+import ./samples { Packing, Stretches, from_hex, member }
 
 data Outcome { text: List<u8>, ending: Ending }
 type Ending = whole | cut_short | damaged
@@ -28,8 +27,6 @@ fn outcome_of(file: [u8]) -> Text {
   Outcome { text, ending } = unpack(file, each(1, 1_000), each(1, 1_000))
   "{text.utf8_lossy()}: {ending.name}"
 }
-
-fn from_hex(hex: Text) -> List<u8> { codec.from_hex(hex) else panic("not hex") }
 
 data Part { stretches: Stretches, packing: Packing }
 type Parts = List<Part> where 1 <= it.size <= 3

@@ -1,7 +1,8 @@
 // Compares the whole server with a plain model, on generated files and interruptions.
 import server/scenarios { close, kill, power_loss, send_sigterm, start, wait }
-import ./client { ask, chunk, end, exchange, published, resumes_at, upload }
+import ./client { ask, chunk, end, exchange, published, resumes_at, upload_bytes }
 import ./main
+import ./samples { Packing }
 
 with scenarios
 
@@ -80,11 +81,29 @@ type Ending = whole | no_line_break | no_line_feed | blank_lines | half_a_blank_
 
 data File {
   text: Text = "",
+  gzipped: List<u8>? = none,
   reads: List<Read> = [],
   spans: List<(Int, Int)> = [],  // Where each record starts and ends.
 }
 
-fn make_file(stretches: [Stretch], number: Int, ending: Ending) -> File {
+fn File.sent(self) -> List<u8> { @gzipped else copy @text.bytes }
+
+// Each member but the last has that many bytes of the text, if there are so many left.
+data Gzip { member_sizes: MemberSizes, packing: Packing, has_padding: Bool }
+type MemberSizes = List<u8> where it.size <= 3
+
+fn Gzip.pack(self, text: [u8]) -> List<u8> {
+  var file = List<u8>(), rest = text
+  for size in @member_sizes {
+    first = rest.first_items(size)
+    file.append(samples.member(first, @packing))
+    rest = rest[first.size..]
+  }
+
+  concat([file, samples.member(rest, @packing), if @has_padding { "\n" } else { "" }])
+}
+
+fn make_file(stretches: [Stretch], number: Int, ending: Ending, gzip: Gzip?) -> File {
   var file = File {}
   for stretch in stretches {
     if stretch.kept_in == [KeptIn.second, :first][number - 1] { continue }
@@ -101,6 +120,7 @@ fn make_file(stretches: [Stretch], number: Int, ending: Ending) -> File {
     :half_a_blank_line => file.text.add("\r")
   }
 
+  file.gzipped = gzip.map(it => it.pack(file.text))
   file
 }
 
@@ -142,10 +162,13 @@ type Small = Int where 1 <= it <= 3
 fn send_some(connection: Str, number: Int, file: File, amount: Amount) {
   greeting = ask(connection, "SEND oak {number}")
   offset = greeting.words().get(1)?.to_int() else panic("no offset in {greeting}")
-  expect greeting == resumes_at(file.text, offset)
-  expect not file.spans.any(((from, to)) => from < offset < to)
+  sent = file.sent()
+  expect greeting == resumes_at(sent, offset)
+  if file.gzipped is none {
+    expect not file.spans.any(((from, to)) => from < offset < to)
+  }
 
-  left = file.text.size - offset
+  left = sent.size - offset
   reached = offset + match amount {
     :bytes(size) => min(Int(size), left)
     :share(share) => left * share / 256
@@ -154,13 +177,13 @@ fn send_some(connection: Str, number: Int, file: File, amount: Amount) {
   }
 
   if reached > offset {
-    reply = exchange(connection, chunk(file.text, offset, reached))
+    reply = exchange(connection, chunk(sent, offset, reached))
     if reply == "" { return }
     expect reply == "OK {reached}"
   }
 
   if amount is :all_and_end {
-    reply = ask(connection, end(file.text))
+    reply = ask(connection, end(sent))
     expect reply == if published("oak", "unpaired", 1) is none { "" } else { "OK" }
   }
 }
@@ -202,7 +225,8 @@ fn compare(files: [File], setup: Setup, attempts: [Attempt]) {
       interrupt(connections, attempt.cut)
     }
 
-    expect upload("last", "oak", files.map(file => file.text), chunk_size: 50) == ["OK", "OK"]
+    expect upload_bytes("last", "oak", files.map(file => file.sent()), chunk_size: 50)
+      == ["OK", "OK"]
     expected = model(files[0].reads, files[1].reads, setup.shard_count, setup.look_ahead)
     for i, half in expected {
       expect published("oak", "unpaired", i + 1) == half.unpaired.join("")
@@ -212,7 +236,7 @@ fn compare(files: [File], setup: Setup, attempts: [Attempt]) {
     }
 
     unpaired = expected.map(half => half.unpaired.size)
-    sizes = "{files[0].text.size} {files[1].text.size}"
+    sizes = "{files[0].sent().size} {files[1].sent().size}"
     counts = "{files[0].reads.size - unpaired[0]} {unpaired[0]} {unpaired[1]}"
     expect ask("status", "STATUS oak") == "OK published {sizes} {counts}"
   })
@@ -225,10 +249,20 @@ test "however an upload is interrupted, the server publishes what the model does
   attempts: Attempts,
 ) {
   compare(
-    [make_file(stretches, 1, endings[0]), make_file(stretches, 2, endings[1])],
+    [make_file(stretches, 1, endings[0], none), make_file(stretches, 2, endings[1], none)],
     setup,
     attempts,
   )
+}
+
+test "it's the same if either file is gzipped" (
+  stretches: Stretches,
+  endings: [Ending; 2],
+  gzips: [Gzip?; 2],
+  setup: Setup,
+  attempts: Attempts,
+) {
+  compare([0, 1].map(i => make_file(stretches, i + 1, endings[i], gzips[i])), setup, attempts)
 }
 
 test "an upload may be cut off in any way at the very end of a file, however that ends" {
@@ -239,8 +273,9 @@ test "an upload may be cut off in any way at the very end of a file, however tha
   ]
   ending = each(Ending.all)
   amount = each(Amount.all_but(1), Amount.all, Amount.all_and_end)
+  gzip: Gzip? = each(none, Gzip { member_sizes: [], packing: :fast, has_padding: false })
   compare(
-    [make_file(stretches, 1, ending), make_file(stretches, 2, ending)],
+    [make_file(stretches, 1, ending, gzip), make_file(stretches, 2, ending, gzip)],
     Setup { shard_count: 2, look_ahead: 1, saves: :always },
     [Attempt { amounts: [amount, :all_but(1)], cut: each(Cut.all) }],
   )

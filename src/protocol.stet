@@ -28,6 +28,7 @@ pub type Refusal =
   | offset             // The chunk doesn't start where the last one ended.
   | checksum           // The chunk was damaged.
   | record(Malformed)  // The file has a malformed record.
+  | gzip               // The file is gzipped, and can't be unpacked.
   | mismatch           // The file isn't the one that the server has received.
   | replaced           // A newer connection is sending this file.
   | alone              // This file is ahead, and nobody is sending the other.
@@ -42,6 +43,7 @@ pub fn Refusal.reply(self) -> Text {
     :offset => "ERR offset\n"
     :checksum => "ERR checksum\n"
     :record(malformed) => "ERR record {malformed.offset} {malformed.flaw.name}\n"
+    :gzip => "ERR gzip\n"
     :mismatch => "ERR mismatch\n"
     :replaced => "ERR replaced\n"
     :alone => "ERR alone\n"

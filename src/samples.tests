@@ -1,6 +1,8 @@
-// Generated text, and gzip members that Stet's own library makes of it.
+// Text for the tests of gzip, and members that are made of it without any of this program's code.
+import codec
 import gzip
 import random
+import ./client { records }
 
 pub type Packing = stored | fast | best
 
@@ -53,4 +55,34 @@ pub fn random_reads(count: Int, number: Int) -> List<u8> {
   }
 
   text
+}
+
+pub fn from_hex(hex: Text) -> List<u8> { codec.from_hex(hex) else panic("not hex") }
+
+// Two small files, of 80 and 59 bytes. Only birch has no partner.
+pub fn trees() -> List<List<u8>> {
+  [
+    concat([records(["@ash/1", "@birch/1", "@cedar/1", "@elm/1"])]),
+    concat([records(["@ash/2", "@cedar/2", "@elm/2"])]),
+  ]
+}
+
+// The same, each as one stored block that starts at offset 15.
+pub fn gzipped_trees() -> List<List<u8>> {
+  [
+    from_hex("1f8b08000000000000ff015000afff") + trees()[0] + from_hex("18cff21750000000"),
+    from_hex("1f8b08000000000000ff013b00c4ff") + trees()[1] + from_hex("a4089e893b000000"),
+  ]
+}
+
+// What a run of those with two shards publishes, by the name of each plain file.
+pub fn tree_shards() -> List<(Text, Text)> {
+  [
+    ("shard-001_R1.fastq", records(["@ash/1", "@elm/1"])),
+    ("shard-001_R2.fastq", records(["@ash/2", "@elm/2"])),
+    ("shard-002_R1.fastq", records(["@cedar/1"])),
+    ("shard-002_R2.fastq", records(["@cedar/2"])),
+    ("unpaired_R1.fastq", records(["@birch/1"])),
+    ("unpaired_R2.fastq", ""),
+  ]
 }

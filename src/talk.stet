@@ -12,7 +12,7 @@ import ./protocol { Refusal }
 import ./runs { Name }
 import ./shards
 import ./sides { Side }
-import ./unpacking { Place }
+import ./unpacking { Place, Unpacking }
 import ./uploads { Delivery, Rejection, Sender }
 
 // How long a sender that's ahead may wait while nobody is sending the other file.
@@ -53,6 +53,8 @@ fn run_commands(edit connection: Connection) {
         match e {
           Refusal(refusal) => fail refusal
           Malformed(malformed) => fail Refusal.record(malformed)
+          unpacking.Failure(:damaged) => fail Refusal.gzip
+          unpacking.Failure(:other_file) => fail Refusal.mismatch
           Rejection(rejection) => fail refusal_for(rejection, name)
           listener.EndReason(reason) => fail reason
         }
@@ -169,32 +171,68 @@ fn receive_file(edit connection: Connection, name: Name, side: Side) -> Text {
   known_end = end_of(seat.sender)
   connection.send("OK {start.sent().size} {start.sent().checksum.hex(8)}\n")
 
-  var parser = Parser(side, start.position)
+  var parser = Parser(side, start.position), gzipped = unpacking.resume(start)
   loop {
     invariant parser.side == side
     invariant every file: List<u8> {
       if is_sending(file) { parser.is_reading(file) }
     }
 
+    next_offset = gzipped?.offset() else parser.offset()
     match protocol.parse_file_command(read_request(edit connection)) else fail Refusal.command {
       :chunk(offset, size, checksum) => {
-        if offset != parser.offset() { fail Refusal.offset }
+        if offset != next_offset { fail Refusal.offset }
         chunk = connection.read_exact(size)
         if crc.crc32(0, chunk) != checksum { fail Refusal.checksum }
         if known_end is some(end) and offset + size > end.size { fail Refusal.mismatch }
-        batch = Frozen.of(parser.feed(chunk))
-        deliver(edit connection, seat.sender, Delivery { batch, is_last: false })
-        connection.send("OK {parser.offset()}\n")
+
+        // A file counts as plain until its second byte, so the parser may have been fed its first.
+        if gzipped is none and parser.head() is some(head) {
+          gzipped = unpacking.begin(head, chunk)
+          if gzipped is not none { parser = Parser(side, start.position) }
+        }
+
+        if edit gzipped is some(file) {
+          deliver_unpacked(edit connection, seat.sender, edit parser, edit file, chunk)
+        } else {
+          batch = Frozen.of(parser.feed(chunk))
+          deliver(edit connection, seat.sender, Delivery { batch, is_last: false })
+        }
+
+        connection.send("OK {offset + size}\n")
       }
       :end(size, checksum) => {
-        if size != parser.offset() { fail Refusal.mismatch }
-        last = parser.finish()
-        if last.end.checksum != checksum { fail Refusal.mismatch }
-        finish(edit connection, seat.sender, Delivery { batch: Frozen.of(last), is_last: true })
+        if size != next_offset { fail Refusal.mismatch }
+        finish(edit connection, seat.sender, last_delivery(parser, gzipped, checksum))
         return "OK"
       }
     }
   }
+}
+
+// Each piece of the text waits for room before the next is unpacked.
+fn deliver_unpacked(
+  edit connection: Connection,
+  sender: Sender,
+  edit parser: Parser,
+  edit gzipped: Unpacking,
+  chunk: [u8],
+) {
+  gzipped.push(chunk)
+  loop {
+    batch = Frozen.of(parser.feed(gzipped.next_piece()))
+    checkpoint = gzipped.checkpoint_for(batch.end)
+    deliver(edit connection, sender, Delivery { batch, is_last: false, checkpoint })
+    if gzipped.needs_input() { return }
+    if listener.is_draining() { fail Refusal.down }
+  }
+}
+
+fn last_delivery(parser: Parser, gzipped: Unpacking?, checksum: u32) -> Delivery {
+  checkpoint = gzipped.map(file => file.finish())
+  last = Delivery { batch: Frozen.of(parser.finish()), is_last: true, checkpoint }
+  if last.end().sent().checksum != checksum { fail Refusal.mismatch }
+  last
 }
 
 spec fn is_declared(end: Prefix) -> Bool {
