@@ -32,7 +32,7 @@ None.
 - If both files have been saved to their ends but the run isn't published, SEND's reply waits until it has been packed, if it's to be, and read back. That sender never gets `ERR alone`.
 - SEND on a published run gives the file's size, and END then confirms it. The published folder may be moved or removed once END has got `OK`.
 - A folder that's already there under a run's name is never replaced. The senders get `ERR down`, and the log says why.
-- A run isn't published while one of its files is missing or hasn't the size and checksum that were saved, or while its hidden folder holds anything else. The senders get `ERR down`, and the log names the first such file. Once that's put right, their next try publishes the run. A file that's modified during the check fails it too, even if its bytes are right. In a `gzip` run that goes for the plain files and the packed ones, but the next try makes the packed ones again by itself.
+- A run isn't published while one of its files is missing or hasn't the size and checksum that were saved, or while its hidden folder holds anything else. The senders get `ERR down`, and the log names the first such file. Once that's put right, their next try publishes the run. A file that's modified during the check fails it too, even if its bytes are right. A `gzip` run's plain files are checked as they're packed, and then the packed ones are. If one of those fails, the next try packs them again.
 - What a release without checksums wrote for an unfinished run is taken on trust, marks included, and only its size is checked. All that's added to it is checked.
 - A sender that closes its connection while it waits for a reply may still be reading, so it only counts as gone after its minute alone.
 - A connection is closed after a minute of silence, unless it's waiting for a reply, and a request has five minutes to arrive.

@@ -20,6 +20,9 @@ claim never uses runs.mark_published except [worker.work]
 claim never uses shards.append except [worker.work]
 claim never uses shards.Output.prepare_files except [worker.work]
 claim never uses shards.publish except [worker.work]
+claim never uses runs.save_packed except [worker.work]
+claim never uses shards.pack except [worker.work]
+claim never uses shards.remove_plain_files except [worker.work]
 claim never uses uploads.State.take_delivery except [worker.take_delivery]
 claim never uses uploads.State.deliver except [talk.offer]
 claim never uses talk.offer except [talk.receive_file]

@@ -49,6 +49,9 @@ test "a bad line closes the connection, and the lines after it aren't run" {
       "CREATE oak 257 1",
       "CREATE oak 1 0",
       "CREATE oak 1 10001",
+      "CREATE elm 2 10 zip",
+      "CREATE elm 2 10 plain",
+      "CREATE elm 2 10 gzip gzip",
       "CREATE {"a".repeat(300)} 1 1",
     ] {
       reply = write_bytes("{i}", "{line}\nCREATE oak 1 1\n", 5s)

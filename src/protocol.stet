@@ -2,7 +2,7 @@
 import ./fastq { Malformed }
 import ./pairing { LookAhead }
 import ./runs { Name, Settings }
-import ./shards { ShardCount }
+import ./shards { Format, ShardCount }
 import ./sides { Side }
 
 pub const max_line_size = 256
@@ -54,15 +54,21 @@ pub fn Refusal.reply(self) -> Text {
 
 pub fn parse_command(line: [u8]) -> Command? {
   match (try line.utf8()).split(' ').list()[..] {
-    ["CREATE", name, shards, look_ahead] => :create(try Name.of(name), Settings {
-      shard_count: try ShardCount.of(try shards.parse_digits(10)),
-      look_ahead: try LookAhead.of(try look_ahead.parse_digits(10)),
-    })
+    ["CREATE", name, shards, look_ahead] => parse_create(name, shards, look_ahead, :plain)
+    ["CREATE", name, shards, look_ahead, "gzip"] => parse_create(name, shards, look_ahead, :gzip)
     ["STATUS", name] => :status(try Name.of(name))
     ["SEND", name, "1"] => :send(try Name.of(name), :first)
     ["SEND", name, "2"] => :send(try Name.of(name), :second)
     else => none
   }
+}
+
+fn parse_create(name: Str, shards: Str, look_ahead: Str, format: Format) -> Command? {
+  :create(try Name.of(name), Settings {
+    shard_count: try ShardCount.of(try shards.parse_digits(10)),
+    look_ahead: try LookAhead.of(try look_ahead.parse_digits(10)),
+    format,
+  })
 }
 
 pub fn parse_file_command(line: [u8]) -> FileCommand? {

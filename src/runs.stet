@@ -7,7 +7,7 @@ import ./gunzip { Prefix }
 import ./memory
 import ./pairing { LookAhead }
 import ./fastq { Position }
-import ./shards { ShardCount, Tally }
+import ./shards { Format, ShardCount, Tally }
 import ./sides { Both, Side }
 import ./unbroken { Cursor, Input }
 import ./unpacking { Place }
@@ -21,7 +21,7 @@ fn is_name(text: Str) -> Bool {
   1 <= text.size <= 100 and text.bytes.all(c => c is 'a'..='z' | '0'..='9' | '-' | '_')
 }
 
-pub data Settings { shard_count: ShardCount, look_ahead: LookAhead }
+pub data Settings { shard_count: ShardCount, look_ahead: LookAhead, format: Format = :plain }
 
 // A moment between two steps of pairing, with all that it takes to carry on from there.
 pub data Progress {
@@ -62,6 +62,7 @@ pub data Run {
   progress: Progress,
   attempts: Size = 0,  // How many workers have started on it.
   is_published: Bool = false,
+  packed: Tally? = none,  // A gzip run's packed files, from when they're made until it's published.
 }
 
 pub fn Run.new(settings: Settings) -> Run {
@@ -140,8 +141,12 @@ pub fn save_progress(name: Name, progress: Progress) {
   update(name, run => { run.progress = progress })
 }
 
+pub fn save_packed(name: Name, packed: Tally) {
+  update(name, run => { run.packed = packed })
+}
+
 pub fn mark_published(name: Name) {
-  update(name, run => { run.is_published = true })
+  update(name, run => { (run.is_published, run.packed) = (true, none) })
 }
 
 fn update(name: Name, make_edit: pure fn(edit Run)) {

@@ -1,6 +1,9 @@
 // Deals pairs out to a run's shards in turn, and writes them and the unpaired records to files.
 // The files grow in a hidden folder, which is published by giving it the run's name.
+part packing
+
 import crc
+import gzip
 import io
 import tasks
 import ./fastq { Record }
@@ -14,6 +17,11 @@ const read_size = 256 << 10
 
 pub type ShardCount = Int where 1 <= it <= 256
 
+pub table Format | extension: Str {
+  plain          | "fastq"
+  gzip           | "fastq.gz"
+}
+
 // How much a run's files hold. Anything past these sizes is left over from an interruption.
 pub data Tally {
   pair_count: Size = 0,
@@ -24,6 +32,7 @@ pub data Tally {
   // memory for good. With no checksums, all that the files hold is trusted.
   checksums: List<Both<u32>> = [],
   trusted_sizes: List<Both<Size>> = [],  // It's empty if they're all 0.
+  format: Format = :plain,
 } where shard_sizes.size > 0
 
 pub fn Tally.new(shard_count: ShardCount) -> Tally {
@@ -291,9 +300,9 @@ fn Output.each_file(self, visit: concurrent fn(Str, Tail) fails io.Error | Wrong
 }
 
 // Here and in `tail`, the unpaired list has the index after the last shard's.
-fn file_name(index: Size, shard_count: Size, side: Side) -> Text {
+fn file_name(index: Size, shard_count: Size, side: Side, format: Format = :plain) -> Text {
   stem = if index < shard_count { "shard-{(index + 1).zero_pad(3)}" } else { "unpaired" }
-  "{stem}_R{side.number}.fastq"
+  "{stem}_R{side.number}.{format.extension}"
 }
 
 fn path_of(folder: Path, name: Str) -> Path { "{folder}/{name}" }
@@ -316,9 +325,9 @@ pub fn publish(folders: Folders, tally: Tally) {
 
   if io.exists(folders.hidden) {
     // Reading a run can take minutes. Don't start in vain, or miss a file that turns up meanwhile.
-    check_names(folders.hidden, tally.shard_sizes.size)
+    check_names(folders.hidden, tally)
     check_files(folders.hidden, tally)
-    check_names(folders.hidden, tally.shard_sizes.size)
+    check_names(folders.hidden, tally)
     io.rename_new(folders.hidden, folders.published)
   } else {
     check_files(folders.published, tally)
@@ -326,12 +335,21 @@ pub fn publish(folders: Folders, tally: Tally) {
   }
 }
 
-fn check_names(folder: Path, shard_count: Size) {
-  var own_names = Set<Text>()
-  for index in 0..=shard_count {
-    for side in Side.all { own_names.add(file_name(index, shard_count, side)) }
+fn Tally.file_name(self, index: Size, side: Side) -> Text {
+  file_name(index, @shard_sizes.size, side, @format)
+}
+
+fn Tally.file_names(self) -> Set<Text> {
+  var names = Set<Text>()
+  for index in 0..=@shard_sizes.size {
+    for side in Side.all { names.add(@file_name(index, side)) }
   }
 
+  names
+}
+
+fn check_names(folder: Path, tally: Tally) {
+  own_names = tally.file_names()
   for name in io.list_names(folder) {
     if not own_names.has(name) { fail StrayFile { file: name } }
   }
@@ -342,11 +360,7 @@ fn check_files(folder: Path, tally: Tally) {
   claim if succeeds {
     every index in 0..=tally.shard_sizes.size {
       every side: Side {
-        read_back(
-          folder,
-          file_name(index, tally.shard_sizes.size, side),
-          tally.tail(index, side),
-        ) returned _
+        read_back(folder, tally.file_name(index, side), tally.tail(index, side)) returned _
       }
     }
   }
@@ -354,7 +368,7 @@ fn check_files(folder: Path, tally: Tally) {
   stats = check_sizes(folder, tally)
   for index in 0..=tally.shard_sizes.size {
     for side in Side.all {
-      read_back(folder, file_name(index, tally.shard_sizes.size, side), tally.tail(index, side))
+      read_back(folder, tally.file_name(index, side), tally.tail(index, side), _ => {})
     }
   }
 
@@ -365,10 +379,10 @@ fn check_files(folder: Path, tally: Tally) {
 }
 
 // Each read lets other tasks run, and fails if the server is shutting down.
-fn read_back(folder: Path, name: Str, tail: Tail) {
+fn read_back(folder: Path, name: Str, tail: Tail, use_piece: fn([u8]) fails io.Error) {
   require tail.trusted <= tail.written
 
-  claim never uses files except [files.read]
+  claim never uses files except [files.read, use_piece]
 
   // **Only what was written.** The file passes just if it has the checksum, or can't be read.
   claim every contents: List<u8> {
@@ -396,6 +410,7 @@ fn read_back(folder: Path, name: Str, tail: Tail) {
     size = file.read_at(at, edit buffer)
     if size == 0 { fail WrongSize { file: name } }
     checksum = crc.crc32(checksum, buffer[..size])
+    use_piece(buffer[..size])
     at += size
   }
 
@@ -407,7 +422,7 @@ fn check_sizes(folder: Path, tally: Tally) -> Map<Text, io.Stat> {
   var stats = Map<Text, io.Stat>()
   for index in 0..=tally.shard_sizes.size {
     for side in Side.all {
-      name = file_name(index, tally.shard_sizes.size, side)
+      name = tally.file_name(index, side)
       stat = io.stat(path_of(folder, name)) else fail WrongSize { file: name }
       if stat.size != tally.tail(index, side).written { fail WrongSize { file: name } }
       stats[name] = stat

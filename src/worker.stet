@@ -1,4 +1,5 @@
 // A worker pairs one run's records as they arrive, writes them, and publishes the run at its end.
+import io
 import tasks
 import server/saved_state
 import ./checkpoints { Trail }
@@ -6,7 +7,7 @@ import ./fastq { Position }
 import ./memory
 import ./pairing { Pairer }
 import ./runs { Run }
-import ./shards { Folders, Output }
+import ./shards { Folders, Output, Tally }
 import ./sides { Both, Side }
 import ./unbroken { Cursor, Input }
 import ./unpacking { Place }
@@ -25,7 +26,9 @@ pub fn run_workers(config: Config) {
     files.read,
     Output.prepare_files,
     shards.append,
+    shards.pack,
     shards.publish,
+    shards.remove_plain_files,
     checkpoints.save,
     checkpoints.remove_all,
     saved_state.Store,
@@ -101,9 +104,26 @@ fn work(worker: Worker, config: Config) {
   }
 
   checkpoints.remove_all(folders.hidden)
-  shards.publish(folders, progress.tally)
+  match run.settings.format {
+    :plain => shards.publish(folders, progress.tally)
+    :gzip => publish_packed(worker.run, folders, progress.tally, run.packed)
+  }
+
   runs.mark_published(worker.run)
   Log.line("published run {worker.run}")
+}
+
+// An earlier try may have got as far as publishing the folder, and removed the plain files since.
+fn publish_packed(name: runs.Name, folders: Folders, plain: Tally, earlier: Tally?) {
+  packed = if earlier is some(tally) and io.exists(folders.published) {
+    tally
+  } else {
+    shards.pack(folders, plain)
+  }
+
+  runs.save_packed(name, packed)
+  shards.publish(folders.for_packed(), packed)
+  shards.remove_plain_files(folders, plain)
 }
 
 // Whether the saved run and each delivery so far are from this input.

@@ -1,0 +1,73 @@
+// A gzip run's files are written plain, and packed once they're complete. So the packed bytes
+// depend on nothing but the plain ones, however the upload went.
+part of shards
+
+// A long sync would hold up a shutdown.
+const max_unsynced_size = 32 << 20
+
+// The packed files have a folder inside the hidden one, and it's that which is published.
+pub fn Folders.for_packed(self) -> Folders { Folders { ..self, hidden: "{@hidden}/packed" } }
+
+// Makes the packed files afresh, and returns what they hold.
+pub fn pack(folders: Folders, plain: Tally) -> Tally {
+  to = folders.for_packed().hidden
+  io.remove_tree(to)
+  check_names(folders.hidden, plain)
+  _ = check_sizes(folders.hidden, plain)
+  io.make_folders(to)
+
+  shard_count = plain.shard_sizes.size
+  var files = List<Both<Tail>>()
+  for index in 0..=shard_count {
+    files.push(Both {
+      first: pack_file(folders, plain, index, :first),
+      second: pack_file(folders, plain, index, :second),
+    })
+  }
+
+  io.sync(to)
+  Tally {
+    ..plain,
+    format: :gzip,
+    shard_sizes: files[..shard_count].map(tails => sizes_of(tails)),
+    unpaired_sizes: sizes_of(files[shard_count]),
+    checksums: files.map(tails => checksums_of(tails)),
+  }
+}
+
+// The text is checked as it's packed, so there's no moment at which it could change unnoticed.
+fn pack_file(folders: Folders, plain: Tally, index: Size, side: Side) -> Tail {
+  require plain.tail(index, side).trusted == 0  // No release without checksums had gzip runs.
+
+  shard_count = plain.shard_sizes.size
+  path = path_of(folders.for_packed().hidden, file_name(index, shard_count, side, :gzip))
+  file = io.create_new(path, none)
+
+  // Users record the checksums of these bytes, so keep the level and `read_size` as they are.
+  var compressor = gzip.Compressor.new(:gzip, :default)
+  var packed = Tail { written: 0, trusted: 0, checksum: 0 }
+  read_back(folders.hidden, file_name(index, shard_count, side), plain.tail(index, side), text => {
+    compressor.write(text, edit packed.waiting)
+    packed.write_to(file)
+  })
+
+  compressor.finish(edit packed.waiting)
+  packed.write_to(file)
+  file.sync()
+  packed
+}
+
+fn Tail.write_to(edit self, file: io.File) {
+  file.write_at_yielding(@written, @waiting)
+  if @written % max_unsynced_size + @waiting.size >= max_unsynced_size { file.sync() }
+  @written += @waiting.size
+  @checksum = crc.crc32(@checksum, @waiting)
+  @waiting.clear()
+}
+
+// Call this once the packed files are published. It's safe to call it again.
+pub fn remove_plain_files(folders: Folders, plain: Tally) {
+  for name in plain.file_names() { io.remove(path_of(folders.hidden, name), durable: false) }
+  _ = io.remove_folder_if_empty(folders.hidden, durable: false)
+  io.sync(folders.parent)
+}
