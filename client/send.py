@@ -1,5 +1,5 @@
 #!/usr/bin/env python3
-"""Uploads two FASTQ files as one run, and resumes after each interruption."""
+"""Uploads two FASTQ files, plain or gzipped, as one run, and resumes after each interruption."""
 import argparse
 import os
 import socket
@@ -76,12 +76,13 @@ class Sender:
 def upload(options, number, file):
     """Returns the run's status once it's published."""
     sender = Sender(file)
+    settings = f"{options.shards} {options.look_ahead}" + (" gzip" if options.gzip else "")
     tries = 1  # Counts the try that's about to be made, and those since the last that got further.
     while True:
         before = sender.furthest
         try:
             with Connection(options.address) as server:
-                server.ask(f"CREATE {options.run} {options.shards} {options.look_ahead}")
+                server.ask(f"CREATE {options.run} {settings}")
                 sender.send_rest(server, options.run, number)
                 return server.ask(f"STATUS {options.run}")
         except (Refused, OSError) as error:
@@ -99,6 +100,7 @@ def main():
     parser.add_argument("files", nargs=2, type=argparse.FileType("rb"), metavar="FILE")
     parser.add_argument("--shards", type=int, default=8)
     parser.add_argument("--look-ahead", type=int, default=1000)
+    parser.add_argument("--gzip", action="store_true", help="publish gzipped shards")
     options = parser.parse_args()
     for file in options.files:
         if not file.seekable():

@@ -240,8 +240,17 @@ def refuses_the_wrong_half():
     stop(server)
 
 
-try:
-    for scenario in (
+def run_all(*scenarios):
+    try:
+        for scenario in scenarios:
+            scenario()
+    finally:
+        for child in children:
+            child.kill()
+
+
+if __name__ == "__main__":
+    run_all(
         refuses_a_pipe,
         refuses_the_wrong_half,
         survives_kills,
@@ -250,8 +259,4 @@ try:
         finishes_in_little_memory,
         takes_more_than_its_memory_holds,
         works_when_full_of_runs,
-    ):
-        scenario()
-finally:
-    for child in children:
-        child.kill()
+    )
