@@ -62,7 +62,7 @@ fn Tail.write_to(edit self, file: io.File) {
   if @written % max_unsynced_size + @waiting.size >= max_unsynced_size { file.sync() }
   @written += @waiting.size
   @checksum = crc.crc32(@checksum, @waiting)
-  @waiting.clear()
+  @waiting = []  // `clear` would keep the memory, for each of up to 514 files.
 }
 
 // Call this once the packed files are published. It's safe to call it again.

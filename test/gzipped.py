@@ -156,6 +156,14 @@ def gives_the_same_packed_bytes():
     stop(server)
 
 
+def packs_the_most_shards_in_little_memory():
+    files = [gzip.compress(b"".join(random_reads(8_191, number)), 1) * 60 for number in (1, 2)]
+    server = start_server(memory="64M")
+    client = send("tight", files, "--gzip", "--shards=256")
+    assert (client.returncode, client.stderr) == (0, "") and len(published("tight")) == 514
+    stop(server)
+
+
 def stays_small_and_quick(run, file, pair_count):
     server = start_server()
     ask(f"CREATE {run} 2 10 gzip")
@@ -184,6 +192,7 @@ if __name__ == "__main__":
         resumes_a_file_that_was_cut_short,
         refuses_a_sound_copy_once_damage_was_kept,
         gives_the_same_packed_bytes,
+        packs_the_most_shards_in_little_memory,
         takes_files_that_unpack_to_far_more,
         takes_files_of_tiny_members,
     )
