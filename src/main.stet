@@ -16,13 +16,14 @@ import ./shards
 // The claims on `work` and `receive_file` cover the whole server, since nothing goes around them.
 claim never uses runs.save_progress except [worker.work]
 claim never uses runs.save_progress except [worker.Job.save]  // That syncs the files first.
-claim never uses runs.mark_published except [worker.work]
 claim never uses shards.append except [worker.work]
 claim never uses shards.Output.prepare_files except [worker.work]
-claim never uses shards.publish except [worker.work]
-claim never uses runs.save_packed except [worker.work]
-claim never uses shards.pack except [worker.work]
-claim never uses shards.remove_plain_files except [worker.work]
+claim never uses worker.publish except [worker.work]
+claim never uses shards.pack except [worker.publish]
+claim never uses runs.save_packed except [worker.publish]
+claim never uses shards.publish except [worker.publish]
+claim never uses shards.remove_plain_files except [worker.publish]
+claim never uses runs.mark_published except [worker.publish]
 claim never uses uploads.State.take_delivery except [worker.take_delivery]
 claim never uses uploads.State.deliver except [talk.offer]
 claim never uses talk.offer except [talk.receive_file]

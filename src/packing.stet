@@ -10,6 +10,12 @@ pub fn Folders.for_packed(self) -> Folders { Folders { ..self, hidden: "{@hidden
 
 // Makes the packed files afresh, and returns what they hold.
 pub fn pack(folders: Folders, plain: Tally) -> Tally {
+  claim if succeeds {
+    every index in 0..=plain.shard_sizes.size {
+      every side: Side { pack_file(folders, plain, index, side) returned _ }
+    }
+  }
+
   to = folders.for_packed().hidden
   io.remove_tree(to)
   check_names(folders.hidden, plain)
@@ -39,6 +45,14 @@ pub fn pack(folders: Folders, plain: Tally) -> Tally {
 fn pack_file(folders: Folders, plain: Tally, index: Size, side: Side) -> Tail {
   require plain.tail(index, side).trusted == 0  // No release without checksums had gzip runs.
 
+  claim if succeeds {
+    read_back(folders.hidden, plain.file_name(index, side), plain.tail(index, side)) returned _
+  }
+
+  claim if succeeds {
+    after io.File.write_at_yielding(_, _, _) returned _ { io.File.sync returned _ }
+  }
+
   shard_count = plain.shard_sizes.size
   path = path_of(folders.for_packed().hidden, file_name(index, shard_count, side, :gzip))
   file = io.create_new(path, none)
@@ -46,7 +60,7 @@ fn pack_file(folders: Folders, plain: Tally, index: Size, side: Side) -> Tail {
   // Users record the checksums of these bytes, so keep the level and `read_size` as they are.
   var compressor = gzip.Compressor.new(:gzip, :default)
   var packed = Tail { written: 0, trusted: 0, checksum: 0 }
-  read_back(folders.hidden, file_name(index, shard_count, side), plain.tail(index, side), text => {
+  read_back(folders.hidden, plain.file_name(index, side), plain.tail(index, side), text => {
     compressor.write(text, edit packed.waiting)
     packed.write_to(file)
   })

@@ -112,21 +112,17 @@ fn leave(sender: Sender) { uploads.change(state => state.leave(sender)) }
 
 // Returns the last reply, once the run is published with the file that this client has.
 fn receive_file(edit connection: Connection, name: Name, side: Side) -> Text {
-  // **Checked chunks.** Only bytes that have the checksum that the client gave are ever parsed, and
-  // only at the offset that it gave.
+  // **Checked chunks.** Nothing else is parsed, or unpacked if the file has been found to be
+  // gzipped.
   claim before Parser.feed(parser, bytes) {
-    last protocol.parse_file_command returned command
-      and command is some(:chunk(offset, size, declared))
-      and crc.crc32(0, bytes) == declared
-      and parser.offset() == offset
-      and bytes.size == size
+    if is_gzipped() {
+      last Unpacking.next_piece returned piece and bytes == piece
+    } else {
+      is_checked_chunk(parser.offset(), bytes)
+    }
   }
 
-  // Nothing is parsed past the end that an earlier sender gave the file.
-  claim before Parser.feed(parser, bytes) {
-    last end_of returned known
-      and if known is some(end) { parser.offset() + bytes.size <= end.size }
-  }
+  claim before Unpacking.push(gzipped, bytes) { is_checked_chunk(gzipped.offset(), bytes) }
 
   // **Checked files.** A file only ends if it has the size and the checksum that END gave.
   claim before offer(_, delivery) {
@@ -135,6 +131,11 @@ fn receive_file(edit connection: Connection, name: Name, side: Side) -> Text {
 
   claim if succeeds {
     last finish(_, _, delivery) returned _ and is_declared(delivery.end().sent())
+  }
+
+  // A gzipped file has to be whole, too.
+  claim before offer(_, delivery) {
+    if delivery.is_last and is_gzipped() { Unpacking.finish returned _ }
   }
 
   claim before uploads.State.join(_, run, file) { run == name and file == side }
@@ -160,8 +161,8 @@ fn receive_file(edit connection: Connection, name: Name, side: Side) -> Text {
 
   // END never calls a valid file malformed, even if it comes too soon. `feed` claims the same.
   claim every file: List<u8> {
-    if fails Malformed and is_sending(file) and format.is_valid_as(file, side) {
-      Parser.feed failed
+    if fails Malformed and format.is_valid_as(file, side) {
+      not is_sending(file) or Parser.feed failed
     }
   }
 
@@ -173,7 +174,8 @@ fn receive_file(edit connection: Connection, name: Name, side: Side) -> Text {
 
   var parser = Parser(side, start.position), gzipped = unpacking.resume(start)
   loop {
-    invariant parser.side == side
+    invariant if gzipped is some(file) { file.text_offset() == parser.offset() }
+    invariant parser.side == side and (gzipped is not none) == is_gzipped()
     invariant every file: List<u8> {
       if is_sending(file) { parser.is_reading(file) }
     }
@@ -189,7 +191,7 @@ fn receive_file(edit connection: Connection, name: Name, side: Side) -> Text {
         // A file counts as plain until its second byte, so the parser may have been fed its first.
         if gzipped is none and parser.head() is some(head) {
           gzipped = unpacking.begin(head, chunk)
-          if gzipped is not none { parser = Parser(side, start.position) }
+          if gzipped is not none { parser = Parser(side, fastq.Position {}) }
         }
 
         if edit gzipped is some(file) {
@@ -218,8 +220,15 @@ fn deliver_unpacked(
   edit gzipped: Unpacking,
   chunk: [u8],
 ) {
+  proved require gzipped.text_offset() == parser.offset()
+
   gzipped.push(chunk)
   loop {
+    invariant parser.side == (old parser).side and gzipped.text_offset() == parser.offset()
+    invariant every file: List<u8> {
+      if (old parser).is_reading(file) and is_unpacking(file) { parser.is_reading(file) }
+    }
+
     batch = Frozen.of(parser.feed(gzipped.next_piece()))
     checkpoint = gzipped.checkpoint_for(batch.end)
     deliver(edit connection, sender, Delivery { batch, is_last: false, checkpoint })
@@ -235,21 +244,49 @@ fn last_delivery(parser: Parser, gzipped: Unpacking?, checksum: u32) -> Delivery
   last
 }
 
+spec fn is_gzipped() -> Bool {
+  unpacking.resume returned some(_) or unpacking.begin returned some(_)
+}
+
+// Whether the bytes have the offset and the checksum that the client gave, and don't go past the
+// end that an earlier sender gave the file.
+spec fn is_checked_chunk(at: Int, bytes: [u8]) -> Bool {
+  last protocol.parse_file_command returned command
+    and command is some(:chunk(offset, size, declared))
+    and crc.crc32(0, bytes) == declared
+    and at == offset
+    and bytes.size == size
+    and last end_of returned known
+    and if known is some(end) { at + bytes.size <= end.size }
+}
+
 spec fn is_declared(end: Prefix) -> Bool {
   last protocol.parse_file_command returned some(:end(size, checksum))
     and end.size == size
     and end.checksum == checksum
 }
 
-// Whether the start, the chunks and any END so far all agree with this file.
+// Whether the start, the chunks and any END so far all agree with this file. If it's sent gzipped,
+// it's what they unpack to that has to agree.
 spec fn is_sending(file: [u8]) -> Bool {
   (every wait_for_start(_, _) returned start { start.position.is_in(file) })
-    and (every Parser.feed(parser, chunk) returned _ {
-      appears_at(file, chunk, parser.offset() - chunk.size)
-    })
+    and (not is_gzipped() or is_unpacking(file))
+    and (is_gzipped() or is_sending_plain(file))
+}
+
+spec fn is_sending_plain(file: [u8]) -> Bool {
+  (every Parser.feed(parser, chunk) returned _ {
+    appears_at(file, chunk, parser.offset() - chunk.size)
+  })
     and every protocol.parse_file_command(_) returned command {
       if command is some(:end(size, _)) { size == file.size }
     }
+}
+
+spec fn is_unpacking(file: [u8]) -> Bool {
+  (every Unpacking.next_piece(gzipped) returned piece {
+    appears_at(file, piece, gzipped.text_offset() - piece.size)
+  }) and every Unpacking.finish(_) returned end { end.text.size == file.size }
 }
 
 // A published run's file starts at its end, so a sender that missed the last reply can ask again.

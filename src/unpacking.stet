@@ -51,6 +51,9 @@ fn Unpacking.new(checkpoint: Checkpoint, received: Prefix) -> Unpacking {
 
 // Returns none if the file is plain, or if nothing of it has been kept, so that it still may be.
 pub fn resume(start: Place) -> Unpacking? {
+  // No proof follows a checkpoint from one connection to the next, so this is checked.
+  require if start.checkpoint is some(saved) { saved.text.size <= start.position.offset }
+
   checkpoint = try start.checkpoint
   if checkpoint.offset() == 0 and start.position.offset == 0 { return none }
   Unpacking(checkpoint, text_before(start.position))
@@ -61,11 +64,14 @@ pub fn resume(start: Place) -> Unpacking? {
 pub fn begin(head: [u8], chunk: [u8]) -> Unpacking? {
   if not chunk.starts_with(try gunzip.magic.strip_prefix(head)) { return none }
   var unpacking = Unpacking(Frozen.of(Unpacker()), Prefix {})
-  unpacking.push(head)
+  unpacking.unpacker.push(head)
   unpacking
 }
 
 pub fn Unpacking.offset(self) -> Int { @unpacker.offset() }
+
+// Where in the text the next piece starts.
+pub spec fn Unpacking.text_offset(self) -> Int { max(@unpacker.text.size, @received.size) }
 
 pub fn Unpacking.sent(self) -> Prefix { @unpacker.pushed() }
 
@@ -78,11 +84,15 @@ pub fn Unpacking.push(edit self, chunk: [u8]) {
 
 // The piece may be empty. If the file is damaged, it has the text before that.
 pub fn Unpacking.next_piece(edit self) -> List<u8> fails Failure {
+  claim if succeeds { @text_offset() == (old self).text_offset() + result.size }
+
   if @is_checkpoint_due() { @latest = Frozen.of(@unpacker.checkpoint()) }
 
   earlier = @unpacker.text
   var piece = List<u8>()
   while @stop is none and piece.size < piece_size and not @is_checkpoint_due() {
+    invariant @unpacker.text.size == earlier.size + piece.size
+
     @stop = @unpacker.step(edit piece, piece_size - piece.size)
 
     // A chunk can have so many tiny blocks that it would hold up other clients.

@@ -70,10 +70,17 @@ fn work(worker: Worker, config: Config) {
   }
 
   // And nothing is published until the tally has an unbroken upload's final sizes and checksums.
-  claim before shards.publish(_, tally) {
+  claim before publish(_, _, tally) {
     every input: Input {
       if is_given(input) { tally.is_whole(input) }
     }
+  }
+
+  claim before publish(name, folders, _, given) {
+    name == worker.run
+      and folders == Folders(config.shards_folder, name)
+      and last runs.begin_attempt returned run
+      and given == run
   }
 
   // Senders start where the saved progress ends, once the files have been cut back to it.
@@ -85,9 +92,6 @@ fn work(worker: Worker, config: Config) {
   }
 
   claim before runs.begin_attempt(name) { name == worker.run }
-  claim before runs.mark_published(name) {
-    name == worker.run and shards.publish(Folders(config.shards_folder, name), _) returned _
-  }
 
   if runs.find(worker.run)?.is_published == true { return }
   run = runs.begin_attempt(worker.run)
@@ -103,27 +107,50 @@ fn work(worker: Worker, config: Config) {
     progress = job.progress
   }
 
-  checkpoints.remove_all(folders.hidden)
-  match run.settings.format {
-    :plain => shards.publish(folders, progress.tally)
-    :gzip => publish_packed(worker.run, folders, progress.tally, run.packed)
-  }
-
-  runs.mark_published(worker.run)
+  publish(worker.run, folders, progress.tally, run)
   Log.line("published run {worker.run}")
 }
 
-// An earlier try may have got as far as publishing the folder, and removed the plain files since.
-fn publish_packed(name: runs.Name, folders: Folders, plain: Tally, earlier: Tally?) {
-  packed = if earlier is some(tally) and io.exists(folders.published) {
-    tally
-  } else {
-    shards.pack(folders, plain)
+// `run` is as the worker found it.
+fn publish(name: runs.Name, folders: Folders, plain: Tally, run: Run) {
+  // A gzip run only publishes what this try or an earlier one has packed.
+  claim before shards.pack(from, tally) { from == folders and tally == plain }
+  claim before runs.save_packed(saved, tally) { saved == name and shards.pack returned tally }
+  claim before shards.publish(from, tally) {
+    match run.settings.format {
+      :plain => from == folders and tally == plain
+      :gzip => from == folders.for_packed()
+        and (run.packed == tally or runs.save_packed(name, tally) returned _)
+    }
   }
 
+  // The plain files are only removed once they're not needed, and before END can get its OK.
+  claim before shards.remove_plain_files(_, _) { shards.publish returned _ }
+  claim before runs.mark_published(marked) {
+    marked == name
+      and shards.publish returned _
+      and checkpoints.remove_all(folders.hidden) returned _
+      and (run.settings.format is :plain or shards.remove_plain_files(folders, plain) returned _)
+  }
+
+  checkpoints.remove_all(folders.hidden)
+  match run.settings.format {
+    :plain => shards.publish(folders, plain)
+    :gzip => {
+      shards.publish(folders.for_packed(), pack(name, folders, plain, run.packed))
+      shards.remove_plain_files(folders, plain)
+    }
+  }
+
+  runs.mark_published(name)
+}
+
+// An earlier try may have got as far as publishing the folder, and removed the plain files since.
+fn pack(name: runs.Name, folders: Folders, plain: Tally, earlier: Tally?) -> Tally {
+  if earlier is some(packed) and io.exists(folders.published) { return packed }
+  packed = shards.pack(folders, plain)
   runs.save_packed(name, packed)
-  shards.publish(folders.for_packed(), packed)
-  shards.remove_plain_files(folders, plain)
+  packed
 }
 
 // Whether the saved run and each delivery so far are from this input.
