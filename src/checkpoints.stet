@@ -40,6 +40,11 @@ fn path_of(folder: Path, side: Side, slot: Slot) -> Path {
 
 // `current` is what the store has now.
 pub fn save(folder: Path, side: Side, checkpoint: Checkpoint, current: Saved?) -> Saved {
+  claim if succeeds { result.slot != current?.slot }
+  claim if succeeds {
+    after io.File.write_at(_, _, _) returned _ { io.File.sync returned _ }
+  }
+
   slot: Slot = if current?.slot == Slot.a { :b } else { :a }
   contents = bytes.encode(checkpoint.value)
   file = io.open_to_write(path_of(folder, side, slot))
@@ -58,6 +63,8 @@ pub fn load(folder: Path, side: Side, saved: Saved) -> Checkpoint {
 
 // The file may go on with the end of an earlier checkpoint.
 fn read_checked(path: Path, expected: Prefix) -> Unpacker? {
+  claim before bytes.try_decode(contents) { expected.describes(contents) }
+
   file = io.open(path) catch io.Error { reason: :missing, .. } { return none }
   contents = try file.read_exact(0, expected.size)
   if expected != Prefix {}.plus(contents) { return none }

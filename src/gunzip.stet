@@ -38,16 +38,27 @@ pub fn Unpacker.pushed(self) -> Prefix { @dropped.plus(@input) }
 pub fn Unpacker.has_seen_magic(self) -> Bool { @stage is not :start }
 
 pub fn Unpacker.may_end(self) -> Bool {
+  claim every text: List<u8> {
+    if result and @has_unchecked(text) { text.is_empty() }
+  }
+
   @stage is :between_members | :padding and @used_bits == 8 * @input.size
 }
 
 pub fn Unpacker.push(edit self, bytes: [u8]) {
+  claim @stage == old @stage and @text == old @text
+  claim @offset() == (old self).offset() + bytes.size
+  claim crc.crc32_of(@dropped.checksum, @input)
+    == crc.crc32_of(old @dropped.checksum, old @input + bytes)
+
   @drop_used_input()
   @input.extend(bytes)
 }
 
 // A copy that has only been pushed the bytes that this one has begun to use.
 pub fn Unpacker.checkpoint(self) -> Unpacker {
+  claim result.stage == @stage and result.text == @text
+
   Unpacker {
     dropped: @dropped.plus(@input[..@used_bits / 8]),
     input: @input[@used_bits / 8..@used_bits.ceil_div(8)],
@@ -70,6 +81,17 @@ fn Unpacker.drop_used_input(edit self) {
 // no point in another step, if there isn't. All the text before that has been added.
 pub fn Unpacker.step(edit self, edit text: List<u8>, room: Size) -> Stop? {
   require room > 0
+
+  claim text.size >= (old text).size and @text == (old @text).plus(text[(old text).size..])
+
+  // **Nothing goes unchecked.** Text stays so until a trailer has its checksum and its size.
+  claim every unchecked: List<u8> {
+    added = text[(old text).size..]
+    if (old self).has_unchecked(unchecked) {
+      @has_unchecked(unchecked + added)
+        or (added.is_empty() and @has_unchecked([]) and @has_just_read_trailer_of(unchecked))
+    }
+  }
 
   var input = Bits { bytes: @input, at: @used_bits }, stop: Stop? = none
   size_before = text.size
@@ -189,4 +211,23 @@ fn Member.step(edit self, edit input: Bits, edit text: List<u8>, room: Size) -> 
   @window.remove_range(0, max(@window.size - inflate.window_size, 0))
   if stop is some(reason) { fail reason }
   false
+}
+
+// ## Terms for the claims
+
+pub spec fn Prefix.describes(self, bytes: [u8]) -> Bool {
+  @size == bytes.size and @checksum == crc.crc32_of(0, bytes)
+}
+
+// Whether this is the text that has been unpacked since the last trailer, as far as a CRC-32 can
+// tell.
+spec fn Unpacker.has_unchecked(self, text: [u8]) -> Bool {
+  if @stage is :member(member) { member.text.describes(text) } else { text.is_empty() }
+}
+
+spec fn Unpacker.has_just_read_trailer_of(self, text: [u8]) -> Bool {
+  end = @used_bits / 8
+  @input.le32(end - 8) == crc.crc32_of(0, text)
+    and @input.le32(end - 4) is some(size)
+    and size == text.size % (1 << 32)
 }

@@ -62,6 +62,10 @@ pub fn resume(start: Place) -> Unpacking? {
 // Returns none unless a file that starts with `head` and then `chunk` is gzipped. The chunk has yet
 // to be pushed.
 pub fn begin(head: [u8], chunk: [u8]) -> Unpacking? {
+  claim if head.size < 2 {
+    (result is not none) == (head + chunk).starts_with([0x1f, 0x8b])
+  }
+
   if not chunk.starts_with(try gunzip.magic.strip_prefix(head)) { return none }
   var unpacking = Unpacking(Frozen.of(Unpacker()), Prefix {})
   unpacking.unpacker.push(head)
@@ -85,6 +89,12 @@ pub fn Unpacking.push(edit self, chunk: [u8]) {
 // The piece may be empty. If the file is damaged, it has the text before that.
 pub fn Unpacking.next_piece(edit self) -> List<u8> fails Failure {
   claim if succeeds { @text_offset() == (old self).text_offset() + result.size }
+  claim if succeeds {
+    last drop_received(rest, earlier, received) returned _
+      and result == rest
+      and earlier == old @unpacker.text
+      and received == old @received
+  }
 
   if @is_checkpoint_due() { @latest = Frozen.of(@unpacker.checkpoint()) }
 
@@ -110,6 +120,19 @@ fn Unpacking.is_checkpoint_due(self) -> Bool {
 // A damaged copy's reads may have been kept before its checksum arrived. So a sound copy mustn't
 // vouch for them, unless it has the same text.
 fn drop_received(edit piece: List<u8>, earlier: Prefix, received: Prefix) fails Failure {
+  claim every start: List<u8> {
+    text = start + old piece
+    if earlier.describes(start) {
+      fails
+        == (start.size < received.size <= text.size
+          and not received.describes(text[..received.size]))
+    }
+  }
+
+  claim if succeeds {
+    piece == (old piece)[(received.size - earlier.size).clamp(0, (old piece).size)..]
+  }
+
   if earlier.size >= received.size { return }
   repeated = piece.first_items(received.size - earlier.size)
   reached = earlier.plus(repeated)
@@ -119,6 +142,8 @@ fn drop_received(edit piece: List<u8>, earlier: Prefix, received: Prefix) fails 
 
 // Call this once a piece has been parsed, since a flaw in its text comes before the damage.
 pub fn Unpacking.checkpoint_for(edit self, parsed: Position) -> Checkpoint fails Failure {
+  claim if succeeds and old @usable.text.size <= parsed.offset { result.text.size <= parsed.offset }
+
   if @stop is some(:damaged) { fail @failure() }
   if @latest.text.size <= parsed.offset { @usable = @latest }
   @usable
@@ -126,6 +151,8 @@ pub fn Unpacking.checkpoint_for(edit self, parsed: Position) -> Checkpoint fails
 
 // Fails unless the file may end here. Returns the checkpoint for its end.
 pub fn Unpacking.finish(self) -> Checkpoint fails Failure {
+  claim succeeds == (@unpacker.may_end() and @unpacker.text.size >= @received.size)
+
   if not @unpacker.may_end() { fail @failure() }
   if @unpacker.text.size < @received.size { fail Failure.other_file }
   Frozen.of(Unpacker.at_end(@sent(), @unpacker.text))

@@ -366,6 +366,14 @@ fn Job.save(edit self) {
     last Output.write returned tally and progress.tally == tally
   }
 
+  claim before runs.save_progress(_, progress) {
+    every side: Side {
+      if progress.checkpoints.at(side) is some(saved) {
+        checkpoints.save(side: side) returned saved
+      }
+    }
+  }
+
   claim before runs.save_progress(name, progress) {
     name == old @worker.run and every input: Input {
       if (old self).is_part_of(input) { progress.is_part_of(input) }
