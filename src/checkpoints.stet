@@ -21,7 +21,13 @@ pub fn Trail.add(edit self, checkpoint: Checkpoint?) {
 
 // Returns the last checkpoint that's at or before the position, and forgets the earlier ones.
 pub fn Trail.advance_to(edit self, placed: Position) -> Checkpoint? {
-  index = try @checkpoints.find_last_where(checkpoint => checkpoint.text.size <= placed.offset)
+  // If a gzipped file were saved as plain, it could be finished without its trailer.
+  claim (result is none) == (old @checkpoints).is_empty()
+  claim if result is some(checkpoint) { checkpoint.text.size <= placed.offset }
+
+  if @checkpoints.is_empty() { return none }
+  index = @checkpoints.find_last_where(checkpoint => checkpoint.text.size <= placed.offset)
+    else panic("a sender's first checkpoint is the one that it started from")
   @checkpoints.remove_range(0, index)
   @checkpoints[0]
 }
