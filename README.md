@@ -1,6 +1,6 @@
 # Paired Reads in Step
 
-A TCP server that receives two matching FASTQ files over separate connections, keeps them in step, and publishes shards in which every read has its partner. An interrupted upload resumes, and gives the same shards as an unbroken one.
+A TCP server that receives two matching FASTQ files, plain or gzipped, over separate connections, keeps them in step, and publishes shards in which every read has its partner. An interrupted upload resumes, and gives the same shards as an unbroken one.
 
 ## Try it
     stet build
@@ -24,6 +24,21 @@ There's no sign-in or encryption, so listen only on a network that you trust. Th
 
 Allow 16 MB of memory for each upload, and at least 64 MB. A run also has to hold its look-ahead of both files, which at the largest sizes is 160 MB. One that doesn't fit gets `ERR busy`.
 
+## Gzip
+**Either file may be gzipped,** and the client sends it as it is. A file is gzipped if it starts with `1f 8b`. It may have several members, as joined lanes and bgzip give, and zeros or white space after the last. The rules on records, marks and pairing apply to its unpacked text.
+
+It resumes even inside a member, from a *checkpoint* that's usually within 0.5 MiB of where a plain file would, and always within 2 MiB. The text that's sent again has to be the same. So a file that was only cut short resumes once you have all of it. But a member's checksum comes at its end, so a damaged one's reads may have been kept by the time it gets `ERR gzip`. They're never published: a sound copy is then refused as another file, and needs a new run. So may a large file that you've mended and packed again.
+
+**For gzipped shards,** give the client `--gzip`. Each published file then ends in `.fastq.gz`, and is one member that unpacks to what a plain run publishes. The same reads and settings always give the same packed bytes. The server writes the run plain, and packs it after both ENDs, checking the text as it goes. It then reads the packed files back. If that's interrupted or a packed file has changed, the next try packs them all again.
+
+| Allow | Disk | Memory |
+|-|-|-|
+| For any run | The unpacked size of both files | 16 MB |
+| More for gzipped files | 150 KB, until the run is published | 8 MB, however much they unpack to |
+| More for `--gzip` | The packed shards, typically a quarter to a half of the unpacked size. Only those are left once END has got `OK` | None |
+
+On one core, a run of gzipped files goes at about 100 MB/s of text, and packing at 160 MB/s. A 12 GB run took 74 MB of memory, and other clients were answered within 10 ms while it was packed. Shards are usually a little smaller than `gzip -4` makes them.
+
 ## How reads are paired
 A record is four lines, of up to 8 KiB in all. Its name runs from the `@` to the first blank, without a final `/1` or `/2`.
 
@@ -34,11 +49,12 @@ A header has the *mark* 1 if its first word ends in `/1`, or its second word sta
 3. If neither is found, the files take turns at being skipped until they're back in step: the first for as many records as the look-ahead, the second for twice as many, and so on.
 
 ## The protocol
-A request is a line of words, and so is its reply. Sizes and offsets count bytes, and a checksum is gzip's CRC-32, in hex. Requests may be sent without waiting for replies.
+A request is a line of words, and so is its reply. Sizes and offsets count bytes, and a checksum is gzip's CRC-32, in hex. They're all of the file as it's sent, except that the offset in `ERR record` is in its unpacked text. Requests may be sent without waiting for replies.
 
 | Request | Reply |
 |-|-|
 | `CREATE run shards look-ahead` | `OK`, also if the run exists with those settings. Its name is up to 100 of `a-z 0-9 - _`. It has 1 to 256 shards, and looks 1 to 10,000 records ahead |
+| `CREATE run shards look-ahead gzip` | The same, for a run with gzipped shards |
 | `STATUS run` | `OK unfinished offset1 offset2`, or `OK published size1 size2 pairs unpaired1 unpaired2` |
 | `SEND run 1` or `SEND run 2` | `OK offset checksum`: where that file resumes, and the checksum of all before it. Only CHUNK and END may follow |
 | `CHUNK offset size checksum`, and then that many bytes, up to 1 MiB | `OK next-offset`. The reply is held back while this file is ahead |
@@ -53,6 +69,7 @@ Any other reply is `ERR` and a reason, and the server then closes the connection
 | `command`, `unknown`, `exists` | The line isn't a request here, there's no such run, or it has other settings |
 | `offset`, `checksum` | The chunk doesn't start where the last one ended, or was damaged |
 | `record OFFSET FLAW` | The record there is malformed: `header`, `separator`, `quality`, `too_long`, `cut_off`, or `mate` if its only flaw is the other file's mark. Mend it, and resume |
+| `gzip` | The data can't be unpacked, a member has the wrong checksum or length, other bytes follow the last one, or END is inside one. A malformed record before that is reported instead |
 | `mismatch` | This isn't the file that the server has received, or the chunk goes past its END |
 | `replaced` | A newer connection is sending this file |
 | `alone` | This file has waited a minute with nobody sending the other |
@@ -62,25 +79,28 @@ Any other reply is `ERR` and a reason, and the server then closes the connection
 src/format.stet says what the reads of a whole file are, and src/unbroken.stet says what an *unbroken upload* publishes, given both files at once. Neither runs, or shares any parsing or pairing with the server. **In an unbroken upload,** both halves of a shard have the same names in the same order, every read lands exactly once, and no shard has more than one pair more than another.
 
 The server is proved to follow it, in three parts.
-- **A connection** that starts at a true place in a file, and is sent that file, passes on just its reads, in order and wherever the chunks are cut. Each has a true offset and checksum to resume from. The parser accepts every valid file, and no other. Whatever it's sent, a connection never passes on a record with the other file's mark.
+- **A connection** that starts at a true place in a file, and is sent that file, passes on just its reads, in order and wherever the chunks are cut. Each has a true offset and checksum to resume from. The parser accepts every valid file, and no other. Whatever it's sent, a connection never passes on a record with the other file's mark. For a gzipped file, all this is about the text that the unpacker gives.
 - **An inbox** only takes a batch from its file's current sender, and only when it's empty. The batch stays until the worker takes it, once, or the upload is closed. A new sender starts where the last batch ended, or else where the saved progress does.
 - **A worker** that starts from a new run, and is given stretches of the two files in any sizes and at any times, only writes the unbroken upload's bytes, each at its own offset. The same holds for one that starts from any progress that such a worker saved. It only publishes once it has counted all of each file's bytes as written, and holds the checksum of just those bytes. So resuming with the same two files gives the same shards.
 
 These are proved too:
 - A record whose partner is within the look-ahead only goes unpaired if the other file's next record has a match that's at least as near. So the two files disagree about the order: one has A before B, and the other has B before A. The look-ahead counts from where the pairing has got to in the other file, so this doesn't protect the reads that follow a longer gap.
 - The worker only waits for, or takes from, a file that the pairing needs: one that hasn't ended, and has no more records in hand than the look-ahead. So a file that's ahead finds its inbox full. A batch is only held back by a full inbox, and so never while the worker has nothing to take from that file.
-- A chunk is only parsed if it has its offset and checksum, and doesn't go past an end that was found for its file. Finding that end is only tested. A file only ends if all of it has END's size and checksum, and END only gets `OK` if the run is saved as published with those. END never calls a valid file malformed.
+- A chunk is only parsed or unpacked if it has its offset and checksum, and doesn't go past an end that was found for its file. Finding that end is only tested. A file only ends if all of it has END's size and checksum, and END only gets `OK` if the run is saved as published with those. END never calls a valid file malformed.
+- A gzipped file only ends once all the text that its unpacker gave has been followed by a trailer with its checksum and size, and it has got as far as earlier senders did. Text that a sender repeats is dropped, and refused unless it has the checksum of what was received. A checkpoint is synced before the progress that names it, and only used if its file has the saved checksum. That the unpacker gives the right text, and accepts every sound file, is only tested.
+- A gzip run's packed files are only saved as ready once each plain file has passed its check. The plain files are removed after the folder is published, and before the run is marked as published. That the packed files unpack to the plain ones, and are always the same, is only tested.
 - A folder is only published once each of its files has been read back. A file that can be read, and holds still meanwhile, passes just if it has the saved size and checksum. The checksum leaves out any start of the file that's taken on trust.
 - Progress is only saved after each file's new records have been written and synced. A run is only marked as published once its folder's new name has been synced. A run keeps its settings.
 
-**Where the proofs stop.** Each part takes for granted what the one before it hands over. No proof follows a batch or a start through the state that tasks share, progress through the store, or bytes into a file on the disk, which is why they're read back. None says that an upload ever finishes, or has the memory to. They assume that Stet's libraries work as they say, and a CRC-32 can't tell every two files apart. Reading back sees what the system gives, which may be a cached copy of a file that the disk has since damaged.
+**Where the proofs stop.** Each part takes for granted what the one before it hands over. No proof follows a batch or a start through the state that tasks share, progress or a packed file's checksum through the store, or bytes into a file on the disk, which is why they're read back. None says that an upload ever finishes, or has the memory to. They assume that Stet's libraries work as they say, and a CRC-32 can't tell every two files apart. Reading back sees what the system gives, which may be a cached copy of a file that the disk has since damaged.
 
 **Checked as it runs:**
 - For each batch that the worker takes, it starts just where the last one ended.
+- A gzipped file is saved with, and resumes from, a checkpoint that isn't past the text that has been kept.
 - At each save, the records read from each file equal the pairs plus the unpaired, only a complete run is published, and a published run never changes.
 - Before publishing, each file on the disk has the size and the checksum that were saved, none has been modified since the reading began, and the folder holds nothing else.
 
-**Only tested:** those hand-overs and checks, reading requests and wording replies, which flaw a malformed record is said to have, the names of files and folders, that only what an earlier release wrote is taken on trust, that a waiting sender or worker wakes when it should, the limits and timeouts, saving at a shutdown or when memory is short, that every partner is found if the files are in order and have no long gap, and getting back in step after a long gap. The tests compare the server with a plain model on generated files, with CR LF, blank lines and ragged ends, under generated disconnections, shutdowns, crashes and power failures. They also try a crash, a power failure and a bad disk at each write. test/upload.py kills the built server during an upload, cuts the client's connections, and sends the largest sizes. test/patience.py checks when the client gives up.
+**Only tested:** those hand-overs and checks, reading requests and wording replies, which flaw a malformed record is said to have, the names of files and folders, that only what an earlier release wrote is taken on trust, that a waiting sender or worker wakes when it should, the limits and timeouts, saving at a shutdown or when memory is short, that every partner is found if the files are in order and have no long gap, and getting back in step after a long gap. The tests compare the server with a plain model on generated files, plain and gzipped, with CR LF, blank lines and ragged ends, under generated disconnections, shutdowns, crashes and power failures. They also try a crash, a power failure and a bad disk at each write. test/upload.py kills the built server during an upload, cuts the client's connections, and sends the largest sizes. test/gzipped.py checks large gzipped runs for how far back they resume, their memory and their packed size, and slow/long_packing.py, which the gate doesn't run, packs 12 GB. The packing is done by Stet's gzip library, so a test pins its bytes, in case a later Stet changes them. test/patience.py checks when the client gives up.
 
 ## The code
-talk.stet and protocol.stet handle a connection, and fastq.stet parses its chunks. uploads.stet passes the records to the run's worker (worker.stet), which pairs them (pairing.stet), writes them (shards.stet) and saves its progress (runs.stet). The lemmas are in src/proofs/, and proofs/found/ has the searches that `stet prove` saved.
+talk.stet and protocol.stet handle a connection, and fastq.stet parses its chunks. uploads.stet passes the records to the run's worker (worker.stet), which pairs them (pairing.stet), writes them (shards.stet) and saves its progress (runs.stet). A gzipped file's chunks first go through unpacking.stet, which uses gunzip.stet, inflate.stet and huffman.stet, and the worker saves its checkpoints (checkpoints.stet). packing.stet makes gzipped shards. The lemmas are in src/proofs/, and proofs/found/ has the searches that `stet prove` saved.
