@@ -44,6 +44,7 @@ pub type Unpacking {
   latest: Checkpoint,  // It may be inside a record that hasn't been parsed yet.
   usable: Checkpoint,
 }
+  claim every method { @received == old @received }
 
 fn Unpacking.new(checkpoint: Checkpoint, received: Prefix) -> Unpacking {
   Unpacking { unpacker: checkpoint.value, received, latest: checkpoint, usable: checkpoint }
@@ -53,6 +54,13 @@ fn Unpacking.new(checkpoint: Checkpoint, received: Prefix) -> Unpacking {
 pub fn resume(start: Place) -> Unpacking? {
   // No proof follows a checkpoint from one connection to the next, so this is checked.
   require if start.checkpoint is some(saved) { saved.text.size <= start.position.offset }
+
+  claim if start.checkpoint is some(saved) and start.position.offset > 0 {
+    result is some(resumed)
+      and resumed.unpacker == saved.value
+      and resumed.received.size == start.position.offset
+      and resumed.received.checksum == start.position.checksum
+  }
 
   checkpoint = try start.checkpoint
   if checkpoint.offset() == 0 and start.position.offset == 0 { return none }
