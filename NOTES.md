@@ -14,6 +14,9 @@ None.
 8. A read that's marked as one end is never taken as the other.
 9. Packing never changes which reads I get, or where they land, and an interruption never changes a published byte.
 10. A read that was damaged inside a gzipped file is never published, whatever I send afterwards, as far as a CRC-32 can tell.
+11. Nothing is ever dropped unless I ask, and a published run never is.
+12. A DROP that got `OK` isn't undone by a crash or a power failure.
+13. Dropping a run never touches a run with another name.
 
 ## Other rules
 - If two reads come in different orders in the two files, the pairing that skips fewer records wins, and the other read goes unpaired in both. In a tie, the first file's record is skipped.
@@ -23,7 +26,7 @@ None.
 - Records are published byte for byte, including CR LF. Blank lines between records are dropped, and a last record with no line break gets one.
 - A plain file's chunk with a malformed record is refused whole, and its resume offset is never inside a record. In a gzipped file, records before a flaw may have been kept.
 - A gzipped file resumes at most 2 MiB of sent bytes before the place where a plain one would, even after a crash. If what the server kept for that has been changed or removed, the log names it, and the file is sent again from its start.
-- A gzipped file that was only cut short resumes. After other damage, a sound copy gives the right shards if none of the damage was kept, and is otherwise refused as another file.
+- A gzipped file that was only cut short resumes. After other damage, a sound copy gives the right shards if none of the damage was kept, and is otherwise refused as another file until the run is dropped.
 - Once any of a file's text has been kept, the file can't change from plain to gzipped, or back.
 - Zeros and white space end a gzipped file, so a member after them gets `ERR gzip`. White space is a space, tab, LF, VT, FF or CR. A header's own checksum is checked, if it has one.
 - A record that's left unfinished by a flaw in the gzip data gets `ERR gzip`, unless a whole line of it is already malformed.
@@ -36,5 +39,8 @@ None.
 - What a release without checksums wrote for an unfinished run is taken on trust, marks included, and only its size is checked. All that's added to it is checked.
 - A sender that closes its connection while it waits for a reply may still be reading, so it only counts as gone after its minute alone.
 - A connection is closed after a minute of silence, unless it's waiting for a reply, and a request has five minutes to arrive.
-- A run is never forgotten, so its name can't be used again. An abandoned run keeps its hidden folder, `shards/.NAME`, which has all of its files. Removing that frees the disk, and the run then can't be resumed.
+- Until it's dropped, an abandoned run keeps its name and its hidden folder, `shards/.NAME`, which has all of its files. Without those it can't be resumed. A published run's name can't be used again.
+- DROP stops a run that's being sent, packed or read back. Its senders get `ERR unknown`, even if the name has a new run by then. While a run is being dropped, SEND and another DROP of it get `ERR busy`.
+- A DROP that got `ERR down`, or no reply, may have dropped the run, or removed only some of its files. Another DROP finishes the job.
+- DROP never removes a folder under the run's own name, or what a link in the hidden folder leads to. If the server had already moved the run's files to that name, and they're unchanged, DROP finishes publishing the run and gets `ERR published`.
 - The server has room for 64 runs for each MiB of its memory, up to a million. After that, CREATE of a new run gets `ERR down`, and the others can still be uploaded.
