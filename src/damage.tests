@@ -83,6 +83,14 @@ fn with_old_run(scene: fn()) {
 
 test "a run that was saved without checksums still resumes" { with_old_run(expect_trees_published) }
 
+test "a run that was saved without checksums can be dropped" {
+  with_old_run(() => {
+    expect exchange("owner", "DROP rot\nCREATE rot 1 1\nSTATUS rot\n")
+      == "OK\nOK\nOK unfinished 0 0"
+    expect_trees_published()
+  })
+}
+
 test "what's added to a run that was saved without checksums is checked" {
   files = [trees()[0] + records(["@fir/1"]), trees()[1] + records(["@fir/2"])]
   with_old_run(() => {

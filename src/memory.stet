@@ -2,8 +2,8 @@
 // The listener stops reading those when about two thirds of it is in use.
 import runtime
 
-// A run is kept in memory for good. One with 256 huge shards takes nearly half of this, and twice
-// as much while it has packed files that aren't published.
+// A run is kept in memory unless it's dropped. One with 256 huge shards takes nearly half of this,
+// and twice as much while it has packed files that aren't published.
 const memory_per_run = 16 << 10
 
 pub fn room_for_runs() -> Int {

@@ -14,6 +14,7 @@ pub type Command =
   | create(name: Name, settings: Settings)
   | send(name: Name, side: Side)
   | status(name: Name)
+  | drop(name: Name)
 
 // What may follow SEND.
 pub type FileCommand =
@@ -25,6 +26,7 @@ pub type Refusal =
   | command            // The line isn't a command here, or an argument is out of range.
   | exists             // A run of that name has other settings.
   | unknown            // There's no run of that name.
+  | published          // The run is published, so it can't be dropped.
   | offset             // The chunk doesn't start where the last one ended.
   | checksum           // The chunk was damaged.
   | record(Malformed)  // The file has a malformed record.
@@ -32,7 +34,7 @@ pub type Refusal =
   | mismatch           // The file isn't the one that the server has received.
   | replaced           // A newer connection is sending this file.
   | alone              // This file is ahead, and nobody is sending the other.
-  | busy               // The server has too many uploads or connections, or too little memory.
+  | busy               // The server is full, or the run is being dropped.
   | down               // The server couldn't save something, or is shutting down.
 
 pub fn Refusal.reply(self) -> Text {
@@ -40,6 +42,7 @@ pub fn Refusal.reply(self) -> Text {
     :command => "ERR command\n"
     :exists => "ERR exists\n"
     :unknown => "ERR unknown\n"
+    :published => "ERR published\n"
     :offset => "ERR offset\n"
     :checksum => "ERR checksum\n"
     :record(malformed) => "ERR record {malformed.offset} {malformed.flaw.name}\n"
@@ -57,6 +60,7 @@ pub fn parse_command(line: [u8]) -> Command? {
     ["CREATE", name, shards, look_ahead] => parse_create(name, shards, look_ahead, :plain)
     ["CREATE", name, shards, look_ahead, "gzip"] => parse_create(name, shards, look_ahead, :gzip)
     ["STATUS", name] => :status(try Name.of(name))
+    ["DROP", name] => :drop(try Name.of(name))
     ["SEND", name, "1"] => :send(try Name.of(name), :first)
     ["SEND", name, "2"] => :send(try Name.of(name), :second)
     else => none

@@ -83,7 +83,7 @@ pub State is saved_state.Stored {
   fn rules(before: State, after: State, edit tx: saved_state.Tx) {
     settings_are_fixed = after.runs.all_changes(
       before.runs,
-      (_, was, now) => was is none or was?.settings == now?.settings,
+      (_, was, now) => was is none or now is none or was?.settings == now?.settings,
     )
     kept_settings_are_fixed = tx.keeps_rule("a run keeps its settings", settings_are_fixed)
     proved require kept_settings_are_fixed
@@ -127,13 +127,16 @@ pub fn create(name: Name, settings: Settings) -> Bool {
 
 pub fn find(name: Name) -> Run? { database.state().runs.get(name) }
 
+// A DROP whose save failed may still have removed the run.
+pub data Dropped {}
+
 // Returns the run that a new worker has to carry on with. This is a write and not just a read,
 // because the last worker's failed save may still have reached the disk. Once this one has too, a
 // crash can't bring back progress whose files the new worker has cut short.
 pub fn begin_attempt(name: Name) -> Run {
   database.change(rules.no_caller(), (state, _) => {
     _ = state.runs.update(name, run => if not run.is_published { run.attempts += 1 })
-    state.runs.get(name) else panic("runs are never removed")
+    state.runs.get(name) else fail Dropped {}
   })
 }
 
@@ -149,9 +152,19 @@ pub fn mark_published(name: Name) {
   update(name, run => { (run.is_published, run.packed) = (true, none) })
 }
 
+// Returns false, and keeps the run, if it's published.
+pub fn forget(name: Name) -> Bool {
+  database.change(rules.no_caller(), (state, tx) => {
+    if state.runs.get(name)?.is_published == true { return false }
+    tx.allow_when_full()
+    state.runs.remove(name)
+    true
+  })
+}
+
 fn update(name: Name, make_edit: pure fn(edit Run)) {
   database.change(rules.no_caller(), (state, _) => {
-    if not state.runs.update(name, make_edit) { panic("runs are never removed") }
+    if not state.runs.update(name, make_edit) { panic("only a run's own worker removes it") }
   })
 }
 

@@ -1,9 +1,9 @@
 // These tests break each rule in `State.rules` on purpose, which the server never does.
 
-// Returns whether the rules allow this edit of a run whose files have one pair and have ended.
-fn is_allowed(is_published: Bool, make_edit: fn(edit Run)) -> Bool {
+// A run whose files have one pair and have ended.
+fn complete_run(is_published: Bool) -> Run {
   end = Position { offset: 9, record_count: 1 }
-  var run = Run {
+  Run {
     settings: Settings { shard_count: 1, look_ahead: 1 },
     progress: Progress {
       placed: Both { first: end, second: end },
@@ -12,12 +12,19 @@ fn is_allowed(is_published: Bool, make_edit: fn(edit Run)) -> Bool {
     },
     is_published,
   }
+}
 
-  var before = State {}, tx = saved_state.fake_tx("", Moment.epoch())
-  before.runs.insert("oak", run)
-  var after = copy before
+fn is_allowed(is_published: Bool, make_edit: fn(edit Run)) -> Bool {
+  var run = complete_run(is_published)
   make_edit(edit run)
-  after.runs.put("oak", run)
+  allows_change(is_published, state => state.runs.put("oak", run))
+}
+
+fn allows_change(is_published: Bool, change: fn(edit State)) -> Bool {
+  var before = State {}, tx = saved_state.fake_tx("", Moment.epoch())
+  before.runs.insert("oak", complete_run(is_published))
+  var after = copy before
+  change(edit after)
   saved_state.run_rules(before, after, edit tx)
   tx.broken_rule is none
 }
@@ -39,4 +46,9 @@ test "only a complete run is published, and then it's final" {
   })
 
   expect not is_allowed(true, run => { run.is_published = false })
+}
+
+test "a run can only be removed until it's published" {
+  is_published = each(false, true)
+  expect allows_change(is_published, state => state.runs.remove("oak")) == not is_published
 }

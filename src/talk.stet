@@ -13,7 +13,7 @@ import ./runs { Name }
 import ./shards
 import ./sides { Side }
 import ./unpacking { Place, Unpacking }
-import ./uploads { Delivery, Rejection, Sender }
+import ./uploads { Delivery, Dropper, Rejection, Sender }
 
 // How long a sender that's ahead may wait while nobody is sending the other file.
 const max_wait_alone = 1m
@@ -49,6 +49,7 @@ fn run_commands(edit connection: Connection) {
     reply = match command {
       :create(name, settings) => create(name, settings)
       :status(name) => status(name)
+      :drop(name) => drop(edit connection, name)
       :send(name, side) => receive_file(edit connection, name, side) catch e {
         match e {
           Refusal(refusal) => fail refusal
@@ -102,6 +103,38 @@ fn refusal_for(rejection: Rejection, name: Name) -> Refusal {
     :closed => if runs.find(name)?.is_published == true { :mismatch } else { :down }
   }
 }
+
+// ## Dropping a run
+
+unique type DropRequest { dropper: Dropper } cleanup dismiss(dropper)
+
+fn dismiss(dropper: Dropper) { uploads.change(state => state.dismiss(dropper)) }
+
+fn drop(edit connection: Connection, name: Name) -> Text {
+  check_droppable(name)
+  dropper = uploads.change(state => state.request_drop(name)) else fail Refusal.busy
+  request = DropRequest { dropper }
+  wait_until_settled(edit connection, request.dropper)
+  if uploads.read(state => state.has_dropped(request.dropper)) { return "OK" }
+
+  check_droppable(name)  // It may have been published meanwhile.
+  fail Refusal.down
+}
+
+fn check_droppable(name: Name) {
+  run = runs.find(name) else fail Refusal.unknown
+  if run.is_published { fail Refusal.published }
+}
+
+fn wait_until_settled(edit connection: Connection, dropper: Dropper) {
+  connection.flush()
+  while not is_settled(dropper) {
+    if listener.is_draining() { fail Refusal.down }
+    _ = connection.wait_for(uploads.changed, 1s, () => is_settled(dropper))
+  }
+}
+
+fn is_settled(dropper: Dropper) -> Bool { uploads.read(state => state.is_settled(dropper)) }
 
 // ## Receiving a file
 

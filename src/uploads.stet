@@ -3,6 +3,8 @@
 // Each file has an inbox with room for one batch, and the worker empties only the inbox of the file
 // that it needs. So a sender that gets ahead finds its inbox full, and has to wait.
 //
+// A run is dropped by a worker too, so that only one task at a time ever has its files.
+//
 // Nothing here is saved. If an upload is lost, its senders resume from the run's saved progress.
 import shared_state { SharedState, Table, Visitor }
 import tasks
@@ -15,8 +17,12 @@ pub const max_uploads = 32
 
 pub shared port Uploads = SharedState<State>
 
-// Uploads and senders get their ids from `next_id`, so a sender's id is above its upload's.
-pub type State { uploads: Table<Name, Upload> = Table(), next_id: Int = 0 }
+// Uploads and guests get their ids from `next_id`, so a guest's id is above its upload's.
+pub type State {
+  uploads: Table<Name, Upload> = Table(),
+  guests: Table<Int, Guest> = Table(),
+  next_id: Int = 0,
+}
   // Only a delivery fills an inbox, and it stays there until it's taken or the upload is closed.
   claim every method except [deliver, take_delivery, close, close_if_deserted] {
     every run: Name {
@@ -35,7 +41,10 @@ pub type State { uploads: Table<Name, Upload> = Table(), next_id: Int = 0 }
     }
   }
 
-type Upload { id: Int, stage: Stage, streams: Both<Stream> }
+type Upload { id: Int, stage: Stage, streams: Both<Stream>, is_dropping: Bool = false }
+
+// A sender or a dropper. It may outlast its run, and by then the name may have a new one.
+type Guest { run: Name, was_dropped: Bool = false }
 
 type Stage =
   | needs_worker
@@ -62,15 +71,19 @@ pub spec fn Delivery.is_in(self, file: [u8]) -> Bool {
 }
 
 pub type Sender { pub readonly run: Name, pub readonly side: Side, id: Int }
+pub type Dropper { run: Name, id: Int }
 pub type Worker { pub readonly run: Name, upload_id: Int }
 
 pub type Rejection =
-  | busy      // Too many runs are being uploaded.
+  | busy      // Too many runs are being uploaded, or this one is being dropped.
   | replaced  // A newer connection is sending this file.
   | closed    // The upload is over, because the run was published or its worker failed.
   | mismatch  // The file doesn't end where an earlier sender ended it.
 
-fn State.visit_tables(edit self, edit visitor: Visitor) { @uploads.visit(edit visitor) }
+fn State.visit_tables(edit self, edit visitor: Visitor) {
+  @uploads.visit(edit visitor)
+  @guests.visit(edit visitor)
+}
 
 pub fn new() -> SharedState<State> { shared_state.new(State {}, State.visit_tables) }
 
@@ -93,6 +106,18 @@ fn State.new_id(edit self) -> Int {
   @next_id
 }
 
+// Starts an upload if the run has none, and returns the guest's id.
+fn State.add_guest(edit self, run: Name) -> Int {
+  if not @uploads.has(run) {
+    streams = Both { first: Stream {}, second: Stream {} }
+    @uploads.put(run, Upload { id: @new_id(), stage: :needs_worker, streams })
+  }
+
+  id = @new_id()
+  @guests.put(id, Guest { run })
+  id
+}
+
 // Returns where new senders would start, or none if the run has no open upload.
 pub fn State.received(self, run: Name) -> Both<Place>? {
   upload = try @uploads.get(run)
@@ -108,18 +133,19 @@ pub fn State.join(edit self, run: Name, side: Side) -> Sender {
     result.run == run and result.side == side and @is_current(result)
   }
 
-  if not @uploads.has(run) {
-    if @uploads.size() >= max_uploads { fail Rejection.busy }
-    streams = Both { first: Stream {}, second: Stream {} }
-    @uploads.put(run, Upload { id: @new_id(), stage: :needs_worker, streams })
+  is_busy = match @uploads.get(run) {
+    some(upload) => upload.is_dropping
+    none => @uploads.count((_, upload) => not upload.is_dropping) >= max_uploads
   }
 
-  id = @new_id()
+  if is_busy { fail Rejection.busy }
+  id = @add_guest(run)
   @uploads.at_to_edit(run).streams.at(side).sender_id = id
   Sender { run, side, id }
 }
 
 pub fn State.leave(edit self, sender: Sender) {
+  @guests.remove(sender.id)
   edit upload = @uploads.get_to_edit(sender.run) else return
   edit stream = upload.streams.at(sender.side)
   if stream.sender_id == sender.id { stream.sender_id = none }
@@ -216,6 +242,26 @@ pub fn State.has_partner(self, sender: Sender) -> Bool {
   other.sender_id is not none or other.has_ended or upload.stage is :complete
 }
 
+// ## For droppers
+
+// Returns none if the run is busy.
+pub fn State.request_drop(edit self, run: Name) -> Dropper? {
+  if @uploads.has(run) { return none }
+  id = @add_guest(run)
+  @uploads.at_to_edit(run).is_dropping = true
+  Dropper { run, id }
+}
+
+// Whether the worker has ended, with or without dropping the run.
+pub fn State.is_settled(self, dropper: Dropper) -> Bool {
+  upload = @uploads.get(dropper.run) else return true
+  upload.id > dropper.id
+}
+
+pub fn State.has_dropped(self, dropper: Dropper) -> Bool { @guests.at(dropper.id).was_dropped }
+
+pub fn State.dismiss(edit self, dropper: Dropper) { @guests.remove(dropper.id) }
+
 // ## For workers
 
 pub fn State.run_without_worker(self) -> Name? {
@@ -264,6 +310,17 @@ pub fn State.take_delivery(edit self, worker: Worker, side: Side) -> Delivery? {
 
 pub fn State.has_senders(self, worker: Worker) -> Bool {
   Side.all.any(side => @uploads.at(worker.run).streams.at(side).sender_id is not none)
+}
+
+// This is false once the worker has closed its upload.
+pub fn State.is_dropping(self, worker: Worker) -> Bool {
+  @uploads.get(worker.run) is some(upload) and upload.id == worker.upload_id and upload.is_dropping
+}
+
+pub fn State.mark_dropped(edit self, worker: Worker) {
+  for id in @guests.keys_where((_, guest) => guest.run == worker.run) {
+    @guests.at_to_edit(id).was_dropped = true
+  }
 }
 
 // Returns whether it closed the upload.

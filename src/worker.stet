@@ -1,4 +1,5 @@
 // A worker pairs one run's records as they arrive, writes them, and publishes the run at its end.
+// If it's asked to, it drops the run instead.
 import io
 import tasks
 import server/saved_state
@@ -31,15 +32,14 @@ pub fn run_workers(config: Config) {
     shards.remove_plain_files,
     checkpoints.save,
     checkpoints.remove_all,
+    drop,
     saved_state.Store,
   ]
 
   tasks.workers(
-    max_tasks: uploads.max_uploads,
+    max_tasks: uploads.max_uploads + 1,  // So a DROP never waits for another run's upload to end.
     () => uploads.changed.wait_for_item(next_assignment),
-    assignment => work(assignment.worker, config) catch e {
-      Log.line("run {assignment.worker.run} was interrupted: {e}")
-    },
+    assignment => work_or_drop(assignment.worker, config),
   )
 }
 
@@ -52,6 +52,27 @@ fn next_assignment() -> Assignment? {
   // Every change wakes this task, so it mustn't make one just to look.
   if uploads.read(state => state.run_without_worker()) is none { return none }
   Assignment { worker: try uploads.change(state => state.assign_worker()) }
+}
+
+fn work_or_drop(worker: Worker, config: Config) {
+  if is_dropping(worker) {
+    drop(worker, config) catch e { Log.line("can't drop run {worker.run}: {e}") }
+  } else {
+    work(worker, config) catch e { Log.line("run {worker.run} was interrupted: {e}") }
+  }
+}
+
+fn is_dropping(worker: Worker) -> Bool { uploads.read(state => state.is_dropping(worker)) }
+
+// The files go first. After a failure, the run is then still there to be dropped again, and a new
+// run never finds an old one's files.
+fn drop(worker: Worker, config: Config) {
+  run = runs.find(worker.run) else return
+  if run.is_published { return }
+  io.remove_tree(Folders(config.shards_folder, worker.run).hidden)
+  if not runs.forget(worker.run) { return }
+  uploads.change(state => state.mark_dropped(worker))
+  Log.line("dropped run {worker.run}")
 }
 
 fn work(worker: Worker, config: Config) {

@@ -1,0 +1,189 @@
+// Drops runs, and uses their names again.
+import io
+import tasks
+import server/scenarios {
+  close, main_host, power_loss, read_file, send_sigterm, set_disk_fault, start, wait, write_file,
+}
+import ./client { ask, chunk, end, exchange, published, records, upload, upload_bytes }
+import ./main
+import ./samples { gzipped_trees, tree_shards, trees }
+
+with scenarios
+
+fn with_server(scene: fn()) {
+  scenarios.run(main.main, settings: ["--listen", "127.0.0.1:8090", "--data", "out"], scene)
+}
+
+// Asks on a new connection.
+fn ask_once(line: Str) -> Text {
+  reply = ask(line, line)
+  close(line)
+  reply
+}
+
+// Creates the run, and leaves the connections "1" and "2" open.
+fn send_without_ends(run: Str, files: [List<u8>], settings: Str = "2 10") {
+  expect ask_once("CREATE {run} {settings}") == "OK"
+  for i, file in files {
+    expect ask("{i + 1}", "SEND {run} {i + 1}") == "OK 0 00000000"
+    expect exchange("{i + 1}", chunk(file, 0, file.size)) == "OK {file.size}"
+  }
+}
+
+fn restart() {
+  for connection in ["1", "2"] { close(connection) }
+  send_sigterm()
+  start([])
+}
+
+fn leave_halfway(run: Str) {
+  send_without_ends(run, trees())
+  restart()
+  expect ask_once("STATUS {run}") == "OK unfinished 19 19"
+}
+
+fn expect_trees(run: Str) {
+  for (name, text) in tree_shards() { expect read_file("out/shards/{run}/{name}") == text }
+}
+
+fn publish_trees(run: Str) {
+  expect ask_once("CREATE {run} 2 10") == "OK"
+  expect upload_bytes("trees", run, trees()) == ["OK", "OK"]
+  expect_trees(run)
+}
+
+// Makes a new run "oak", with other settings and other reads than the trees.
+fn publish_fir() {
+  files = [records(["@fir/1"]), records(["@fir/2"])]
+  expect ask_once("CREATE oak 1 10") == "OK"
+  for number in 1..=2 { expect ask_once("SEND oak {number}") == "OK 0 00000000" }
+  expect upload("fir", "oak", files) == ["OK", "OK"]
+  expect ask_once("STATUS oak") == "OK published 19 19 1 0 0"
+  expect names_in("out/shards/oak").size == 4
+  for i, file in files {
+    expect published("oak", "shard-001", i + 1) == file
+    expect published("oak", "unpaired", i + 1) == ""
+  }
+}
+
+fn names_in(folder: Path) -> List<Text> {
+  main_host().run_function(() => io.list_names(folder) catch e { panic("{e}") })
+}
+
+fn remove_by_hand(folder: Path) {
+  main_host().run_function(() => io.remove_tree(folder) catch e { panic("{e}") })
+}
+
+test "a dropped run is unknown, and its name can have other settings" {
+  with_server(() => {
+    for line in ["CREATE oak 2 10", "DROP oak", "CREATE oak 3 5 gzip", "DROP oak"] {
+      expect ask("owner", line) == "OK"
+    }
+
+    for line in ["STATUS oak", "SEND oak 1", "DROP oak"] { expect ask_once(line) == "ERR unknown" }
+  })
+}
+
+test "a dropped run leaves nothing, even after a power failure" {
+  with_server(() => {
+    leave_halfway("oak")
+    expect ask_once("DROP oak") == "OK"
+    expect names_in("out/shards") == []
+    power_loss()
+    start([])
+    expect ask_once("STATUS oak") == "ERR unknown"
+    expect names_in("out/shards") == []
+    publish_fir()
+  })
+}
+
+test "after a DROP, a plain file may follow a gzipped one, or the reverse" {
+  (dropped, sent) = each((trees(), gzipped_trees()), (gzipped_trees(), trees()))
+  with_server(() => {
+    send_without_ends("oak", dropped)
+    restart()
+    expect ask_once("DROP oak") == "OK"
+    expect names_in("out/shards") == []
+    send_without_ends("oak", sent)
+    expect upload_bytes("rest", "oak", sent) == ["OK", "OK"]
+    expect_trees("oak")
+  })
+}
+
+test "a published run isn't dropped, even once its folder has gone" {
+  with_server(() => {
+    publish_trees("oak")
+    expect ask_once("DROP oak") == "ERR published"
+    expect_trees("oak")
+    remove_by_hand("out/shards/oak")
+    expect ask_once("DROP oak") == "ERR published"
+    expect ask_once("STATUS oak") == "OK published 80 59 3 1 0"
+  })
+}
+
+test "a run is dropped even if its folder has been removed or changed" {
+  with_server(() => {
+    for run in ["oak", "elm"] { leave_halfway(run) }
+    remove_by_hand("out/shards/.oak")
+    write_file("out/shards/.elm/shard-001_R1.fastq", records(["@osh/1"]))
+    write_file("out/shards/.elm/{each("notes.txt", "mine/notes.txt")}", "not a shard")
+    for run in ["oak", "elm"] { expect ask_once("DROP {run}") == "OK" }
+    expect names_in("out/shards") == []
+    for run in ["oak", "elm"] { publish_trees(run) }
+  })
+}
+
+test "a malformed DROP, or one that follows SEND, drops nothing" {
+  with_server(() => {
+    leave_halfway("oak")
+    for line in ["DROP", "DROP ", "DROP .", "DROP oak 1", "DROP ../oak", "DROP Oak"] {
+      expect ask_once(line) == "ERR command"
+    }
+
+    expect ask("sender", "SEND oak 1") == client.resumes_at(trees()[0], 19)
+    expect ask("sender", "DROP oak") == "ERR command"
+    expect ask_once("STATUS oak") == "OK unfinished 19 19"
+  })
+}
+
+// This runs many times, with a crash, a power failure, a full disk or a failed sync at each write.
+test "whatever fails, a DROP's OK is final, another DROP finishes the job, and other runs resume" {
+  with_server(() => {
+    for run in ["oak", "oak-2"] { leave_halfway(run) }
+    if simulate(() => ask_once("DROP oak")) != "OK" {
+      is_gone = ask_once("STATUS oak") == "ERR unknown"
+      expect ask_once("DROP oak") == if is_gone { "ERR unknown" } else { "OK" }
+    }
+
+    power_loss()
+    start([])
+    expect ask_once("STATUS oak") == "ERR unknown"
+    expect names_in("out/shards") == [".oak-2"]
+    expect ask_once("STATUS oak-2") == "OK unfinished 19 19"
+    publish_trees("oak-2")
+    publish_fir()
+  })
+}
+
+test "a run whose folder can't be removed is kept, so that DROP can be tried again" {
+  with_server(() => {
+    leave_halfway("oak")
+    main_host().edit_disk(disk => disk.denied.push("out/shards/.oak"))
+    since = scenarios.checkpoint()
+    expect ask_once("DROP oak") == "ERR down"
+    expect since.was_logged("can't drop run")
+    main_host().edit_disk(disk => disk.denied.clear())
+    expect ask_once("DROP oak") == "OK"
+    expect names_in("out/shards") == []
+  })
+}
+
+test "a run can be dropped while 32 others are being uploaded" {
+  with_server(() => {
+    for i in 0..32 {
+      expect exchange("{i}", "CREATE run-{i} 1 1\nSEND run-{i} 1\n") == "OK\nOK 0 00000000"
+    }
+
+    expect exchange("owner", "CREATE oak 1 1\nDROP oak\nSTATUS oak\n") == "OK\nOK\nERR unknown"
+  })
+}
