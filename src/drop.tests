@@ -187,3 +187,35 @@ test "a run can be dropped while 32 others are being uploaded" {
     expect exchange("owner", "CREATE oak 1 1\nDROP oak\nSTATUS oak\n") == "OK\nOK\nERR unknown"
   })
 }
+
+test "however publishing is interrupted, a run is dropped just if its folder hasn't appeared" {
+  settings = each("2 10", "2 10 gzip")
+  with_server(() => {
+    send_without_ends("oak", trees(), settings)
+    _ = simulate(() => tasks.map_index(2, i => ask("{i + 1}", end(trees()[i]))))
+    restart()
+    if names_in("out/shards").has("oak") {
+      expect ask_once("DROP oak") == "ERR published"
+      expect ask_once("STATUS oak") == "OK published 80 59 3 1 0"
+      expect names_in("out/shards") == ["oak"] and names_in("out/shards/oak").size == 6
+    } else {
+      expect ask_once("DROP oak") == "OK"
+      expect names_in("out/shards") == []
+    }
+  })
+}
+
+test "a folder that's in the way doesn't make a run published, and outlasts its DROP" {
+  with_server(() => {
+    // These have the run's names and sizes.
+    others = tree_shards().map(((name, text)) => ("out/shards/oak/{name}", text.replace("A", "T")))
+    for (path, text) in others { write_file(path, text) }
+    expect ask_once("CREATE oak {each("2 10", "2 10 gzip")}") == "OK"
+    expect upload_bytes("blocked", "oak", trees()) == ["ERR down", "ERR down"]
+    if each(false, true) { remove_by_hand("out/shards/.oak") }
+
+    expect ask_once("DROP oak") == "OK"
+    expect names_in("out/shards") == ["oak"]
+    for (path, text) in others { expect read_file(path) == text }
+  })
+}

@@ -335,6 +335,13 @@ pub fn publish(folders: Folders, tally: Tally) {
   }
 }
 
+// Whether `publish` has already moved these files into place, and they're unchanged.
+pub fn is_in_place(folders: Folders, tally: Tally) -> Bool {
+  if io.exists(folders.hidden) { return false }
+  check_files(folders.published, tally) catch WrongSize(_) | Changed(_) { return false }
+  true
+}
+
 fn Tally.file_name(self, index: Size, side: Side) -> Text {
   file_name(index, @shard_sizes.size, side, @format)
 }

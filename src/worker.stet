@@ -69,10 +69,22 @@ fn is_dropping(worker: Worker) -> Bool { uploads.read(state => state.is_dropping
 fn drop(worker: Worker, config: Config) {
   run = runs.find(worker.run) else return
   if run.is_published { return }
-  io.remove_tree(Folders(config.shards_folder, worker.run).hidden)
+
+  // The run's folder may have appeared just before an interruption, and be in use by now.
+  folders = Folders(config.shards_folder, worker.run)
+  if is_in_place(run, folders) { return work(worker, config) }
+
+  io.remove_tree(folders.hidden)
   if not runs.forget(worker.run) { return }
   uploads.change(state => state.mark_dropped(worker))
   Log.line("dropped run {worker.run}")
+}
+
+fn is_in_place(run: Run, folders: Folders) -> Bool {
+  match run.settings.format {
+    :plain => run.progress.is_complete() and shards.is_in_place(folders, run.progress.tally)
+    :gzip => run.packed is some(packed) and shards.is_in_place(folders.for_packed(), packed)
+  }
 }
 
 fn work(worker: Worker, config: Config) {
