@@ -219,3 +219,111 @@ test "a folder that's in the way doesn't make a run published, and outlasts its 
     for (path, text) in others { expect read_file(path) == text }
   })
 }
+
+test "a DROP stops the run's senders, whether they're waiting or not, and nobody else" {
+  with_server(() => {
+    expect exchange("other", "CREATE oak-2 2 10\nSEND oak-2 1\n") == "OK\nOK 0 00000000"
+    send_without_ends("oak", trees())
+    expect ask("1", end(trees()[0])) == ""
+    expect ask_once("DROP oak") == "OK"
+    expect exchange("1", "") == "ERR unknown"
+    expect ask("2", end(trees()[1])) == "ERR unknown"
+    expect exchange("other", chunk(trees()[0], 0, 19)) == "OK 19"
+    restart()
+    expect names_in("out/shards") == [".oak-2"]
+  })
+}
+
+test "a dropped run's senders never reach the next run of that name" {
+  with_server(() => {
+    expect exchange("replaced", "CREATE oak 1 10\nSEND oak 1\n") == "OK\nOK 0 00000000"
+    for number in 1..=2 {
+      expect ask("old-{number}", "SEND oak {number}") == "OK 0 00000000"
+    }
+
+    fir = records(["@fir/2"])
+    expect exchange("old-2", chunk(fir, 0, 19)) == "OK 19"
+
+    expect exchange("new", "DROP oak\nCREATE oak 1 10\nSEND oak 1\n") == "OK\nOK\nOK 0 00000000"
+    for connection in ["replaced", "old-1"] {
+      expect exchange(connection, chunk(trees()[0], 0, 19)) == "ERR unknown"
+    }
+
+    publish_fir()
+    expect ask("old-2", end(fir)) == "ERR unknown"
+  })
+}
+
+// Slow syncs spread the last save, the packing and the publishing over about two seconds.
+test "a DROP that follows both ENDs either stops the run or lets it be published, and all agree" {
+  settings = each("2 10", "2 10 gzip")
+  with_server(() => {
+    var outcomes = Set<Text>()
+    for step in 0..30 {
+      run = "oak-{step}"
+      send_without_ends(run, trees(), settings)
+      set_disk_fault(:slow(100ms))
+      for i, file in trees() { _ = scenarios.write_bytes("{i + 1}", "{end(file)}\n", 1ms) }
+      wait(100ms * step)
+      outcome = ask_once("DROP {run}")
+      set_disk_fault(:ok)
+
+      replies = ["1", "2"].map(connection => exchange(connection, ""))
+      left = names_in("out/shards").filter(name => name.ends_with(run))
+      if outcome == "OK" {
+        expect replies == ["ERR unknown", "ERR unknown"] and left == []
+      } else {
+        expect replies == ["OK", "OK"] and left == [run]
+      }
+
+      outcomes.add(outcome)
+      for connection in ["1", "2"] { close(connection) }
+    }
+
+    expect outcomes.keys() == ["OK", "ERR published"]
+  })
+}
+
+test "a DROP isn't lost if the senders leave at the same time" {
+  with_server(() => {
+    send_without_ends("oak", trees())
+    set_disk_fault(:slow(100ms))
+    for connection in ["1", "2"] { close(connection) }
+    wait(100ms * each(0..6))
+    expect ask_once("DROP oak") == "OK"
+    expect names_in("out/shards") == []
+  })
+}
+
+test "of two DROPs at once, just one gets OK" {
+  with_server(() => {
+    send_without_ends("oak", trees())
+    replies = simulate(only: [], () => tasks.map_index(2, i => ask("owner-{i}", "DROP oak")))
+    expect replies.sorted() == ["ERR busy", "OK"] or replies.sorted() == ["ERR unknown", "OK"]
+    publish_fir()
+  })
+}
+
+test "whatever fails while an upload is started over, none of its reads reach the new run" {
+  with_server(() => {
+    send_without_ends("oak", gzipped_trees())
+    replies = simulate(() => exchange("owner", "DROP oak\nCREATE oak 1 10\nSEND oak 1\n"))
+    power_loss()
+    start([])
+    if not replies.starts_with("OK") and ask_once("STATUS oak") != "ERR unknown" {
+      expect ask_once("DROP oak") == "OK"
+    }
+
+    publish_fir()
+  })
+}
+
+test "a run that's resumed after a failed DROP is published whole, or not at all" {
+  with_server(() => {
+    leave_halfway("oak")
+    _ = simulate(() => ask_once("DROP oak"))
+    if upload_bytes("rest", "oak", trees()).has("OK") or names_in("out/shards").has("oak") {
+      expect_trees("oak")
+    }
+  })
+}

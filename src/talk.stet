@@ -100,6 +100,7 @@ fn refusal_for(rejection: Rejection, name: Name) -> Refusal {
     :busy => :busy
     :replaced => :replaced
     :mismatch => :mismatch
+    :dropped => :unknown  // After `down`, a client would create the run again.
     :closed => if runs.find(name)?.is_published == true { :mismatch } else { :down }
   }
 }

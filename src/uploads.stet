@@ -78,6 +78,7 @@ pub type Rejection =
   | busy      // Too many runs are being uploaded, or this one is being dropped.
   | replaced  // A newer connection is sending this file.
   | closed    // The upload is over, because the run was published or its worker failed.
+  | dropped   // The run has been dropped since the sender joined it.
   | mismatch  // The file doesn't end where an earlier sender ended it.
 
 fn State.visit_tables(edit self, edit visitor: Visitor) {
@@ -121,7 +122,7 @@ fn State.add_guest(edit self, run: Name) -> Int {
 // Returns where new senders would start, or none if the run has no open upload.
 pub fn State.received(self, run: Name) -> Both<Place>? {
   upload = try @uploads.get(run)
-  if upload.stage is not :open { return none }
+  if upload.stage is not :open or upload.is_dropping { return none }
   Both { first: upload.streams.first.received, second: upload.streams.second.received }
 }
 
@@ -152,6 +153,7 @@ pub fn State.leave(edit self, sender: Sender) {
 }
 
 fn State.upload_of(self, sender: Sender) -> read Upload fails Rejection {
+  if @guests.get(sender.id)?.was_dropped == true { fail Rejection.dropped }
   upload = @uploads.get(sender.run) else fail Rejection.closed
   if upload.id > sender.id { fail Rejection.closed }
   if upload.streams.at(sender.side).sender_id != sender.id { fail Rejection.replaced }
@@ -244,9 +246,9 @@ pub fn State.has_partner(self, sender: Sender) -> Bool {
 
 // ## For droppers
 
-// Returns none if the run is busy.
+// Returns none if the run is already being dropped.
 pub fn State.request_drop(edit self, run: Name) -> Dropper? {
-  if @uploads.has(run) { return none }
+  if @uploads.get(run)?.is_dropping == true { return none }
   id = @add_guest(run)
   @uploads.at_to_edit(run).is_dropping = true
   Dropper { run, id }
@@ -323,12 +325,16 @@ pub fn State.mark_dropped(edit self, worker: Worker) {
   }
 }
 
+pub fn State.is_deserted(self, worker: Worker) -> Bool {
+  not @has_senders(worker) and not @is_dropping(worker)
+}
+
 // Returns whether it closed the upload.
 pub fn State.close_if_deserted(edit self, worker: Worker) -> Bool {
   claim @keeps_other_runs(old self, worker.run)
   claim result or identical(self, old self)
 
-  if @has_senders(worker) { return false }
+  if not @is_deserted(worker) { return false }
   @close(worker)
   true
 }

@@ -93,3 +93,25 @@ test "a run over the limit is refused, but a run that has begun can get its seco
   expect state.join("oak", :first) fails :busy
   expect state.join("run-0", :second) succeeds
 }
+
+test "an upload that's being dropped admits nobody, and stays until its worker closes it" {
+  var state = State {}
+  sender = state.join("oak", :first)
+  worker = state.start_worker()
+  dropper = state.request_drop("oak") else panic("nobody else is dropping it")
+  expect state.join("oak", :second) fails :busy
+  expect state.request_drop("oak") is none
+
+  state.leave(sender)
+  expect not state.close_if_deserted(worker)
+  expect not state.is_settled(dropper)
+  state.mark_dropped(worker)
+  state.close(worker)
+
+  newer = state.join("oak", :first)
+  expect state.is_settled(dropper) and state.has_dropped(dropper)
+  expect state.has_room(newer)
+  state.dismiss(dropper)
+  state.leave(newer)
+  expect state.guests.is_empty()
+}

@@ -55,10 +55,16 @@ fn next_assignment() -> Assignment? {
 }
 
 fn work_or_drop(worker: Worker, config: Config) {
+  // A DROP stops the work just as a shutdown does.
+  if not is_dropping(worker) {
+    tasks.cancel_when(
+      () => work(worker, config) catch e { Log.line("run {worker.run} was interrupted: {e}") },
+      () => _ = uploads.changed.wait_until(forever, () => is_dropping(worker)),
+    )
+  }
+
   if is_dropping(worker) {
     drop(worker, config) catch e { Log.line("can't drop run {worker.run}: {e}") }
-  } else {
-    work(worker, config) catch e { Log.line("run {worker.run} was interrupted: {e}") }
   }
 }
 
@@ -237,7 +243,7 @@ fn Job.new(worker: Worker, run: Run, folders: Folders) -> Job {
   }
 }
 
-// Returns false if the senders leave, or the server stops, before every record is placed.
+// Returns false if the senders leave, or the work is canceled, before every record is placed.
 fn Job.pair_to_end(edit self, save_every: SaveInterval) -> Bool {
   // **The file that's ahead waits.** Its batch stays in its inbox, and the job never waits for it.
   claim before take_delivery(_, side) { is_needed(side) }
@@ -275,7 +281,7 @@ fn Job.pair_to_end(edit self, save_every: SaveInterval) -> Bool {
 
         // Looking ahead is slow enough to hold up other runs, if the files don't match at all.
         if not tasks.yield_now() {
-          @save()  // The server is shutting down.
+          @save()  // The server is shutting down, or the run is being dropped.
           return false
         }
       }
@@ -339,9 +345,7 @@ fn Job.wait_for_delivery(edit self, side: Side) -> Delivery? {
 
     has_news = uploads.changed.wait_until(
       memory_check_interval,
-      () => uploads.read(
-        state => state.has_delivery(worker, side) or not state.has_senders(worker)
-      ),
+      () => uploads.read(state => state.has_delivery(worker, side) or state.is_deserted(worker)),
     )
     if not has_news and not tasks.is_canceled() { continue }
     if take_delivery(worker, side) is some(next) { return next }
