@@ -1,6 +1,7 @@
 #!/usr/bin/env python3
 """Uploads two FASTQ files, plain or gzipped, as one run, and resumes after each interruption."""
 import argparse
+import itertools
 import os
 import socket
 import sys
@@ -73,6 +74,26 @@ class Sender:
         server.ask(f"END {offset} {checksum:08x}")
 
 
+def wait_or_give_up(subject, error, next_try):
+    print(f"{subject}: {error}", file=sys.stderr, flush=True)
+    if isinstance(error, Refused) or next_try > MAX_TRIES:
+        os._exit(1)  # The other file's thread would wait for this one in vain.
+    time.sleep(0.1 * 2 ** (next_try - 1))
+
+
+def drop(options):
+    """Returns once the server has no run of that name."""
+    for tries in itertools.count(1):
+        try:
+            with Connection(options.address) as server:
+                server.ask(f"DROP {options.run}")
+                return
+        except (Refused, OSError) as error:
+            if str(error) == "ERR unknown":
+                return
+            wait_or_give_up(options.run, error, tries + 1)
+
+
 def upload(options, number, file):
     """Returns the run's status once it's published."""
     sender = Sender(file)
@@ -87,10 +108,7 @@ def upload(options, number, file):
                 return server.ask(f"STATUS {options.run}")
         except (Refused, OSError) as error:
             tries = 1 if sender.furthest > before else tries + 1
-            print(f"{file.name}: {error}", file=sys.stderr, flush=True)
-            if isinstance(error, Refused) or tries > MAX_TRIES:
-                os._exit(1)  # The other file's thread would wait for this one in vain.
-            time.sleep(0.1 * 2 ** (tries - 1))
+            wait_or_give_up(file.name, error, tries)
 
 
 def main():
@@ -101,10 +119,15 @@ def main():
     parser.add_argument("--shards", type=int, default=8)
     parser.add_argument("--look-ahead", type=int, default=1000)
     parser.add_argument("--gzip", action="store_true", help="publish gzipped shards")
+    parser.add_argument(
+        "--start-over", action="store_true", help="first drop any unpublished run of this name"
+    )
     options = parser.parse_args()
     for file in options.files:
         if not file.seekable():
             parser.error(f"{file.name} is a pipe or a terminal, so it couldn't be resumed")
+    if options.start_over:
+        drop(options)
     with ThreadPoolExecutor(2) as pool:
         status, _ = pool.map(upload, [options] * 2, [1, 2], options.files)
     print("published {} pairs, and {} + {} unpaired reads".format(*status[3:]))

@@ -24,6 +24,8 @@ class Scripted(socketserver.StreamRequestHandler):
     r: the same, but it's a chunk that was taken before
     d: the reply is ERR down
     c: the connection is cut at once
+
+    A DROP takes the next letter if it's a capital: B for ERR busy, and D and C as above.
     """
 
     def handle(self):
@@ -31,6 +33,14 @@ class Scripted(socketserver.StreamRequestHandler):
         for line in self.rfile:
             reply = "OK"
             match line.decode().split():
+                case ["DROP", _]:
+                    server.drops += 1
+                    capital = server.script[server.tries : server.tries + 1]
+                    if capital.isupper():
+                        server.tries += 1
+                        if capital == "C":
+                            return
+                        reply = {"B": "ERR busy", "D": "ERR down"}[capital]
                 case ["SEND", _, "1"]:
                     letter = server.script[server.tries : server.tries + 1]
                     server.tries += 1
@@ -55,15 +65,16 @@ class Scripted(socketserver.StreamRequestHandler):
             self.wfile.write(f"{reply}\n".encode())
 
 
-def outcome(script):
-    """Returns the client's exit code, and how many tries it made."""
+def outcome(script, *options, drops=0):
+    """Returns the client's exit code, and how many tries it made, of which `drops` are DROPs."""
     with socketserver.ThreadingTCPServer(("127.0.0.1", 0), Scripted) as server:
-        server.script, server.tries, server.taken = script, 0, 0
+        server.script, server.tries, server.taken, server.drops = script, 0, 0, 0
         threading.Thread(target=server.serve_forever, args=[0.01], daemon=True).start()
         address = f"127.0.0.1:{server.server_address[1]}"
         command = [sys.executable, "-c", WITHOUT_SLEEPING, address, "oak", "R1.fastq", "R2.fastq"]
-        client = subprocess.run(command, capture_output=True, timeout=60)
+        client = subprocess.run([*command, *options], capture_output=True, timeout=60)
         server.shutdown()
+        assert server.drops == drops, f"the client sent {server.drops} DROPs in {script}"
         return client.returncode, server.tries
 
 
@@ -74,3 +85,7 @@ for before in ["", "f", "d" * 9 + "f", "ff" + "c" * 9 + "f" + "r" * 9 + "f"]:
         nine, ten = before + letter * 9, before + letter * 10
         assert outcome(nine) == (0, len(nine) + 1), f"the client didn't outlast {nine}"
         assert outcome(ten) == (1, len(ten)), f"the client didn't give up at the end of {ten}"
+
+for capital in "BDC":
+    assert outcome(capital * 9 + "dfc", "--start-over", drops=10) == (0, 13)
+    assert outcome(capital * 10, "--start-over", drops=10) == (1, 10)

@@ -206,10 +206,13 @@ def works_when_full_of_runs():
         prefixes = [letter * rng.randint(1, 90) for letter in "abcdef"]
         server = start_server(memory=memory)
         with Connection(ADDRESS) as connection:
-            for name in ("now", "restarted"):
+            for name in ("now", "restarted", "unwanted"):
                 connection.ask(f"CREATE {name} 8 100")
         with ThreadPoolExecutor(6) as pool:
-            assert 2 + sum(pool.map(create_until_refused, prefixes, [shards] * 6)) == 64 * megabytes
+            assert 3 + sum(pool.map(create_until_refused, prefixes, [shards] * 6)) == 64 * megabytes
+        with Connection(ADDRESS) as connection:
+            connection.ask("DROP unwanted")
+        assert create_until_refused("instead", shards) == 1
         Run("now", fragments, shards=8, look_ahead=100).check()
         stop(server)
 
