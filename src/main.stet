@@ -28,6 +28,14 @@ claim never uses uploads.State.take_delivery except [worker.take_delivery]
 claim never uses uploads.State.deliver except [talk.offer]
 claim never uses talk.offer except [talk.receive_file]
 
+// Likewise for the claims on dropping a run.
+claim never uses uploads.State.request_drop except [talk.drop]
+claim never uses io.remove_tree except [worker.remove, shards.pack]
+claim never uses runs.forget except [worker.remove]
+claim never uses uploads.State.mark_dropped except [worker.remove]
+claim never uses worker.remove except [worker.drop]
+claim never uses worker.drop except [worker.work_or_drop]
+
 data Options is cli.Cli {
   listen: net.Address,  // where clients connect
   data: cli.File?,  // the folder for shards and saved progress (data by default)

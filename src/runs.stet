@@ -155,11 +155,19 @@ pub fn mark_published(name: Name) {
 // Returns false, and keeps the run, if it's published.
 pub fn forget(name: Name) -> Bool {
   database.change(rules.no_caller(), (state, tx) => {
-    if state.runs.get(name)?.is_published == true { return false }
     tx.allow_when_full()
-    state.runs.remove(name)
-    true
+    state.forget(name)
   })
+}
+
+fn State.forget(edit self, name: Name) -> Bool {
+  claim result == ((old @runs).row(name)?.is_published != true)
+  claim result == (@runs.row(name) is none)
+  claim @runs.differs_only_at(old @runs, name)
+
+  if @runs.get(name)?.is_published == true { return false }
+  @runs.remove(name)
+  true
 }
 
 fn update(name: Name, make_edit: pure fn(edit Run)) {

@@ -44,6 +44,10 @@ pub fn send_goodbye(socket: net.Conn, reason: listener.EndReason) {
 }
 
 fn run_commands(edit connection: Connection) {
+  claim before uploads.State.request_drop(_, run) {
+    last protocol.parse_command returned some(:drop(name)) and run == name
+  }
+
   loop {
     command = protocol.parse_command(read_request(edit connection)) else fail Refusal.command
     reply = match command {
@@ -112,6 +116,8 @@ unique type DropRequest { dropper: Dropper } cleanup dismiss(dropper)
 fn dismiss(dropper: Dropper) { uploads.change(state => state.dismiss(dropper)) }
 
 fn drop(edit connection: Connection, name: Name) -> Text {
+  claim if succeeds { uploads.State.has_dropped returned true }
+
   check_droppable(name)
   dropper = uploads.change(state => state.request_drop(name)) else fail Refusal.busy
   request = DropRequest { dropper }

@@ -41,6 +41,13 @@ pub type State {
     }
   }
 
+  // **Nothing is dropped unasked.**
+  claim every method except [request_drop] {
+    every run: Name {
+      if @has_drop_request(run) { (old self).has_drop_request(run) }
+    }
+  }
+
 type Upload { id: Int, stage: Stage, streams: Both<Stream>, is_dropping: Bool = false }
 
 // A sender or a dropper. It may outlast its run, and by then the name may have a new one.
@@ -248,6 +255,12 @@ pub fn State.has_partner(self, sender: Sender) -> Bool {
 
 // Returns none if the run is already being dropped.
 pub fn State.request_drop(edit self, run: Name) -> Dropper? {
+  claim every name: Name {
+    @has_drop_request(name) == (name == run or (old self).has_drop_request(name))
+  }
+
+  claim @keeps_other_runs(old self, run)
+
   if @uploads.get(run)?.is_dropping == true { return none }
   id = @add_guest(run)
   @uploads.at_to_edit(run).is_dropping = true
@@ -316,6 +329,8 @@ pub fn State.has_senders(self, worker: Worker) -> Bool {
 
 // This is false once the worker has closed its upload.
 pub fn State.is_dropping(self, worker: Worker) -> Bool {
+  claim if result { @has_drop_request(worker.run) }
+
   @uploads.get(worker.run) is some(upload) and upload.id == worker.upload_id and upload.is_dropping
 }
 
@@ -360,6 +375,8 @@ pub proof fn one_of_them_can_go_on(state: State, sender: Sender, worker: Worker)
 spec fn State.stream(self, run: Name, side: Side) -> Stream {
   if @uploads.get(run) is some(upload) { upload.streams.at(side) } else { Stream {} }
 }
+
+spec fn State.has_drop_request(self, run: Name) -> Bool { @uploads.get(run)?.is_dropping == true }
 
 spec fn State.differs_only_in(self, earlier: State, run: Name, side: Side) -> Bool {
   @keeps_other_runs(earlier, run)

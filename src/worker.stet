@@ -32,7 +32,7 @@ pub fn run_workers(config: Config) {
     shards.remove_plain_files,
     checkpoints.save,
     checkpoints.remove_all,
-    drop,
+    remove,
     saved_state.Store,
   ]
 
@@ -55,6 +55,10 @@ fn next_assignment() -> Assignment? {
 }
 
 fn work_or_drop(worker: Worker, config: Config) {
+  claim before drop(dropping, _) {
+    dropping == worker and last is_dropping(worker) returned true
+  }
+
   // A DROP stops the work just as a shutdown does.
   if not is_dropping(worker) {
     tasks.cancel_when(
@@ -70,15 +74,37 @@ fn work_or_drop(worker: Worker, config: Config) {
 
 fn is_dropping(worker: Worker) -> Bool { uploads.read(state => state.is_dropping(worker)) }
 
-// The files go first. After a failure, the run is then still there to be dropped again, and a new
-// run never finds an old one's files.
 fn drop(worker: Worker, config: Config) {
+  // **No other run is removed,** and nor is a published one.
+  claim before remove(removed, folders) {
+    removed == worker
+      and folders == Folders(config.shards_folder, worker.run)
+      and last runs.find(worker.run) returned some(run)
+      and not run.is_published
+  }
+
   run = runs.find(worker.run) else return
   if run.is_published { return }
 
   // The run's folder may have appeared just before an interruption, and be in use by now.
   folders = Folders(config.shards_folder, worker.run)
-  if is_in_place(run, folders) { return work(worker, config) }
+  if is_in_place(run, folders) { work(worker, config) } else { remove(worker, folders) }
+}
+
+// The files go first. After a failure, the run is then still there to be dropped again, and a new
+// run never finds an old one's files.
+fn remove(worker: Worker, folders: Folders) {
+  claim never uses files except [io.remove_tree, saved_state.Store]
+  claim before io.remove_tree(path, _) { path == folders.hidden }
+
+  // **A DROP's OK lasts.** The folder's removal is synced, and then the run's.
+  claim before runs.forget(name) {
+    name == worker.run and io.remove_tree(folders.hidden, true) returned _
+  }
+
+  claim before uploads.State.mark_dropped(_, marked) {
+    marked == worker and runs.forget(worker.run) returned true
+  }
 
   io.remove_tree(folders.hidden)
   if not runs.forget(worker.run) { return }
