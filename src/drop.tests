@@ -178,6 +178,16 @@ test "a run whose folder can't be removed is kept, so that DROP can be tried aga
   })
 }
 
+test "a DROP frees a full disk" {
+  with_server(() => {
+    leave_halfway("oak")
+    main_host().edit_disk(disk => { disk.free_bytes = 0 })
+    expect upload_bytes("full", "oak", trees()) == ["ERR down", "ERR down"]
+    expect ask_once("DROP oak") == "OK"
+    expect names_in("out/shards") == []
+  })
+}
+
 test "a run can be dropped while 32 others are being uploaded" {
   with_server(() => {
     for i in 0..32 {
