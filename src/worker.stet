@@ -1,5 +1,6 @@
 // A worker pairs one run's records as they arrive, writes them, and publishes the run at its end.
 // If it's asked to, it drops the run instead.
+import cores
 import io
 import tasks
 import server/saved_state
@@ -106,7 +107,8 @@ fn remove(worker: Worker, folders: Folders) {
     marked == worker and runs.forget(worker.run) returned true
   }
 
-  io.remove_tree(folders.hidden)
+  // Removing one huge file can take seconds.
+  cores.without_blocking(() => io.remove_tree(folders.hidden))
   if not runs.forget(worker.run) { return }
   uploads.change(state => state.mark_dropped(worker))
   Log.line("dropped run {worker.run}")
