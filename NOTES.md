@@ -41,6 +41,6 @@ None.
 - A connection is closed after a minute of silence, unless it's waiting for a reply, and a request has five minutes to arrive.
 - Until it's dropped, an abandoned run keeps its name and its hidden folder, `shards/.NAME`, which has all of its files. Without those it can't be resumed. A published run's name can't be used again.
 - DROP stops a run that's being sent, packed or read back. Its senders get `ERR unknown`, even if the name has a new run by then. While a run is being dropped, SEND and another DROP of it get `ERR busy`.
-- A DROP that got `ERR down`, or no reply, may have dropped the run, or removed only some of its files. Another DROP finishes the job.
+- A DROP that got `ERR down`, or no reply, may have dropped the run, or left it without the files that it needs to resume. Another DROP finishes the job.
 - DROP never removes a folder under the run's own name, or what a link in the hidden folder leads to. If the server had already moved the run's files to that name, and they're unchanged, DROP finishes publishing the run and gets `ERR published`.
 - The server has room for 64 runs for each MiB of its memory, up to a million. After that, CREATE of a new run gets `ERR down`, and the others can still be uploaded.

@@ -24,10 +24,25 @@ There's no sign-in or encryption, so listen only on a network that you trust. Th
 
 Allow 16 MB of memory for each upload, and at least 64 MB. A run also has to hold its look-ahead of both files, which at the largest sizes is 160 MB. One that doesn't fit gets `ERR busy`.
 
+## Starting over
+If a file was damaged, or you picked the wrong ones, send the right files with `--start-over`:
+
+    client/send.py 127.0.0.1:9000 oak R1.fastq R2.fastq --start-over
+
+That drops the run if there is one, and then uploads as usual, with any settings. Leave the option out to resume that upload later. If the run is published, the client says `ERR published`, sends nothing, and exits with 1.
+
+To drop a run without sending another, send the line `DROP oak`:
+
+    bash -c 'exec 3<>/dev/tcp/127.0.0.1/9000; echo "DROP oak" >&3; head -1 <&3'
+
+Once that prints `OK`, the run and its hidden folder, data/shards/.oak, are gone for good. After `ERR busy`, `ERR down` or no reply, try again. A 5 GB run took under 2 s to drop.
+
+A client that's still sending the run gets `ERR unknown`, and exits. But one that's between tries would create the run again, so **stop the old client first.**
+
 ## Gzip
 **Either file may be gzipped,** and the client sends it as it is. A file is gzipped if it starts with `1f 8b`. It may have several members, as joined lanes and bgzip give, and zeros or white space after the last. The rules on records, marks and pairing apply to its unpacked text.
 
-It resumes even inside a member, from a *checkpoint* that's usually within 0.5 MiB of where a plain file would, and always within 2 MiB. The text that's sent again has to be the same. So a file that was only cut short resumes once you have all of it. But a member's checksum comes at its end, so a damaged one's reads may have been kept by the time it gets `ERR gzip`. They're never published: a sound copy is then refused as another file, and needs a new run. So may a large file that you've mended and packed again.
+It resumes even inside a member, from a *checkpoint* that's usually within 0.5 MiB of where a plain file would, and always within 2 MiB. The text that's sent again has to be the same. So a file that was only cut short resumes once you have all of it. But a member's checksum comes at its end, so a damaged one's reads may have been kept by the time it gets `ERR gzip`. They're never published: a sound copy is then refused as another file, and needs `--start-over`. So may a large file that you've mended and packed again.
 
 **For gzipped shards,** give the client `--gzip`. Each published file then ends in `.fastq.gz`, and is one member that unpacks to what a plain run publishes. The same reads and settings always give the same packed bytes. The server writes the run plain, and packs it after both ENDs, checking the text as it goes. It then reads the packed files back. If that's interrupted or a packed file has changed, the next try packs them all again.
 
@@ -56,6 +71,7 @@ A request is a line of words, and so is its reply. Sizes and offsets count bytes
 | `CREATE run shards look-ahead` | `OK`, also if the run exists with those settings. Its name is up to 100 of `a-z 0-9 - _`. It has 1 to 256 shards, and looks 1 to 10,000 records ahead |
 | `CREATE run shards look-ahead gzip` | The same, for a run with gzipped shards |
 | `STATUS run` | `OK unfinished offset1 offset2`, or `OK published size1 size2 pairs unpaired1 unpaired2` |
+| `DROP run` | `OK`, once the run is forgotten and its hidden folder is gone, with all that was in it. CREATE may then use the name again |
 | `SEND run 1` or `SEND run 2` | `OK offset checksum`: where that file resumes, and the checksum of all before it. Only CHUNK and END may follow |
 | `CHUNK offset size checksum`, and then that many bytes, up to 1 MiB | `OK next-offset`. The reply is held back while this file is ahead |
 | `END size checksum`, of the whole file | `OK`, once the run is published and on disk |
@@ -67,13 +83,14 @@ Any other reply is `ERR` and a reason, and the server then closes the connection
 | Reason | Meaning |
 |-|-|
 | `command`, `unknown`, `exists` | The line isn't a request here, there's no such run, or it has other settings |
+| `published` | The run is published, so it can't be dropped |
 | `offset`, `checksum` | The chunk doesn't start where the last one ended, or was damaged |
 | `record OFFSET FLAW` | The record there is malformed: `header`, `separator`, `quality`, `too_long`, `cut_off`, or `mate` if its only flaw is the other file's mark. Mend it, and resume |
 | `gzip` | The data can't be unpacked, a member has the wrong checksum or length, other bytes follow the last one, or END is inside one. A malformed record before that is reported instead |
 | `mismatch` | This isn't the file that the server has received, or the chunk goes past its END |
 | `replaced` | A newer connection is sending this file |
 | `alone` | This file has waited a minute with nobody sending the other |
-| `busy`, `down` | The server is full, can't save or publish, or is shutting down. Try again later |
+| `busy`, `down` | The server is full, is dropping this run, can't save, publish or drop, or is shutting down. Try again later |
 
 ## What's proved
 src/format.stet says what the reads of a whole file are, and src/unbroken.stet says what an *unbroken upload* publishes, given both files at once. Neither runs, or shares any parsing or pairing with the server. **In an unbroken upload,** both halves of a shard have the same names in the same order, every read lands exactly once, and no shard has more than one pair more than another.
@@ -90,17 +107,18 @@ These are proved too:
 - A gzipped file only ends once all the text that its unpacker gave has been followed by a trailer with its checksum and size, and it has got as far as earlier senders did. Text that a sender repeats is dropped, and refused unless it has the checksum of what was received. A checkpoint is synced before the progress that names it, and only used if its file has the saved checksum. That the unpacker gives the right text, and accepts every sound file, is only tested.
 - A gzip run's packed files are only saved as ready once each plain file has passed its check. The plain files are removed after the folder is published, and before the run is marked as published. That the packed files unpack to the plain ones, and are always the same, is only tested.
 - A folder is only published once each of its files has been read back. A file that can be read, and holds still meanwhile, passes just if it has the saved size and checksum. The checksum leaves out any start of the file that's taken on trust.
-- Progress is only saved after each file's new records have been written and synced. A run is only marked as published once its folder's new name has been synced. A run keeps its settings.
+- Progress is only saved after each file's new records have been written and synced. A run is only marked as published once its folder's new name has been synced. A run keeps its settings until it's dropped.
+- A connection only asks to drop the run that a DROP named, and a worker only drops its run if that has been asked for and it finds the run unpublished. It removes just that run's hidden folder, and forgets no other run. It only reports the run as dropped once the folder's removal has been synced, and then the run's has been saved.
 
-**Where the proofs stop.** Each part takes for granted what the one before it hands over. No proof follows a batch or a start through the state that tasks share, progress or a packed file's checksum through the store, or bytes into a file on the disk, which is why they're read back. None says that an upload ever finishes, or has the memory to. They assume that Stet's libraries work as they say, and a CRC-32 can't tell every two files apart. Reading back sees what the system gives, which may be a cached copy of a file that the disk has since damaged.
+**Where the proofs stop.** Each part takes for granted what the one before it hands over. No proof follows a batch, a start or a DROP's outcome through the state that tasks share, progress or a packed file's checksum through the store, or bytes into a file on the disk, which is why they're read back. None says that an upload ever finishes, or has the memory to. They assume that Stet's libraries work as they say, and a CRC-32 can't tell every two files apart. Reading back sees what the system gives, which may be a cached copy of a file that the disk has since damaged.
 
 **Checked as it runs:**
 - For each batch that the worker takes, it starts just where the last one ended.
 - A gzipped file is saved with, and resumes from, a checkpoint that isn't past the text that has been kept.
-- At each save, the records read from each file equal the pairs plus the unpaired, only a complete run is published, and a published run never changes.
+- At each save, the records read from each file equal the pairs plus the unpaired, only a complete run is published, and a published run is never changed or forgotten.
 - Before publishing, each file on the disk has the size and the checksum that were saved, none has been modified since the reading began, and the folder holds nothing else.
 
-**Only tested:** those hand-overs and checks, reading requests and wording replies, which flaw a malformed record is said to have, the names of files and folders, that only what an earlier release wrote is taken on trust, that a waiting sender or worker wakes when it should, the limits and timeouts, saving at a shutdown or when memory is short, that every partner is found if the files are in order and have no long gap, and getting back in step after a long gap. The tests compare the server with a plain model on generated files, plain and gzipped, with CR LF, blank lines and ragged ends, under generated disconnections, shutdowns, crashes and power failures. They also try a crash, a power failure and a bad disk at each write. test/upload.py kills the built server during an upload, cuts the client's connections, and sends the largest sizes. test/gzipped.py checks large gzipped runs for how far back they resume, their memory and their packed size, and slow/long_packing.py, which the gate doesn't run, packs 12 GB. The packing is done by Stet's gzip library, so a test pins its bytes, in case a later Stet changes them. test/patience.py checks when the client gives up.
+**Only tested:** those hand-overs and checks, reading requests and wording replies, which flaw a malformed record is said to have, the names of files and folders, that only what an earlier release wrote is taken on trust, that a waiting sender or worker wakes when it should, that a DROP stops the run's worker and senders and no others, the limits and timeouts, saving at a shutdown or when memory is short, that every partner is found if the files are in order and have no long gap, and getting back in step after a long gap. The tests compare the server with a plain model on generated files, plain and gzipped, with CR LF, blank lines and ragged ends, under generated disconnections, shutdowns, crashes and power failures. They also try a crash, a power failure and a bad disk at each write. test/upload.py kills the built server during an upload, cuts the client's connections, and sends the largest sizes. test/gzipped.py checks large gzipped runs for how far back they resume, their memory and their packed size, and slow/long_packing.py, which the gate doesn't run, packs 12 GB. The packing is done by Stet's gzip library, so a test pins its bytes, in case a later Stet changes them. test/start_over.py drops runs, one of them while it's being sent. test/patience.py checks when the client gives up, and that it never drops a run once it has begun to send.
 
 ## The code
-talk.stet and protocol.stet handle a connection, and fastq.stet parses its chunks. uploads.stet passes the records to the run's worker (worker.stet), which pairs them (pairing.stet), writes them (shards.stet) and saves its progress (runs.stet). A gzipped file's chunks first go through unpacking.stet, which uses gunzip.stet, inflate.stet and huffman.stet, and the worker saves its checkpoints (checkpoints.stet). packing.stet makes gzipped shards. The lemmas are in src/proofs/, and proofs/found/ has the searches that `stet prove` saved.
+talk.stet and protocol.stet handle a connection, and fastq.stet parses its chunks. uploads.stet passes the records to the run's worker (worker.stet), which pairs them (pairing.stet), writes them (shards.stet) and saves its progress (runs.stet). A gzipped file's chunks first go through unpacking.stet, which uses gunzip.stet, inflate.stet and huffman.stet, and the worker saves its checkpoints (checkpoints.stet). packing.stet makes gzipped shards. A DROP also goes through uploads.stet to the run's worker. The lemmas are in src/proofs/, and proofs/found/ has the searches that `stet prove` saved.
