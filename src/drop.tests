@@ -199,6 +199,7 @@ test "a run can be dropped while 32 others are being uploaded" {
 }
 
 test "however publishing is interrupted, a run is dropped just if its folder hasn't appeared" {
+  set_time_limit(120s)
   settings = each("2 10", "2 10 gzip")
   with_server(() => {
     send_without_ends("oak", trees(), settings)
