@@ -95,22 +95,27 @@ Any other reply is `ERR` and a reason, and the server then closes the connection
 ## What's proved
 src/format.stet says what the reads of a whole file are, and src/unbroken.stet says what an *unbroken upload* publishes, given both files at once. Neither runs, or shares any parsing or pairing with the server. **In an unbroken upload,** both halves of a shard have the same names in the same order, every read lands exactly once, and no shard has more than one pair more than another.
 
-The server is proved to follow it, in three parts.
-- **A connection** that starts at a true place in a file, and is sent that file, passes on just its reads, in order and wherever the chunks are cut. Each has a true offset and checksum to resume from. The parser accepts every valid file, and no other. Whatever it's sent, a connection never passes on a record with the other file's mark. For a gzipped file, all this is about the text that the unpacker gives.
+The server is proved to follow it, in three parts. Each file's connection puts batches of reads in an inbox, and the run's worker takes them from there.
+- **A connection** that starts at a correct resume point, and is sent the rest of the file, passes on just its reads, in order and wherever the chunks are cut. Each read comes with a correct offset and checksum to resume from. The parser accepts every valid file, and no other. Whatever it's sent, a connection never passes on a record with the other file's mark. For a gzipped file, all this is about the text that the unpacker gives.
 - **An inbox** only takes a batch from its file's current sender, and only when it's empty. The batch stays until the worker takes it, once, or the upload is closed. A new sender starts where the last batch ended, or else where the saved progress does.
-- **A worker** that starts from a new run, and is given stretches of the two files in any sizes and at any times, only writes the unbroken upload's bytes, each at its own offset. The same holds for one that starts from any progress that such a worker saved. It only publishes once it has counted all of each file's bytes as written, and holds the checksum of just those bytes. So resuming with the same two files gives the same shards.
+- **A worker** only writes the bytes that an unbroken upload would, at the same places, whatever the sizes and timing of its batches. That holds for a new run, and for one that resumes from any save. It only publishes once the size and checksum that it has counted for each file are the unbroken upload's. So resuming with the same two files gives the same shards.
 
 These are proved too:
-- A record whose partner is within the look-ahead only goes unpaired if the other file's next record has a match that's at least as near. So the two files disagree about the order: one has A before B, and the other has B before A. The look-ahead counts from where the pairing has got to in the other file, so this doesn't protect the reads that follow a longer gap.
-- The worker only waits for, or takes from, a file that the pairing needs: one that hasn't ended, and has no more records in hand than the look-ahead. So a file that's ahead finds its inbox full. A batch is only held back by a full inbox, and so never while the worker has nothing to take from that file.
-- A chunk is only parsed or unpacked if it has its offset and checksum, and doesn't go past an end that was found for its file. Finding that end is only tested. A file only ends if all of it has END's size and checksum, and END only gets `OK` if the run is saved as published with those. END never calls a valid file malformed.
-- A gzipped file only ends once all the text that its unpacker gave has been followed by a trailer with its checksum and size, and it has got as far as earlier senders did. Text that a sender repeats is dropped, and refused unless it has the checksum of what was received. A checkpoint is synced before the progress that names it, and only used if its file has the saved checksum. That the unpacker gives the right text, and accepts every sound file, is only tested.
-- A gzip run's packed files are only saved as ready once each plain file has passed its check. The plain files are removed after the folder is published, and before the run is marked as published. That the packed files unpack to the plain ones, and are always the same, is only tested.
-- A folder is only published once each of its files has been read back. A file that can be read, and holds still meanwhile, passes just if it has the saved size and checksum. The checksum leaves out any start of the file that's taken on trust.
-- Progress is only saved after each file's new records have been written and synced. A run is only marked as published once its folder's new name has been synced. A run keeps its settings until it's dropped.
-- A connection only asks to drop the run that a DROP named, and a worker only drops its run if that has been asked for and it finds the run unpublished. It removes just that run's hidden folder, and forgets no other run. It only reports the run as dropped once the folder's removal has been synced, and then the run's has been saved.
+- **Partners.** A read whose partner is within the look-ahead only goes unpaired if the files disagree about the order: one has A before B, and the other has B before A. The look-ahead counts from where the pairing has got to in the other file, so this doesn't protect the reads that follow a longer gap.
+- **Keeping in step.** The worker only waits for, or takes from, a file of which it holds no more reads than the look-ahead. So a file that's ahead finds its inbox full, and waits. The file that the worker is waiting for always has room in its inbox.
+- **Chunks.** A chunk is only used if it has the right offset and checksum, and doesn't go past an earlier END of its file. Finding that END is only tested.
+- **END.** A file only ends if it has END's size and checksum, and END only gets `OK` if the run is saved as published with that file. END never calls a valid file malformed.
+- **Gzipped files.** One only ends once the text of each member has matched that member's checksum and size. Text that's sent again after a resume is used only once, and has to reach as far as before, with the same checksum. A checkpoint is synced before the progress that names it, and only used if it has the saved checksum. That unpacking gives the right text, and accepts every sound file, is only tested.
+- **Gzipped shards.** They only count as ready once each plain file has been read back. That they unpack to the plain files, that they're always the same, and that the plain files are then removed, is only tested.
+- **Reading back.** A folder is only published once each of its files has been read back. A file passes just if it has the saved size and checksum, as long as it can be read and doesn't change meanwhile. The checksum leaves out anything written by an old release that kept no checksums.
+- **Saving.** Progress is only saved after the reads that it counts have been written and synced. A run is only marked as published once its folder's new name has been synced. A run keeps its settings until it's dropped.
+- **DROP.** A worker only drops a run that a DROP named, and only if it finds it unpublished. It removes just the run's hidden folder, and syncs that. It then asks the store to forget that run, and only reports success once the store has. That the folder's path is the right one, and that the store forgets just that run, for good, is only tested.
 
-**Where the proofs stop.** Each part takes for granted what the one before it hands over. No proof follows a batch, a start or a DROP's outcome through the state that tasks share, progress or a packed file's checksum through the store, or bytes into a file on the disk, which is why they're read back. None says that an upload ever finishes, or has the memory to. They assume that Stet's libraries work as they say, and a CRC-32 can't tell every two files apart. Reading back sees what the system gives, which may be a cached copy of a file that the disk has since damaged.
+**Where the proofs stop:**
+- They assume that all that's ever sent for a run comes from the same two files, even what's past the resume offsets. **They don't cover resuming with a mended or a different file,** which can leave reads unpaired that have partners (see REVIEWS.md). `--start-over` avoids that.
+- None says that an upload ever finishes. When memory is short, either file may be kept waiting or refused.
+- Each part trusts what it's handed. No proof follows data from one task to another, through the store, or onto the disk, which is why files are read back. Reading back may see a cached copy of a file that the disk has since damaged.
+- They assume that Stet's libraries work as they say, and a CRC-32 can't tell every two files apart.
 
 **Checked as it runs:**
 - For each batch that the worker takes, it starts just where the last one ended.
@@ -118,7 +123,16 @@ These are proved too:
 - At each save, the records read from each file equal the pairs plus the unpaired, only a complete run is published, and a published run is never changed or forgotten.
 - Before publishing, each file on the disk has the size and the checksum that were saved, none has been modified since the reading began, and the folder holds nothing else.
 
-**Only tested:** those hand-overs and checks, reading requests and wording replies, which flaw a malformed record is said to have, the names of files and folders, that only what an earlier release wrote is taken on trust, that a waiting sender or worker wakes when it should, that a DROP stops the run's worker and senders and no others, the limits and timeouts, saving at a shutdown or when memory is short, that every partner is found if the files are in order and have no long gap, and getting back in step after a long gap. The tests compare the server with a plain model on generated files, plain and gzipped, with CR LF, blank lines and ragged ends, under generated disconnections, shutdowns, crashes and power failures. They also try a crash, a power failure and a bad disk at each write. test/upload.py kills the built server during an upload, cuts the client's connections, and sends the largest sizes. test/gzipped.py checks large gzipped runs for how far back they resume, their memory and their packed size, and slow/long_packing.py, which the gate doesn't run, packs 12 GB. The packing is done by Stet's gzip library, so a test pins its bytes, in case a later Stet changes them. test/start_over.py drops runs, one of them while it's being sent. test/patience.py checks when the client gives up, and that it never drops a run once it has begun to send.
+**Only tested,** besides what's named above:
+- Those checks, and the handing over between parts, including whether a DROP succeeded.
+- Reading requests, wording replies, and which flaw a malformed record is said to have.
+- The names of files and folders, and that packing and publishing clear away only the run's own working files.
+- That a checksum leaves out only what an old release wrote.
+- That a waiting sender or worker wakes when it should, and that a DROP stops the run's worker and senders and no others.
+- The limits and timeouts, and saving at a shutdown or when memory is short.
+- That every partner is found if the files are in order and have no long gap, and that they get back in step after one.
+
+The tests compare the server with a plain model on generated files, plain and gzipped, with CR LF, blank lines and ragged ends, under generated disconnections, shutdowns, crashes and power failures. They also try a crash, a power failure and a bad disk at each write. test/upload.py kills the built server during an upload, cuts the client's connections, and sends the largest sizes. test/gzipped.py checks large gzipped runs for how far back they resume, their memory and their packed size, and slow/long_packing.py, which the gate doesn't run, packs 12 GB. The packing is done by Stet's gzip library, so a test pins its bytes, in case a later Stet changes them. test/start_over.py drops runs, one of them while it's being sent. test/patience.py checks when the client gives up, and that it never drops a run once it has begun to send.
 
 ## The code
 talk.stet and protocol.stet handle a connection, and fastq.stet parses its chunks. uploads.stet passes the records to the run's worker (worker.stet), which pairs them (pairing.stet), writes them (shards.stet) and saves its progress (runs.stet). A gzipped file's chunks first go through unpacking.stet, which uses gunzip.stet, inflate.stet and huffman.stet, and the worker saves its checkpoints (checkpoints.stet). packing.stet makes gzipped shards. A DROP also goes through uploads.stet to the run's worker. The lemmas are in src/proofs/, and proofs/found/ has the searches that `stet prove` saved.
