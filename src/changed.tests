@@ -1,0 +1,115 @@
+// Resumes runs with other files than the ones that they began with.
+import tasks
+import server/scenarios { close, send_sigterm, start, wait }
+import ./client { ask, chunk, end, exchange, published, records, resumes_at, upload_bytes }
+import ./main
+import ./samples
+
+with scenarios
+
+fn with_run(look_ahead: Int, scene: fn()) {
+  scenarios.run(main.main, settings: ["--listen", "127.0.0.1:8090", "--data", "out"], () => {
+    for run in ["oak", "unbroken"] { expect ask("setup", "CREATE {run} 1 {look_ahead}") == "OK" }
+    scene()
+  })
+}
+
+fn file_of(names: Str, number: Int) -> List<u8> {
+  names.words().map(name => concat([records(["@{name}/{number}"])])).join([])
+}
+
+// Returns where the file resumes, or none if SEND's checksum is that of another file.
+fn resume(connection: Str, number: Int, file: [u8]) -> Int? {
+  greeting = ask(connection, "SEND oak {number}")
+  offset = greeting.words().get(1)?.to_int() else panic("no offset in {greeting}")
+  if offset <= file.size and greeting == resumes_at(file, offset) { offset } else { none }
+}
+
+fn send_start(number: Int, file: [u8], size: Int) {
+  expect resume("{number}", number, file) == 0
+  expect exchange("{number}", chunk(file, 0, size)) == "OK {size}"
+}
+
+fn interrupt(is_restarted: Bool) {
+  for connection in ["1", "2"] { close(connection) }
+  wait(2m)  // A sender that was waiting for a reply only counts as gone after its minute alone.
+  if is_restarted { restart() }
+}
+
+fn restart() {
+  send_sigterm()
+  start([])
+}
+
+// Returns whether the run was published.
+fn expect_right_or_refused(files: [List<u8>]) -> Bool {
+  replies = tasks.map_index(2, i => {
+    if resume("check-{i}", i + 1, files[i]) is none { return "ERR mismatch" }
+    client.send_file("last-{i}", "oak", i + 1, files[i], 20)
+  })
+
+  if replies.has("ERR mismatch") {
+    expect published("oak", "shard-001", 1) is none
+    return false
+  }
+
+  expect replies == ["OK", "OK"]
+  expect upload_bytes("whole", "unbroken", files) == ["OK", "OK"]
+  for stem in ["shard-001", "unpaired"] {
+    for number in 1..=2 {
+      expect published("oak", stem, number) == published("unbroken", stem, number)
+    }
+  }
+
+  true
+}
+
+const trees = "ash birch cedar elm"
+
+fn expect_four_pairs(second: List<u8>) {
+  files = [file_of(trees, 1), second]
+  if not expect_right_or_refused(files) {
+    expect exchange("owner", "DROP oak\nCREATE oak 1 1\n") == "OK\nOK"
+    expect upload_bytes("again", "oak", files) == ["OK", "OK"]
+  }
+
+  expect ask("status", "STATUS oak") == "OK published 80 {second.size} 4 0 0"
+}
+
+test "another sample's file costs no pairs once it has been replaced" {
+  with_run(1, () => {
+    send_start(1, file_of(trees, 1), 40)
+    send_start(2, file_of("yew pine", 2), 39)
+    interrupt(each(false, true))
+    expect_four_pairs(file_of(trees, 2))
+  })
+}
+
+test "nor does a damaged gzipped file" {
+  sound = samples.from_hex("1f8b0800000000000403015000afff")
+    + file_of(trees, 2)
+    + samples.from_hex("eaeff8ed50000000")
+  damaged = sound.replace("ash", "asp")
+  with_run(1, () => {
+    send_start(1, file_of(trees, 1), 40)
+    send_start(2, damaged, 95)
+    expect exchange("2", chunk(damaged, 95, 103)) == "ERR gzip"
+    interrupt(each(false, true))
+    expect_four_pairs(sound)
+  })
+}
+
+test "a file resumes once it has been completed, or its malformed record mended" {
+  files = [file_of(trees, 1), file_of("birch cedar elm", 2)]
+  (bad, flaw) = each(
+    (copy files[1][..50], "cut_off"),
+    (files[1].replace("elm/2\nACGT\n+", "elm/2\nACGT\n-"), "separator"),
+  )
+  with_run(1, () => {
+    expect upload_bytes("bad", "oak", [files[0], bad], each(1, 1_000))
+      == ["ERR alone", "ERR record 42 {flaw}"]
+    if each(false, true) { restart() } else { wait(1s) }
+    expect expect_right_or_refused(files)
+    expect ask("status", "STATUS oak") == "OK published 80 61 3 1 0"
+  })
+}
