@@ -113,3 +113,64 @@ test "a file resumes once it has been completed, or its malformed record mended"
     expect ask("status", "STATUS oak") == "OK published 80 61 3 1 0"
   })
 }
+
+// ## Any change
+
+// Names of several lengths move the records that follow a change.
+type Tree = ash | birch | cedar | elm | fir | hornbeam
+type Trees = List<Tree> where it.size <= 2
+type LookAhead = Int where 1 <= it <= 3
+
+data Source { missing: Trees, is_gzipped: Bool }
+
+fn Source.names(self) -> List<Text> {
+  Tree.all.filter(tree => not @missing.has(tree)).map(tree => "{tree}")
+}
+
+fn Source.file(self, names: [Text], number: Int) -> List<u8> {
+  text = file_of(names.join(" "), number)
+  if @is_gzipped { samples.member(text, :stored) } else { text }
+}
+
+// Each file gets that many right reads, and then just enough to fill the look-ahead. Any more would
+// have a wrong read placed, which SEND's checksum shows.
+data Attempt { right_count: RightCount, rests: [Rest; 2], is_restarted: Bool }
+type RightCount = Int where 0 <= it <= 4
+type Rest = right | wrong([Tree; 4]) | right_and_end | wrong_and_end(Trees)
+type Attempts = List<Attempt> where 1 <= it.size <= 3
+
+fn Attempt.send(self, number: Int, source: Source, look_ahead: Int) {
+  (rest, names) = (@rests[number - 1], source.names())
+  right = names.first_items(@right_count)
+  sent: List<Text> = match rest {
+    :right => names.first_items(@right_count + look_ahead + 1)
+    :wrong(others) => right + others.first_items(look_ahead + 1).map(tree => "{tree}")
+    :right_and_end => names
+    :wrong_and_end(others) => right + others.map(tree => "{tree}")
+  }
+
+  file = source.file(sent, number)
+  offset = resume("{number}", number, file) else return
+  if offset < file.size { _ = exchange("{number}", chunk(file, offset, file.size)) }
+  if rest is :right_and_end | :wrong_and_end(_) { _ = ask("{number}", end(file)) }
+}
+
+test "whatever was sent earlier, a run is what its final files give, or one of them is refused" (
+  sources: [Source; 2],
+  attempts: Attempts,
+  look_ahead: LookAhead,
+) {
+  files = [0, 1].map(i => sources[i].file(sources[i].names(), i + 1))
+  was_wrong = attempts.any(it => it.rests.any(rest => rest is :wrong(_) | :wrong_and_end(_)))
+  with_run(look_ahead, () => {
+    for attempt in attempts {
+      for i, source in sources { attempt.send(i + 1, source, look_ahead) }
+      interrupt(attempt.is_restarted)
+    }
+
+    // If two earlier files were both sent to their ends, it's those that were final.
+    _ = ask("finish", "SEND oak 1")
+    if was_wrong and published("oak", "shard-001", 1) is not none { return }
+    expect expect_right_or_refused(files) or was_wrong
+  })
+}
