@@ -25,7 +25,9 @@ There's no sign-in or encryption, so listen only on a network that you trust. Th
 Allow 16 MB of memory for each upload, and at least 64 MB. A run also has to hold its look-ahead of both files, which at the largest sizes is 160 MB. One that doesn't fit gets `ERR busy`.
 
 ## Starting over
-If a file was damaged, or you picked the wrong ones, send the right files with `--start-over`:
+A run resumes if you complete a file that was refused for being cut short, or mend the record that a plain file was refused for. But a file is refused as another one (`ERR mismatch`, or `this run began with another file`) if it has changed anywhere that the pairing has relied on.
+
+So if a file was damaged, or you picked the wrong ones, send the right files with `--start-over`:
 
     client/send.py 127.0.0.1:9000 oak R1.fastq R2.fastq --start-over
 
@@ -103,6 +105,7 @@ The server is proved to follow it, in three parts. Each file's connection puts b
 These are proved too:
 - **Partners.** A read whose partner is within the look-ahead only goes unpaired if the files disagree about the order: one has A before B, and the other has B before A. The look-ahead counts from where the pairing has got to in the other file, so this doesn't protect the reads that follow a longer gap.
 - **Keeping in step.** The worker only waits for, or takes from, a file of which it holds no more reads than the look-ahead. So a file that's ahead finds its inbox full, and waits. The file that the worker is waiting for always has room in its inbox.
+- **Changed files.** Leaving a read unpaired depends on no records past those that the pairing counts as *seen*, and each save has that count. After a resume, an inbox takes no batch that reaches the last seen record, or ends the file, unless that record has the offset and checksum that were saved.
 - **Chunks.** A chunk is only used if it has the right offset and checksum, and doesn't go past an earlier END of its file. Finding that END is only tested.
 - **END.** A file only ends if it has END's size and checksum, and END only gets `OK` if the run is saved as published with that file. END never calls a valid file malformed.
 - **Gzipped files.** One only ends once the text of each member has matched that member's checksum and size. Text that's sent again after a resume is used only once, and has to reach as far as before, with the same checksum. A checkpoint is synced before the progress that names it, and only used if it has the saved checksum. That unpacking gives the right text, and accepts every sound file, is only tested.
@@ -112,7 +115,7 @@ These are proved too:
 - **DROP.** A worker only drops a run that a DROP named, and only if it finds it unpublished. It removes just the run's hidden folder, and syncs that. It then asks the store to forget that run, and only reports success once the store has. That the folder's path is the right one, and that the store forgets just that run, for good, is only tested.
 
 **Where the proofs stop:**
-- They assume that all that's ever sent for a run comes from the same two files, even what's past the resume offsets. **They don't cover resuming with a mended or a different file,** which can leave reads unpaired that have partners (see REVIEWS.md). `--start-over` avoids that.
+- They assume that all that's ever sent for a run comes from the same two files, even what's past the resume offsets. **That resuming with a mended or a different file gives the right shards, or is refused, is only tested,** apart from the steps under "Changed files".
 - None says that an upload ever finishes. When memory is short, either file may be kept waiting or refused.
 - Each part trusts what it's handed. No proof follows data from one task to another, through the store, or onto the disk, which is why files are read back. Reading back may see a cached copy of a file that the disk has since damaged.
 - They assume that Stet's libraries work as they say, and a CRC-32 can't tell every two files apart.

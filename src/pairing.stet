@@ -3,7 +3,7 @@
 // Each step depends only on `misses` and the next `look_ahead + 1` records of each file, and isn't
 // taken until the records that it depends on have arrived. That's why timing, chunk sizes and
 // restarts can't change the result.
-import ./fastq { Record }
+import ./fastq { Position, Record }
 import ./format
 import ./sides { Both, Side }
 import ./unbroken { Cursor, Input, Move }
@@ -25,6 +25,8 @@ type Window { records: Deque<Record> = Deque(), has_ended: Bool = false }
 pub type Pairer {
   look_ahead: LookAhead,
   pub readonly misses: Size,  // How many records have gone unpaired since the last pair.
+  // The end of each file's furthest record that a skip has depended on. It may not be placed yet.
+  pub readonly seen: Both<Position>,
   windows: Both<Window>,
 }
   claim every method {
@@ -33,9 +35,13 @@ pub type Pairer {
     }
   }
 
-// To carry on where another pairer stopped, pass its `misses`, and add what it hadn't placed.
-pub fn Pairer.new(look_ahead: LookAhead, misses: Size = 0) -> Pairer {
-  Pairer { look_ahead, misses, windows: Both { first: Window {}, second: Window {} } }
+// To carry on where another pairer stopped, pass its fields, and add what it hadn't placed.
+pub fn Pairer.new(
+  look_ahead: LookAhead,
+  misses: Size = 0,
+  seen: Both<Position> = Both { first: Position {}, second: Position {} },
+) -> Pairer {
+  Pairer { look_ahead, misses, seen, windows: Both { first: Window {}, second: Window {} } }
 }
 
 pub fn Pairer.add(edit self, side: Side, take record: Record) {
@@ -74,6 +80,13 @@ pub fn Pairer.step(edit self) -> Step {
     :needs(_) | :finished => old @misses
   }
 
+  claim every side: Side {
+    @seen.at(side).record_count >= (old @seen).at(side).record_count
+      and if (old self).choose() is :skip(_, depth) {
+        @has_seen((old @windows).at(side), side, depth)
+      }
+  }
+
   // **The same steps.** Whatever part of the files it has, it moves as an unbroken upload does.
   claim every input: Input {
     every cursor: Cursor {
@@ -88,8 +101,13 @@ pub fn Pairer.step(edit self) -> Step {
       @misses = 0
       :paired(Pair { first: @take_next(:first), second: @take_next(:second) })
     }
-    :skip(side) => {
+    :skip(side, depth) => {
       @misses += 1
+      @seen = Both {
+        first: @windows.first.seen_after(depth, @seen.first),
+        second: @windows.second.seen_after(depth, @seen.second),
+      }
+
       :unpaired(side, @take_next(side))
     }
     :wait_for(side) => :needs(side)
@@ -101,7 +119,8 @@ fn Pairer.take_next(edit self, side: Side) -> Record {
   @windows.at(side).records.pop_front() else panic("only a record that has arrived is placed")
 }
 
-type Choice = pair | skip(Side) | wait_for(Side) | finish
+// A skip depends on each file's records up to the index `depth`.
+type Choice = pair | skip(side: Side, depth: Size) | wait_for(Side) | finish
 
 fn Pairer.choose(self) -> Choice {
   claim every input: Input {
@@ -109,7 +128,7 @@ fn Pairer.choose(self) -> Choice {
       if @is_at(input, cursor) {
         match result {
           :pair => input.next_move(cursor) == Move.pair
-          :skip(side) => input.next_move(cursor) == Move.skip(side)
+          :skip(side, _) => input.next_move(cursor) == Move.skip(side)
           :finish => input.next_move(cursor) is none
           :wait_for(_) => true
         }
@@ -121,10 +140,10 @@ fn Pairer.choose(self) -> Choice {
   if first.is_short_of(1) { return :wait_for(:first) }
   if second.is_short_of(1) { return :wait_for(:second) }
   if first.records.is_empty() {
-    return if second.records.is_empty() { :finish } else { :skip(:second) }
+    return if second.records.is_empty() { :finish } else { :skip(:second, 0) }
   }
 
-  if second.records.is_empty() { return :skip(:first) }
+  if second.records.is_empty() { return :skip(:first, 0) }
   if first.has_name_at(0, second.records[0]) { return :pair }
 
   if first.is_short_of(@look_ahead + 1) { return :wait_for(:first) }
@@ -132,8 +151,8 @@ fn Pairer.choose(self) -> Choice {
 
   // The files are in the same order. So if one file's next record is further on in the other, the
   // records that come before it there have no partners.
-  distance = @nearest_partner() else return :skip(side_to_search(@misses, @look_ahead))
-  :skip(if first.has_name_at(distance, second.records[0]) { :first } else { :second })
+  distance = @nearest_partner() else return :skip(side_to_search(@misses, @look_ahead), @look_ahead)
+  :skip(if first.has_name_at(distance, second.records[0]) { :first } else { :second }, distance)
 }
 
 // Returns the shortest distance at which either file has the partner of the other's next record.
@@ -176,6 +195,11 @@ fn side_to_search(misses: Size, look_ahead: LookAhead) -> Side {
 }
 
 fn Window.is_short_of(self, count: Int) -> Bool { not @has_ended and @records.size < count }
+
+fn Window.seen_after(self, depth: Size, seen: Position) -> Position {
+  record = @records.get(min(depth, @records.size - 1)) else return seen
+  if record.end.record_count > seen.record_count { record.end } else { seen }
+}
 
 fn Window.has_name_at(self, index: Size, wanted: Record) -> Bool {
   index < @records.size and @records[index].name() == wanted.name()
@@ -255,6 +279,11 @@ spec fn Pairer.may_skip(self, side: Side) -> Bool {
   }
 }
 
+spec fn Pairer.has_seen(self, window: Window, side: Side, depth: Int) -> Bool {
+  last = min(depth, window.records.size - 1)
+  last < 0 or @seen.at(side).record_count >= window.records[last].end.record_count
+}
+
 // Whether `later` is what this window could become, if more of its file arrived.
 spec fn Window.grows_into(self, later: Window) -> Bool {
   @records.size <= later.records.size
@@ -270,4 +299,22 @@ pub proof fn more_input_changes_nothing(now: Pairer, later: Pairer) {
   require now.windows.second.grows_into(later.windows.second)
 
   claim now.choose() is :wait_for(_) or later.choose() == now.choose()
+}
+
+// Whether the two have the same records up to that index, or up to the same end before it.
+spec fn Window.agrees_up_to(self, other: Window, depth: Int) -> Bool {
+  count = min(depth + 1, @records.size)
+  count == min(depth + 1, other.records.size)
+    and (every i in 0..count { other.records[i] == @records[i] })
+    and (count > depth or other.has_ended)
+}
+
+// **What a skip hasn't seen doesn't matter,** so a file may be mended from there on.
+pub proof fn a_skip_needs_only_what_it_saw(now: Pairer, mended: Pairer, side: Side, depth: Size) {
+  require now.look_ahead == mended.look_ahead and now.misses == mended.misses
+  require now.choose() == Choice.skip(side, depth)
+  require now.windows.first.agrees_up_to(mended.windows.first, depth)
+  require now.windows.second.agrees_up_to(mended.windows.second, depth)
+
+  claim mended.choose() is :wait_for(_) or mended.choose() == now.choose()
 }

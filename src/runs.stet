@@ -29,6 +29,8 @@ pub data Progress {
   placed: Both<Position> = Both { first: Position {}, second: Position {} },
   ends: Both<Position?> = Both { first: none, second: none },
   misses: Size = 0,
+  // Reads were left unpaired because of the records before these, so those mustn't change either.
+  seen: Both<Position> = Both { first: Position {}, second: Position {} },
   tally: Tally,
   // The positions above are in a file's text. These go with them if it's gzipped.
   checkpoints: Both<checkpoints.Saved?> = Both { first: none, second: none },

@@ -8,7 +8,7 @@
 // Nothing here is saved. If an upload is lost, its senders resume from the run's saved progress.
 import shared_state { SharedState, Table, Visitor }
 import tasks
-import ./fastq { Batch }
+import ./fastq { Batch, Position }
 import ./runs { Name }
 import ./sides { Both, Side }
 import ./unpacking { Checkpoint, Place }
@@ -61,9 +61,10 @@ type Stage =
 
 type Stream {
   sender_id: Int? = none,
-  received: Place = Place {},  // The end of the last batch that went into the inbox.
-  end: Place? = none,          // Where the file ends, if a sender has ever said so.
-  has_ended: Bool = false,     // Whether the last batch has gone into the inbox.
+  received: Place = Place {},    // The end of the last batch that went into the inbox.
+  end: Place? = none,            // Where the file ends, if a sender has ever said so.
+  has_ended: Bool = false,       // Whether the last batch has gone into the inbox.
+  seen: Position = Position {},  // As the run's saved progress had it, when the upload was opened.
   inbox: Delivery? = none,
 }
 
@@ -71,6 +72,15 @@ type Stream {
 pub data Delivery { batch: Frozen<Batch>, is_last: Bool, checkpoint: Checkpoint? = none }
 
 pub fn Delivery.end(self) -> Place { Place { position: @batch.end, checkpoint: @checkpoint } }
+
+// Whether this shows that its file doesn't have the record that ended at `seen`. The worker needs
+// that record again before it can look ahead, so no read is skipped on account of another file.
+fn Delivery.contradicts(self, seen: Position) -> Bool {
+  index = seen.record_count - 1 - @batch.start.record_count
+  if index < 0 { return false }
+  record = @batch.records.get(index) else return @is_last or @batch.end.offset >= seen.offset
+  record.end != seen
+}
 
 // Whether this is a stretch of the file, and is only the last if the file ends with it.
 pub spec fn Delivery.is_in(self, file: [u8]) -> Bool {
@@ -86,7 +96,7 @@ pub type Rejection =
   | replaced  // A newer connection is sending this file.
   | closed    // The upload is over, because the run was published or its worker failed.
   | dropped   // The run has been dropped since the sender joined it.
-  | mismatch  // The file doesn't end where an earlier sender ended it.
+  | mismatch  // The file hasn't the end, or the records, that an earlier sender's had.
 
 fn State.visit_tables(edit self, edit visitor: Visitor) {
   @uploads.visit(edit visitor)
@@ -213,8 +223,16 @@ pub fn State.deliver(edit self, sender: Sender, delivery: Delivery) -> Bool {
       and (not delivery.is_last or delivery.end() == end)
   }
 
+  // **No other file.** Nothing gets past the record that was last seen, unless it's the same one.
+  claim if succeeds and result and delivery.batch.start.record_count < was.seen.record_count {
+    records = delivery.batch.records
+    records.any(record => record.end == was.seen)
+      or (not delivery.is_last
+        and delivery.batch.start.record_count + records.size < was.seen.record_count)
+  }
+
   // Nothing else is refused, as long as the sender is still part of the upload.
-  claim if fails and (old self).upload_of(sender) succeeds {
+  claim if fails and (old self).upload_of(sender) succeeds and not delivery.contradicts(was.seen) {
     was.end is some(end)
       and delivery.end() != end
       and (delivery.is_last or delivery.batch.end.offset > end.position.offset)
@@ -228,6 +246,8 @@ pub fn State.deliver(edit self, sender: Sender, delivery: Delivery) -> Bool {
       and (reached.position.offset > end.position.offset or (delivery.is_last and reached != end)) {
     fail Rejection.mismatch
   }
+
+  if delivery.contradicts(stream.seen) { fail Rejection.mismatch }
 
   // A sender that reconnects after the end has nothing new to deliver.
   if stream.has_ended { return true }
@@ -290,10 +310,18 @@ pub fn State.assign_worker(edit self) -> Worker? {
   Worker { run, upload_id: upload.id }
 }
 
-pub fn State.open(edit self, worker: Worker, starts: Both<Place>, ends: Both<Place?>) {
+pub fn State.open(
+  edit self,
+  worker: Worker,
+  starts: Both<Place>,
+  ends: Both<Place?>,
+  seen: Both<Position>,
+) {
   claim every side: Side {
     stream = @stream(worker.run, side)
-    stream.received == starts.at(side) and stream.end == ends.at(side)
+    stream.received == starts.at(side)
+      and stream.end == ends.at(side)
+      and stream.seen == seen.at(side)
   }
 
   edit upload = @uploads.at_to_edit(worker.run)
@@ -301,6 +329,7 @@ pub fn State.open(edit self, worker: Worker, starts: Both<Place>, ends: Both<Pla
   for side in Side.all {
     upload.streams.at(side).received = starts.at(side)
     upload.streams.at(side).end = ends.at(side)
+    upload.streams.at(side).seen = seen.at(side)
   }
 }
 

@@ -1,4 +1,3 @@
-import ./fastq { Position }
 import ./gunzip
 
 fn at(offset: Size) -> Place { Place { position: Position { offset } } }
@@ -7,9 +6,14 @@ fn up_to(offset: Size, is_last: Bool = false) -> Delivery {
   Delivery { batch: Frozen.of(Batch(at(offset).position)), is_last }
 }
 
-fn State.start_worker(edit self, first_end: Place? = none) -> Worker {
+fn State.start_worker(edit self, first_end: Place? = none, seen: Position = Position {}) -> Worker {
   worker = @assign_worker() else panic("no upload needs a worker")
-  @open(worker, Both { first: at(10), second: at(20) }, Both { first: first_end, second: none })
+  @open(
+    worker,
+    Both { first: at(10), second: at(20) },
+    Both { first: first_end, second: none },
+    Both { first: seen, second: Position {} },
+  )
   worker
 }
 
@@ -85,6 +89,28 @@ test "a gzipped file's end has to have the same bytes, and not just the same tex
   expect state.deliver(sender, plain) fails :mismatch
   expect state.deliver(sender, Delivery { ..plain, checkpoint: ends[1].checkpoint }) fails :mismatch
   expect state.deliver(sender, Delivery { ..plain, checkpoint: ends[0].checkpoint })
+}
+
+test "a file has to have the records that were seen, and may differ after them" {
+  (names, is_last, is_taken) = each(
+    ("a", false, true),
+    ("a b", true, true),
+    ("a b x", false, true),
+    ("a", true, false),
+    ("a x", false, false),
+    ("x b c", false, false),
+    ("as-long-as-two", false, false),
+  )
+  var state = State {}
+  sender = state.join("oak", :first)
+  _ = state.start_worker(seen: batch_of("a b").end)
+  delivery = Delivery { batch: Frozen.of(batch_of(names)), is_last }
+  expect (state.deliver(sender, delivery) catch :mismatch { false }) == is_taken
+}
+
+fn batch_of(names: Str) -> Batch {
+  var parser = fastq.Parser(:first, Position {})
+  parser.feed(names.words().map(name => "@{name}\nA\n+\nI\n").join(""))
 }
 
 test "a run over the limit is refused, but a run that has begun can get its second sender" {

@@ -151,10 +151,11 @@ fn work(worker: Worker, config: Config) {
   }
 
   // Senders start where the saved progress ends, once the files have been cut back to it.
-  claim before uploads.State.open(_, _, starts, ends) {
+  claim before uploads.State.open(_, _, starts, ends, seen) {
     Output.prepare_files returned _ and last runs.begin_attempt returned run and every side: Side {
       starts.at(side).position == run.progress.placed.at(side)
         and ends.at(side) == run.progress.end(side)
+        and seen.at(side) == run.progress.seen.at(side)
     }
   }
 
@@ -236,7 +237,7 @@ type Job {
   folders: Folders,
   pairer: Pairer,
   output: Output,
-  progress: runs.Progress,   // `save` brings its `misses`, `tally` and `checkpoints` up to date.
+  progress: runs.Progress,   // `save` updates what it has from the pairer, output and trails.
   received: Both<Position>,  // Where each file's next batch has to start.
   trails: Both<Trail>,
 }
@@ -259,7 +260,7 @@ fn Job.new(worker: Worker, run: Run, folders: Folders) -> Job {
     if run.is_part_of(input) { result.is_part_of(input) }
   }
 
-  pairer = Pairer(run.settings.look_ahead, run.progress.misses)
+  pairer = Pairer(run.settings.look_ahead, run.progress.misses, run.progress.seen)
   Job {
     worker,
     folders,
@@ -290,7 +291,7 @@ fn Job.pair_to_end(edit self, save_every: SaveInterval) -> Bool {
   @output.prepare_files(@folders)
   starts = Both { first: @load_start(:first), second: @load_start(:second) }
   ends = Both { first: @progress.end(:first), second: @progress.end(:second) }
-  uploads.change(state => state.open(@worker, starts, ends))
+  uploads.change(state => state.open(@worker, starts, ends, @progress.seen))
   loop {
     invariant @worker == old @worker
     invariant every input: Input {
@@ -428,7 +429,9 @@ fn Job.receive(edit self, side: Side, delivery: Delivery) {
 // The files are synced first, so saved progress never counts a record that could still be lost.
 fn Job.save(edit self) {
   claim before runs.save_progress(_, progress) {
-    last Output.write returned tally and progress.tally == tally
+    last Output.write returned tally
+      and progress.tally == tally
+      and progress.seen == old @pairer.seen
   }
 
   claim before runs.save_progress(_, progress) {
@@ -455,6 +458,7 @@ fn Job.save(edit self) {
   claim @progress.placed == old @progress.placed and @progress.ends == old @progress.ends
 
   @progress.misses = @pairer.misses
+  @progress.seen = @pairer.seen
   as_cleanup(() => {  // A shutdown gives this a few seconds to finish.
     @progress.tally = @output.write(@folders)
     @progress.checkpoints = Both {
