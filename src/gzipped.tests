@@ -6,9 +6,13 @@ import ./samples { gzipped_trees, member, trees }
 
 with scenarios
 
+fn with_server(save_every: Str, scene: fn()) {
+  settings = ["--listen", "127.0.0.1:8090", "--data", "out", "--save-every", save_every]
+  scenarios.run(main.main, settings: settings, scene)
+}
+
 fn with_run(scene: fn()) {
-  settings = ["--listen", "127.0.0.1:8090", "--data", "out", "--save-every", "30"]
-  scenarios.run(main.main, settings: settings, () => {
+  with_server("30", () => {
     expect ask("setup", "CREATE oak 2 10") == "OK"
     scene()
   })
@@ -119,6 +123,28 @@ test "a plain file may replace a gzipped one that gave no record" {
     expect exchange("1", chunk(gzipped_trees()[0], 0, 20)) == "OK 20"
     expect upload_bytes("plain", "oak", trees()) == ["OK", "OK"]
     expect ask("status", "STATUS oak") == "OK published 80 59 3 1 0"
+  })
+}
+
+test "a gzipped file has its size in STATUS, even if its END came before its last reads were saved" {
+  halves = [1, 2].map(number => List.filled_by(200, i => records(["@r{i}/{number}"])).join(""))
+  files = [concat([records(["@r9999/1"]), halves[0]]), member(halves[1])]
+  with_server("3000", () => {
+    expect ask("setup", "CREATE oak 1 200") == "OK"
+    for ended in [1, 0] {
+      for i, file in files {
+        offset =
+          ask("{ended}-{i}", "SEND oak {i + 1}").words().get(1)?.to_int() else panic("no offset")
+        expect exchange("{ended}-{i}", chunk(file, offset, file.size)) == "OK {file.size}"
+      }
+
+      expect ask("{ended}-{ended}", end(files[ended])) == ""
+      if ended == 1 { scenarios.kill() } else { send_sigterm() }
+      start([])
+    }
+
+    expect upload_bytes("last", "oak", files) == ["OK", "OK"]
+    expect ask("status", "STATUS oak") == "OK published 3911 {files[1].size} 200 1 0"
   })
 }
 
