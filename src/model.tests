@@ -280,3 +280,21 @@ test "an upload may be cut off in any way at the very end of a file, however tha
     [Attempt { amounts: [amount, :all_but(1)], cut: each(Cut.all) }],
   )
 }
+
+// The gap makes the pairing wait for the shorter file's END, which is then saved ahead of its
+// reads.
+test "the two ENDs and the last reads may be saved in different tries" {
+  layout = Layout { suffix: :slash, length: 12, line_break: :lf, before: :zero }
+  stretches = [
+    Stretch { tile: :a, size: 1, kept_in: each(KeptIn.first, KeptIn.second), layouts: [layout; 2] },
+    Stretch { tile: :b, size: 6, kept_in: :both, layouts: [layout; 2] },
+  ]
+  gzip: Gzip? = each(none, Gzip { member_sizes: [], packing: :fast, has_padding: false })
+  amounts = [Amount.all, Amount.all_and_end]
+  cuts = [Cut.crash, Cut.shutdown]
+  compare(
+    [1, 2].map(number => make_file(stretches, number, :whole, gzip)),
+    Setup { shard_count: 1, look_ahead: 6, saves: :often },
+    List.filled_by(2, _ => Attempt { amounts: [each(amounts), each(amounts)], cut: each(cuts) }),
+  )
+}
