@@ -87,16 +87,20 @@ fn create(name: Name, settings: runs.Settings) -> Text {
 
 fn status(name: Name) -> Text {
   run = runs.find(name) else fail Refusal.unknown
-  offsets = match uploads.read(state => state.received(name)) {
-    some(starts) => "{starts.first.sent().size} {starts.second.sent().size}"
-    none => "{run.progress.resume_offset(:first)} {run.progress.resume_offset(:second)}"
-  }
+  if not run.is_published { return "OK unfinished {resume_offsets(name, run.progress)}" }
 
-  if not run.is_published { return "OK unfinished {offsets}" }
-
+  ends = Side.all.map(side => run.progress.end(side) else panic("a published run is complete"))
+  sizes = "{ends[0].sent().size} {ends[1].sent().size}"
   tally = run.progress.tally
   unpaired = tally.unpaired_counts
-  "OK published {offsets} {tally.pair_count} {unpaired.first} {unpaired.second}"
+  "OK published {sizes} {tally.pair_count} {unpaired.first} {unpaired.second}"
+}
+
+fn resume_offsets(name: Name, saved: runs.Progress) -> Text {
+  match uploads.read(state => state.received(name)) {
+    some(starts) => "{starts.first.sent().size} {starts.second.sent().size}"
+    none => "{saved.resume_offset(:first)} {saved.resume_offset(:second)}"
+  }
 }
 
 fn refusal_for(rejection: Rejection, name: Name) -> Refusal {
