@@ -1,7 +1,7 @@
 // Sends files that never get back in step.
 import io
 import server/scenarios { main_host, power_loss, start }
-import ./client { ask, exchange, published, records, upload_bytes }
+import ./client { ask, chunk, exchange, records, upload_bytes }
 import ./main
 import ./samples
 
@@ -44,5 +44,54 @@ test "a run that's apart is refused at every try, until it's dropped" {
 
     expect exchange("owner", "DROP oak\nCREATE oak 1 2\n") == "OK\nOK"
     expect upload("right", samples.trees()) == ["OK", "OK"]
+  })
+}
+
+// Each count is at one of the rule's limits, or well past it.
+table Pairs | count: Size {
+  zero      | 0
+  few       | 9_008
+  enough    | 9_009
+}
+
+table Loners | count: Size {
+  allowed    | 1_000
+  too_many   | 1_001
+  far_more   | 1_500
+}
+
+// Both files are sent but for that many tenths of their loners.
+data Attempt { left: Tenths, is_crash: Bool }
+type Tenths = Int where 0 <= it <= 9
+type Attempts = List<Attempt> where it.size <= 2
+
+test "a run is apart just if both files end with enough loners, however it's interrupted" (
+  pairs: Pairs,
+  loners: [Loners; 2],
+  attempts: Attempts,
+) {
+  counts = loners.map(it => it.count)
+  files = files_with(pairs.count, counts)
+  with_run("1 2", () => {
+    for index, attempt in attempts {
+      for i, file in files {
+        greeting = ask("{index}-{i}", "SEND oak {i + 1}")
+        offset = greeting.words().get(1)?.to_int() else panic("no offset in {greeting}")
+        reached = file.size - records(["@0"]).size * counts[i] * attempt.left / 10
+        if reached > offset {
+          expect exchange("{index}-{i}", chunk(file, offset, reached)) == "OK {reached}"
+        }
+      }
+
+      if attempt.is_crash { power_loss() } else { scenarios.send_sigterm() }
+      start([])
+    }
+
+    if counts.all(count => count > 1_000 and 10 * count > pairs.count + count) {
+      expect_apart(files)
+    } else {
+      expect upload("last", files) == ["OK", "OK"]
+      expect ask("status", "STATUS oak").ends_with(" {pairs.count} {counts[0]} {counts[1]}")
+    }
   })
 }

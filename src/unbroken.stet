@@ -5,8 +5,12 @@ part proofs/unbroken
 import ./format { Read }
 import ./sides { Both, Side }
 
-pub spec data Input { files: Both<List<u8>>, shard_count: Int, look_ahead: Int }
-  where 0 < shard_count <= 256 and look_ahead > 0
+pub spec data Input {
+  files: Both<List<u8>>,
+  shard_count: Int,
+  look_ahead: Int,
+  uncounted: Both<Size>,  // How many reads were placed by a release that published runs that were apart.
+} where 0 < shard_count <= 256 and look_ahead > 0
 
 pub spec fn Input.reads(self, side: Side) -> [Read] { format.reads_in(@files.at(side)) }
 
@@ -20,6 +24,24 @@ pub spec fn Input.published(self, pile: Pile, side: Side) -> [Read] {
 pub spec fn Input.text(self, pile: Pile, side: Side) -> [u8] { text_of(@published(pile, side)) }
 
 pub spec fn text_of(reads: [Read]) -> [u8] { reads.flat_map(read => read.text) }
+
+// Whether too many reads of both files follow the last pair for the run to be published.
+pub spec fn Input.is_apart(self) -> Bool {
+  every side: Side { @stray_count(side) > 1_000 and 10 * @stray_count(side) > @reads(side).size }
+}
+
+pub spec fn Input.stray_count(self, side: Side) -> Int {
+  @reads(side).size - max(@last_paired(Cursor {}, side), @uncounted.at(side))
+}
+
+// The number of the file's last read that's paired from the cursor on, counting from 1, or else 0.
+pub spec fn Input.last_paired(self, cursor: Cursor, side: Side) -> Int {
+  decreases @left_count(cursor)
+
+  move = @next_move(cursor) else return 0
+  later = @last_paired(cursor.after(move), side)
+  if move is :pair { max(later, cursor.at(side) + 1) } else { later }
+}
 
 // How far the pairing has got. `first` and `second` count the reads that it has placed.
 pub spec data Cursor { first: Int = 0, second: Int = 0, misses: Int = 0, pair_count: Int = 0 }

@@ -143,6 +143,13 @@ fn work(worker: Worker, config: Config) {
     }
   }
 
+  // **A run that's apart is never published,** whichever save the worker starts from.
+  claim before publish(_, _, _, _) {
+    every input: Input {
+      if is_given(input) { not input.is_apart() }
+    }
+  }
+
   claim before publish(name, folders, _, given) {
     name == worker.run
       and folders == Folders(config.shards_folder, name)
