@@ -18,12 +18,14 @@ None.
 12. A DROP that got `OK` isn't undone by a crash or a power failure.
 13. Dropping a run never touches a run with another name.
 14. Whatever I sent earlier, a published run is what an unbroken upload of my final two files gives, as far as a CRC-32 can tell.
+15. A run that's apart is never published, however its upload is cut up or interrupted. README.md has the rule.
 
 ## Other rules
 - If two reads come in different orders in the two files, the pairing that skips fewer records wins, and the other read goes unpaired in both. In a tie, the first file's record is skipped.
 - A name that repeats is paired once for each time that both files have it in step.
-- After a gap that's longer than the look-ahead, the files get back in step, but some reads that have partners go unpaired meanwhile: up to about four times the length of the gap.
-- Files with no names in common are published as all unpaired. That includes ones whose names end in `.1` and `.2`, as with `fastq-dump -I`.
+- After a gap that's longer than the look-ahead, reads that have partners go unpaired until the files are back in step, which may be never. If just one file has the gap, and they hold the same reads after it, that costs up to about four times its length.
+- Files with no names in common are apart if both have more than 1,000 records, and are otherwise published as all unpaired. That includes ones whose names end in `.1` and `.2`, as with `fastq-dump -I`.
+- Once a run has been found to be apart, every SEND gets `ERR apart`, whichever file it's for. What an older release placed doesn't count as following the last pair.
 - Records are published byte for byte, including CR LF. Blank lines between records are dropped, and a last record with no line break gets one.
 - A plain file's chunk with a malformed record is refused whole, and its resume offset is never inside a record. In a gzipped file, records before a flaw may have been kept.
 - A gzipped file resumes at most 2 MiB of sent bytes before the place where a plain one would, even after a crash. If what the server kept for that has been changed or removed, the log names it, and the file is sent again from its start.

@@ -63,7 +63,11 @@ A header has the *mark* 1 if its first word ends in `/1`, or its second word sta
 
 1. If the next records of the two files have the same name, they're a pair. Pairs are dealt to the shards in turn.
 2. Otherwise, each of the two is looked for in the other file, up to the run's look-ahead. The file that has the nearer match has records without partners before it, so its next record goes unpaired.
-3. If neither is found, the files take turns at being skipped until they're back in step: the first for as many records as the look-ahead, the second for twice as many, and so on.
+3. If neither is found, the files take turns at being skipped: the first for as many records as the look-ahead, the second for twice as many, and so on, until a match is in sight or they end.
+
+The reads that step 3 skips go unpaired, even if they have partners, and **the files may never get back in step,** as when one has half of the other's reads or fewer. So choose a look-ahead that's at least as long as any gap.
+
+**A run that's *apart* isn't published.** Count each file's records after the last pair, or all of them if there's no pair. The run is apart if, in both files, that count is more than 1,000 and more than a tenth of that file's records. Once both files have ended, its senders get `ERR apart`, and so does any later try. It stays unfinished until it's dropped, so check the files, or start over with a larger look-ahead. **A run that passes may still have lost pairs to a long gap,** so look at its unpaired counts.
 
 ## The protocol
 A request is a line of words, and so is its reply. Sizes and offsets count bytes, and a checksum is gzip's CRC-32, in hex. They're all of the file as it's sent, except that the offset in `ERR record` is in its unpacked text. Requests may be sent without waiting for replies.
@@ -90,6 +94,7 @@ Any other reply is `ERR` and a reason, and the server then closes the connection
 | `record OFFSET FLAW` | The record there is malformed: `header`, `separator`, `quality`, `too_long`, `cut_off`, or `mate` if its only flaw is the other file's mark. Mend it, and resume |
 | `gzip` | The data can't be unpacked, a member has the wrong checksum or length, other bytes follow the last one, or END is inside one. A malformed record before that is reported instead |
 | `mismatch` | This isn't the file that the server has received, or the chunk goes past its END |
+| `apart` | Both files have ended, and too much of each follows the last pair |
 | `replaced` | A newer connection is sending this file |
 | `alone` | This file has waited a minute with nobody sending the other |
 | `busy`, `down` | The server is full, is dropping this run, can't save, publish or drop, or is shutting down. Try again later |
@@ -104,6 +109,7 @@ The server is proved to follow it, in three parts. Each file's connection puts b
 
 These are proved too:
 - **Partners.** A read whose partner is within the look-ahead only goes unpaired if the files disagree about the order: one has A before B, and the other has B before A. The look-ahead counts from where the pairing has got to in the other file, so this doesn't protect the reads that follow a longer gap.
+- **Apart.** A worker never publishes a run whose unbroken upload is apart, whichever save it resumes from, and never finds any other run to be apart. The counts leave out what a release without this rule placed. That the senders get `ERR apart` is only tested.
 - **Keeping in step.** The worker only waits for, or takes from, a file of which it holds no more reads than the look-ahead. So a file that's ahead finds its inbox full, and waits. The file that the worker is waiting for always has room in its inbox.
 - **Changed files.** Leaving a read unpaired depends on no records past those that the pairing counts as *seen*, and each save has that count. After a resume, an inbox takes no batch that reaches the last seen record, or ends the file, unless that record has the offset and checksum that were saved.
 - **Chunks.** A chunk is only used if it has the right offset and checksum, and doesn't go past an earlier END of its file. Finding that END is only tested.
@@ -123,7 +129,7 @@ These are proved too:
 **Checked as it runs:**
 - For each batch that the worker takes, it starts just where the last one ended.
 - A gzipped file is saved with, and resumes from, a checkpoint that isn't past the text that has been kept.
-- At each save, the records read from each file equal the pairs plus the unpaired, only a complete run is published, and a published run is never changed or forgotten.
+- At each save, the records read from each file equal the pairs plus the unpaired, only a complete run that isn't apart is published, and a published run is never changed or forgotten.
 - Before publishing, each file on the disk has the size and the checksum that were saved, none has been modified since the reading began, and the folder holds nothing else.
 
 **Only tested,** besides what's named above:
@@ -133,7 +139,7 @@ These are proved too:
 - That a checksum leaves out only what an old release wrote.
 - That a waiting sender or worker wakes when it should, and that a DROP stops the run's worker and senders and no others.
 - The limits and timeouts, and saving at a shutdown or when memory is short.
-- That every partner is found if the files are in order and have no long gap, and that they get back in step after one.
+- That every partner is found if the files are in order and have no long gap, and that they get back in step after a long gap in one file, if they hold the same reads after it and enough of them.
 
 The tests compare the server with a plain model on generated files, plain and gzipped, with CR LF, blank lines and ragged ends, under generated disconnections, shutdowns, crashes and power failures. They also try a crash, a power failure and a bad disk at each write. test/upload.py kills the built server during an upload, cuts the client's connections, and sends the largest sizes. test/gzipped.py checks large gzipped runs for how far back they resume, their memory and their packed size, and slow/long_packing.py, which the gate doesn't run, packs 12 GB. The packing is done by Stet's gzip library, so a test pins its bytes, in case a later Stet changes them. test/start_over.py drops runs, one of them while it's being sent. test/patience.py checks when the client gives up, and that it never drops a run once it has begun to send.
 

@@ -47,6 +47,25 @@ test "a run that's apart is refused at every try, until it's dropped" {
   })
 }
 
+test "it can be dropped even if its hidden folder has been given its name by hand" {
+  with_run("1 2", () => {
+    expect_apart(files_with(0, [1_001, 1_001]))
+    main_host()
+      .run_function(() => io.rename("out/shards/.oak", "out/shards/oak") catch e { panic("{e}") })
+    expect ask("owner", "DROP oak") == "OK"
+    expect client.published("oak", "unpaired", 1) is not none
+  })
+}
+
+test "whatever fails, a run that's apart isn't published" {
+  set_time_limit(120s)
+  files = files_with(1, [1_001, 1_001])
+  with_run("1 2", () => {
+    expect not simulate(() => upload("first", files)).has("OK")
+    expect_apart(files)
+  })
+}
+
 // Each count is at one of the rule's limits, or well past it.
 table Pairs | count: Size {
   zero      | 0

@@ -174,7 +174,8 @@ fn Pairer.nearest_partner(self) -> Size? {
 }
 
 // When no partner is in sight, either file may be the one with a long gap. So the files take turns
-// at being skipped, for twice as long each time, which sooner or later brings them back in step.
+// at being skipped, for twice as long each time. That may never bring them back in step, as when
+// one file has only half of the other's reads.
 fn side_to_search(misses: Size, look_ahead: LookAhead) -> Side {
   claim result == unbroken.whose_turn(:first, misses, look_ahead)
 

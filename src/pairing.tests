@@ -86,7 +86,7 @@ test "if no gap is longer than the look-ahead, every read with a partner is pair
 type LongGapSize = Int where 1 <= it <= 200
 type SmallLookAhead = Int where 1 <= it <= 4
 
-test "the files get back in step after a gap of any length" (
+test "files that are alike after a gap in one of them get back in step, however long it is" (
   side: Side,
   gap_size: LongGapSize,
   look_ahead: SmallLookAhead,

@@ -32,6 +32,7 @@ pub type Refusal =
   | record(Malformed)  // The file has a malformed record.
   | gzip               // The file is gzipped, and can't be unpacked.
   | mismatch           // The file isn't the one that the server has received.
+  | apart              // Too many records of both files follow the last pair.
   | replaced           // A newer connection is sending this file.
   | alone              // This file is ahead, and nobody is sending the other.
   | busy               // The server is full, or the run is being dropped.
@@ -48,6 +49,7 @@ pub fn Refusal.reply(self) -> Text {
     :record(malformed) => "ERR record {malformed.offset} {malformed.flaw.name}\n"
     :gzip => "ERR gzip\n"
     :mismatch => "ERR mismatch\n"
+    :apart => "ERR apart\n"
     :replaced => "ERR replaced\n"
     :alone => "ERR alone\n"
     :busy => "ERR busy\n"

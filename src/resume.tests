@@ -202,11 +202,17 @@ test "a shutdown tells a waiting sender, and doesn't wait for its partner" {
 
 // A slow save holds the worker up, so that it's told to stop with most of a batch still in hand.
 test "a shutdown saves what has been paired, whatever work comes next" {
-  (first_name, second_name) = each(("x", "y"), ("x", ""), ("", "y"), ("a", "a"))
+  (first_name, second_name, count) = each(
+    ("x", "y", 1_000),
+    ("x", "y", 1_500),
+    ("x", "", 1_500),
+    ("", "y", 1_500),
+    ("a", "a", 1_500),
+  )
   has_ended = each(false, true)
   with_run(24 * 1_000, () => {
     common = "a".repeat(1_100)
-    rest = [first_name.repeat(1_500), second_name.repeat(1_500)]
+    rest = [first_name.repeat(count), second_name.repeat(count)]
     files = [reads(common + rest[0], 1), reads(common + rest[1], 2)]
     send_start(1, files[0], files[0].size)
     set_disk_fault(:slow(300ms))
@@ -221,7 +227,13 @@ test "a shutdown saves what has been paired, whatever work comes next" {
     offset = ask("status", "STATUS oak").words().get(2)?.to_int() else panic("no offset")
     expect offset >= reads(common, 1).size
 
-    expect upload("rest", "oak", files, chunk_size: 10_000) == ["OK", "OK"]
+    replies = upload("rest", "oak", files, chunk_size: 10_000)
+    if first_name != second_name and rest.all(names => names.size > 1_000) {
+      expect replies == ["ERR apart", "ERR apart"]
+      return
+    }
+
+    expect replies == ["OK", "OK"]
     if first_name == second_name {
       expect_published("oak", ["a".repeat(1_300), "a".repeat(1_300)], unpaired: ["", ""])
     } else {

@@ -14,6 +14,9 @@ import ./unpacking { Place }
 
 const max_runs = 1_000_000
 
+// However small a file is, this many of its records may follow the last pair.
+const allowed_strays = 1_000
+
 // A name is also a folder's name, so it's kept to lower case for disks that ignore case.
 pub type Name = Text where is_name(it)
 
@@ -29,6 +32,7 @@ pub data Progress {
   placed: Both<Position> = Both { first: Position {}, second: Position {} },
   ends: Both<Position?> = Both { first: none, second: none },
   misses: Size = 0,
+  strays: Both<Size> = Both { first: 0, second: 0 },  // The records placed since the last pair.
   // Reads were left unpaired because of the records before these, so those mustn't change either.
   seen: Both<Position> = Both { first: Position {}, second: Position {} },
   tally: Tally,
@@ -53,6 +57,18 @@ pub fn Progress.is_complete(self) -> Bool {
   Side.all.all(side => @ends.at(side) == @placed.at(side))
 }
 
+// Whether both files have ended, and too much of each follows the last pair to publish them.
+pub fn Progress.is_apart(self) -> Bool {
+  claim every input: Input {
+    if @is_part_of(input) { result == (@is_complete() and input.is_apart()) }
+  }
+
+  @is_complete()
+    and Side.all.all(
+      side => @strays.at(side) > max(allowed_strays, @placed.at(side).record_count / 10)
+    )
+}
+
 fn Progress.counts_each_record_once(self) -> Bool {
   Side.all.all(
     side => @placed.at(side).record_count == @tally.pair_count + @tally.unpaired_counts.at(side)
@@ -69,7 +85,9 @@ pub data Run {
 
 pub fn Run.new(settings: Settings) -> Run {
   claim every input: Input {
-    if settings.are_of(input) { result.is_part_of(input) }
+    if settings.are_of(input) and input.uncounted == Both<Size> { first: 0, second: 0 } {
+      result.is_part_of(input)
+    }
   }
 
   Run { settings, progress: Progress { tally: Tally(settings.shard_count) } }
@@ -100,9 +118,9 @@ pub State is saved_state.Stored {
     only_complete = after.runs.all_new_values(
       before.runs,
       run => run,
-      run => not run.is_published or run.progress.is_complete(),
+      run => not run.is_published or (run.progress.is_complete() and not run.progress.is_apart()),
     )
-    tx.guard_rule("only a complete run is published", only_complete)
+    tx.guard_rule("only a complete run that isn't apart is published", only_complete)
 
     published_is_fixed = after.runs.all_old_rows(before.runs, run => not run.is_published)
     tx.guard_rule("a published run never changes", published_is_fixed)
@@ -190,7 +208,8 @@ spec fn Settings.are_of(self, input: Input) -> Bool {
 
 // Whether carrying on from here gives just what an unbroken upload has after the tally's sizes.
 pub spec fn Progress.is_part_of(self, input: Input) -> Bool {
-  @has_positions_in(input) and @tally.is_at(input, @cursor(@misses, @tally.pair_count))
+  cursor = @cursor(@misses, @tally.pair_count)
+  @has_positions_in(input) and @tally.is_at(input, cursor) and input.has_strays(cursor, @strays)
 }
 
 pub spec fn Progress.has_positions_in(self, input: Input) -> Bool {

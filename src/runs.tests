@@ -48,6 +48,20 @@ test "only a complete run is published, and then it's final" {
   expect not is_allowed(true, run => { run.is_published = false })
 }
 
+test "a run that's apart can't be marked as published" {
+  count: Size = each(1_000, 1_001)
+  expect (count == 1_000) == is_allowed(false, run => {
+    for side in Side.all {
+      run.progress.placed.at(side).record_count += count
+      run.progress.ends.at(side) = run.progress.placed.at(side)
+      run.progress.tally.unpaired_counts.at(side) = count
+      run.progress.strays.at(side) = count
+    }
+
+    run.is_published = true
+  })
+}
+
 test "a run can only be removed until it's published" {
   is_published = each(false, true)
   expect allows_change(is_published, state => state.runs.remove("oak")) == not is_published

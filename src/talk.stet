@@ -109,7 +109,11 @@ fn refusal_for(rejection: Rejection, name: Name) -> Refusal {
     :replaced => :replaced
     :mismatch => :mismatch
     :dropped => :unknown  // After `down`, a client would create the run again.
-    :closed => if runs.find(name)?.is_published == true { :mismatch } else { :down }
+    :closed => match runs.find(name) {
+      some(run) if run.is_published => :mismatch
+      some(run) if run.progress.is_apart() => :apart
+      else => :down
+    }
   }
 }
 

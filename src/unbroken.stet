@@ -9,7 +9,7 @@ pub spec data Input {
   files: Both<List<u8>>,
   shard_count: Int,
   look_ahead: Int,
-  uncounted: Both<Size>,  // How many reads were placed by a release that published runs that were apart.
+  uncounted: Both<Size>,  // How many reads were placed by a release that didn't count strays.
 } where 0 < shard_count <= 256 and look_ahead > 0
 
 pub spec fn Input.reads(self, side: Side) -> [Read] { format.reads_in(@files.at(side)) }
@@ -27,15 +27,27 @@ pub spec fn text_of(reads: [Read]) -> [u8] { reads.flat_map(read => read.text) }
 
 // Whether too many reads of both files follow the last pair for the run to be published.
 pub spec fn Input.is_apart(self) -> Bool {
-  every side: Side { @stray_count(side) > 1_000 and 10 * @stray_count(side) > @reads(side).size }
+  every side: Side {
+    @stray_count(side) > 1_000 and 10 * @stray_count(side) > @reads(side).size
+  }
 }
 
-pub spec fn Input.stray_count(self, side: Side) -> Int {
+// A stray is a read that follows the last pair.
+spec fn Input.stray_count(self, side: Side) -> Int {
   @reads(side).size - max(@last_paired(Cursor {}, side), @uncounted.at(side))
 }
 
+// Whether counting on from these strays at the cursor gives `stray_count` in the end.
+pub spec fn Input.has_strays(self, cursor: Cursor, strays: Both<Size>) -> Bool {
+  every side: Side {
+    before = cursor.at(side) - strays.at(side)
+    before >= 0
+      and @stray_count(side) == @reads(side).size - max(@last_paired(cursor, side), before)
+  }
+}
+
 // The number of the file's last read that's paired from the cursor on, counting from 1, or else 0.
-pub spec fn Input.last_paired(self, cursor: Cursor, side: Side) -> Int {
+spec fn Input.last_paired(self, cursor: Cursor, side: Side) -> Int {
   decreases @left_count(cursor)
 
   move = @next_move(cursor) else return 0

@@ -94,7 +94,7 @@ pub type Worker { pub readonly run: Name, upload_id: Int }
 pub type Rejection =
   | busy      // Too many runs are being uploaded, or this one is being dropped.
   | replaced  // A newer connection is sending this file.
-  | closed    // The upload is over, because the run was published or its worker failed.
+  | closed    // The upload is over, because the run is published or apart, or its worker failed.
   | dropped   // The run has been dropped since the sender joined it.
   | mismatch  // The file hasn't the end, or the records, that an earlier sender's had.
 

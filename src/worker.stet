@@ -115,6 +115,7 @@ fn remove(worker: Worker, folders: Folders) {
 }
 
 fn is_in_place(run: Run, folders: Folders) -> Bool {
+  if run.progress.is_apart() { return false }  // Only someone else can have moved its folder.
   match run.settings.format {
     :plain => run.progress.is_complete() and shards.is_in_place(folders, run.progress.tally)
     :gzip => run.packed is some(packed) and shards.is_in_place(folders.for_packed(), packed)
@@ -180,6 +181,11 @@ fn work(worker: Worker, config: Config) {
     var job = Job(worker, run, folders)
     if not job.pair_to_end(config.save_every) { return }
     progress = job.progress
+  }
+
+  if progress.is_apart() {
+    Log.line("run {worker.run} isn't published, since its files ended apart")
+    return
   }
 
   publish(worker.run, folders, progress.tally, run)
@@ -257,6 +263,7 @@ spec fn Job.is_part_of(self, input: Input) -> Bool {
   @progress.has_positions_in(input)
     and @pairer.is_at(input, @cursor())
     and @output.is_at(input, @cursor())
+    and input.has_strays(@cursor(), @progress.strays)
     and every side: Side {
       @received.at(side).record_count == @cursor().at(side) + @pairer.pending(side).size
     }
@@ -310,10 +317,12 @@ fn Job.pair_to_end(edit self, save_every: SaveInterval) -> Bool {
       :paired(pair) => {
         @output.add_pair(pair)
         @progress.placed = Both { first: pair.first.end, second: pair.second.end }
+        @progress.strays = Both { first: 0, second: 0 }
       }
       :unpaired(side, record) => {
         @output.add_unpaired(side, record)
         @progress.placed.at(side) = record.end
+        @progress.strays.at(side) += 1
 
         // Looking ahead is slow enough to hold up other runs, if the files don't match at all.
         if not tasks.yield_now() {
