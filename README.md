@@ -67,7 +67,7 @@ A header has the *mark* 1 if its first word ends in `/1`, or its second word sta
 
 The reads that step 3 skips go unpaired, even if they have partners, and **the files may never get back in step,** as when one has half of the other's reads or fewer. So choose a look-ahead that's at least as long as any gap.
 
-**A run that's *apart* isn't published.** Count each file's records after the last pair, or all of them if there's no pair. The run is apart if, in both files, that count is more than 1,000 and more than a tenth of that file's records. Once both files have ended, its senders get `ERR apart`, and so does any later try. It stays unfinished until it's dropped, so check the files, or start over with a larger look-ahead. **A run that passes may still have lost pairs to a long gap,** so look at its unpaired counts.
+**A run that's *apart* isn't published.** Count each file's records after the last pair, or all of them if there's no pair. The run is apart if, in both files, that count is more than 1,000 and more than a tenth of that file's records. Once both files have ended, its senders get `ERR apart`, and so does any later try. The client then exits with 1. The run stays unfinished until it's dropped, so check the files, or start over with a larger look-ahead. **A run that passes may still have lost pairs to a long gap,** so look at its unpaired counts.
 
 ## The protocol
 A request is a line of words, and so is its reply. Sizes and offsets count bytes, and a checksum is gzip's CRC-32, in hex. They're all of the file as it's sent, except that the offset in `ERR record` is in its unpacked text. Requests may be sent without waiting for replies.

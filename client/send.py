@@ -5,6 +5,7 @@ import itertools
 import os
 import socket
 import sys
+import threading
 import time
 import zlib
 from concurrent.futures import ThreadPoolExecutor
@@ -12,6 +13,11 @@ from concurrent.futures import ThreadPoolExecutor
 CHUNK_SIZE = 1 << 20
 MAX_TRIES = 10  # in a row, without getting any further
 WORTH_RETRYING = {"ERR checksum", "ERR alone", "ERR busy", "ERR down"}
+APART_ADVICE = (
+    "The files never got back in step. Check that they belong together, and send them again with"
+    " --start-over, and a larger --look-ahead if one has long gaps."
+)
+printing = threading.Lock()
 
 
 class Refused(Exception):
@@ -75,9 +81,12 @@ class Sender:
 
 
 def wait_or_give_up(subject, error, next_try):
-    print(f"{subject}: {error}", file=sys.stderr, flush=True)
-    if isinstance(error, Refused) or next_try > MAX_TRIES:
-        os._exit(1)  # The other file's thread would wait for this one in vain.
+    with printing:
+        print(f"{subject}: {error}", file=sys.stderr, flush=True)
+        if str(error) == "ERR apart":
+            print(APART_ADVICE, file=sys.stderr, flush=True)
+        if isinstance(error, Refused) or next_try > MAX_TRIES:
+            os._exit(1)  # The other file's thread would wait for this one in vain.
     time.sleep(0.1 * 2 ** (next_try - 1))
 
 
