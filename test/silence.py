@@ -1,0 +1,106 @@
+#!/usr/bin/env python3
+"""Puts a relay between the real client and the built server, whose connections go silent."""
+import socket
+import socketserver
+import sys
+import threading
+import time
+from contextlib import contextmanager, suppress
+
+from gzipped import client_command
+from upload import ADDRESS, CLIENT, Connection, run_all, start, start_server, stop
+
+HASTE = 60
+HURRIED = f"""
+import runpy, socket, time
+monotonic, sleep, settimeout = time.monotonic, time.sleep, socket.socket.settimeout
+time.monotonic = lambda: monotonic() * {HASTE}
+time.sleep = lambda seconds: sleep(seconds / {HASTE})
+socket.socket.settimeout = lambda self, seconds: settimeout(self, seconds / {HASTE})
+runpy.run_path({str(CLIENT)!r}, run_name="__main__")
+"""
+
+
+class Link(socketserver.BaseRequestHandler):
+    """One connection. Once it's silent, it stays open and passes nothing on."""
+
+    number, is_silent = None, False
+
+    def handle(self):
+        self.server.links.append(self)
+        with suppress(OSError), Connection(ADDRESS) as server:
+            self.server_socket = server.socket
+            threading.Thread(target=self.carry_replies, daemon=True).start()
+            while data := self.receive(self.request):
+                if data.startswith(b"SEND"):
+                    self.number = int(data.split()[2])
+                self.server.on_request(self, data)
+                with suppress(OSError):
+                    server.socket.sendall(data)
+            server.socket.shutdown(socket.SHUT_RDWR)
+
+    def carry_replies(self):
+        with suppress(OSError):
+            while data := self.receive(self.server_socket):
+                self.request.sendall(data)
+            self.request.shutdown(socket.SHUT_RDWR)
+
+    def receive(self, source):
+        data = b""
+        with suppress(OSError):
+            data = source.recv(1 << 14)
+        if self.is_silent:
+            self.server.has_ended.wait()
+            return b""
+        return data
+
+
+@contextmanager
+def relayed_client(run, files, on_request):
+    """Yields the client and its links. `on_request` sees each piece that the client sends."""
+    with socketserver.ThreadingTCPServer(("127.0.0.1", 0), Link) as relay:
+        relay.daemon_threads = True
+        relay.links, relay.on_request, relay.has_ended = [], on_request, threading.Event()
+        threading.Thread(target=relay.serve_forever, args=[0.01], daemon=True).start()
+        address = f"127.0.0.1:{relay.server_address[1]}"
+        arguments = client_command(run, files)[3:]
+        yield start([sys.executable, "-c", HURRIED, address, *arguments]), relay.links
+        relay.has_ended.set()
+        relay.shutdown()
+
+
+def files_of(count):
+    lines = b"A" * 150 + b"\n+\n" + b"F" * 150
+    return [b"".join(b"@r%d/%d\n%s\n" % (i, n, lines) for i in range(count)) for n in (1, 2)]
+
+
+def expect_published(client, count):
+    output, _ = client.communicate(timeout=60)
+    assert output == f"published {count} pairs, and 0 + 0 unpaired reads\n"
+
+
+def resumes_after_a_restart_that_it_never_hears_of():
+    files = files_of(200_000)
+    for silent in [{1}, {1, 2}]:
+        is_behind, has_restarted = threading.Event(), threading.Event()
+
+        def hold_up_file_2(link, data):
+            if link.number == 2 and data.startswith(b"CHUNK %d " % (40 << 20)):
+                is_behind.set()
+                has_restarted.wait()
+
+        server = start_server()
+        with relayed_client(f"restart-{len(silent)}", files, hold_up_file_2) as (client, links):
+            assert is_behind.wait(60)
+            time.sleep(0.3)
+            for link in links:
+                link.is_silent = link.number in silent
+            server.kill()
+            server.wait()
+            server = start_server()
+            has_restarted.set()
+            expect_published(client, 200_000)
+        stop(server)
+
+
+run_all(resumes_after_a_restart_that_it_never_hears_of)
