@@ -129,3 +129,30 @@ test "a sender whose partner leaves after its END waits for as long as packing t
     expect_trees()
   })
 }
+
+test "senders that connect again while their run is being packed don't make it start again" {
+  path = "out/shards/.oak/packed/shard-001_R1.fastq.gz"
+  with_run(() => {
+    send_without_ends()
+    set_disk_fault(:slow(10s))
+    send_ends()
+    scenarios.wait_for(5m, () => read_file_bytes(path) is not none)
+    for _ in 0..3 {
+      for connection in ["1", "2"] { close(connection) }
+      for i, file in trees() {
+        expect ask("{i + 1}", "CREATE oak 2 10 gzip") == "OK"
+        expect ask("{i + 1}", "SEND oak {i + 1}") == client.resumes_at(file, file.size)
+      }
+
+      send_ends()
+      expect scenarios.consistently(15s, () => read_file_bytes(path) is not none)
+    }
+
+    set_disk_fault(:ok)
+    for connection in ["1", "2"] {
+      expect scenarios.write_bytes(connection, "", 1m).bytes() == "OK\n"
+    }
+
+    expect_trees()
+  })
+}

@@ -13,6 +13,11 @@ import runpy, time
 time.sleep = lambda seconds: None
 runpy.run_path({str(CLIENT)!r}, run_name="__main__")
 """
+WITH_SHORT_TIMEOUTS = """
+import socket
+settimeout = socket.socket.settimeout
+socket.socket.settimeout = lambda self, seconds: settimeout(self, 3)
+"""
 CHUNK_SIZE = 1 << 20
 FILE = bytes(8 * CHUNK_SIZE)
 
@@ -25,7 +30,8 @@ class Scripted(socketserver.StreamRequestHandler):
     d: the reply is ERR down
     c: the connection is cut at once
 
-    A DROP takes the next letter if it's a capital: B for ERR busy, and D and C as above.
+    A DROP takes the next letter if it's a capital: B for ERR busy, S for silence, and D and C as
+    above.
     """
 
     def handle(self):
@@ -38,6 +44,8 @@ class Scripted(socketserver.StreamRequestHandler):
                     capital = server.script[server.tries : server.tries + 1]
                     if capital.isupper():
                         server.tries += 1
+                        if capital == "S":
+                            continue
                         if capital == "C":
                             return
                         reply = {"B": "ERR busy", "D": "ERR down"}[capital]
@@ -71,7 +79,8 @@ def outcome(script, *options, drops=0):
         server.script, server.tries, server.taken, server.drops = script, 0, 0, 0
         threading.Thread(target=server.serve_forever, args=[0.01], daemon=True).start()
         address = f"127.0.0.1:{server.server_address[1]}"
-        command = [sys.executable, "-c", WITHOUT_SLEEPING, address, "oak", "R1.fastq", "R2.fastq"]
+        program = (WITH_SHORT_TIMEOUTS if "S" in script else "") + WITHOUT_SLEEPING
+        command = [sys.executable, "-c", program, address, "oak", "R1.fastq", "R2.fastq"]
         client = subprocess.run([*command, *options], capture_output=True, timeout=60)
         server.shutdown()
         assert server.drops == drops, f"the client sent {server.drops} DROPs in {script}"
@@ -89,3 +98,7 @@ for before in ["", "f", "d" * 9 + "f", "ff" + "c" * 9 + "f" + "r" * 9 + "f"]:
 for capital in "BDC":
     assert outcome(capital * 9 + "dfc", "--start-over", drops=10) == (0, 13)
     assert outcome(capital * 10, "--start-over", drops=10) == (1, 10)
+
+# A DROP that's slow to get its reply makes the next ones get ERR busy.
+assert outcome("S" + "B" * 20, "--start-over", drops=22) == (0, 22)
+assert outcome("S" + "D" * 9, "--start-over", drops=10) == (1, 10)

@@ -1,5 +1,5 @@
 #!/usr/bin/env python3
-"""Puts a relay between the real client and the built server, whose connections go silent."""
+"""Puts a relay between the real client and the built server, whose connections go silent, or slow."""
 import socket
 import socketserver
 import sys
@@ -10,13 +10,17 @@ from contextlib import contextmanager, suppress
 from gzipped import client_command
 from upload import ADDRESS, CLIENT, Connection, run_all, start, start_server, stop
 
+# The client's clock runs this much faster. A timeout and a pause mustn't add up to three minutes.
 HASTE = 60
 HURRIED = f"""
 import runpy, socket, time
 monotonic, sleep, settimeout = time.monotonic, time.sleep, socket.socket.settimeout
+def hurry(seconds, limit):
+    assert seconds < limit
+    return seconds / {HASTE}
 time.monotonic = lambda: monotonic() * {HASTE}
-time.sleep = lambda seconds: sleep(seconds / {HASTE})
-socket.socket.settimeout = lambda self, seconds: settimeout(self, seconds / {HASTE})
+time.sleep = lambda seconds: sleep(hurry(seconds, 60))
+socket.socket.settimeout = lambda self, seconds: settimeout(self, hurry(seconds, 120))
 runpy.run_path({str(CLIENT)!r}, run_name="__main__")
 """
 
@@ -103,4 +107,53 @@ def resumes_after_a_restart_that_it_never_hears_of():
         stop(server)
 
 
-run_all(resumes_after_a_restart_that_it_never_hears_of)
+def tries_again_within_three_minutes_wherever_it_hears_nothing():
+    def check(request, count):
+        silenced = []
+
+        def silence(link, data):
+            if data.startswith(request.encode()) and len(silenced) < count:
+                link.is_silent = True
+                silenced.append(link)
+
+        with relayed_client(f"{request.lower()}-{count}", files, silence) as (client, links):
+            expect_published(client, 4_000)
+        assert len(silenced) >= count
+
+    server, files = start_server(), files_of(4_000)
+    for request in ["CREATE", "SEND", "CHUNK", "END", "STATUS"]:
+        for count in (1, 2):
+            check(request, count)
+    stop(server)
+
+
+def outlasts_a_slow_link():
+    """To the client, a whole chunk of file 2 takes four minutes, and file 1 waits for twenty."""
+
+    def slow_file_2(link, data):
+        if link.number == 2:
+            time.sleep(len(data) / (1 << 20) * 240 / HASTE)
+
+    server = start_server()
+    first, second = files_of(1)
+    with relayed_client("slow", [first, b"\n" * (5 << 20) + second], slow_file_2) as (client, _):
+        expect_published(client, 1)
+    stop(server)
+
+
+def gives_up_on_a_server_that_never_answers():
+    def silence(link, _):
+        link.is_silent = True
+
+    server = start_server()
+    with relayed_client("mute", files_of(1), silence) as (client, links):
+        assert client.wait(timeout=60) == 1 and len(links) in (19, 20)
+    stop(server)
+
+
+run_all(
+    resumes_after_a_restart_that_it_never_hears_of,
+    tries_again_within_three_minutes_wherever_it_hears_nothing,
+    outlasts_a_slow_link,
+    gives_up_on_a_server_that_never_answers,
+)
