@@ -43,6 +43,7 @@ None.
 - What a release without checksums wrote for an unfinished run is taken on trust, marks included, and only its size is checked. All that's added to it is checked.
 - A sender that closes its connection while it waits for a reply may still be reading, so it only counts as gone after its minute alone.
 - A connection is closed after a minute of silence, unless it's waiting for a reply, and a request has five minutes to arrive.
+- The client never gives up on a server that answers CREATE and then keeps it waiting, or that says `ERR busy` after a DROP timed out. After a timeout it sends chunks of 16 KiB, in case its own link is slow, and doubles them while the replies are quick.
 - Until it's dropped, an abandoned run keeps its name and its hidden folder, `shards/.NAME`, which has all of its files. Without those it can't be resumed. A published run's name can't be used again.
 - DROP stops a run that's being sent, packed or read back. Its senders get `ERR unknown`, even if the name has a new run by then. While a run is being dropped, SEND and another DROP of it get `ERR busy`.
 - A DROP that got `ERR down`, or no reply, may have dropped the run, or left it without the files that it needs to resume. Another DROP finishes the job.

@@ -16,7 +16,9 @@ That prints `published 3 pairs, and 1 + 0 unpaired reads`, and data/shards/trees
     shard-002_R1.fastq  shard-002_R2.fastq    cedar
     unpaired_R1.fastq   unpaired_R2.fastq     birch, in the first
 
-The client resumes by itself, or when it's run again, so it needs files and not pipes. It gives up after ten tries in a row that get no further. The server saves a run's progress after each 32 MiB of output (`--save-every BYTES`), sooner once a third of its memory is in use, when both senders have gone, and at a shutdown.
+The client resumes by itself, or when it's run again, so it needs files and not pipes. It gives up after ten tries in a row that get no further. If a connection is silent for 90 s, it prints `timed out` and connects again. The server may only be slow, so that try doesn't count if its CREATE was answered, and any packing carries on meanwhile.
+
+The server saves a run's progress after each 32 MiB of output (`--save-every BYTES`), sooner once a third of its memory is in use, when both senders have gone, and at a shutdown.
 
 Before it publishes a run, the server reads each file back, and compares it with a CRC-32 of what it wrote. So END's `OK` takes a second read of the run. If a file has changed, the senders get `ERR down` and the log names it.
 
@@ -82,7 +84,7 @@ A request is a line of words, and so is its reply. Sizes and offsets count bytes
 | `CHUNK offset size checksum`, and then that many bytes, up to 1 MiB | `OK next-offset`. The reply is held back while this file is ahead |
 | `END size checksum`, of the whole file | `OK`, once the run is published and on disk |
 
-Send the two files at the same time, and don't let a wait on one connection hold up the other. **Only END's `OK` means that a file is safe.** Until then, after any interruption, connect again and go on from the offset that SEND gives, which may be before chunks that got `OK`.
+Send the two files at the same time, and don't let a wait on one connection hold up the other. **Only END's `OK` means that a file is safe.** Until then, after any interruption, connect again and go on from the offset that SEND gives, which may be before chunks that got `OK`. A reply can take any time, so a long wait looks just like a dead connection, and it's safe to connect again in either case.
 
 Any other reply is `ERR` and a reason, and the server then closes the connection:
 
@@ -141,7 +143,7 @@ These are proved too:
 - The limits and timeouts, and saving at a shutdown or when memory is short.
 - That every partner is found if the files are in order and have no long gap, and that they get back in step after a long gap in one file, if they hold the same reads after it and enough of them.
 
-The tests compare the server with a plain model on generated files, plain and gzipped, with CR LF, blank lines and ragged ends, under generated disconnections, shutdowns, crashes and power failures. They also try a crash, a power failure and a bad disk at each write. test/upload.py kills the built server during an upload, cuts the client's connections, and sends the largest sizes. test/gzipped.py checks large gzipped runs for how far back they resume, their memory and their packed size, and slow/long_packing.py, which the gate doesn't run, packs 12 GB. The packing is done by Stet's gzip library, so a test pins its bytes, in case a later Stet changes them. test/start_over.py drops runs, one of them while it's being sent. test/patience.py checks when the client gives up, and that it never drops a run once it has begun to send.
+The tests compare the server with a plain model on generated files, plain and gzipped, with CR LF, blank lines and ragged ends, under generated disconnections, shutdowns, crashes and power failures. They also try a crash, a power failure and a bad disk at each write. test/upload.py kills the built server during an upload, cuts the client's connections, and sends the largest sizes. test/gzipped.py checks large gzipped runs for how far back they resume, their memory and their packed size, and slow/long_packing.py, which the gate doesn't run, packs 12 GB. The packing is done by Stet's gzip library, so a test pins its bytes, in case a later Stet changes them. test/start_over.py drops runs, one of them while it's being sent. test/patience.py checks when the client gives up, and that it never drops a run once it has begun to send. test/silence.py gives it silent and slow connections, with its waits shortened, and test/apart.py sends runs that are apart.
 
 ## The code
 talk.stet and protocol.stet handle a connection, and fastq.stet parses its chunks. uploads.stet passes the records to the run's worker (worker.stet), which pairs them (pairing.stet), writes them (shards.stet) and saves its progress (runs.stet). A gzipped file's chunks first go through unpacking.stet, which uses gunzip.stet, inflate.stet and huffman.stet, and the worker saves its checkpoints (checkpoints.stet). packing.stet makes gzipped shards. A DROP also goes through uploads.stet to the run's worker. The lemmas are in src/proofs/, and proofs/found/ has the searches that `stet prove` saved.

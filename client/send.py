@@ -1,9 +1,9 @@
 #!/usr/bin/env python3
 """Uploads two FASTQ files, plain or gzipped, as one run, and resumes after each interruption."""
 import argparse
-import itertools
 import os
 import socket
+import struct
 import sys
 import threading
 import time
@@ -11,7 +11,9 @@ import zlib
 from concurrent.futures import ThreadPoolExecutor
 
 CHUNK_SIZE = 1 << 20
+SMALL_CHUNK_SIZE = 1 << 14
 MAX_TRIES = 10  # in a row, without getting any further
+MAX_SILENCE = 90  # seconds, which is longer than the server takes to say ERR alone
 WORTH_RETRYING = {"ERR checksum", "ERR alone", "ERR busy", "ERR down"}
 APART_ADVICE = (
     "The files never got back in step. Check that they belong together, and send them again with"
@@ -27,7 +29,7 @@ class Refused(Exception):
 class Connection:
     def __init__(self, address):
         host, _, port = address.rpartition(":")
-        self.socket = socket.create_connection((host.strip("[]"), int(port)))
+        self.socket = socket.create_connection((host.strip("[]"), int(port)), MAX_SILENCE)
         self.socket.setsockopt(socket.SOL_SOCKET, socket.SO_KEEPALIVE, 1)
         self.socket.setsockopt(socket.IPPROTO_TCP, socket.TCP_NODELAY, 1)
         self.replies = self.socket.makefile()
@@ -35,13 +37,17 @@ class Connection:
     def __enter__(self):
         return self
 
-    def __exit__(self, *_):
+    def __exit__(self, _, error, __):
+        if isinstance(error, socket.timeout):  # What's unsent mustn't arrive during the next try.
+            self.socket.setsockopt(socket.SOL_SOCKET, socket.SO_LINGER, struct.pack("ii", 1, 0))
         self.replies.close()
         self.socket.close()
 
     def ask(self, line, body=b""):
         """Returns the words after OK."""
-        self.socket.sendall(line.encode() + b"\n" + body)
+        unsent = memoryview(line.encode() + b"\n" + body)
+        while unsent:  # With sendall, the timeout would be for all of it.
+            unsent = unsent[self.socket.send(unsent) :]
         reply = self.replies.readline()
         if not reply.endswith("\n"):
             raise ConnectionError("the server closed the connection")
@@ -56,6 +62,7 @@ class Sender:
     def __init__(self, file):
         self.file = file
         self.furthest = 0
+        self.chunk_size = CHUNK_SIZE
         # The checksum up to each multiple of CHUNK_SIZE, so that a retry needn't read it all again.
         self.marks = [0]
 
@@ -73,10 +80,13 @@ class Sender:
         checksum = self.checksum_up_to(offset)
         if checksum != int(checksum_word, 16):
             raise Refused("this run began with another file")
-        while chunk := self.file.read(CHUNK_SIZE):
+        while chunk := self.file.read(self.chunk_size):
+            began = time.monotonic()
             server.ask(f"CHUNK {offset} {len(chunk)} {zlib.crc32(chunk):08x}", chunk)
             offset, checksum = offset + len(chunk), zlib.crc32(chunk, checksum)
             self.furthest = max(self.furthest, offset)
+            if time.monotonic() - began < MAX_SILENCE / 4:
+                self.chunk_size = min(2 * self.chunk_size, CHUNK_SIZE)
         server.ask(f"END {offset} {checksum:08x}")
 
 
@@ -92,7 +102,8 @@ def wait_or_give_up(subject, error, next_try):
 
 def drop(options):
     """Returns once the server has no run of that name."""
-    for tries in itertools.count(1):
+    tries, may_be_dropping = 1, False
+    while True:
         try:
             with Connection(options.address) as server:
                 server.ask(f"DROP {options.run}")
@@ -100,7 +111,11 @@ def drop(options):
         except (Refused, OSError) as error:
             if str(error) == "ERR unknown":
                 return
-            wait_or_give_up(options.run, error, tries + 1)
+            may_be_dropping = may_be_dropping or isinstance(error, socket.timeout)
+            tries += 1
+            if may_be_dropping and str(error) == "ERR busy":
+                tries = min(tries, MAX_TRIES)
+            wait_or_give_up(options.run, error, tries)
 
 
 def upload(options, number, file):
@@ -109,14 +124,22 @@ def upload(options, number, file):
     settings = f"{options.shards} {options.look_ahead}" + (" gzip" if options.gzip else "")
     tries = 1  # Counts the try that's about to be made, and those since the last that got further.
     while True:
-        before = sender.furthest
+        before, is_server_up = sender.furthest, False
         try:
             with Connection(options.address) as server:
                 server.ask(f"CREATE {options.run} {settings}")
+                is_server_up = True
                 sender.send_rest(server, options.run, number)
                 return server.ask(f"STATUS {options.run}")
         except (Refused, OSError) as error:
-            tries = 1 if sender.furthest > before else tries + 1
+            # Silence may only mean that the link is slow, or that the server is making us wait.
+            may_be_slow = is_server_up and isinstance(error, socket.timeout)
+            if may_be_slow:
+                sender.chunk_size = SMALL_CHUNK_SIZE
+            if sender.furthest > before:
+                tries = 1
+            elif not may_be_slow:
+                tries += 1
             wait_or_give_up(file.name, error, tries)
 
 

@@ -20,6 +20,7 @@ def send_to_end(run, number, member_count):
     """Each member has 2 MB of text. Returns the connection, which is waiting for END's reply."""
     member = gzip.compress(b"".join(random_reads(6_400, number)))
     server, offset, checksum = Connection(ADDRESS), 0, 0
+    server.socket.settimeout(None)
     server.ask(f"CREATE {run} 1 10 gzip")
     server.ask(f"SEND {run} {number}")
     for chunk in [member[: MIB // 2], member[MIB // 2 :]] * member_count:

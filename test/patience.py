@@ -5,6 +5,7 @@ import subprocess
 import sys
 import threading
 import zlib
+from contextlib import suppress
 from pathlib import Path
 
 CLIENT = Path(__file__).resolve().parent.parent / "client" / "send.py"
@@ -45,8 +46,9 @@ class Scripted(socketserver.StreamRequestHandler):
                     if capital.isupper():
                         server.tries += 1
                         if capital == "S":
-                            continue
-                        if capital == "C":
+                            with suppress(ConnectionResetError):
+                                self.rfile.read()
+                        if capital in "SC":
                             return
                         reply = {"B": "ERR busy", "D": "ERR down"}[capital]
                 case ["SEND", _, "1"]:

@@ -5,6 +5,7 @@ import socketserver
 import sys
 import threading
 import time
+from concurrent.futures import ThreadPoolExecutor
 from contextlib import contextmanager, suppress
 
 from gzipped import client_command
@@ -121,9 +122,9 @@ def tries_again_within_three_minutes_wherever_it_hears_nothing():
         assert len(silenced) >= count
 
     server, files = start_server(), files_of(4_000)
-    for request in ["CREATE", "SEND", "CHUNK", "END", "STATUS"]:
+    with ThreadPoolExecutor(5) as pool:
         for count in (1, 2):
-            check(request, count)
+            list(pool.map(check, ["CREATE", "SEND", "CHUNK", "END", "STATUS"], [count] * 5))
     stop(server)
 
 
