@@ -23,9 +23,10 @@ Connection = runpy.run_path(CLIENT)["Connection"]
 children = []
 
 
-def start(command, env=None):
-    children.append(subprocess.Popen(command, stdout=subprocess.PIPE, text=True, env=env))
-    return children[-1]
+def start(command, env=None, stderr=None):
+    child = subprocess.Popen(command, stdout=subprocess.PIPE, stderr=stderr, text=True, env=env)
+    children.append(child)
+    return child
 
 
 def start_server(*options, memory=None):

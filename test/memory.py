@@ -1,0 +1,61 @@
+#!/usr/bin/env python3
+"""Gives the built server just the memory that README.md says to allow."""
+import os
+import shutil
+import subprocess
+import sys
+import time
+from pathlib import Path
+
+from upload import ADDRESS, CLIENT, run_all, start, stop
+
+PATHS = ["R1", "R2"]
+
+
+def allowance(upload_count, look_ahead):
+    return max(64, upload_count * (16 + (160 if look_ahead == 10_000 else 0)))
+
+
+def reads(numbers, length, side):
+    lines = b"A" * length + b"\n+\n" + b"F" * length
+    return b"".join(b"@r%d/%d\n%s\n" % (number, side, lines) for number in numbers)
+
+
+def expect_no_stall(files, counts, upload_count, look_ahead, *options):
+    """No client may have to try again, and no chunk may have to wait for memory."""
+    for path, file in zip(PATHS, files):
+        Path(path).write_bytes(file)
+    env = {**os.environ, "STET_MEMORY": f"{allowance(upload_count, look_ahead)}M"}
+    with open("server.log", "w") as log, open("clients.log", "w") as complaints:
+        server = start([os.environ["PROGRAM"], "--listen", ADDRESS], env, log)
+        assert server.stdout.readline().startswith("listening")
+        arguments = [*PATHS, f"--look-ahead={look_ahead}", *options]
+        clients = [
+            start([sys.executable, CLIENT, ADDRESS, f"run-{i}", *arguments], stderr=complaints)
+            for i in range(upload_count)
+        ]
+
+    deadline, is_done = time.monotonic() + 120, False
+    while not is_done:
+        time.sleep(0.1)
+        is_done = all(client.poll() is not None for client in clients)
+        assert not (complaint := Path("clients.log").read_text()), complaint
+        assert "waiting for memory" not in Path("server.log").read_text(), "a chunk had to wait"
+        assert time.monotonic() < deadline, "the uploads are unfinished"
+    for client in clients:
+        assert client.stdout.read() == "published %d pairs, and %d + %d unpaired reads\n" % counts
+    stop(server)
+    shutil.rmtree("data")
+
+
+def takes_four_ordinary_uploads():
+    files = [reads(range(600_000), 50, 1), reads((i for i in range(600_000) if i % 100), 50, 2)]
+    expect_no_stall(files, (594_000, 6_000, 0), 4, 1_000)
+
+
+def takes_the_largest_look_ahead():
+    files = [reads(range(15_000), 4_000, 1), reads(range(1, 15_000), 4_000, 2)]
+    expect_no_stall(files, (14_999, 1, 0), 1, 10_000)
+
+
+run_all(takes_four_ordinary_uploads, takes_the_largest_look_ahead)
