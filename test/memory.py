@@ -1,6 +1,8 @@
 #!/usr/bin/env python3
 """Gives the built server just the memory that README.md says to allow."""
+import gzip
 import os
+import random
 import shutil
 import subprocess
 import sys
@@ -58,4 +60,32 @@ def takes_the_largest_look_ahead():
     expect_no_stall(files, (14_999, 1, 0), 1, 10_000)
 
 
-run_all(takes_four_ordinary_uploads, takes_the_largest_look_ahead)
+def record(size):
+    """A record has from 7 to 8,192 bytes."""
+    length = (size - 7) // 2
+    return b"@a%s\n%s\n+\n%s\n" % (b" " * (1 - size % 2), b"A" * length, b"F" * length)
+
+
+def expect_no_stall_with(sizes, level, upload_count, look_ahead, *options):
+    """Each size of record gets a stretch of the files, with a gap that fills both look-aheads."""
+    counts = [look_ahead + (5 << 20) // size for size in sizes]
+    stretches = [record(size) * count for size, count in zip(sizes, counts)]
+    files = [b"".join(gap + stretch for stretch in stretches) for gap in (b"@b\n\n+\n\n", b"")]
+    if level is not None:
+        files = [gzip.compress(file, level) for file in files]
+    expect_no_stall(files, (sum(counts), len(sizes), 0), upload_count, look_ahead, *options)
+
+
+def takes_reads_of_any_length():
+    """The smallest records cost the most in a chunk, and the largest in a look-ahead."""
+    rng = random.Random(3)
+    for level in (None, 0, 1):
+        expect_no_stall_with([7], level, 1, 1, "--shards=1")
+        expect_no_stall_with([7, 8192, 7], level, 4, 1_000, "--gzip")
+        expect_no_stall_with([7, 8192, 7], level, 1, 10_000)
+        sizes = [rng.randint(7, limit) for limit in (30, 300, 8192)]
+        look_ahead, shards = rng.randint(1, 10_000), rng.randint(1, 256)
+        expect_no_stall_with(sizes, level, 2, look_ahead, f"--shards={shards}")
+
+
+run_all(takes_reads_of_any_length, takes_four_ordinary_uploads, takes_the_largest_look_ahead)
