@@ -24,7 +24,16 @@ Before it publishes a run, the server reads each file back, and compares it with
 
 There's no sign-in or encryption, so listen only on a network that you trust. The server takes 32 uploads at a time. On one core, two 5 GB files took about 40 s and 85 MB of memory. Files with no names in common are much slower: 60 MB/s with a look-ahead of 1,000, and 5 MB/s with 10,000, or 0.2 MB/s if the records are the smallest possible.
 
-Allow 16 MB of memory for each upload, and at least 64 MB. A run also has to hold its look-ahead of both files, which at the largest sizes is 160 MB. One that doesn't fit gets `ERR busy`.
+## Memory
+The server's limit is `STET_MEMORY`, as in `STET_MEMORY=1G`, or else the container's or the machine's. Add these up:
+
+| For | Allow |
+|-|-|
+| Each upload at a time | 224 MB |
+| Each 1,000 records of an upload's look-ahead | 32 MB |
+| Each 64 other runs that the server has, published or not | 1 MB |
+
+So **one upload needs 256 MB with the client's defaults,** four at once need 1,024 MB, and one with the largest look-ahead needs 544 MB. These hold for reads of any length, plain or gzipped, with or without `--gzip`. They're for the worst case: a chunk of the smallest records takes over ten times its size once it's parsed, and the server stops reading when about two thirds of its limit is in use. Ordinary reads need much less, but if memory does run short, any upload may stall or get `ERR busy`.
 
 ## Starting over
 A run resumes if you complete a file that was refused for being cut short, or mend the record that a plain file was refused for. But a file is refused as another one (`ERR mismatch`, or `this run began with another file`) if it has changed anywhere that the pairing has relied on.
@@ -50,11 +59,11 @@ It resumes even inside a member, from a *checkpoint* that's usually within 0.5 M
 
 **For gzipped shards,** give the client `--gzip`. Each published file then ends in `.fastq.gz`, and is one member that unpacks to what a plain run publishes. The same reads and settings always give the same packed bytes. The server writes the run plain, and packs it after both ENDs, checking the text as it goes. It then reads the packed files back. If that's interrupted or a packed file has changed, the next try packs them all again.
 
-| Allow | Disk | Memory |
-|-|-|-|
-| For any run | The unpacked size of both files | 16 MB |
-| More for gzipped files | 150 KB, until the run is published | 8 MB, however much they unpack to |
-| More for `--gzip` | The packed shards, typically a quarter to a half of the unpacked size. Only those are left once END has got `OK` | None |
+| Allow | Disk |
+|-|-|
+| For any run | The unpacked size of both files |
+| More for gzipped files | 150 KB, until the run is published |
+| More for `--gzip` | The packed shards, typically a quarter to a half of the unpacked size. Only those are left once END has got `OK` |
 
 On one core, a run of gzipped files goes at about 100 MB/s of text, and packing at 160 MB/s. A 12 GB run took 74 MB of memory, and other clients were answered within 10 ms while it was packed. Shards are usually a little smaller than `gzip -4` makes them.
 
@@ -140,10 +149,10 @@ These are proved too:
 - The names of files and folders, and that packing and publishing clear away only the run's own working files.
 - That a checksum leaves out only what an old release wrote.
 - That a waiting sender or worker wakes when it should, and that a DROP stops the run's worker and senders and no others.
-- The limits and timeouts, and saving at a shutdown or when memory is short.
+- The limits and timeouts, the memory to allow, and saving at a shutdown or when memory is short.
 - That every partner is found if the files are in order and have no long gap, and that they get back in step after a long gap in one file, if they hold the same reads after it and enough of them.
 
-The tests compare the server with a plain model on generated files, plain and gzipped, with CR LF, blank lines and ragged ends, under generated disconnections, shutdowns, crashes and power failures. They also try a crash, a power failure and a bad disk at each write. test/upload.py kills the built server during an upload, cuts the client's connections, and sends the largest sizes. test/gzipped.py checks large gzipped runs for how far back they resume, their memory and their packed size, and slow/long_packing.py, which the gate doesn't run, packs 12 GB. The packing is done by Stet's gzip library, so a test pins its bytes, in case a later Stet changes them. test/start_over.py drops runs, one of them while it's being sent. test/patience.py checks when the client gives up, and that it never drops a run once it has begun to send. test/silence.py gives it silent and slow connections, with its waits shortened, and test/apart.py sends runs that are apart.
+The tests compare the server with a plain model on generated files, plain and gzipped, with CR LF, blank lines and ragged ends, under generated disconnections, shutdowns, crashes and power failures. They also try a crash, a power failure and a bad disk at each write. test/upload.py kills the built server during an upload, cuts the client's connections, and sends the largest sizes. test/gzipped.py checks large gzipped runs for how far back they resume, their memory and their packed size, and slow/long_packing.py, which the gate doesn't run, packs 12 GB. The packing is done by Stet's gzip library, so a test pins its bytes, in case a later Stet changes them. test/start_over.py drops runs, one of them while it's being sent. test/patience.py checks when the client gives up, and that it never drops a run once it has begun to send. test/silence.py gives it silent and slow connections, with its waits shortened, and test/apart.py sends runs that are apart. test/memory.py gives the server just the memory in the table above, with records of 7 bytes to 8 KiB.
 
 ## The code
 talk.stet and protocol.stet handle a connection, and fastq.stet parses its chunks. uploads.stet passes the records to the run's worker (worker.stet), which pairs them (pairing.stet), writes them (shards.stet) and saves its progress (runs.stet). A gzipped file's chunks first go through unpacking.stet, which uses gunzip.stet, inflate.stet and huffman.stet, and the worker saves its checkpoints (checkpoints.stet). packing.stet makes gzipped shards. A DROP also goes through uploads.stet to the run's worker. The lemmas are in src/proofs/, and proofs/found/ has the searches that `stet prove` saved.

@@ -3,6 +3,7 @@
 import gzip
 import os
 import random
+import re
 import shutil
 import subprocess
 import sys
@@ -12,10 +13,15 @@ from pathlib import Path
 from upload import ADDRESS, CLIENT, run_all, start, stop
 
 PATHS = ["R1", "R2"]
+README = (CLIENT.parent.parent / "README.md").read_text()
 
 
 def allowance(upload_count, look_ahead):
-    return max(64, upload_count * (16 + (160 if look_ahead == 10_000 else 0)))
+    per_upload, per_thousand = (
+        int(re.search(rf"\| {row} \| (\d+) MB \|", README)[1])
+        for row in ["Each upload at a time", "Each 1,000 records of an upload's look-ahead"]
+    )
+    return upload_count * (per_upload + per_thousand * look_ahead // 1_000)
 
 
 def reads(numbers, length, side):
