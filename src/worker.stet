@@ -270,6 +270,7 @@ spec fn Job.is_part_of(self, input: Input) -> Bool {
 }
 
 fn Job.new(worker: Worker, run: Run, folders: Folders) -> Job {
+  claim result.pairer.seen == run.progress.seen
   claim every input: Input {
     if run.is_part_of(input) { result.is_part_of(input) }
   }
