@@ -1,7 +1,7 @@
 # Notes
 
 ## Open questions
-None.
+- Older releases didn't save which records the pairing had looked at. So if one left a run unfinished with a wrong file, the right file can still lose pairs, despite rule 14. Such runs resume where they were, and `--start-over` is the cure. Should they all be sent from the start instead?
 
 ## Rules that must always hold
 1. Both halves of a shard hold the same read names in the same order.
@@ -30,7 +30,7 @@ None.
 - A plain file's chunk with a malformed record is refused whole, and its resume offset is never inside a record. In a gzipped file, records before a flaw may have been kept.
 - A gzipped file resumes at most 2 MiB of sent bytes before the place where a plain one would, even after a crash. If what the server kept for that has been changed or removed, the log names it, and the file is sent again from its start.
 - A gzipped file that was only cut short resumes. After other damage, a sound copy gives the right shards if none of the damage was kept, and is otherwise refused as another file until the run is dropped.
-- After an interruption, a file may only change after its last record that was placed, or that the pairing looked at to leave a read unpaired. Otherwise it's refused as another file, by SEND's checksum or with `ERR mismatch` once it gets that far. What an older release looked at and didn't place is taken on trust.
+- After an interruption, a file may only change after its last record that was placed, or that the pairing looked at to leave a read unpaired. Otherwise it's refused as another file, by SEND's checksum or with `ERR mismatch` once it gets that far. Once both files have been sent to their ENDs, those are the final two, even if publishing was interrupted.
 - Once any of a file's text has been kept, the file can't change from plain to gzipped, or back.
 - Zeros and white space end a gzipped file, so a member after them gets `ERR gzip`. White space is a space, tab, LF, VT, FF or CR. A header's own checksum is checked, if it has one.
 - A record that's left unfinished by a flaw in the gzip data gets `ERR gzip`, unless a whole line of it is already malformed.

@@ -1,4 +1,5 @@
 # Reviews
+The six numbered bugs below have since been dealt with.
 
 ## 2027-01-08, at 66df296
 Two bugs, neither of them in DROP. All of this was seen on the built server.
