@@ -1,26 +1,22 @@
 # Notes
 
-## Open questions
-- Older releases didn't save which records the pairing had looked at. So if one left a run unfinished with a wrong file, the right file can still lose pairs, despite rule 14. Such runs resume where they were, and `--start-over` is the cure. Should they all be sent from the start instead?
-
 ## Rules that must always hold
 1. Both halves of a shard hold the same read names in the same order.
 2. Every record that I send lands exactly once, unchanged, in a shard or in the unpaired list.
-3. However my upload is cut up, delayed, interrupted or resumed, I get the same shards.
+3. A published run is byte for byte what an unbroken upload of my final two files gives, however my upload was cut up, delayed, interrupted or resumed, and whatever I sent earlier. Gzipped shards unpack to just what a plain run publishes.
 4. A read isn't left unpaired when its partner is within the look-ahead, unless the two files disagree about the order. They disagree when one has A before B and the other has B before A, which a repeat can cause. The look-ahead counts from the other file's next record.
 5. No shard has more than one pair more than another.
-6. Damaged or incomplete data is never published, and what I'm told is published survives a power failure. What's published is byte for byte what the server wrote, as far as a CRC-32 can tell, even if the run lay interrupted for days.
-7. The file that gets ahead is made to wait, but the two files never wait for each other.
-8. A read that's marked as one end is never taken as the other.
-9. Packing never changes which reads I get, or where they land, and an interruption never changes a published byte.
-10. A read that was damaged inside a gzipped file is never published, whatever I send afterwards, as far as a CRC-32 can tell.
-11. Nothing is ever dropped unless I ask, and a published run never is.
-12. A DROP that got `OK` isn't undone by a crash or a power failure.
-13. Dropping a run never touches a run with another name.
-14. Whatever I sent earlier, a published run is what an unbroken upload of my final two files gives, as far as a CRC-32 can tell.
-15. A run that's apart is never published, however its upload is cut up or interrupted. README.md has the rule.
+6. Damaged or incomplete data is never published, whatever I send afterwards. That goes for damage on the way, inside a gzipped file, or on the server's disk, even if the run lay interrupted for days.
+7. An `OK` to END or DROP isn't undone by a crash or a power failure.
+8. The file that gets ahead is made to wait, but the two files never wait for each other.
+9. A read that's marked as one end is never taken as the other.
+10. Only the run that I ask to drop is ever dropped or touched by that, and a published run never is.
+11. A run that's apart is never published, however its upload is cut up or interrupted. README.md says when a run is apart.
+
+Rules 3 and 6 hold as far as a CRC-32 can tell one file from another.
 
 ## Other rules
+- A run that an older release left unfinished resumes where it was. That release didn't save which records the pairing had looked at, so if the run had a wrong file, rule 3 only holds after `--start-over`.
 - If two reads come in different orders in the two files, the pairing that skips fewer records wins, and the other read goes unpaired in both. In a tie, the first file's record is skipped.
 - A name that repeats is paired once for each time that both files have it in step.
 - After a gap that's longer than the look-ahead, reads that have partners go unpaired until the files are back in step, which may be never. If just one file has the gap, and they hold the same reads after it, that costs up to about four times its length.
