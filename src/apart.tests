@@ -2,18 +2,12 @@
 import io
 import server/scenarios { main_host, power_loss, start }
 import ./client { ask, chunk, exchange, records, upload_bytes }
-import ./main
 import ./samples
+import ./scenes { interrupt, with_run }
 
 with scenarios
 
-fn with_run(settings: Str, scene: fn()) {
-  options = ["--listen", "127.0.0.1:8090", "--data", "out", "--save-every", "15000"]
-  scenarios.run(main.main, settings: options, () => {
-    expect ask("setup", "CREATE oak {settings}") == "OK"
-    scene()
-  })
-}
+const save_every = 15_000
 
 // Both files begin with the same reads, and each then has some that have no partners.
 fn files_with(pair_count: Size, loner_counts: [Size]) -> List<List<u8>> {
@@ -35,7 +29,7 @@ fn expect_apart(files: [List<u8>]) {
 test "a run that's apart is refused at every try, until it's dropped" {
   plain = files_with(5, [1_001, 1_001])
   (settings, files) = each(("1 2", plain), ("1 2 gzip", plain.map(file => samples.member(file))))
-  with_run(settings, () => {
+  with_run(settings, save_every, () => {
     expect_apart(files)
     expect_apart(files)
     power_loss()
@@ -48,7 +42,7 @@ test "a run that's apart is refused at every try, until it's dropped" {
 }
 
 test "it can be dropped even if its hidden folder has been given its name by hand" {
-  with_run("1 2", () => {
+  with_run("1 2", save_every, () => {
     expect_apart(files_with(0, [1_001, 1_001]))
     main_host()
       .run_function(() => io.rename("out/shards/.oak", "out/shards/oak") catch e { panic("{e}") })
@@ -60,7 +54,7 @@ test "it can be dropped even if its hidden folder has been given its name by han
 test "whatever fails, a run that's apart isn't published" {
   set_time_limit(120s)
   files = files_with(1, [1_001, 1_001])
-  with_run("1 2", () => {
+  with_run("1 2", save_every, () => {
     expect not simulate(() => upload("first", files)).has("OK")
     expect_apart(files)
   })
@@ -91,7 +85,7 @@ test "a run is apart just if both files end with enough loners, however it's int
 ) {
   counts = loners.map(it => it.count)
   files = files_with(pairs.count, counts)
-  with_run("1 2", () => {
+  with_run("1 2", save_every, () => {
     for index, attempt in attempts {
       for i, file in files {
         greeting = ask("{index}-{i}", "SEND oak {i + 1}")
@@ -102,8 +96,7 @@ test "a run is apart just if both files end with enough loners, however it's int
         }
       }
 
-      if attempt.is_crash { power_loss() } else { scenarios.send_sigterm() }
-      start([])
+      interrupt(if attempt.is_crash { :blackout } else { :shutdown }, ["{index}-0", "{index}-1"])
     }
 
     if counts.all(count => count > 1_000 and 10 * count > pairs.count + count) {

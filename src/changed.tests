@@ -1,14 +1,15 @@
 // Resumes runs with other files than the ones that they began with.
 import tasks
-import server/scenarios { close, send_sigterm, start, wait }
+import server/scenarios { wait }
 import ./client { ask, chunk, end, exchange, published, records, resumes_at, upload_bytes }
-import ./main
 import ./samples
+import ./scenes { interrupt, restart, with_server }
 
 with scenarios
 
-fn with_run(look_ahead: Int, scene: fn()) {
-  scenarios.run(main.main, settings: ["--listen", "127.0.0.1:8090", "--data", "out"], () => {
+// The run "unbroken" shows what "oak" should give.
+fn with_two_runs(look_ahead: Int, scene: fn()) {
+  with_server(() => {
     for run in ["oak", "unbroken"] { expect ask("setup", "CREATE {run} 1 {look_ahead}") == "OK" }
     scene()
   })
@@ -30,15 +31,10 @@ fn send_start(number: Int, file: [u8], size: Int) {
   expect exchange("{number}", chunk(file, 0, size)) == "OK {size}"
 }
 
-fn interrupt(is_restarted: Bool) {
-  for connection in ["1", "2"] { close(connection) }
+fn abandon(is_restarted: Bool) {
+  interrupt(:both_leave)
   wait(2m)  // A sender that was waiting for a reply only counts as gone after its minute alone.
   if is_restarted { restart() }
-}
-
-fn restart() {
-  send_sigterm()
-  start([])
 }
 
 // Returns whether the run was published.
@@ -77,10 +73,10 @@ fn expect_four_pairs(second: List<u8>) {
 }
 
 test "another sample's file costs no pairs once it has been replaced" {
-  with_run(1, () => {
+  with_two_runs(1, () => {
     send_start(1, file_of(trees, 1), 40)
     send_start(2, file_of("yew pine", 2), 39)
-    interrupt(each(false, true))
+    abandon(each(false, true))
     expect_four_pairs(file_of(trees, 2))
   })
 }
@@ -90,11 +86,11 @@ test "nor does a damaged gzipped file" {
     + file_of(trees, 2)
     + samples.from_hex("eaeff8ed50000000")
   damaged = sound.replace("ash", "asp")
-  with_run(1, () => {
+  with_two_runs(1, () => {
     send_start(1, file_of(trees, 1), 40)
     send_start(2, damaged, 95)
     expect exchange("2", chunk(damaged, 95, 103)) == "ERR gzip"
-    interrupt(each(false, true))
+    abandon(each(false, true))
     expect_four_pairs(sound)
   })
 }
@@ -105,7 +101,7 @@ test "a file resumes once it has been completed, or its malformed record mended"
     (copy files[1][..50], "cut_off"),
     (files[1].replace("elm/2\nACGT\n+", "elm/2\nACGT\n-"), "separator"),
   )
-  with_run(1, () => {
+  with_two_runs(1, () => {
     expect upload_bytes("bad", "oak", [files[0], bad], each(1, 1_000))
       == ["ERR alone", "ERR record 42 {flaw}"]
     if each(false, true) { restart() } else { wait(1s) }
@@ -162,10 +158,10 @@ test "whatever was sent earlier, a run is what its final files give, or one of t
 ) {
   files = [0, 1].map(i => sources[i].file(sources[i].names(), i + 1))
   was_wrong = attempts.any(it => it.rests.any(rest => rest is :wrong(_) | :wrong_and_end(_)))
-  with_run(look_ahead, () => {
+  with_two_runs(look_ahead, () => {
     for attempt in attempts {
       for i, source in sources { attempt.send(i + 1, source, look_ahead) }
-      interrupt(attempt.is_restarted)
+      abandon(attempt.is_restarted)
     }
 
     // If two earlier files were both sent to their ends, it's those that were final.

@@ -1,13 +1,9 @@
 // Changes a run's files on the disk, and checks that only what the server wrote is published.
 import server/scenarios { close, read_file, send_sigterm, set_disk_fault, start, wait, write_file }
 import ./client { ask, chunk, exchange, published, records, upload }
-import ./main
+import ./scenes { with_server }
 
 with scenarios
-
-fn with_server(scene: fn()) {
-  scenarios.run(main.main, settings: ["--listen", "127.0.0.1:8090", "--data", "out"], scene)
-}
 
 fn trees() -> List<Text> {
   [records(["@ash/1", "@birch/1", "@cedar/1", "@elm/1"]), records(["@ash/2", "@cedar/2", "@elm/2"])]
@@ -68,14 +64,12 @@ test "a file that changed during an interruption isn't published until it's put 
 const old_store = embed "old_store/"
 
 fn with_old_run(scene: fn()) {
-  settings = ["--listen", "127.0.0.1:8090", "--data", "out"]
-  scenarios.run(main.main, autostart: false, settings: settings, () => {
-    for (name, bytes) in old_store { write_file("out/store/{name}", bytes) }
+  files = old_store.map(((name, bytes)) => ("out/store/{name}", copy bytes))
+  with_server(disk: files.map(file => (file.0[..], file.1[..])), () => {
     write_file("out/shards/.rot/shard-001_R1.fastq", records(["@ash/1", "@cedar/1", "@elm/1"]))
     write_file("out/shards/.rot/shard-001_R2.fastq", trees()[1])
     write_file("out/shards/.rot/unpaired_R1.fastq", records(["@birch/1"]))
     write_file("out/shards/.rot/unpaired_R2.fastq", "")
-    start([])
     expect ask("old", "STATUS rot") == "OK unfinished 80 59"
     scene()
   })

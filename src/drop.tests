@@ -2,17 +2,13 @@
 import io
 import tasks
 import server/scenarios {
-  close, main_host, power_loss, read_file, send_sigterm, set_disk_fault, start, wait, write_file,
+  close, main_host, power_loss, read_file, set_disk_fault, start, wait, write_file,
 }
 import ./client { ask, chunk, end, exchange, published, records, upload, upload_bytes }
-import ./main
 import ./samples { gzipped_trees, tree_shards, trees }
+import ./scenes { interrupt, with_server }
 
 with scenarios
-
-fn with_server(scene: fn()) {
-  scenarios.run(main.main, settings: ["--listen", "127.0.0.1:8090", "--data", "out"], scene)
-}
 
 // Asks on a new connection.
 fn ask_once(line: Str) -> Text {
@@ -30,15 +26,9 @@ fn send_without_ends(run: Str, files: [List<u8>], settings: Str = "2 10") {
   }
 }
 
-fn restart() {
-  for connection in ["1", "2"] { close(connection) }
-  send_sigterm()
-  start([])
-}
-
 fn leave_halfway(run: Str) {
   send_without_ends(run, trees())
-  restart()
+  interrupt(:shutdown)
   expect ask_once("STATUS {run}") == "OK unfinished 19 19"
 }
 
@@ -101,7 +91,7 @@ test "after a DROP, a plain file may follow a gzipped one, or the reverse" {
   (dropped, sent) = each((trees(), gzipped_trees()), (gzipped_trees(), trees()))
   with_server(() => {
     send_without_ends("oak", dropped)
-    restart()
+    interrupt(:shutdown)
     expect ask_once("DROP oak") == "OK"
     expect names_in("out/shards") == []
     send_without_ends("oak", sent)
@@ -204,7 +194,7 @@ test "however publishing is interrupted, a run is dropped just if its folder has
   with_server(() => {
     send_without_ends("oak", trees(), settings)
     _ = simulate(() => tasks.map_index(2, i => ask("{i + 1}", end(trees()[i]))))
-    restart()
+    interrupt(:shutdown)
     if names_in("out/shards").has("oak") {
       expect ask_once("DROP oak") == "ERR published"
       expect ask_once("STATUS oak") == "OK published 80 59 3 1 0"
@@ -240,7 +230,7 @@ test "a DROP stops the run's senders, whether they're waiting or not, and nobody
     expect exchange("1", "") == "ERR unknown"
     expect ask("2", end(trees()[1])) == "ERR unknown"
     expect exchange("other", chunk(trees()[0], 0, 19)) == "OK 19"
-    restart()
+    interrupt(:shutdown)
     expect names_in("out/shards") == [".oak-2"]
   })
 }

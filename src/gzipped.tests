@@ -1,36 +1,22 @@
 // Sends gzipped files, both sound and damaged.
-import server/scenarios { close, read_file, send_sigterm, start, wait }
+import server/scenarios { read_file, wait }
 import ./client { ask, chunk, end, exchange, published, records, send_file, upload_bytes }
-import ./main
 import ./samples { gzipped_trees, member, trees }
+import ./scenes { interrupt, restart, with_run }
 
 with scenarios
 
-fn with_server(save_every: Str, scene: fn()) {
-  settings = ["--listen", "127.0.0.1:8090", "--data", "out", "--save-every", save_every]
-  scenarios.run(main.main, settings: settings, scene)
-}
-
-fn with_run(scene: fn()) {
-  with_server("30", () => {
-    expect ask("setup", "CREATE oak 2 10") == "OK"
-    scene()
-  })
-}
+// This is less than a pair, so each one is saved.
+const save_every = 30
 
 fn expect_trees() {
   for (name, text) in samples.tree_shards() { expect read_file("out/shards/oak/{name}") == text }
 }
 
-fn restart() {
-  send_sigterm()
-  start([])
-}
-
 test "gzipped files give the same shards, and their offsets are of the bytes that are sent" {
   (second, size) = each((gzipped_trees()[1], 82), (trees()[1], 59))
   files = [gzipped_trees()[0], second]
-  with_run(() => {
+  with_run("2 10", save_every, () => {
     expect upload_bytes("up", "oak", files, each(1, 1_000)) == ["OK", "OK"]
     expect_trees()
     restart()
@@ -44,7 +30,7 @@ test "gzipped files give the same shards, and their offsets are of the bytes tha
 test "members may be empty, or end inside a record" {
   text = trees()[0]
   file = member(text[..25]) + member("") + member(text[25..]) + member("") + [0, 0, 0, 0]
-  with_run(() => {
+  with_run("2 10", save_every, () => {
     expect upload_bytes("up", "oak", [file, gzipped_trees()[1]], each(1, 1_000)) == ["OK", "OK"]
     expect_trees()
   })
@@ -60,7 +46,7 @@ test "a malformed record has its offset in the text, and comes before any later 
     (member(trees()[0][..25]), 1, "ERR record 19 cut_off"),
     (concat([[u8(0x1f)]]), 1, "ERR record 0 cut_off"),
   )
-  with_run(() => {
+  with_run("2 10", save_every, () => {
     expect send_file("bad", "oak", number, file, 1_000) == refusal
     expect upload_bytes("mended", "oak", gzipped_trees()) == ["OK", "OK"]
     expect_trees()
@@ -70,7 +56,7 @@ test "a malformed record has its offset in the text, and comes before any later 
 test "a file that's cut short, or followed by junk, is refused until it's sent as it should be" {
   files = gzipped_trees()
   bad = each(copy files[0][..95], copy files[0][..60], concat([files[0], "junk"]))
-  with_run(() => {
+  with_run("2 10", save_every, () => {
     expect upload_bytes("bad", "oak", [bad, files[1]], each(1, 1_000)) == ["ERR gzip", "ERR alone"]
     expect published("oak", "shard-001", 1) is none
 
@@ -84,7 +70,7 @@ test "a sound copy doesn't vouch for a damaged read that was kept" {
   files = gzipped_trees()
   damaged = files[0][..22] + ['T'] + files[0][23..]
   (is_paired, is_restarted) = (each(false, true), each(false, true))
-  with_run(() => {
+  with_run("2 10", save_every, () => {
     expect ask("2", "SEND oak 2") == "OK 0 00000000"
     if is_paired { expect exchange("2", chunk(files[1], 0, 82)) == "OK 82" }
     expect ask("1", "SEND oak 1") == "OK 0 00000000"
@@ -107,7 +93,7 @@ test "a sound copy doesn't vouch for a damaged read that was kept" {
 
 test "END has to give the size and the checksum of the gzipped bytes" {
   file = gzipped_trees()[0]
-  with_run(() => {
+  with_run("2 10", save_every, () => {
     expect ask("1", "SEND oak 1") == "OK 0 00000000"
     expect exchange("1", chunk(file, 0, 103)) == "OK 103"
     expect ask("1", each(end(trees()[0]), "END 103 17f2cf18")) == "ERR mismatch"
@@ -115,7 +101,7 @@ test "END has to give the size and the checksum of the gzipped bytes" {
 }
 
 test "a plain file may replace a gzipped one that gave no record" {
-  with_run(() => {
+  with_run("2 10", save_every, () => {
     for number in 1..=2 {
       expect ask("{number}", "SEND oak {number}") == "OK 0 00000000"
     }
@@ -129,8 +115,7 @@ test "a plain file may replace a gzipped one that gave no record" {
 test "a gzipped file has its size in STATUS, even if its END came before its last reads were saved" {
   halves = [1, 2].map(number => List.filled_by(200, i => records(["@r{i}/{number}"])).join(""))
   files = [concat([records(["@r9999/1"]), halves[0]]), member(halves[1])]
-  with_server("3000", () => {
-    expect ask("setup", "CREATE oak 1 200") == "OK"
+  with_run("1 200", save_every: 3_000, () => {
     for ended in [1, 0] {
       for i, file in files {
         offset =
@@ -139,8 +124,7 @@ test "a gzipped file has its size in STATUS, even if its END came before its las
       }
 
       expect ask("{ended}-{ended}", end(files[ended])) == ""
-      if ended == 1 { scenarios.kill() } else { send_sigterm() }
-      start([])
+      interrupt(if ended == 1 { :crash } else { :shutdown }, ["{ended}-0", "{ended}-1"])
     }
 
     expect upload_bytes("last", "oak", files) == ["OK", "OK"]
@@ -168,15 +152,13 @@ fn send_most_and_crash(files: [List<u8>]) -> List<Int> {
   }
 
   wait(1s)
-  scenarios.power_loss()
-  for i in 0..2 { close("{i}") }
-  start([])
+  interrupt(:blackout, ["0", "1"])
   ask("status", "STATUS oak").words().filter_map(word => word.to_int())
 }
 
 test "after a crash, a file resumes from its last checkpoint before the reads that weren't saved" {
   files = padded_trees()
-  with_run(() => {
+  with_run("2 10", save_every, () => {
     offsets = send_most_and_crash(files)
     expect offsets[0] > 512 << 10 and offsets[1] == 0
     expect ask("back", "SEND oak 1") == client.resumes_at(files[0], offsets[0])
@@ -187,7 +169,7 @@ test "after a crash, a file resumes from its last checkpoint before the reads th
 
 test "if its checkpoint has changed on the disk, a file is sent from its start" {
   files = padded_trees()
-  with_run(() => {
+  with_run("2 10", save_every, () => {
     _ = send_most_and_crash(files)
     scenarios.write_file("out/shards/.oak/checkpoint_R1.a", "x".repeat(1_000))
     since = scenarios.checkpoint()
@@ -199,7 +181,7 @@ test "if its checkpoint has changed on the disk, a file is sent from its start" 
 }
 
 test "whatever fails, gzipped files resume and give the same shards" {
-  with_run(() => {
+  with_run("2 10", save_every, () => {
     replies = simulate(() => upload_bytes("first", "oak", gzipped_trees(), 40))
     if replies.has("OK") or published("oak", "shard-001", 1) is not none { expect_trees() }
     expect upload_bytes("second", "oak", gzipped_trees()) == ["OK", "OK"]

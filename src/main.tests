@@ -4,12 +4,9 @@ import server/scenarios { close, power_loss, set_disk_fault, start, wait, write_
 import ./client {
   ask, chunk, end, exchange, expect_published, published, reads, resumes_at, upload,
 }
+import ./scenes { with_server }
 
 with scenarios
-
-fn with_server(scene: fn()) {
-  scenarios.run(main, settings: ["--listen", "127.0.0.1:8090", "--data", "out"], scene)
-}
 
 test "a run keeps its settings, even through a power failure" {
   with_server(() => {

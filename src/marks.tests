@@ -1,19 +1,12 @@
 // Sends files whose headers say which end they're from, as the right half and as the wrong one.
 import server/scenarios
 import ./client { ask, chunk, exchange, published, records, send_file, upload }
-import ./main
+import ./scenes { with_run }
 
 with scenarios
 
-fn with_run(scene: fn()) {
-  scenarios.run(main.main, settings: ["--listen", "127.0.0.1:8090", "--data", "out"], () => {
-    expect ask("setup", "CREATE oak 1 3") == "OK"
-    scene()
-  })
-}
-
 test "the same file isn't taken as both halves, and the run can still get the right one" {
-  with_run(() => {
+  with_run("1 3", () => {
     (first, second) = (records(["@ash/1", "@elm/1"]), records(["@ash/2", "@elm/2"]))
     expect upload("twice", "oak", [first, first]) == ["ERR alone", "ERR record 0 mate"]
     expect published("oak", "shard-001", 1) is none
@@ -31,7 +24,7 @@ test "a mark may be in the second word, and a header with both marks is in neith
     ("@ash/1 2:N:0:A", 1),
     ("@ash/1 2:N:0:A", 2),
   )
-  with_run(() => {
+  with_run("1 3", () => {
     expect send_file("up", "oak", number, records([header]), 100) == "ERR record 0 mate"
   })
 }
@@ -45,7 +38,7 @@ test "a later record's mark is checked too, but any other flaw comes first" {
     ("ACGT\n+\nFFF", "ERR record 19 cut_off"),
   )
   chunk_size = each(1, 100)
-  with_run(() => {
+  with_run("1 3", () => {
     file = "{records(["@ash/1"])}@elm/2\n{rest}"
     files = [file, records(["@ash/2", "@elm/2"])]
     expect upload("up", "oak", files, chunk_size) == [refusal, "ERR alone"]
@@ -58,7 +51,7 @@ test "records without marks are accepted in either file" {
     (archived, archived, "OK published 62 62 2 0 0"),
     (records(["@ash 1:N:0:ACGT"]), records(["@ash 3:N:0:ACGT"]), "OK published 28 28 1 0 0"),
   )
-  with_run(() => {
+  with_run("1 3", () => {
     expect upload("up", "oak", [first, second]) == ["OK", "OK"]
     expect ask("status", "STATUS oak") == status
   })
@@ -100,7 +93,7 @@ test "a record is refused just if it has the other file's mark" (name_end: Piece
   rest = words.map(word => "{word.gap.text}{word.start.text}{word.end.text}").join("")
   header = "@ash{name_end.text}{rest}"
   file = "{header}\r\nA\r\n+\r\nI\r\n"
-  with_run(() => {
+  with_run("1 3", () => {
     for number in 1..=2 {
       expect ask("{number}", "SEND oak {number}") == "OK 0 00000000"
       expect exchange("{number}", chunk(file, 0, file.size))

@@ -1,8 +1,8 @@
 // Compares the whole server with a plain model, on generated files and interruptions.
-import server/scenarios { close, kill, power_loss, send_sigterm, start, wait }
+import server/scenarios
 import ./client { ask, chunk, end, exchange, published, resumes_at, upload_bytes }
-import ./main
 import ./samples { Packing }
+import ./scenes { Interruption, interrupt, with_run }
 
 with scenarios
 
@@ -152,9 +152,8 @@ fn File.cut_line_break(edit self, size: Int) {
 // ## Generated interruptions
 
 // How much more of each file is sent, before the upload is cut off.
-data Attempt { amounts: [Amount; 2], cut: Cut }
+data Attempt { amounts: [Amount; 2], cut: Interruption }
 type Amount = bytes(u8) | share(u8) | all_but(Small) | all | all_and_end
-type Cut = first_leaves | second_leaves | both_leave | shutdown | crash | blackout
 type Attempts = List<Attempt> where it.size <= 4
 type Small = Int where 1 <= it <= 3
 
@@ -188,20 +187,6 @@ fn send_some(connection: Str, number: Int, file: File, amount: Amount) {
   }
 }
 
-fn interrupt(connections: [Text], cut: Cut) {
-  match cut {
-    :first_leaves => close(connections[0])
-    :second_leaves => close(connections[1])
-    :both_leave => for connection in connections { close(connection) }
-    :shutdown => send_sigterm()
-    :crash => kill()
-    :blackout => power_loss()
-  }
-
-  if cut is :shutdown | :crash | :blackout { start([]) }
-  wait(1s)
-}
-
 data Setup { shard_count: Small, look_ahead: LookAhead, saves: Saves }
 type LookAhead = Int where 1 <= it <= 30
 
@@ -212,17 +197,14 @@ table Saves | interval: Int {
 }
 
 fn compare(files: [File], setup: Setup, attempts: [Attempt]) {
-  interval = "{setup.saves.interval}"
-  settings = ["--listen", "127.0.0.1:8090", "--data", "out", "--save-every", interval[..]]
-  scenarios.run(main.main, settings: settings, () => {
-    expect ask("setup", "CREATE oak {setup.shard_count} {setup.look_ahead}") == "OK"
+  with_run("{setup.shard_count} {setup.look_ahead}", setup.saves.interval, () => {
     for index, attempt in attempts {
       connections = ["{index}-1", "{index}-2"]
       for i in 0..2 {
         send_some(connections[i], i + 1, files[i], attempt.amounts[i])
       }
 
-      interrupt(connections, attempt.cut)
+      interrupt(attempt.cut, connections)
     }
 
     expect upload_bytes("last", "oak", files.map(file => file.sent()), chunk_size: 50)
@@ -277,7 +259,7 @@ test "an upload may be cut off in any way at the very end of a file, however tha
   compare(
     [make_file(stretches, 1, ending, gzip), make_file(stretches, 2, ending, gzip)],
     Setup { shard_count: 2, look_ahead: 1, saves: :always },
-    [Attempt { amounts: [amount, :all_but(1)], cut: each(Cut.all) }],
+    [Attempt { amounts: [amount, :all_but(1)], cut: each(Interruption.all) }],
   )
 }
 
@@ -291,7 +273,7 @@ test "the two ENDs and the last reads may be saved in different tries" {
   ]
   gzip: Gzip? = each(none, Gzip { member_sizes: [], packing: :fast, has_padding: false })
   amounts = [Amount.all, Amount.all_and_end]
-  cuts = [Cut.crash, Cut.shutdown]
+  cuts = [Interruption.crash, Interruption.shutdown]
   compare(
     [1, 2].map(number => make_file(stretches, number, :whole, gzip)),
     Setup { shard_count: 1, look_ahead: 6, saves: :often },

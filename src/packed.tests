@@ -2,17 +2,10 @@
 import gzip
 import server/scenarios { close, read_file_bytes, set_disk_fault, start, wait, write_file }
 import ./client { ask, chunk, end, exchange, upload_bytes }
-import ./main
 import ./samples { gzipped_trees, tree_shards, trees }
+import ./scenes { with_run }
 
 with scenarios
-
-fn with_run(scene: fn()) {
-  scenarios.run(main.main, settings: ["--listen", "127.0.0.1:8090", "--data", "out"], () => {
-    expect ask("setup", "CREATE oak 2 10 gzip") == "OK"
-    scene()
-  })
-}
 
 fn packed_files(run: Str) -> List<List<u8>> {
   tree_shards().filter_map(((name, _)) => read_file_bytes("out/shards/{run}/{name}.gz"))
@@ -42,7 +35,7 @@ fn send_ends() {
 }
 
 test "gzip is one of a run's settings" {
-  with_run(() => {
+  with_run("2 10 gzip", () => {
     scenarios.power_loss()
     start([])
     expect ask("plain", "CREATE oak 2 10") == "ERR exists"
@@ -52,7 +45,7 @@ test "gzip is one of a run's settings" {
 }
 
 test "the same reads give the same packed files, whatever is sent and whenever" {
-  with_run(() => {
+  with_run("2 10 gzip", () => {
     expect upload_bytes("plain", "oak", trees()) == ["OK", "OK"]
     expect_trees()
 
@@ -64,7 +57,7 @@ test "the same reads give the same packed files, whatever is sent and whenever" 
 }
 
 test "whatever fails, the same packed files are published, and nothing else is left" {
-  with_run(() => {
+  with_run("2 10 gzip", () => {
     replies = simulate(() => upload_bytes("first", "oak", trees(), 100))
     if replies.has("OK") { expect_trees() }
     expect packed_files("oak").size is 0 | 6
@@ -78,7 +71,7 @@ test "whatever fails, the same packed files are published, and nothing else is l
 test "a plain file that has changed, or a stray one, holds up the packed files" {
   (name, sound) = tree_shards()[0]
   path = "out/shards/.oak/{name}{each("", ".copy")}"
-  with_run(() => {
+  with_run("2 10 gzip", () => {
     send_without_ends()
     scenarios.send_sigterm()
     saved = scenarios.read_file(path)
@@ -96,7 +89,7 @@ test "a plain file that has changed, or a stray one, holds up the packed files" 
 
 test "a packed file that changes before it's published is made again at the next try" {
   path = "out/shards/.oak/packed/shard-001_R1.fastq.gz"
-  with_run(() => {
+  with_run("2 10 gzip", () => {
     send_without_ends()
     set_disk_fault(:slow(200ms))
     since = scenarios.checkpoint()
@@ -116,7 +109,7 @@ test "a packed file that changes before it's published is made again at the next
 
 // Packing takes no time in a scene, so slow syncs stand in for a large run.
 test "a sender whose partner leaves after its END waits for as long as packing takes" {
-  with_run(() => {
+  with_run("2 10 gzip", () => {
     send_without_ends()
     set_disk_fault(:slow(10s))
     send_ends()
@@ -132,7 +125,7 @@ test "a sender whose partner leaves after its END waits for as long as packing t
 
 test "senders that connect again while their run is being packed don't make it start again" {
   path = "out/shards/.oak/packed/shard-001_R1.fastq.gz"
-  with_run(() => {
+  with_run("2 10 gzip", () => {
     send_without_ends()
     set_disk_fault(:slow(10s))
     send_ends()

@@ -1,28 +1,12 @@
 // Interrupts uploads in every way, and checks that resuming them gives the same shards.
 import tasks
-import server/scenarios { close, kill, power_loss, send_sigterm, set_disk_fault, start, wait }
+import server/scenarios { close, power_loss, send_sigterm, set_disk_fault, start, wait }
 import ./client {
   ask, chunk, end, exchange, expect_published, published, reads, records, resumes_at, upload,
 }
-import ./main
+import ./scenes { Interruption, interrupt, with_run }
 
 with scenarios
-
-// The run "oak" has two shards, and looks two records ahead.
-fn with_run(save_every: Int, scene: fn()) {
-  settings: List<Text> = [
-    "--listen",
-    "127.0.0.1:8090",
-    "--data",
-    "out",
-    "--save-every",
-    "{save_every}",
-  ]
-  scenarios.run(main.main, settings: settings.map(setting => setting[..]), () => {
-    expect ask("setup", "CREATE oak 2 2") == "OK"
-    scene()
-  })
-}
 
 const rarely = 1 << 20
 
@@ -32,23 +16,8 @@ fn send_start(number: Int, file: Str, size: Int) {
   expect exchange("{number}", chunk(file, 0, size)) == "OK {size}"
 }
 
-type Interruption = disconnect | shutdown | crash | blackout
-
-fn interrupt(how: Interruption) {
-  match how {
-    :disconnect => {}
-    :shutdown => send_sigterm()
-    :crash => kill()
-    :blackout => power_loss()
-  }
-
-  for connection in ["1", "2"] { close(connection) }
-  if how is not :disconnect { start([]) }
-  wait(5s)
-}
-
 test "a sender that reconnects resumes after its last whole record" {
-  with_run(rarely, () => {
+  with_run("2 2", rarely, () => {
     files = [reads("abc", 1), reads("abc", 2)]
     send_start(1, files[0], 30)
     send_start(2, files[1], 5)
@@ -61,13 +30,13 @@ test "a sender that reconnects resumes after its last whole record" {
 
 test "once both senders are cut off, each file resumes after its last record that was saved" {
   (how, save_every, saved_pairs) = each(
-    (Interruption.disconnect, rarely, 3),
+    (Interruption.both_leave, rarely, 3),
     (Interruption.shutdown, rarely, 3),
     (Interruption.crash, rarely, 0),
     (Interruption.crash, 48, 2),
     (Interruption.blackout, 48, 2),
   )
-  with_run(save_every, () => {
+  with_run("2 2", save_every, () => {
     files = [reads("abcde", 1), reads("abcde", 2)]
     send_start(1, files[0], 50)
     send_start(2, files[1], 40)
@@ -81,7 +50,7 @@ test "once both senders are cut off, each file resumes after its last record tha
 }
 
 test "an interruption during the search after a long gap doesn't change the shards" {
-  with_run(1, () => {
+  with_run("2 2", 1, () => {
     files = [reads("abcdefghij", 1), reads("awxyzbcdefghij", 2)]
     send_start(1, files[0], 11 * each(5, 6, 10))
     send_start(2, files[1], 13 * each(4, 5, 7))
@@ -92,7 +61,7 @@ test "an interruption during the search after a long gap doesn't change the shar
 }
 
 test "a run isn't finished with another file than the one it began with" {
-  with_run(1, () => {
+  with_run("2 2", 1, () => {
     files = [reads("abc", 1), reads("abc", 2)]
     send_start(1, files[0], 11)
     send_start(2, files[1], 13)
@@ -107,7 +76,7 @@ test "a run isn't finished with another file than the one it began with" {
 }
 
 test "a file can't grow once records have gone unpaired because it had ended" {
-  with_run(1, () => {
+  with_run("2 2", 1, () => {
     files = [reads("a", 1), reads("abc", 2)]
     send_start(1, files[0], 11)
     expect ask("1", end(files[0])) == ""
@@ -122,7 +91,7 @@ test "a file can't grow once records have gone unpaired because it had ended" {
 }
 
 test "part of a record after a file's END is refused" {
-  with_run(rarely, () => {
+  with_run("2 2", rarely, () => {
     files = [records(["@ash/1", "@elm/1"]), records(["@ash/2", "@elm/2"])]
     send_start(1, files[0], 38)
     expect ask("1", end(files[0])) == ""
@@ -151,7 +120,7 @@ test "any chunk that goes past a file's end is refused, and the run can still fi
   ended: Ended,
   extra: Extra,
 ) {
-  with_run(1, () => {
+  with_run("2 2", 1, () => {
     files = [reads("ad", 1), reads("abcde", 2)]
     send_start(1, files[0], 22)
     expect ask("1", end(files[0])) == ""
@@ -173,7 +142,7 @@ test "any chunk that goes past a file's end is refused, and the run can still fi
 }
 
 test "a full disk ends the upload, which resumes once there's room" {
-  with_run(1, () => {
+  with_run("2 2", 1, () => {
     files = [reads("abc", 1), reads("abc", 2)]
     send_start(1, files[0], 11)
     send_start(2, files[1], 13)
@@ -189,7 +158,7 @@ test "a full disk ends the upload, which resumes once there's room" {
 }
 
 test "a shutdown tells a waiting sender, and doesn't wait for its partner" {
-  with_run(rarely, () => {
+  with_run("2 2", rarely, () => {
     file = reads("a", 1)
     send_start(1, file, 11)
     expect ask("1", end(file)) == ""
@@ -210,7 +179,7 @@ test "a shutdown saves what has been paired, whatever work comes next" {
     ("a", "a", 1_500),
   )
   has_ended = each(false, true)
-  with_run(24 * 1_000, () => {
+  with_run("2 2", 24 * 1_000, () => {
     common = "a".repeat(1_100)
     rest = [first_name.repeat(count), second_name.repeat(count)]
     files = [reads(common + rest[0], 1), reads(common + rest[1], 2)]
@@ -244,7 +213,7 @@ test "a shutdown saves what has been paired, whatever work comes next" {
 
 // This runs many times, with a crash, a power failure, a full disk or a failed sync at each write.
 test "whatever fails, the run is published whole or not at all, and resuming gives the same shards" {
-  with_run(40, () => {
+  with_run("2 2", 40, () => {
     files = [reads("abxcd", 1), reads("apbcd", 2)]
     replies = simulate(() => upload("first", "oak", files, chunk_size: 30))
     if replies.has("OK") or published("oak", "shard-001", 1) is not none {
@@ -258,7 +227,7 @@ test "whatever fails, the run is published whole or not at all, and resuming giv
 }
 
 test "STATUS gives both resume offsets, and the counts once the run is published" {
-  with_run(24, () => {
+  with_run("2 2", 24, () => {
     files = [reads("abxc", 1), reads("abpqc", 2)]
     expect ask("stranger", "STATUS elm") == "ERR unknown"
     expect ask("before", "STATUS oak") == "OK unfinished 0 0"
@@ -273,7 +242,7 @@ test "STATUS gives both resume offsets, and the counts once the run is published
 }
 
 test "senders that come back while the run is being saved carry on where they were" {
-  with_run(rarely, () => {
+  with_run("2 2", rarely, () => {
     files = [reads("abcde", 1), reads("abcde", 2)]
     send_start(1, files[0], 44)
     send_start(2, files[1], 26)
@@ -289,7 +258,7 @@ test "senders that come back while the run is being saved carry on where they we
 }
 
 test "two clients that upload the same run at once don't repeat a record" {
-  with_run(24, () => {
+  with_run("2 2", 24, () => {
     files = [reads("abxcd", 1), reads("apbcd", 2)]
     replies = simulate(only: [], () => tasks.map_index(2, i => upload("{i}", "oak", files)))
     for side in 0..2 {
@@ -302,17 +271,17 @@ test "two clients that upload the same run at once don't repeat a record" {
 }
 
 test "a run whose saved records have been removed isn't resumed" {
-  with_run(1, () => {
+  with_run("2 2", 1, () => {
     send_start(1, reads("a", 1), 11)
     send_start(2, reads("a", 2), 13)
-    interrupt(:disconnect)
+    interrupt(:both_leave)
     scenarios.remove_file("out/shards/.oak/shard-001_R2.fastq")
     expect ask("back", "SEND oak 1") == "ERR down"
   })
 }
 
 test "a run isn't published if a file that gets no more records has been cut or added to" {
-  with_run(1, () => {
+  with_run("2 2", 1, () => {
     files = [reads("ab", 1), reads("ab", 2)]
     send_start(1, files[0], 11)
     send_start(2, files[1], 13)
@@ -328,7 +297,7 @@ test "a run isn't published if a file that gets no more records has been cut or 
 }
 
 test "a folder that's in the way is left alone, and the run isn't said to be published" {
-  with_run(rarely, () => {
+  with_run("2 2", rarely, () => {
     files = [reads("ab", 1), reads("ab", 2)]
     scenarios.write_file("out/shards/oak/notes.txt", "not a shard")
     for label in ["first", "again"] {
@@ -343,7 +312,7 @@ test "a folder that's in the way is left alone, and the run isn't said to be pub
 
 // This is what's left if the store is reset, and the run is sent again with fewer shards.
 test "a shard that an earlier run left in the hidden folder isn't published" {
-  with_run(rarely, () => {
+  with_run("2 2", rarely, () => {
     files = [reads("abc", 1), reads("abc", 2)]
     path = "out/shards/.oak/shard-003_R1.fastq"
     scenarios.write_file(path, reads("c", 1))
