@@ -1,8 +1,8 @@
 // Sends files that never get back in step.
 import io
 import server/scenarios { main_host, power_loss, start }
-import ./client { ask, chunk, exchange, records, upload_bytes }
-import ./samples
+import ./client { ask, ask_once, exchange, send_up_to, upload_bytes }
+import ./samples { records }
 import ./scenes { interrupt, with_run }
 
 with scenarios
@@ -17,13 +17,14 @@ fn files_with(pair_count: Size, loner_counts: [Size]) -> List<List<u8>> {
   ]))
 }
 
-fn upload(label: Str, files: [List<u8>]) -> List<Text> { upload_bytes(label, "oak", files, 10_000) }
+fn upload_oak(label: Str, files: [List<u8>]) -> List<Text> {
+  upload_bytes(label, "oak", files, 10_000)
+}
 
 fn expect_apart(files: [List<u8>]) {
-  expect upload("apart", files) == ["ERR apart", "ERR apart"]
+  expect upload_oak("apart", files) == ["ERR apart", "ERR apart"]
   expect not main_host().run_function(() => io.exists("out/shards/oak") catch e { panic("{e}") })
-  expect ask("status", "STATUS oak").starts_with("OK unfinished ")
-  scenarios.close("status")
+  expect ask_once("STATUS oak").starts_with("OK unfinished ")
 }
 
 test "a run that's apart is refused at every try, until it's dropped" {
@@ -37,7 +38,7 @@ test "a run that's apart is refused at every try, until it's dropped" {
     expect_apart(files)
 
     expect exchange("owner", "DROP oak\nCREATE oak 1 2\n") == "OK\nOK"
-    expect upload("right", samples.trees()) == ["OK", "OK"]
+    expect upload_oak("right", samples.trees()) == ["OK", "OK"]
   })
 }
 
@@ -55,7 +56,7 @@ test "whatever fails, a run that's apart isn't published" {
   set_time_limit(120s)
   files = files_with(1, [1_001, 1_001])
   with_run("1 2", save_every, () => {
-    expect not simulate(() => upload("first", files)).has("OK")
+    expect not simulate(() => upload_oak("first", files)).has("OK")
     expect_apart(files)
   })
 }
@@ -86,23 +87,19 @@ test "a run is apart just if both files end with enough loners, however it's int
   counts = loners.map(it => it.count)
   files = files_with(pairs.count, counts)
   with_run("1 2", save_every, () => {
-    for index, attempt in attempts {
+    for attempt in attempts {
       for i, file in files {
-        greeting = ask("{index}-{i}", "SEND oak {i + 1}")
-        offset = greeting.words().get(1)?.to_int() else panic("no offset in {greeting}")
-        reached = file.size - records(["@0"]).size * counts[i] * attempt.left / 10
-        if reached > offset {
-          expect exchange("{index}-{i}", chunk(file, offset, reached)) == "OK {reached}"
-        }
+        left_size = records(["@0"]).size * counts[i] * attempt.left / 10
+        send_up_to("oak", i + 1, file, file.size - left_size)
       }
 
-      interrupt(if attempt.is_crash { :blackout } else { :shutdown }, ["{index}-0", "{index}-1"])
+      interrupt(if attempt.is_crash { :blackout } else { :shutdown })
     }
 
     if counts.all(count => count > 1_000 and 10 * count > pairs.count + count) {
       expect_apart(files)
     } else {
-      expect upload("last", files) == ["OK", "OK"]
+      expect upload_oak("last", files) == ["OK", "OK"]
       expect ask("status", "STATUS oak").ends_with(" {pairs.count} {counts[0]} {counts[1]}")
     }
   })

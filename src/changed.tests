@@ -1,8 +1,8 @@
 // Resumes runs with other files than the ones that they began with.
 import tasks
 import server/scenarios { wait }
-import ./client { ask, chunk, end, exchange, published, records, resumes_at, upload_bytes }
-import ./samples
+import ./client { ask, chunk, end, exchange, published, send_start, try_resume, upload_bytes }
+import ./samples { file_of }
 import ./scenes { interrupt, restart, with_server }
 
 with scenarios
@@ -15,22 +15,6 @@ fn with_two_runs(look_ahead: Int, scene: fn()) {
   })
 }
 
-fn file_of(names: Str, number: Int) -> List<u8> {
-  names.words().map(name => concat([records(["@{name}/{number}"])])).join([])
-}
-
-// Returns where the file resumes, or none if SEND's checksum is that of another file.
-fn resume(connection: Str, number: Int, file: [u8]) -> Int? {
-  greeting = ask(connection, "SEND oak {number}")
-  offset = greeting.words().get(1)?.to_int() else panic("no offset in {greeting}")
-  if offset <= file.size and greeting == resumes_at(file, offset) { offset } else { none }
-}
-
-fn send_start(number: Int, file: [u8], size: Int) {
-  expect resume("{number}", number, file) == 0
-  expect exchange("{number}", chunk(file, 0, size)) == "OK {size}"
-}
-
 fn abandon(is_restarted: Bool) {
   interrupt(:both_leave)
   wait(2m)  // A sender that was waiting for a reply only counts as gone after its minute alone.
@@ -40,7 +24,7 @@ fn abandon(is_restarted: Bool) {
 // Returns whether the run was published.
 fn expect_right_or_refused(files: [List<u8>]) -> Bool {
   replies = tasks.map_index(2, i => {
-    if resume("check-{i}", i + 1, files[i]) is none { return "ERR mismatch" }
+    if try_resume("check-{i}", "oak", i + 1, files[i]) is none { return "ERR mismatch" }
     client.send_file("last-{i}", "oak", i + 1, files[i], 20)
   })
 
@@ -60,10 +44,10 @@ fn expect_right_or_refused(files: [List<u8>]) -> Bool {
   true
 }
 
-const trees = "ash birch cedar elm"
+const four_names = "ash birch cedar elm"
 
 fn expect_four_pairs(second: List<u8>) {
-  files = [file_of(trees, 1), second]
+  files = [file_of(four_names, 1), second]
   if not expect_right_or_refused(files) {
     expect exchange("owner", "DROP oak\nCREATE oak 1 1\n") == "OK\nOK"
     expect upload_bytes("again", "oak", files) == ["OK", "OK"]
@@ -74,21 +58,21 @@ fn expect_four_pairs(second: List<u8>) {
 
 test "another sample's file costs no pairs once it has been replaced" {
   with_two_runs(1, () => {
-    send_start(1, file_of(trees, 1), 40)
-    send_start(2, file_of("yew pine", 2), 39)
+    send_start("oak", 1, file_of(four_names, 1), 40)
+    send_start("oak", 2, file_of("yew pine", 2), 39)
     abandon(each(false, true))
-    expect_four_pairs(file_of(trees, 2))
+    expect_four_pairs(file_of(four_names, 2))
   })
 }
 
 test "nor does a damaged gzipped file" {
   sound = samples.from_hex("1f8b0800000000000403015000afff")
-    + file_of(trees, 2)
+    + file_of(four_names, 2)
     + samples.from_hex("eaeff8ed50000000")
   damaged = sound.replace("ash", "asp")
   with_two_runs(1, () => {
-    send_start(1, file_of(trees, 1), 40)
-    send_start(2, damaged, 95)
+    send_start("oak", 1, file_of(four_names, 1), 40)
+    send_start("oak", 2, damaged, 95)
     expect exchange("2", chunk(damaged, 95, 103)) == "ERR gzip"
     abandon(each(false, true))
     expect_four_pairs(sound)
@@ -96,7 +80,7 @@ test "nor does a damaged gzipped file" {
 }
 
 test "a file resumes once it has been completed, or its malformed record mended" {
-  files = [file_of(trees, 1), file_of("birch cedar elm", 2)]
+  files = [file_of(four_names, 1), file_of("birch cedar elm", 2)]
   (bad, flaw) = each(
     (copy files[1][..50], "cut_off"),
     (files[1].replace("elm/2\nACGT\n+", "elm/2\nACGT\n-"), "separator"),
@@ -113,14 +97,14 @@ test "a file resumes once it has been completed, or its malformed record mended"
 // ## Any change
 
 // Names of several lengths move the records that follow a change.
-type Tree = ash | birch | cedar | elm | fir | hornbeam
-type Trees = List<Tree> where it.size <= 2
+type Name = ash | birch | cedar | elm | fir | hornbeam
+type Names = List<Name> where it.size <= 2
 type LookAhead = Int where 1 <= it <= 3
 
-data Source { missing: Trees, is_gzipped: Bool }
+data Source { missing: Names, is_gzipped: Bool }
 
 fn Source.names(self) -> List<Text> {
-  Tree.all.filter(tree => not @missing.has(tree)).map(tree => "{tree}")
+  Name.all.filter(name => not @missing.has(name)).map(name => "{name}")
 }
 
 fn Source.file(self, names: [Text], number: Int) -> List<u8> {
@@ -132,7 +116,7 @@ fn Source.file(self, names: [Text], number: Int) -> List<u8> {
 // have a wrong read placed, which SEND's checksum shows.
 data Attempt { right_count: RightCount, rests: [Rest; 2], is_restarted: Bool }
 type RightCount = Int where 0 <= it <= 4
-type Rest = right | wrong([Tree; 4]) | right_and_end | wrong_and_end(Trees)
+type Rest = right | wrong([Name; 4]) | right_and_end | wrong_and_end(Names)
 type Attempts = List<Attempt> where 1 <= it.size <= 3
 
 fn Attempt.send(self, number: Int, source: Source, look_ahead: Int) {
@@ -140,13 +124,13 @@ fn Attempt.send(self, number: Int, source: Source, look_ahead: Int) {
   right = names.first_items(@right_count)
   sent: List<Text> = match rest {
     :right => names.first_items(@right_count + look_ahead + 1)
-    :wrong(others) => right + others.first_items(look_ahead + 1).map(tree => "{tree}")
+    :wrong(others) => right + others.first_items(look_ahead + 1).map(name => "{name}")
     :right_and_end => names
-    :wrong_and_end(others) => right + others.map(tree => "{tree}")
+    :wrong_and_end(others) => right + others.map(name => "{name}")
   }
 
   file = source.file(sent, number)
-  offset = resume("{number}", number, file) else return
+  offset = try_resume("{number}", "oak", number, file) else return
   if offset < file.size { _ = exchange("{number}", chunk(file, offset, file.size)) }
   if rest is :right_and_end | :wrong_and_end(_) { _ = ask("{number}", end(file)) }
 }

@@ -1,7 +1,8 @@
-// A client for the scenes, which run the real main on a simulated network, disk and clock.
+// A client for the scenes, and ways to look at what they publish. scenes.tests starts the server.
 import crc
 import tasks
 import server/scenarios { read_file, write_bytes }
+import ./samples { reads, tree_shards }
 
 // Sends bytes on the named connection. Returns the reply, which is empty if there wasn't one.
 pub fn exchange(connection: Str, bytes: [u8]) -> Text {
@@ -9,6 +10,13 @@ pub fn exchange(connection: Str, bytes: [u8]) -> Text {
 }
 
 pub fn ask(connection: Str, line: Str) -> Text { exchange(connection, "{line}\n") }
+
+// Asks on a new connection.
+pub fn ask_once(line: Str) -> Text {
+  reply = ask(line, line)
+  scenarios.close(line)
+  reply
+}
 
 pub fn checksum(bytes: [u8]) -> Text { crc.crc32(0, bytes).hex(8) }
 
@@ -22,23 +30,63 @@ pub fn end(file: [u8]) -> Text { "END {file.size} {checksum(file)}" }
 // The reply to SEND for a file that has been received up to `offset`.
 pub fn resumes_at(file: [u8], offset: Int) -> Text { "OK {offset} {checksum(file[..offset])}" }
 
-// A file with a record for each letter. Those of file 1 have 11 bytes, and those of file 2 have 13.
-pub fn reads(names: Str, number: Int) -> Text {
-  names.char_list()
-    .map(name => "@{name}/{number}\n{"A".repeat(number)}\n+\n{"I".repeat(number)}\n")
-    .join("")
+// Returns the offset in a reply to SEND, or none if that's a refusal.
+fn offset_in(greeting: Str) -> Int? {
+  ["OK", offset, _] = greeting.words().list()[..] else return none
+  offset.to_int() else panic("the offset isn't a number")
 }
 
-// A file with a record for each header. The record of "@ash/1" has 19 bytes.
-pub fn records(headers: [Str]) -> Text {
-  headers.map(header => "{header}\nACGT\n+\nFFFF\n").join("")
+// Sends SEND. Returns where the file resumes, or none if the checksum is that of another file.
+pub fn try_resume(connection: Str, run: Str, number: Int, file: [u8]) -> Int? {
+  greeting = ask(connection, "SEND {run} {number}")
+  offset = offset_in(greeting) else panic("SEND got {greeting}")
+  if offset <= file.size and greeting == resumes_at(file, offset) { offset } else { none }
 }
+
+pub fn resume(connection: Str, run: Str, number: Int, file: [u8]) -> Int {
+  try_resume(connection, run, number, file) else panic("the run began with another file")
+}
+
+// Returns where STATUS says that an unfinished run's two files resume.
+pub fn resume_offsets(run: Str) -> List<Int> {
+  status = ask_once("STATUS {run}")
+  expect status.starts_with("OK unfinished ")
+  status.words().filter_map(word => word.to_int())
+}
+
+// ## Sending part of a file
+//
+// These leave a connection open that's named after the file's number.
+
+// The server mustn't have any of the file yet.
+pub fn send_start(run: Str, number: Int, file: [u8], size: Int) {
+  expect resume("{number}", run, number, file) == 0
+  expect exchange("{number}", chunk(file, 0, size)) == "OK {size}"
+}
+
+// Sends what the server lacks of the file's first `size` bytes.
+pub fn send_up_to(run: Str, number: Int, file: [u8], size: Int) {
+  offset = resume("{number}", run, number, file)
+  if offset < size {
+    expect exchange("{number}", chunk(file, offset, size)) == "OK {size}"
+  }
+}
+
+pub fn send_without_ends(run: Str, files: [List<u8>]) {
+  for i, file in files { send_start(run, i + 1, file, file.size) }
+}
+
+// This doesn't wait for the replies.
+pub fn send_ends(files: [List<u8>], pause: Duration = 10ms) {
+  for i, file in files { _ = write_bytes("{i + 1}", "{end(file)}\n", pause) }
+}
+
+// ## Sending whole files
 
 // Sends what the server lacks of a file, without waiting between chunks. Returns the last reply.
 pub fn send_file(connection: Str, run: Str, number: Int, file: [u8], chunk_size: Int) -> Text {
   greeting = ask(connection, "SEND {run} {number}")
-  ["OK", offset_text, _] = greeting.words().list()[..] else return greeting
-  offset = offset_text.to_int() else panic("the offset isn't a number")
+  offset = offset_in(greeting) else return greeting
   expect greeting == resumes_at(file, offset)
 
   var requests = List<u8>()
@@ -67,6 +115,8 @@ pub fn upload_bytes(label: Str, run: Str, files: [List<u8>], chunk_size: Int = 2
   })
 }
 
+// ## What was published
+
 pub fn published(run: Str, stem: Str, number: Int) -> Text? {
   read_file("out/shards/{run}/{stem}_R{number}.fastq")
 }
@@ -80,4 +130,9 @@ pub fn expect_published(run: Str, shards: [Str], unpaired: [Str]) {
 
     expect published(run, "unpaired", number) == reads(unpaired[number - 1], number)
   }
+}
+
+// Expects what a run with two shards publishes for `samples.trees`.
+pub fn expect_trees(run: Str) {
+  for (name, text) in tree_shards() { expect read_file("out/shards/{run}/{name}") == text }
 }

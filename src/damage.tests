@@ -1,24 +1,17 @@
 // Changes a run's files on the disk, and checks that only what the server wrote is published.
 import server/scenarios { close, read_file, send_sigterm, set_disk_fault, start, wait, write_file }
-import ./client { ask, chunk, exchange, published, records, upload }
+import ./client { ask, exchange, published, send_up_to, upload_bytes }
+import ./samples { file_of, records, trees }
 import ./scenes { with_server }
 
 with scenarios
 
-fn trees() -> List<Text> {
-  [records(["@ash/1", "@birch/1", "@cedar/1", "@elm/1"]), records(["@ash/2", "@cedar/2", "@elm/2"])]
-}
-
 // Sends the rest of each file without its END, and shuts the server down once it has paired them.
-fn send_and_shut_down(files: [Text]) {
-  for i, file in files {
-    offset = ask("{i}", "SEND rot {i + 1}").words().get(1)?.to_int() else panic("no offset")
-    expect exchange("{i}", chunk(file, offset, file.size)) == "OK {file.size}"
-  }
-
+fn send_and_shut_down(files: [List<u8>]) {
+  for i, file in files { send_up_to("rot", i + 1, file, file.size) }
   wait(1s)
   send_sigterm()
-  for i in 0..2 { close("{i}") }
+  for connection in ["1", "2"] { close(connection) }
 }
 
 fn change(name: Str, from: Str, to: Str) {
@@ -28,18 +21,19 @@ fn change(name: Str, from: Str, to: Str) {
   write_file(path, text.replace(from, to))
 }
 
-fn expect_held_up_by(name: Str, files: [Text]) {
+fn expect_held_up_by(name: Str, files: [List<u8>]) {
   since = scenarios.checkpoint()
-  expect upload("damaged", "rot", files) == ["ERR down", "ERR down"]
+  expect upload_bytes("damaged", "rot", files) == ["ERR down", "ERR down"]
   expect since.was_logged(name)
   expect published("rot", "shard-001", 1) is none
 }
 
-fn expect_trees_published() {
-  expect upload("sound", "rot", trees()) == ["OK", "OK"]
+// Sends the trees, and expects them to be published in one shard.
+fn finish_run() {
+  expect upload_bytes("sound", "rot", trees()) == ["OK", "OK"]
   expect ask("status", "STATUS rot") == "OK published 80 59 3 1 0"
   expect published("rot", "shard-001", 1) == records(["@ash/1", "@cedar/1", "@elm/1"])
-  expect published("rot", "shard-001", 2) == trees()[1]
+  expect published("rot", "shard-001", 2) == records(["@ash/2", "@cedar/2", "@elm/2"])
   expect published("rot", "unpaired", 1) == records(["@birch/1"])
   expect published("rot", "unpaired", 2) == ""
 }
@@ -55,7 +49,7 @@ test "a file that changed during an interruption isn't published until it's put 
     for _ in 0..2 { expect_held_up_by(name, trees()) }
 
     change(name, wrong, right)
-    expect_trees_published()
+    finish_run()
   })
 }
 
@@ -75,18 +69,18 @@ fn with_old_run(scene: fn()) {
   })
 }
 
-test "a run that was saved without checksums still resumes" { with_old_run(expect_trees_published) }
+test "a run that was saved without checksums still resumes" { with_old_run(finish_run) }
 
 test "a run that was saved without checksums can be dropped" {
   with_old_run(() => {
     expect exchange("owner", "DROP rot\nCREATE rot 1 1\nSTATUS rot\n")
       == "OK\nOK\nOK unfinished 0 0"
-    expect_trees_published()
+    finish_run()
   })
 }
 
 test "what's added to a run that was saved without checksums is checked" {
-  files = [trees()[0] + records(["@fir/1"]), trees()[1] + records(["@fir/2"])]
+  files = [trees()[0] + file_of("fir", 1), trees()[1] + file_of("fir", 2)]
   with_old_run(() => {
     send_and_shut_down(files)
     change("shard-001_R2.fastq", "@fir", "@fur")
@@ -94,8 +88,8 @@ test "what's added to a run that was saved without checksums is checked" {
     expect_held_up_by("shard-001_R2.fastq", files)
 
     change("shard-001_R2.fastq", "@fur", "@fir")
-    expect upload("sound", "rot", files) == ["OK", "OK"]
-    expect published("rot", "shard-001", 2) == files[1]
+    expect upload_bytes("sound", "rot", files) == ["OK", "OK"]
+    expect published("rot", "shard-001", 2) == files[1].utf8()
   })
 }
 
@@ -115,6 +109,6 @@ test "a sender that comes back alone waits for as long as it takes to publish it
     expect reply.bytes().starts_with("OK ")
     expect scenarios.checkpoint().at - since.at > 70_000
     set_disk_fault(:ok)
-    expect_trees_published()
+    finish_run()
   })
 }

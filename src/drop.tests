@@ -4,36 +4,25 @@ import tasks
 import server/scenarios {
   close, main_host, power_loss, read_file, set_disk_fault, start, wait, write_file,
 }
-import ./client { ask, chunk, end, exchange, published, records, upload, upload_bytes }
-import ./samples { gzipped_trees, tree_shards, trees }
+import ./client {
+  ask, ask_once, chunk, end, exchange, expect_trees, published, send_ends, send_without_ends,
+  upload, upload_bytes,
+}
+import ./samples { gzipped_trees, records, tree_shards, trees }
 import ./scenes { interrupt, with_server }
 
 with scenarios
 
-// Asks on a new connection.
-fn ask_once(line: Str) -> Text {
-  reply = ask(line, line)
-  close(line)
-  reply
-}
-
 // Creates the run, and leaves the connections "1" and "2" open.
-fn send_without_ends(run: Str, files: [List<u8>], settings: Str = "2 10") {
+fn begin_run(run: Str, files: [List<u8>], settings: Str = "2 10") {
   expect ask_once("CREATE {run} {settings}") == "OK"
-  for i, file in files {
-    expect ask("{i + 1}", "SEND {run} {i + 1}") == "OK 0 00000000"
-    expect exchange("{i + 1}", chunk(file, 0, file.size)) == "OK {file.size}"
-  }
+  send_without_ends(run, files)
 }
 
 fn leave_halfway(run: Str) {
-  send_without_ends(run, trees())
+  begin_run(run, trees())
   interrupt(:shutdown)
   expect ask_once("STATUS {run}") == "OK unfinished 19 19"
-}
-
-fn expect_trees(run: Str) {
-  for (name, text) in tree_shards() { expect read_file("out/shards/{run}/{name}") == text }
 }
 
 fn publish_trees(run: Str) {
@@ -90,11 +79,11 @@ test "a dropped run leaves nothing, even after a power failure" {
 test "after a DROP, a plain file may follow a gzipped one, or the reverse" {
   (dropped, sent) = each((trees(), gzipped_trees()), (gzipped_trees(), trees()))
   with_server(() => {
-    send_without_ends("oak", dropped)
+    begin_run("oak", dropped)
     interrupt(:shutdown)
     expect ask_once("DROP oak") == "OK"
     expect names_in("out/shards") == []
-    send_without_ends("oak", sent)
+    begin_run("oak", sent)
     expect upload_bytes("rest", "oak", sent) == ["OK", "OK"]
     expect_trees("oak")
   })
@@ -192,7 +181,7 @@ test "however publishing is interrupted, a run is dropped just if its folder has
   set_time_limit(120s)
   settings = each("2 10", "2 10 gzip")
   with_server(() => {
-    send_without_ends("oak", trees(), settings)
+    begin_run("oak", trees(), settings)
     _ = simulate(() => tasks.map_index(2, i => ask("{i + 1}", end(trees()[i]))))
     interrupt(:shutdown)
     if names_in("out/shards").has("oak") {
@@ -224,7 +213,7 @@ test "a folder that's in the way doesn't make a run published, and outlasts its 
 test "a DROP stops the run's senders, whether they're waiting or not, and nobody else" {
   with_server(() => {
     expect exchange("other", "CREATE oak-2 2 10\nSEND oak-2 1\n") == "OK\nOK 0 00000000"
-    send_without_ends("oak", trees())
+    begin_run("oak", trees())
     expect ask("1", end(trees()[0])) == ""
     expect ask_once("DROP oak") == "OK"
     expect exchange("1", "") == "ERR unknown"
@@ -262,9 +251,9 @@ test "a DROP that follows both ENDs either stops the run or lets it be published
     var outcomes = Set<Text>()
     for step in 0..30 {
       run = "oak-{step}"
-      send_without_ends(run, trees(), settings)
+      begin_run(run, trees(), settings)
       set_disk_fault(:slow(100ms))
-      for i, file in trees() { _ = scenarios.write_bytes("{i + 1}", "{end(file)}\n", 1ms) }
+      send_ends(trees(), pause: 1ms)
       wait(100ms * step)
       outcome = ask_once("DROP {run}")
       set_disk_fault(:ok)
@@ -287,7 +276,7 @@ test "a DROP that follows both ENDs either stops the run or lets it be published
 
 test "a DROP isn't lost if the senders leave at the same time" {
   with_server(() => {
-    send_without_ends("oak", trees())
+    begin_run("oak", trees())
     set_disk_fault(:slow(100ms))
     for connection in ["1", "2"] { close(connection) }
     wait(100ms * each(0..6))
@@ -298,7 +287,7 @@ test "a DROP isn't lost if the senders leave at the same time" {
 
 test "of two DROPs at once, just one gets OK" {
   with_server(() => {
-    send_without_ends("oak", trees())
+    begin_run("oak", trees())
     replies = simulate(only: [], () => tasks.map_index(2, i => ask("owner-{i}", "DROP oak")))
     expect replies.sorted() == ["ERR busy", "OK"] or replies.sorted() == ["ERR unknown", "OK"]
     publish_fir()
@@ -307,7 +296,7 @@ test "of two DROPs at once, just one gets OK" {
 
 test "whatever fails while an upload is started over, none of its reads reach the new run" {
   with_server(() => {
-    send_without_ends("oak", gzipped_trees())
+    begin_run("oak", gzipped_trees())
     replies = simulate(() => exchange("owner", "DROP oak\nCREATE oak 1 10\nSEND oak 1\n"))
     power_loss()
     start([])

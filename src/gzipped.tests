@@ -1,7 +1,10 @@
 // Sends gzipped files, both sound and damaged.
-import server/scenarios { read_file, wait }
-import ./client { ask, chunk, end, exchange, published, records, send_file, upload_bytes }
-import ./samples { gzipped_trees, member, trees }
+import server/scenarios { wait }
+import ./client {
+  ask, chunk, end, exchange, expect_trees, published, resume_offsets, send_file, send_start,
+  send_up_to, upload_bytes,
+}
+import ./samples { gzipped_trees, member, records, trees }
 import ./scenes { interrupt, restart, with_run }
 
 with scenarios
@@ -9,16 +12,12 @@ with scenarios
 // This is less than a pair, so each one is saved.
 const save_every = 30
 
-fn expect_trees() {
-  for (name, text) in samples.tree_shards() { expect read_file("out/shards/oak/{name}") == text }
-}
-
 test "gzipped files give the same shards, and their offsets are of the bytes that are sent" {
   (second, size) = each((gzipped_trees()[1], 82), (trees()[1], 59))
   files = [gzipped_trees()[0], second]
   with_run("2 10", save_every, () => {
     expect upload_bytes("up", "oak", files, each(1, 1_000)) == ["OK", "OK"]
-    expect_trees()
+    expect_trees("oak")
     restart()
     expect ask("status", "STATUS oak") == "OK published 103 {size} 3 1 0"
     expect ask("longer", "SEND oak 1") == "OK 103 d21ae9d7"
@@ -32,7 +31,7 @@ test "members may be empty, or end inside a record" {
   file = member(text[..25]) + member("") + member(text[25..]) + member("") + [0, 0, 0, 0]
   with_run("2 10", save_every, () => {
     expect upload_bytes("up", "oak", [file, gzipped_trees()[1]], each(1, 1_000)) == ["OK", "OK"]
-    expect_trees()
+    expect_trees("oak")
   })
 }
 
@@ -49,7 +48,7 @@ test "a malformed record has its offset in the text, and comes before any later 
   with_run("2 10", save_every, () => {
     expect send_file("bad", "oak", number, file, 1_000) == refusal
     expect upload_bytes("mended", "oak", gzipped_trees()) == ["OK", "OK"]
-    expect_trees()
+    expect_trees("oak")
   })
 }
 
@@ -62,7 +61,7 @@ test "a file that's cut short, or followed by junk, is refused until it's sent a
 
     if each(false, true) { restart() }
     expect upload_bytes("whole", "oak", files) == ["OK", "OK"]
-    expect_trees()
+    expect_trees("oak")
   })
 }
 
@@ -73,15 +72,14 @@ test "a sound copy doesn't vouch for a damaged read that was kept" {
   with_run("2 10", save_every, () => {
     expect ask("2", "SEND oak 2") == "OK 0 00000000"
     if is_paired { expect exchange("2", chunk(files[1], 0, 82)) == "OK 82" }
-    expect ask("1", "SEND oak 1") == "OK 0 00000000"
-    expect exchange("1", chunk(damaged, 0, 95)) == "OK 95"
+    send_start("oak", 1, damaged, 95)
     expect exchange("1", chunk(damaged, 95, 103)) == "ERR gzip"
     if is_restarted { restart() }
 
     replies = upload_bytes("sound", "oak", [each(files[0], trees()[0]), files[1]])
     if is_restarted and not is_paired {
       expect replies == ["OK", "OK"]
-      expect_trees()
+      expect_trees("oak")
     } else {
       expect replies == ["ERR mismatch", "ERR alone"]
       expect send_file("empty", "oak", 1, "", 1) == "ERR mismatch"
@@ -94,8 +92,7 @@ test "a sound copy doesn't vouch for a damaged read that was kept" {
 test "END has to give the size and the checksum of the gzipped bytes" {
   file = gzipped_trees()[0]
   with_run("2 10", save_every, () => {
-    expect ask("1", "SEND oak 1") == "OK 0 00000000"
-    expect exchange("1", chunk(file, 0, 103)) == "OK 103"
+    send_start("oak", 1, file, 103)
     expect ask("1", each(end(trees()[0]), "END 103 17f2cf18")) == "ERR mismatch"
   })
 }
@@ -117,14 +114,9 @@ test "a gzipped file has its size in STATUS, even if its END came before its las
   files = [concat([records(["@r9999/1"]), halves[0]]), member(halves[1])]
   with_run("1 200", save_every: 3_000, () => {
     for ended in [1, 0] {
-      for i, file in files {
-        offset =
-          ask("{ended}-{i}", "SEND oak {i + 1}").words().get(1)?.to_int() else panic("no offset")
-        expect exchange("{ended}-{i}", chunk(file, offset, file.size)) == "OK {file.size}"
-      }
-
-      expect ask("{ended}-{ended}", end(files[ended])) == ""
-      interrupt(if ended == 1 { :crash } else { :shutdown }, ["{ended}-0", "{ended}-1"])
+      for i, file in files { send_up_to("oak", i + 1, file, file.size) }
+      expect ask("{ended + 1}", end(files[ended])) == ""
+      interrupt(if ended == 1 { :crash } else { :shutdown })
     }
 
     expect upload_bytes("last", "oak", files) == ["OK", "OK"]
@@ -146,14 +138,10 @@ fn padded_trees() -> List<List<u8>> {
 
 // Only ash is paired and saved. Returns the offsets that STATUS then gives.
 fn send_most_and_crash(files: [List<u8>]) -> List<Int> {
-  for i, file in files {
-    expect ask("{i}", "SEND oak {i + 1}") == "OK 0 00000000"
-    expect exchange("{i}", chunk(file, 0, file.size - 10)) == "OK {file.size - 10}"
-  }
-
+  for i, file in files { send_start("oak", i + 1, file, file.size - 10) }
   wait(1s)
-  interrupt(:blackout, ["0", "1"])
-  ask("status", "STATUS oak").words().filter_map(word => word.to_int())
+  interrupt(:blackout)
+  resume_offsets("oak")
 }
 
 test "after a crash, a file resumes from its last checkpoint before the reads that weren't saved" {
@@ -163,7 +151,7 @@ test "after a crash, a file resumes from its last checkpoint before the reads th
     expect offsets[0] > 512 << 10 and offsets[1] == 0
     expect ask("back", "SEND oak 1") == client.resumes_at(files[0], offsets[0])
     expect upload_bytes("rest", "oak", files, 100_000) == ["OK", "OK"]
-    expect_trees()
+    expect_trees("oak")
   })
 }
 
@@ -176,17 +164,17 @@ test "if its checkpoint has changed on the disk, a file is sent from its start" 
     expect ask("back", "SEND oak 1") == "OK 0 00000000"
     expect since.was_logged("checkpoint_R1.a")
     expect upload_bytes("rest", "oak", files, 100_000) == ["OK", "OK"]
-    expect_trees()
+    expect_trees("oak")
   })
 }
 
 test "whatever fails, gzipped files resume and give the same shards" {
   with_run("2 10", save_every, () => {
     replies = simulate(() => upload_bytes("first", "oak", gzipped_trees(), 40))
-    if replies.has("OK") or published("oak", "shard-001", 1) is not none { expect_trees() }
+    if replies.has("OK") or published("oak", "shard-001", 1) is not none { expect_trees("oak") }
     expect upload_bytes("second", "oak", gzipped_trees()) == ["OK", "OK"]
     scenarios.power_loss()
-    expect_trees()
+    expect_trees("oak")
     expect scenarios.read_file_bytes("out/shards/oak/checkpoint_R1.a") is none
   })
 }

@@ -1,9 +1,8 @@
 // These tests run the real main on a simulated network, disk and clock.
 import tasks
 import server/scenarios { close, power_loss, set_disk_fault, start, wait, write_bytes }
-import ./client {
-  ask, chunk, end, exchange, expect_published, published, reads, resumes_at, upload,
-}
+import ./client { ask, chunk, end, exchange, expect_published, published, resumes_at, upload }
+import ./samples { reads }
 import ./scenes { with_server }
 
 with scenarios

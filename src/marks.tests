@@ -1,6 +1,7 @@
 // Sends files whose headers say which end they're from, as the right half and as the wrong one.
 import server/scenarios
-import ./client { ask, chunk, exchange, published, records, send_file, upload }
+import ./client { ask, chunk, exchange, published, send_file, upload }
+import ./samples { records }
 import ./scenes { with_run }
 
 with scenarios

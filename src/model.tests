@@ -1,6 +1,6 @@
 // Compares the whole server with a plain model, on generated files and interruptions.
 import server/scenarios
-import ./client { ask, chunk, end, exchange, published, resumes_at, upload_bytes }
+import ./client { ask, chunk, end, exchange, published, resume, upload_bytes }
 import ./samples { Packing }
 import ./scenes { Interruption, interrupt, with_run }
 
@@ -159,10 +159,8 @@ type Small = Int where 1 <= it <= 3
 
 // The chunk gets no reply if its file is ahead, and nor does END until both files have ended.
 fn send_some(connection: Str, number: Int, file: File, amount: Amount) {
-  greeting = ask(connection, "SEND oak {number}")
-  offset = greeting.words().get(1)?.to_int() else panic("no offset in {greeting}")
   sent = file.sent()
-  expect greeting == resumes_at(sent, offset)
+  offset = resume(connection, "oak", number, sent)
   if file.gzipped is none {
     expect not file.spans.any(((from, to)) => from < offset < to)
   }

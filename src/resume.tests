@@ -2,25 +2,21 @@
 import tasks
 import server/scenarios { close, power_loss, send_sigterm, set_disk_fault, start, wait }
 import ./client {
-  ask, chunk, end, exchange, expect_published, published, reads, records, resumes_at, upload,
+  ask, chunk, end, exchange, expect_published, published, resume, resume_offsets, resumes_at,
+  send_start, upload,
 }
+import ./samples { reads, records }
 import ./scenes { Interruption, interrupt, with_run }
 
 with scenarios
 
 const rarely = 1 << 20
 
-// Opens a connection that's named after the file's number, and sends the start of the file.
-fn send_start(number: Int, file: Str, size: Int) {
-  expect ask("{number}", "SEND oak {number}") == "OK 0 00000000"
-  expect exchange("{number}", chunk(file, 0, size)) == "OK {size}"
-}
-
 test "a sender that reconnects resumes after its last whole record" {
   with_run("2 2", rarely, () => {
     files = [reads("abc", 1), reads("abc", 2)]
-    send_start(1, files[0], 30)
-    send_start(2, files[1], 5)
+    send_start("oak", 1, files[0], 30)
+    send_start("oak", 2, files[1], 5)
     close("1")
     expect ask("again", "SEND oak 1") == resumes_at(files[0], 22)
     expect upload("rest", "oak", files) == ["OK", "OK"]
@@ -38,8 +34,8 @@ test "once both senders are cut off, each file resumes after its last record tha
   )
   with_run("2 2", save_every, () => {
     files = [reads("abcde", 1), reads("abcde", 2)]
-    send_start(1, files[0], 50)
-    send_start(2, files[1], 40)
+    send_start("oak", 1, files[0], 50)
+    send_start("oak", 2, files[1], 40)
     interrupt(how)
 
     expect ask("1", "SEND oak 1") == resumes_at(files[0], 11 * saved_pairs)
@@ -52,8 +48,8 @@ test "once both senders are cut off, each file resumes after its last record tha
 test "an interruption during the search after a long gap doesn't change the shards" {
   with_run("2 2", 1, () => {
     files = [reads("abcdefghij", 1), reads("awxyzbcdefghij", 2)]
-    send_start(1, files[0], 11 * each(5, 6, 10))
-    send_start(2, files[1], 13 * each(4, 5, 7))
+    send_start("oak", 1, files[0], 11 * each(5, 6, 10))
+    send_start("oak", 2, files[1], 13 * each(4, 5, 7))
     interrupt(:crash)
     expect upload("rest", "oak", files) == ["OK", "OK"]
     expect_published("oak", ["aegi", "dfhj"], unpaired: ["bc", "wxyzbc"])
@@ -63,8 +59,8 @@ test "an interruption during the search after a long gap doesn't change the shar
 test "a run isn't finished with another file than the one it began with" {
   with_run("2 2", 1, () => {
     files = [reads("abc", 1), reads("abc", 2)]
-    send_start(1, files[0], 11)
-    send_start(2, files[1], 13)
+    send_start("oak", 1, files[0], 11)
+    send_start("oak", 2, files[1], 13)
     interrupt(:crash)
 
     other = reads("xbc", 1)
@@ -78,9 +74,9 @@ test "a run isn't finished with another file than the one it began with" {
 test "a file can't grow once records have gone unpaired because it had ended" {
   with_run("2 2", 1, () => {
     files = [reads("a", 1), reads("abc", 2)]
-    send_start(1, files[0], 11)
+    send_start("oak", 1, files[0], 11)
     expect ask("1", end(files[0])) == ""
-    send_start(2, files[1], 26)
+    send_start("oak", 2, files[1], 26)
     interrupt(:crash)
 
     expect ask("1", "SEND oak 1") == resumes_at(files[0], 11)
@@ -93,9 +89,9 @@ test "a file can't grow once records have gone unpaired because it had ended" {
 test "part of a record after a file's END is refused" {
   with_run("2 2", rarely, () => {
     files = [records(["@ash/1", "@elm/1"]), records(["@ash/2", "@elm/2"])]
-    send_start(1, files[0], 38)
+    send_start("oak", 1, files[0], 38)
     expect ask("1", end(files[0])) == ""
-    send_start(2, files[1], 19)
+    send_start("oak", 2, files[1], 19)
 
     expect ask("late", "SEND oak 1") == "OK 38 d5b26c6d"
     expect exchange("late", chunk("{files[0]}@oak", 38, 42)) == "ERR mismatch"
@@ -122,18 +118,18 @@ test "any chunk that goes past a file's end is refused, and the run can still fi
 ) {
   with_run("2 2", 1, () => {
     files = [reads("ad", 1), reads("abcde", 2)]
-    send_start(1, files[0], 22)
+    send_start("oak", 1, files[0], 22)
     expect ask("1", end(files[0])) == ""
     match ended {
       :in_memory => {}
       :saved => {
-        send_start(2, files[1], 52)  // That saves the end, though "d" is still to be paired.
+        send_start("oak", 2, files[1], 52)  // That saves the end, though "d" is still to be paired.
         interrupt(:crash)
       }
       :published => expect upload("whole", "oak", files) == ["OK", "OK"]
     }
 
-    offset = ask("late", "SEND oak 1").words().get(1)?.to_int() else panic("no offset")
+    offset = resume("late", "oak", 1, files[0])
     longer = files[0] + extra.text.text.first_bytes(extra.size)
     expect exchange("late", chunk(longer, offset, longer.size)) == "ERR mismatch"
     expect upload("rest", "oak", files) == ["OK", "OK"]
@@ -144,8 +140,8 @@ test "any chunk that goes past a file's end is refused, and the run can still fi
 test "a full disk ends the upload, which resumes once there's room" {
   with_run("2 2", 1, () => {
     files = [reads("abc", 1), reads("abc", 2)]
-    send_start(1, files[0], 11)
-    send_start(2, files[1], 13)
+    send_start("oak", 1, files[0], 11)
+    send_start("oak", 2, files[1], 13)
     set_disk_fault(:full)
     expect exchange("1", chunk(files[0], 11, 22)) == "OK 22"
     expect exchange("2", chunk(files[1], 13, 26)) == "OK 26"
@@ -160,7 +156,7 @@ test "a full disk ends the upload, which resumes once there's room" {
 test "a shutdown tells a waiting sender, and doesn't wait for its partner" {
   with_run("2 2", rarely, () => {
     file = reads("a", 1)
-    send_start(1, file, 11)
+    send_start("oak", 1, file, 11)
     expect ask("1", end(file)) == ""
     since = scenarios.checkpoint()
     send_sigterm()
@@ -183,9 +179,9 @@ test "a shutdown saves what has been paired, whatever work comes next" {
     common = "a".repeat(1_100)
     rest = [first_name.repeat(count), second_name.repeat(count)]
     files = [reads(common + rest[0], 1), reads(common + rest[1], 2)]
-    send_start(1, files[0], files[0].size)
+    send_start("oak", 1, files[0], files[0].size)
     set_disk_fault(:slow(300ms))
-    send_start(2, files[1], files[1].size)
+    send_start("oak", 2, files[1], files[1].size)
     if has_ended {
       for i, file in files { _ = scenarios.write_bytes("{i + 1}", "{end(file)}\n", 10ms) }
     }
@@ -193,8 +189,7 @@ test "a shutdown saves what has been paired, whatever work comes next" {
     send_sigterm()
     set_disk_fault(:ok)
     start([])
-    offset = ask("status", "STATUS oak").words().get(2)?.to_int() else panic("no offset")
-    expect offset >= reads(common, 1).size
+    expect resume_offsets("oak")[0] >= reads(common, 1).size
 
     replies = upload("rest", "oak", files, chunk_size: 10_000)
     if first_name != second_name and rest.all(names => names.size > 1_000) {
@@ -231,8 +226,8 @@ test "STATUS gives both resume offsets, and the counts once the run is published
     files = [reads("abxc", 1), reads("abpqc", 2)]
     expect ask("stranger", "STATUS elm") == "ERR unknown"
     expect ask("before", "STATUS oak") == "OK unfinished 0 0"
-    send_start(1, files[0], 30)
-    send_start(2, files[1], 15)
+    send_start("oak", 1, files[0], 30)
+    send_start("oak", 2, files[1], 15)
     expect ask("during", "STATUS oak") == "OK unfinished 22 13"
     interrupt(:crash)
     expect ask("after", "STATUS oak") == "OK unfinished 11 13"
@@ -244,8 +239,8 @@ test "STATUS gives both resume offsets, and the counts once the run is published
 test "senders that come back while the run is being saved carry on where they were" {
   with_run("2 2", rarely, () => {
     files = [reads("abcde", 1), reads("abcde", 2)]
-    send_start(1, files[0], 44)
-    send_start(2, files[1], 26)
+    send_start("oak", 1, files[0], 44)
+    send_start("oak", 2, files[1], 26)
     set_disk_fault(:slow(1s))
     for connection in ["1", "2"] { close(connection) }
     wait(500ms)
@@ -272,8 +267,8 @@ test "two clients that upload the same run at once don't repeat a record" {
 
 test "a run whose saved records have been removed isn't resumed" {
   with_run("2 2", 1, () => {
-    send_start(1, reads("a", 1), 11)
-    send_start(2, reads("a", 2), 13)
+    send_start("oak", 1, reads("a", 1), 11)
+    send_start("oak", 2, reads("a", 2), 13)
     interrupt(:both_leave)
     scenarios.remove_file("out/shards/.oak/shard-001_R2.fastq")
     expect ask("back", "SEND oak 1") == "ERR down"
@@ -283,8 +278,8 @@ test "a run whose saved records have been removed isn't resumed" {
 test "a run isn't published if a file that gets no more records has been cut or added to" {
   with_run("2 2", 1, () => {
     files = [reads("ab", 1), reads("ab", 2)]
-    send_start(1, files[0], 11)
-    send_start(2, files[1], 13)
+    send_start("oak", 1, files[0], 11)
+    send_start("oak", 2, files[1], 13)
     path = "out/shards/.oak/shard-001_R2.fastq"
     scenarios.write_file(path, reads(each("", "ax"), 2))
     expect upload("damaged", "oak", files) == ["ERR down", "ERR down"]

@@ -1,8 +1,24 @@
-// Text for the tests of gzip, and members that are made of it without any of this program's code.
+// Files for the tests, plain and gzipped, which are made without any of this program's code.
 import codec
 import gzip
 import random
-import ./client { records }
+
+// A file with a record for each letter. Those of file 1 have 11 bytes, and those of file 2 have 13.
+pub fn reads(names: Str, number: Int) -> Text {
+  names.char_list()
+    .map(name => "@{name}/{number}\n{"A".repeat(number)}\n+\n{"I".repeat(number)}\n")
+    .join("")
+}
+
+// A file with a record for each header. The record of "@ash/1" has 19 bytes.
+pub fn records(headers: [Str]) -> Text {
+  headers.map(header => "{header}\nACGT\n+\nFFFF\n").join("")
+}
+
+// The same, with a record for each word, which is marked with the file's number.
+pub fn file_of(names: Str, number: Int) -> List<u8> {
+  names.words().map(name => concat([records(["@{name}/{number}"])])).join([])
+}
 
 pub type Packing = stored | fast | best
 
@@ -61,10 +77,7 @@ pub fn from_hex(hex: Text) -> List<u8> { codec.from_hex(hex) else panic("not hex
 
 // Two small files, of 80 and 59 bytes. Only birch has no partner.
 pub fn trees() -> List<List<u8>> {
-  [
-    concat([records(["@ash/1", "@birch/1", "@cedar/1", "@elm/1"])]),
-    concat([records(["@ash/2", "@cedar/2", "@elm/2"])]),
-  ]
+  [file_of("ash birch cedar elm", 1), file_of("ash cedar elm", 2)]
 }
 
 // The same, each as one stored block that starts at offset 15.
