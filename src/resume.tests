@@ -3,7 +3,7 @@ import tasks
 import server/scenarios { close, power_loss, send_sigterm, set_disk_fault, start, wait }
 import ./client {
   ask, chunk, end, exchange, expect_published, published, resume, resume_offsets, resumes_at,
-  send_start, upload,
+  send_ends, send_start, upload,
 }
 import ./samples { reads, records }
 import ./scenes { Interruption, interrupt, with_run }
@@ -166,43 +166,38 @@ test "a shutdown tells a waiting sender, and doesn't wait for its partner" {
 }
 
 // A slow save holds the worker up, so that it's told to stop with most of a batch still in hand.
+// The files have 1,100 pairs, and then the reads that `rests` names. Returns the next try's
+// replies.
+fn shut_down_and_resume(rests: [Text]) -> List<Text> {
+  common = "a".repeat(1_100)
+  files = [1, 2].map(number => concat([reads(common + rests[number - 1], number)]))
+  send_start("oak", 1, files[0], files[0].size)
+  set_disk_fault(:slow(300ms))
+  send_start("oak", 2, files[1], files[1].size)
+  if each(false, true) { send_ends(files) }
+
+  send_sigterm()
+  set_disk_fault(:ok)
+  start([])
+  expect resume_offsets("oak")[0] >= reads(common, 1).size
+  client.upload_bytes("rest", "oak", files, chunk_size: 10_000)
+}
+
 test "a shutdown saves what has been paired, whatever work comes next" {
-  (first_name, second_name, count) = each(
-    ("x", "y", 1_000),
-    ("x", "y", 1_500),
-    ("x", "", 1_500),
-    ("", "y", 1_500),
-    ("a", "a", 1_500),
-  )
-  has_ended = each(false, true)
+  (more_pairs, loner_counts) =
+    each((0, [1_000, 1_000]), (0, [1_500, 0]), (0, [0, 1_500]), (1_500, [0, 0]))
+  loners = ["x".repeat(loner_counts[0]), "y".repeat(loner_counts[1])]
   with_run("2 2", 24 * 1_000, () => {
-    common = "a".repeat(1_100)
-    rest = [first_name.repeat(count), second_name.repeat(count)]
-    files = [reads(common + rest[0], 1), reads(common + rest[1], 2)]
-    send_start("oak", 1, files[0], files[0].size)
-    set_disk_fault(:slow(300ms))
-    send_start("oak", 2, files[1], files[1].size)
-    if has_ended {
-      for i, file in files { _ = scenarios.write_bytes("{i + 1}", "{end(file)}\n", 10ms) }
-    }
+    expect shut_down_and_resume(loners.map(names => "a".repeat(more_pairs) + names)) == ["OK", "OK"]
+    shard = "a".repeat((1_100 + more_pairs) / 2)
+    expect_published("oak", [shard, shard], unpaired: [loners[0], loners[1]])
+  })
+}
 
-    send_sigterm()
-    set_disk_fault(:ok)
-    start([])
-    expect resume_offsets("oak")[0] >= reads(common, 1).size
-
-    replies = upload("rest", "oak", files, chunk_size: 10_000)
-    if first_name != second_name and rest.all(names => names.size > 1_000) {
-      expect replies == ["ERR apart", "ERR apart"]
-      return
-    }
-
-    expect replies == ["OK", "OK"]
-    if first_name == second_name {
-      expect_published("oak", ["a".repeat(1_300), "a".repeat(1_300)], unpaired: ["", ""])
-    } else {
-      expect_published("oak", [common[..550], common[550..]], unpaired: [rest[0], rest[1]])
-    }
+test "a shutdown saves what has been paired in a run that turns out to be apart" {
+  with_run("2 2", 24 * 1_000, () => {
+    expect shut_down_and_resume(["x".repeat(1_500), "y".repeat(1_500)])
+      == ["ERR apart", "ERR apart"]
   })
 }
 
