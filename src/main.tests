@@ -1,9 +1,11 @@
 // These tests run the real main on a simulated network, disk and clock.
 import tasks
 import server/scenarios { close, power_loss, set_disk_fault, start, wait, write_bytes }
-import ./client { ask, chunk, end, exchange, expect_published, published, resumes_at, upload }
-import ./samples { reads }
-import ./scenes { with_server }
+import ./client {
+  ask, ask_once, chunk, end, exchange, expect_published, published, resumes_at, upload,
+}
+import ./samples { reads, trees }
+import ./scenes { with_run, with_server }
 
 with scenarios
 
@@ -56,6 +58,28 @@ test "a bad line closes the connection, and the lines after it aren't run" {
     }
 
     expect ask("good", "CREATE oak 256 10000") == "OK"
+  })
+}
+
+test "a run's name has up to 100 letters" {
+  with_server(() => {
+    expect ask_once("CREATE {"a".repeat(100)} 1 1") == "OK"
+    expect ask_once("CREATE {"a".repeat(101)} 1 1") == "ERR command"
+  })
+}
+
+test "SEND needs a file's number, and CHUNK and END need a SEND" {
+  with_run("1 1", () => {
+    for line in ["SEND oak 0", "SEND oak 3", "END 0 0", "CHUNK 0 1 0"] {
+      expect ask_once(line) == "ERR command"
+    }
+  })
+}
+
+test "a checksum may be in capitals" {
+  with_run("1 1", () => {
+    expect ask("1", "SEND oak 1") == "OK 0 00000000"
+    expect exchange("1", concat(["CHUNK 0 80 17F2CF18\n", trees()[0]])) == "OK 80"
   })
 }
 
@@ -184,6 +208,16 @@ test "runs that are uploaded at the same time don't mix" {
       expect replies[i] == ["OK", "OK"]
       expect_published("run-{i}", [names[i]], unpaired: ["", ""])
     }
+  })
+}
+
+test "a connection that says nothing for a minute is closed without a word" {
+  with_server(() => {
+    expect ask("silent", "CREATE oak 1 1") == "OK"
+    early = write_bytes("silent", "", 55s)
+    expect early.bytes().is_empty() and not early.is_closed()
+    late = write_bytes("silent", "", 9s)
+    expect late.bytes().is_empty() and late.is_closed()
   })
 }
 
