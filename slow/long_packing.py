@@ -12,8 +12,20 @@ from concurrent.futures import ThreadPoolExecutor
 from pathlib import Path
 
 sys.path.insert(0, str(Path(__file__).resolve().parent.parent / "test"))
-from gzipped import MIB, SHARDS, ask, peak_memory, random_reads, slowest_status, wait_for_size
-from upload import ADDRESS, Connection, run_all, start_server, stop
+from harness import (
+    ADDRESS,
+    MIB,
+    SHARDS,
+    Connection,
+    chunk_request,
+    peak_memory,
+    run_all,
+    slowest_status,
+    start_server,
+    stop,
+    wait_for_size,
+)
+from samples import random_reads
 
 
 def send_to_end(run, number, member_count):
@@ -24,7 +36,7 @@ def send_to_end(run, number, member_count):
     server.ask(f"CREATE {run} 1 10 gzip")
     server.ask(f"SEND {run} {number}")
     for chunk in [member[: MIB // 2], member[MIB // 2 :]] * member_count:
-        server.ask(f"CHUNK {offset} {len(chunk)} {zlib.crc32(chunk):08x}", chunk)
+        server.ask(*chunk_request(offset, chunk))
         offset, checksum = offset + len(chunk), zlib.crc32(chunk, checksum)
     server.socket.sendall(f"END {offset} {checksum:08x}\n".encode())
     return server

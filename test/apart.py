@@ -4,10 +4,18 @@ import gzip
 import re
 import subprocess
 
-from gzipped import SHARDS, ask, client_command, send, wait_for_size
-from upload import run_all, start_server, stop
-
-DEFAULTS = ["--shards=8", "--look-ahead=1000"]
+from harness import (
+    SHARDS,
+    ask,
+    kill,
+    run_all,
+    send,
+    start_client,
+    start_server,
+    stop,
+    summary,
+    wait_for_size,
+)
 
 
 def records(names, number):
@@ -21,7 +29,7 @@ FILTERED = [
 
 
 def expect_apart(run, files, *options):
-    client = send(run, files, *DEFAULTS, *options)
+    client = send(run, files, *options)
     assert (client.returncode, client.stdout) == (1, "")
     assert re.fullmatch(f"{run}_R[12]: ERR apart\n.*--start-over.*--look-ahead.*\n", client.stderr)
     assert not (SHARDS / run).exists() and ask(f"STATUS {run}")[0] == "unfinished"
@@ -35,20 +43,18 @@ def refuses_a_filtered_file_with_a_long_gap():
         stop(server)
 
     server = start_server()
-    client = send("oak", FILTERED, "--start-over", "--look-ahead=10000")
-    assert client.stdout == "published 18800 pairs, and 31200 + 0 unpaired reads\n"
+    client = send("oak", FILTERED, "--start-over", "--shards=2", "--look-ahead=10000")
+    assert client.stdout == summary(18_800, 31_200, 0)
     stop(server)
 
 
 def refuses_it_after_a_kill():
     server = start_server("--save-every", "10000")
-    command = client_command("killed", FILTERED, *DEFAULTS)
-    with subprocess.Popen(command, stderr=subprocess.PIPE, text=True) as client:
-        wait_for_size(SHARDS / ".killed/unpaired_R2.fastq", 100_000)
-        server.kill()
-        server.wait()
-        server = start_server()
-        assert "ERR apart" in client.communicate(timeout=120)[1] and client.returncode == 1
+    client = start_client("killed", FILTERED, stderr=subprocess.PIPE)
+    wait_for_size(SHARDS / ".killed/unpaired_R2.fastq", 100_000)
+    kill(server)
+    server = start_server()
+    assert "ERR apart" in client.communicate(timeout=120)[1] and client.returncode == 1
     expect_apart("killed", FILTERED)
     stop(server)
 
@@ -70,8 +76,7 @@ def draws_the_line_where_the_rule_does():
         if is_apart:
             expect_apart(run, files)
         else:
-            expected = f"published {pairs} pairs, and {first} + {second} unpaired reads\n"
-            assert send(run, files, *DEFAULTS).stdout == expected
+            assert send(run, files).stdout == summary(pairs, first, second)
     stop(server)
 
 

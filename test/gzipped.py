@@ -1,46 +1,31 @@
 #!/usr/bin/env python3
 """Sends large gzipped files to the built server, and checks its gzipped shards with zlib."""
 import gzip
-import random
-import subprocess
-import sys
-import time
 import zlib
 from concurrent.futures import ThreadPoolExecutor
-from pathlib import Path
 
-from upload import ADDRESS, CLIENT, Connection, run_all, start, start_server, stop
+from harness import (
+    ADDRESS,
+    MIB,
+    SHARDS,
+    Connection,
+    ask,
+    chunk_request,
+    kill,
+    peak_memory,
+    published,
+    run_all,
+    send,
+    slowest_status,
+    start_client,
+    start_server,
+    stop,
+    summary,
+    wait_for_size,
+)
+from samples import random_reads
 
-MIB = 1 << 20
-SHARDS = Path("data/shards")
-BASES = bytes(b"ACGT"[byte % 4] for byte in range(256))
-QUALITIES = bytes(33 + byte % 41 for byte in range(256))
-
-
-def random_reads(count, number):
-    rng = random.Random(number)
-    return [
-        b"@r%d/%d\n%s\n+\n%s\n"
-        % (i, number, rng.randbytes(150).translate(BASES), rng.randbytes(150).translate(QUALITIES))
-        for i in range(count)
-    ]
-
-
-def client_command(run, files, *options):
-    paths = [f"{run}_R{number}" for number in (1, 2)]
-    for path, file in zip(paths, files):
-        Path(path).write_bytes(file)
-    return [sys.executable, CLIENT, ADDRESS, run, *paths, "--shards=2", "--look-ahead=10", *options]
-
-
-def send(run, files, *options):
-    command = client_command(run, files, *options)
-    return subprocess.run(command, capture_output=True, text=True, timeout=120)
-
-
-def ask(line):
-    with Connection(ADDRESS) as server:
-        return server.ask(line)
+SETTINGS = ["--shards=2", "--look-ahead=10"]
 
 
 def send_starts(run, files, size):
@@ -48,16 +33,10 @@ def send_starts(run, files, size):
         with Connection(ADDRESS) as server:
             server.ask(f"SEND {run} {number}")
             for at in range(0, size, MIB):
-                chunk = file[at : at + MIB]
-                server.ask(f"CHUNK {at} {MIB} {zlib.crc32(chunk):08x}", chunk)
+                server.ask(*chunk_request(at, file[at : at + MIB]))
 
     with ThreadPoolExecutor(2) as pool:
         list(pool.map(send_start, (1, 2), files))
-
-
-def published(run):
-    assert not (SHARDS / f".{run}").exists(), "the extra disk isn't free"
-    return {path.name: path.read_bytes() for path in (SHARDS / run).iterdir()}
 
 
 def plain_shards(reads):
@@ -68,37 +47,14 @@ def plain_shards(reads):
     return shards
 
 
-def peak_memory(server):
-    """Returns 0 on a system that doesn't say."""
-    status = Path(f"/proc/{server.pid}/status")
-    return int(status.read_text().split("VmHWM:")[1].split()[0]) << 10 if status.exists() else 0
-
-
-def slowest_status(run, is_done):
-    slowest = 0
-    while not is_done():
-        began = time.monotonic()
-        ask(f"STATUS {run}")
-        slowest = max(slowest, time.monotonic() - began)
-        time.sleep(0.02)
-    return slowest
-
-
-def wait_for_size(path, size):
-    deadline = time.monotonic() + 60
-    while not path.exists() or path.stat().st_size < size:
-        assert time.monotonic() < deadline, f"{path} didn't grow"
-        time.sleep(0.001)
-
-
 def resumes_a_file_that_was_cut_short():
     server = start_server()
     reads = [random_reads(20_000, number) for number in (1, 2)]
     files = [gzip.compress(b"".join(half), 1) for half in reads]
-    client = send("short", [files[0][:-8], files[1]])
+    client = send("short", [files[0][:-8], files[1]], *SETTINGS)
     assert client.returncode == 1 and client.stderr == "short_R1: ERR gzip\n"
     assert not (SHARDS / "short").exists()
-    assert send("short", files).returncode == 0
+    assert send("short", files, *SETTINGS).returncode == 0
     assert published("short") == plain_shards(reads)
     stop(server)
 
@@ -112,8 +68,8 @@ def refuses_a_sound_copy_once_damage_was_kept():
         damaged[damaged.index(b"\n+\n", at) - 1] = ord("N")
         ask(f"CREATE rot-{at} 2 10")
         send_starts(f"rot-{at}", [damaged, files[1]], 2 * MIB)
-        assert refusal in send(f"rot-{at}", files).stderr
-        assert "ERR gzip" in send(f"rot-{at}", [damaged, files[1]]).stderr
+        assert refusal in send(f"rot-{at}", files, *SETTINGS).stderr
+        assert "ERR gzip" in send(f"rot-{at}", [damaged, files[1]], *SETTINGS).stderr
         assert not (SHARDS / f"rot-{at}").exists()
     stop(server)
 
@@ -127,7 +83,8 @@ def gives_the_same_packed_bytes():
     assert len(files[0]) > 40 * MIB
 
     server = start_server()
-    assert send("unbroken", [b"".join(half) for half in reads], "--gzip").returncode == 0
+    plain_files = [b"".join(half) for half in reads]
+    assert send("unbroken", plain_files, *SETTINGS, "--gzip").returncode == 0
     packed = published("unbroken")
     unpacked = {name: gzip.decompress(file) for name, file in packed.items()}
     assert unpacked == {f"{name}.gz": text for name, text in expected.items()}
@@ -140,16 +97,14 @@ def gives_the_same_packed_bytes():
     for number in (1, 2):
         assert int(ask(f"SEND broken {number}")[0]) >= 18 * MIB
 
-    client = start(client_command("broken", files, "--gzip"))
+    client = start_client("broken", files, *SETTINGS, "--gzip")
     wait_for_size(SHARDS / ".broken/shard-001_R1.fastq", len(expected["shard-001_R1.fastq"]) * 0.7)
-    server.kill()
-    server.wait()
+    kill(server)
     server = start_server()
     assert int(ask("STATUS broken")[1]) >= 0.7 * len(files[0]) - 2 * MIB
 
     wait_for_size(SHARDS / ".broken/packed/shard-001_R1.fastq.gz", MIB)
-    server.kill()
-    server.wait()
+    kill(server)
     server = start_server()
     assert client.wait(timeout=120) == 0
     assert published("broken") == packed
@@ -159,7 +114,7 @@ def gives_the_same_packed_bytes():
 def packs_the_most_shards_in_little_memory():
     files = [gzip.compress(b"".join(random_reads(8_191, number)), 1) * 60 for number in (1, 2)]
     server = start_server(memory="64M")
-    client = send("tight", files, "--gzip", "--shards=256")
+    client = send("tight", files, "--shards=256", "--look-ahead=10", "--gzip")
     assert (client.returncode, client.stderr) == (0, "") and len(published("tight")) == 514
     stop(server)
 
@@ -167,9 +122,9 @@ def packs_the_most_shards_in_little_memory():
 def stays_small_and_quick(run, file, pair_count):
     server = start_server()
     ask(f"CREATE {run} 2 10 gzip")
-    client = start(client_command(run, [file, file], "--gzip"))
+    client = start_client(run, [file, file], *SETTINGS, "--gzip")
     assert slowest_status(run, lambda: client.poll() is not None) < 1
-    assert client.stdout.read() == f"published {pair_count} pairs, and 0 + 0 unpaired reads\n"
+    assert client.stdout.read() == summary(pair_count, 0, 0)
     assert peak_memory(server) < 200_000_000
     stop(server)
 
@@ -187,12 +142,11 @@ def takes_files_of_tiny_members():
     stays_small_and_quick("tiny", file * 30_000, 30_000)
 
 
-if __name__ == "__main__":
-    run_all(
-        resumes_a_file_that_was_cut_short,
-        refuses_a_sound_copy_once_damage_was_kept,
-        gives_the_same_packed_bytes,
-        packs_the_most_shards_in_little_memory,
-        takes_files_that_unpack_to_far_more,
-        takes_files_of_tiny_members,
-    )
+run_all(
+    resumes_a_file_that_was_cut_short,
+    refuses_a_sound_copy_once_damage_was_kept,
+    gives_the_same_packed_bytes,
+    packs_the_most_shards_in_little_memory,
+    takes_files_that_unpack_to_far_more,
+    takes_files_of_tiny_members,
+)

@@ -1,19 +1,24 @@
 #!/usr/bin/env python3
 """Gives the built server just the memory that README.md says to allow."""
 import gzip
-import os
 import random
 import re
 import shutil
-import subprocess
-import sys
 import time
 from pathlib import Path
 
-from upload import ADDRESS, CLIENT, run_all, start, stop
+from harness import (
+    PROJECT,
+    client_command,
+    run_all,
+    start,
+    start_server,
+    stop,
+    summary,
+    write_files,
+)
 
-PATHS = ["R1", "R2"]
-README = (CLIENT.parent.parent / "README.md").read_text()
+README = (PROJECT / "README.md").read_text()
 
 
 def allowance(upload_count, look_ahead):
@@ -31,15 +36,12 @@ def reads(numbers, length, side):
 
 def expect_no_stall(files, counts, upload_count, look_ahead, *options):
     """No client may have to try again, and no chunk may have to wait for memory."""
-    for path, file in zip(PATHS, files):
-        Path(path).write_bytes(file)
-    env = {**os.environ, "STET_MEMORY": f"{allowance(upload_count, look_ahead)}M"}
+    paths = write_files("reads", files)
+    options = [f"--look-ahead={look_ahead}", *options]
     with open("server.log", "w") as log, open("clients.log", "w") as complaints:
-        server = start([os.environ["PROGRAM"], "--listen", ADDRESS], env, log)
-        assert server.stdout.readline().startswith("listening")
-        arguments = [*PATHS, f"--look-ahead={look_ahead}", *options]
+        server = start_server(memory=f"{allowance(upload_count, look_ahead)}M", log=log)
         clients = [
-            start([sys.executable, CLIENT, ADDRESS, f"run-{i}", *arguments], stderr=complaints)
+            start(client_command(f"run-{i}", paths, *options), stderr=complaints)
             for i in range(upload_count)
         ]
 
@@ -51,7 +53,7 @@ def expect_no_stall(files, counts, upload_count, look_ahead, *options):
         assert "waiting for memory" not in Path("server.log").read_text(), "a chunk had to wait"
         assert time.monotonic() < deadline, "the uploads are unfinished"
     for client in clients:
-        assert client.stdout.read() == "published %d pairs, and %d + %d unpaired reads\n" % counts
+        assert client.stdout.read() == summary(*counts)
     stop(server)
     shutil.rmtree("data")
 

@@ -2,17 +2,15 @@
 """Runs the client against a scripted server, to see just when it gives up."""
 import socketserver
 import subprocess
-import sys
 import threading
 import zlib
 from contextlib import suppress
-from pathlib import Path
 
-CLIENT = Path(__file__).resolve().parent.parent / "client" / "send.py"
-WITHOUT_SLEEPING = f"""
-import runpy, time
+from harness import client_command, write_files
+
+WITHOUT_SLEEPING = """
+import time
 time.sleep = lambda seconds: None
-runpy.run_path({str(CLIENT)!r}, run_name="__main__")
 """
 WITH_SHORT_TIMEOUTS = """
 import socket
@@ -21,6 +19,7 @@ socket.socket.settimeout = lambda self, seconds: settimeout(self, 3)
 """
 CHUNK_SIZE = 1 << 20
 FILE = bytes(8 * CHUNK_SIZE)
+PATHS = write_files("oak", [FILE, b""])
 
 
 class Scripted(socketserver.StreamRequestHandler):
@@ -81,16 +80,14 @@ def outcome(script, *options, drops=0):
         server.script, server.tries, server.taken, server.drops = script, 0, 0, 0
         threading.Thread(target=server.serve_forever, args=[0.01], daemon=True).start()
         address = f"127.0.0.1:{server.server_address[1]}"
-        program = (WITH_SHORT_TIMEOUTS if "S" in script else "") + WITHOUT_SLEEPING
-        command = [sys.executable, "-c", program, address, "oak", "R1.fastq", "R2.fastq"]
-        client = subprocess.run([*command, *options], capture_output=True, timeout=60)
+        prelude = (WITH_SHORT_TIMEOUTS if "S" in script else "") + WITHOUT_SLEEPING
+        command = client_command("oak", PATHS, *options, address=address, prelude=prelude)
+        client = subprocess.run(command, capture_output=True, timeout=60)
         server.shutdown()
         assert server.drops == drops, f"the client sent {server.drops} DROPs in {script}"
         return client.returncode, server.tries
 
 
-Path("R1.fastq").write_bytes(FILE)
-Path("R2.fastq").touch()
 for before in ["", "f", "d" * 9 + "f", "ff" + "c" * 9 + "f" + "r" * 9 + "f"]:
     for letter in "dcr" if before else "dc":
         nine, ten = before + letter * 9, before + letter * 10

@@ -2,19 +2,17 @@
 """Puts a relay between the real client and the built server, whose connections go silent, or slow."""
 import socket
 import socketserver
-import sys
 import threading
 import time
 from concurrent.futures import ThreadPoolExecutor
 from contextlib import contextmanager, suppress
 
-from gzipped import client_command
-from upload import ADDRESS, CLIENT, Connection, run_all, start, start_server, stop
+from harness import ADDRESS, Connection, kill, run_all, start_client, start_server, stop, summary
 
 # The client's clock runs this much faster. A timeout and a pause mustn't add up to three minutes.
 HASTE = 60
 HURRIED = f"""
-import runpy, socket, time
+import socket, time
 monotonic, sleep, settimeout = time.monotonic, time.sleep, socket.socket.settimeout
 def hurry(seconds, limit):
     assert seconds < limit
@@ -22,7 +20,6 @@ def hurry(seconds, limit):
 time.monotonic = lambda: monotonic() * {HASTE}
 time.sleep = lambda seconds: sleep(hurry(seconds, 60))
 socket.socket.settimeout = lambda self, seconds: settimeout(self, hurry(seconds, 120))
-runpy.run_path({str(CLIENT)!r}, run_name="__main__")
 """
 
 
@@ -68,8 +65,8 @@ def relayed_client(run, files, on_request):
         relay.links, relay.on_request, relay.has_ended = [], on_request, threading.Event()
         threading.Thread(target=relay.serve_forever, args=[0.01], daemon=True).start()
         address = f"127.0.0.1:{relay.server_address[1]}"
-        arguments = client_command(run, files)[3:]
-        yield start([sys.executable, "-c", HURRIED, address, *arguments]), relay.links
+        options = ["--shards=2", "--look-ahead=10"]
+        yield start_client(run, files, *options, address=address, prelude=HURRIED), relay.links
         relay.has_ended.set()
         relay.shutdown()
 
@@ -81,7 +78,7 @@ def files_of(count):
 
 def expect_published(client, count):
     output, _ = client.communicate(timeout=60)
-    assert output == f"published {count} pairs, and 0 + 0 unpaired reads\n"
+    assert output == summary(count, 0, 0)
 
 
 def resumes_after_a_restart_that_it_never_hears_of():
@@ -100,8 +97,7 @@ def resumes_after_a_restart_that_it_never_hears_of():
             time.sleep(0.3)
             for link in links:
                 link.is_silent = link.number in silent
-            server.kill()
-            server.wait()
+            kill(server)
             server = start_server()
             has_restarted.set()
             expect_published(client, 200_000)

@@ -2,43 +2,30 @@
 """Runs the built server with the real client, for what a simulation can't show: real sockets and
 files, a real kill, a limit on memory, and the largest sizes that the limits allow."""
 import itertools
-import os
 import random
-import runpy
 import shutil
 import socket
 import socketserver
 import subprocess
-import sys
 import threading
-import time
 import zlib
 from concurrent.futures import ThreadPoolExecutor
 from contextlib import ExitStack, suppress
 from pathlib import Path
 
-CLIENT = Path(__file__).resolve().parent.parent / "client" / "send.py"
-ADDRESS = f"127.0.0.1:{os.environ['PORT']}"
-Connection = runpy.run_path(CLIENT)["Connection"]
-children = []
-
-
-def start(command, env=None, stderr=None):
-    child = subprocess.Popen(command, stdout=subprocess.PIPE, stderr=stderr, text=True, env=env)
-    children.append(child)
-    return child
-
-
-def start_server(*options, memory=None):
-    env = {**os.environ, "STET_MEMORY": memory} if memory else None
-    server = start([os.environ["PROGRAM"], "--listen", ADDRESS, "--data", "data", *options], env)
-    assert server.stdout.readline().startswith("listening"), "the server didn't start"
-    return server
-
-
-def stop(server):
-    server.terminate()
-    assert server.wait(timeout=15) == 0, "the server didn't stop cleanly"
+from harness import (
+    ADDRESS,
+    SHARDS,
+    Connection,
+    client_command,
+    kill,
+    run_all,
+    send,
+    start_client,
+    start_server,
+    stop,
+    wait_for_size,
+)
 
 
 class Run:
@@ -46,15 +33,13 @@ class Run:
 
     def __init__(self, name, fragments, shards, look_ahead, address=ADDRESS):
         self.name, self.fragments, self.shards = name, fragments, shards
-        paths = [f"{name}_R{side + 1}.fastq" for side in (0, 1)]
-        for side, path in enumerate(paths):
-            Path(path).write_bytes(b"".join(reads[side] or b"" for reads in fragments))
-        options = ["--shards", str(shards), "--look-ahead", str(look_ahead)]
-        self.client = start([sys.executable, CLIENT, address, name, *paths, *options])
+        files = [b"".join(reads[side] or b"" for reads in fragments) for side in (0, 1)]
+        options = [f"--shards={shards}", f"--look-ahead={look_ahead}"]
+        self.client = start_client(name, files, *options, address=address)
 
     def check(self):
         assert self.client.wait(timeout=120) == 0, f"{self.name} wasn't uploaded"
-        folder = Path("data/shards", self.name)
+        folder = SHARDS / self.name
         assert len(list(folder.iterdir())) == 2 * self.shards + 2
         pairs = [reads for reads in self.fragments if all(reads)]
         for side in (0, 1):
@@ -84,14 +69,9 @@ def ordinary(count):
 def survives_kills():
     server = start_server("--save-every", "1000000")
     run = Run("killed", ordinary(200_000), shards=4, look_ahead=1000)
-    shard = Path("data/shards/.killed/shard-001_R1.fastq")
     for size in (1_000_000, 4_000_000, 7_000_000):
-        deadline = time.monotonic() + 60
-        while not shard.exists() or shard.stat().st_size < size:
-            assert time.monotonic() < deadline, "the upload got no further"
-            time.sleep(0.001)
-        server.kill()
-        server.wait()
+        wait_for_size(SHARDS / ".killed/shard-001_R1.fastq", size)
+        kill(server)
         server = start_server("--save-every", "1000000")
     run.check()
     stop(server)
@@ -225,7 +205,7 @@ def works_when_full_of_runs():
 def refuses_a_pipe():
     server = start_server()
     Path("empty.fastq").touch()
-    command = [sys.executable, CLIENT, ADDRESS, "piped", "empty.fastq", "/dev/stdin"]
+    command = client_command("piped", ["empty.fastq", "/dev/stdin"])
     client = subprocess.run(command, input="", capture_output=True, text=True, timeout=30)
     assert client.returncode == 2 and "is a pipe" in client.stderr
     stop(server)
@@ -234,33 +214,21 @@ def refuses_a_pipe():
 def refuses_the_wrong_half():
     server = start_server()
     fragments = [[record(i, side, 4) for side in (0, 1)] for i in range(2)]
-    Path("R1.fastq").write_bytes(b"".join(reads[0] for reads in fragments))
-    options = ["--shards", "1", "--look-ahead", "1"]
-    command = [sys.executable, CLIENT, ADDRESS, "twice", "R1.fastq", "R1.fastq", *options]
-    client = subprocess.run(command, capture_output=True, text=True, timeout=30)
+    first = b"".join(reads[0] for reads in fragments)
+    client = send("twice", [first, first], "--shards=1", "--look-ahead=1")
     assert client.returncode == 1 and "ERR record 0 mate" in client.stderr
-    assert not Path("data/shards/twice").exists()
+    assert not (SHARDS / "twice").exists()
     Run("twice", fragments, shards=1, look_ahead=1).check()
     stop(server)
 
 
-def run_all(*scenarios):
-    try:
-        for scenario in scenarios:
-            scenario()
-    finally:
-        for child in children:
-            child.kill()
-
-
-if __name__ == "__main__":
-    run_all(
-        refuses_a_pipe,
-        refuses_the_wrong_half,
-        survives_kills,
-        survives_a_flaky_link,
-        takes_the_largest_sizes,
-        finishes_in_little_memory,
-        takes_more_than_its_memory_holds,
-        works_when_full_of_runs,
-    )
+run_all(
+    refuses_a_pipe,
+    refuses_the_wrong_half,
+    survives_kills,
+    survives_a_flaky_link,
+    takes_the_largest_sizes,
+    finishes_in_little_memory,
+    takes_more_than_its_memory_holds,
+    works_when_full_of_runs,
+)
