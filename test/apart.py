@@ -16,15 +16,11 @@ from harness import (
     summary,
     wait_for_size,
 )
-
-
-def records(names, number):
-    return "".join(f"@r{name}/{number}\nACGT\n+\nFFFF\n" for name in names).encode()
-
+from samples import numbered
 
 FILTERED = [
-    records(range(50_000), 1),
-    records((i for i in range(50_000) if i % 5 < 2 and not 10_000 <= i < 13_000), 2),
+    numbered(range(50_000), 1),
+    numbered((i for i in range(50_000) if i % 5 < 2 and not 10_000 <= i < 13_000), 2),
 ]
 
 
@@ -70,7 +66,7 @@ def draws_the_line_where_the_rule_does():
     ]:
         run = f"{pairs}-{first}-{second}"
         files = [
-            records([*range(pairs), *(f"{number}-{i}" for i in range(count))], number)
+            numbered([*range(pairs), *(f"{number}-{i}" for i in range(count))], number)
             for number, count in [(1, first), (2, second)]
         ]
         if is_apart:

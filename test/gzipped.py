@@ -23,7 +23,7 @@ from harness import (
     summary,
     wait_for_size,
 )
-from samples import random_reads
+from samples import random_reads, record
 
 SETTINGS = ["--shards=2", "--look-ahead=10"]
 
@@ -131,14 +131,14 @@ def stays_small_and_quick(run, file, pair_count):
 
 def takes_files_that_unpack_to_far_more():
     packer = zlib.compressobj(6, wbits=31)
-    reads = b"@a\n%s\n+\n%s\n" % (b"A" * 150, b"F" * 150) * 10_000
+    reads = record("a", b"A" * 150) * 10_000
     file = b"".join(packer.compress(reads) for _ in range(300)) + packer.flush()
     assert 300 * len(reads) == 921_000_000 and len(file) < 6_000_000
     stays_small_and_quick("copies", file, 3_000_000)
 
 
 def takes_files_of_tiny_members():
-    file = b"".join(gzip.compress(bytes([byte])) + gzip.compress(b"") for byte in b"@a\n\n+\n\n")
+    file = b"".join(gzip.compress(bytes([byte])) + gzip.compress(b"") for byte in record("a", b""))
     stays_small_and_quick("tiny", file * 30_000, 30_000)
 
 

@@ -92,9 +92,9 @@ def send(run, files, *options):
     return subprocess.run(command, capture_output=True, text=True, timeout=120)
 
 
-def summary(pair_count, first_unpaired, second_unpaired):
+def summary(pairs, first_unpaired, second_unpaired):
     """What the client prints once a run is published."""
-    return f"published {pair_count} pairs, and {first_unpaired} + {second_unpaired} unpaired reads\n"
+    return f"published {pairs} pairs, and {first_unpaired} + {second_unpaired} unpaired reads\n"
 
 
 # Single requests

@@ -17,6 +17,7 @@ from harness import (
     summary,
     write_files,
 )
+from samples import numbered, record, record_of_size
 
 README = (PROJECT / "README.md").read_text()
 
@@ -27,11 +28,6 @@ def allowance(upload_count, look_ahead):
         for row in ["Each upload at a time", "Each 1,000 records of an upload's look-ahead"]
     )
     return upload_count * (per_upload + per_thousand * look_ahead // 1_000)
-
-
-def reads(numbers, length, side):
-    lines = b"A" * length + b"\n+\n" + b"F" * length
-    return b"".join(b"@r%d/%d\n%s\n" % (number, side, lines) for number in numbers)
 
 
 def expect_no_stall(files, counts, upload_count, look_ahead, *options):
@@ -59,26 +55,22 @@ def expect_no_stall(files, counts, upload_count, look_ahead, *options):
 
 
 def takes_four_ordinary_uploads():
-    files = [reads(range(600_000), 50, 1), reads((i for i in range(600_000) if i % 100), 50, 2)]
+    bases, kept = b"A" * 50, (i for i in range(600_000) if i % 100)
+    files = [numbered(range(600_000), 1, bases), numbered(kept, 2, bases)]
     expect_no_stall(files, (594_000, 6_000, 0), 4, 1_000)
 
 
 def takes_the_largest_look_ahead():
-    files = [reads(range(15_000), 4_000, 1), reads(range(1, 15_000), 4_000, 2)]
+    bases = b"A" * 4_000
+    files = [numbered(range(15_000), 1, bases), numbered(range(1, 15_000), 2, bases)]
     expect_no_stall(files, (14_999, 1, 0), 1, 10_000)
-
-
-def record(size):
-    """A record has from 7 to 8,192 bytes."""
-    length = (size - 7) // 2
-    return b"@a%s\n%s\n+\n%s\n" % (b" " * (1 - size % 2), b"A" * length, b"F" * length)
 
 
 def expect_no_stall_with(sizes, level, upload_count, look_ahead, *options):
     """Each size of record gets a stretch of the files, with a gap that fills both look-aheads."""
     counts = [look_ahead + (5 << 20) // size for size in sizes]
-    stretches = [record(size) * count for size, count in zip(sizes, counts)]
-    files = [b"".join(gap + stretch for stretch in stretches) for gap in (b"@b\n\n+\n\n", b"")]
+    stretches = [record_of_size(size) * count for size, count in zip(sizes, counts)]
+    files = [b"".join(gap + stretch for stretch in stretches) for gap in (record("b", b""), b"")]
     if level is not None:
         files = [gzip.compress(file, level) for file in files]
     expect_no_stall(files, (sum(counts), len(sizes), 0), upload_count, look_ahead, *options)

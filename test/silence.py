@@ -1,5 +1,5 @@
 #!/usr/bin/env python3
-"""Puts a relay between the real client and the built server, whose connections go silent, or slow."""
+"""Puts a relay, whose connections go silent or slow, between the client and the built server."""
 import socket
 import socketserver
 import threading
@@ -8,6 +8,7 @@ from concurrent.futures import ThreadPoolExecutor
 from contextlib import contextmanager, suppress
 
 from harness import ADDRESS, Connection, kill, run_all, start_client, start_server, stop, summary
+from samples import numbered
 
 # The client's clock runs this much faster. A timeout and a pause mustn't add up to three minutes.
 HASTE = 60
@@ -72,8 +73,7 @@ def relayed_client(run, files, on_request):
 
 
 def files_of(count):
-    lines = b"A" * 150 + b"\n+\n" + b"F" * 150
-    return [b"".join(b"@r%d/%d\n%s\n" % (i, n, lines) for i in range(count)) for n in (1, 2)]
+    return [numbered(range(count), number, b"A" * 150) for number in (1, 2)]
 
 
 def expect_published(client, count):

@@ -19,14 +19,10 @@ from harness import (
     summary,
     wait_for_size,
 )
-
-
-def records(names, number):
-    return "".join(f"@{name}/{number}\nACGT\n+\nFFFF\n" for name in names.split()).encode()
-
+from samples import records
 
 SETTINGS = ["--shards=2", "--look-ahead=10"]
-A, B = records("ash birch cedar elm", 1), records("ash cedar elm", 2)
+A, B = records(["ash", "birch", "cedar", "elm"], 1), records(["ash", "cedar", "elm"], 2)
 AZ = bytes.fromhex("1f8b08000000000000ff015000afff") + A + bytes.fromhex("18cff21750000000")
 
 
@@ -35,9 +31,9 @@ def start_over_with_trees(run, first=A):
     assert (client.returncode, client.stderr) == (0, ""), client.stderr
     assert client.stdout == summary(3, 1, 0)
     assert published(run) == {
-        **{f"shard-001_R{number}.fastq": records("ash elm", number) for number in (1, 2)},
-        **{f"shard-002_R{number}.fastq": records("cedar", number) for number in (1, 2)},
-        "unpaired_R1.fastq": records("birch", 1),
+        **{f"shard-001_R{number}.fastq": records(["ash", "elm"], number) for number in (1, 2)},
+        **{f"shard-002_R{number}.fastq": records(["cedar"], number) for number in (1, 2)},
+        "unpaired_R1.fastq": records(["birch"], 1),
         "unpaired_R2.fastq": b"",
     }
 
@@ -95,7 +91,7 @@ def follows_no_link():
 def stops_a_client_that_is_sending_the_wrong_files():
     server = start_server()
     # Each unpacks to 19 GB, so the client can't finish first.
-    wrong = [gzip.compress(records("fir", number) * 1_000_000) * 1_000 for number in (1, 2)]
+    wrong = [gzip.compress(records(["fir"], number) * 1_000_000) * 1_000 for number in (1, 2)]
     client = start_client("wrong", wrong, "--shards=256", "--look-ahead=10", "--gzip")
     wait_for_size(SHARDS / ".wrong/shard-256_R2.fastq", 1)
     for number in (1, 2):

@@ -26,6 +26,7 @@ from harness import (
     stop,
     wait_for_size,
 )
+from samples import machine_record, record_of_size
 
 
 class Run:
@@ -52,15 +53,12 @@ class Run:
             assert path.read_bytes() == expected, f"{path} is wrong"
 
 
-def record(number, side, length):
-    header = f"@A00123:45:HXXXXDSX7:1:1101:{number:08} {side + 1}:N:0:ACGTACGT"
-    return f"{header}\n{'ACGT'[number % 4] * length}\n+\n{'F' * length}\n".encode()
-
-
 def ordinary(count):
     """About one read in a hundred is missing, and the second file is the smaller."""
     rng = random.Random(count)
-    fragments = [[record(i, 0, 150), record(i, 1, rng.randrange(151))] for i in range(count)]
+    fragments = [
+        [machine_record(i, 1, 150), machine_record(i, 2, rng.randrange(151))] for i in range(count)
+    ]
     for reads in rng.sample(fragments, count // 50):
         reads[rng.randrange(2)] = None
     return fragments
@@ -104,7 +102,7 @@ class FlakyLink(socketserver.BaseRequestHandler):
 
 def survives_a_flaky_link():
     server = start_server()
-    fragments = [[record(i, side, 150) for side in (0, 1)] for i in range(112_500)]
+    fragments = [[machine_record(i, number, 150) for number in (1, 2)] for i in range(112_500)]
     assert sum(len(reads[0]) for reads in fragments) >= 40_000_000
     with socketserver.ThreadingTCPServer(("127.0.0.1", 0), FlakyLink) as link:
         link.daemon_threads = True
@@ -118,12 +116,12 @@ def survives_a_flaky_link():
 
 def takes_the_largest_sizes():
     server = start_server()
-    largest = [[record(i, side, 4068) for side in (0, 1)] for i in range(20_001)]
+    largest = [[machine_record(i, number, 4068) for number in (1, 2)] for i in range(20_001)]
     assert len(largest[0][0]) == 8192
     for reads in largest[:10_000]:
         reads[0] = None
     Run("largest", largest, shards=256, look_ahead=10_000).check()
-    Run("smallest", [[b"@a\n\n+\n\n"] * 2] * 500_000, shards=1, look_ahead=1).check()
+    Run("smallest", [[record_of_size(7)] * 2] * 500_000, shards=1, look_ahead=1).check()
 
     fragments = ordinary(5_000)
     for run in [Run(f"many-{i}", fragments, shards=2, look_ahead=100) for i in range(32)]:
@@ -139,7 +137,7 @@ def finishes_in_little_memory():
 
 def send_in_bursts(names, total_size, rng):
     """One run at a time gets some pairs, while the others are silent. Any ERR raises."""
-    chunks = [b"".join(record(i, side, 150) for i in range(2_500)) for side in (0, 1)]
+    chunks = [b"".join(machine_record(i, n, 150) for i in range(2_500)) for n in (1, 2)]
     size, checksums = len(chunks[0]), [zlib.crc32(chunk) for chunk in chunks]
     with ExitStack() as stack:
         senders = {name: [stack.enter_context(Connection(ADDRESS)) for _ in "12"] for name in names}
@@ -213,7 +211,7 @@ def refuses_a_pipe():
 
 def refuses_the_wrong_half():
     server = start_server()
-    fragments = [[record(i, side, 4) for side in (0, 1)] for i in range(2)]
+    fragments = [[machine_record(i, number, 4) for number in (1, 2)] for i in range(2)]
     first = b"".join(reads[0] for reads in fragments)
     client = send("twice", [first, first], "--shards=1", "--look-ahead=1")
     assert client.returncode == 1 and "ERR record 0 mate" in client.stderr
