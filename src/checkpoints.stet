@@ -1,5 +1,5 @@
 // Keeps the checkpoints of a run's gzipped files. They're saved in the run's hidden folder and not
-// in the store, which would hold an abandoned run's in memory for good.
+// in the store, which would hold an abandoned run's in memory until it's dropped.
 import bytes
 import io
 import ./fastq { Position }

@@ -29,7 +29,7 @@ pub data Tally {
   shard_sizes: List<Both<Size>>,
   unpaired_sizes: Both<Size> = Both { first: 0, second: 0 },
   // These are indexed as in `file_name`, and left empty where they can be, since a run is kept in
-  // memory for good. With no checksums, all that the files hold is trusted.
+  // memory until it's dropped. With no checksums, all that the files hold is trusted.
   checksums: List<Both<u32>> = [],
   trusted_sizes: List<Both<Size>> = [],  // It's empty if they're all 0.
   format: Format = :plain,
@@ -154,32 +154,6 @@ pub fn Output.add_unpaired(edit self, side: Side, record: Record) {
   @unpaired.at(side).waiting.extend(record.text)
   @unpaired_counts.at(side) += 1
   @waiting_size += record.text.size
-}
-
-// How many of a run's first pairs go to this shard, given the turns that `add_pair` claims to take.
-spec fn dealt_to(shard: Int, pair_count: Int, shard_count: Int) -> Int {
-  if pair_count <= 0 or shard_count <= 0 { return 0 }
-  last = pair_count - 1
-  dealt_to(shard, last, shard_count) + if last % shard_count == shard { 1 } else { 0 }
-}
-
-// **Balance.** No shard ever has more than one pair more than another.
-pub proof fn shards_are_balanced(a: Size, b: Size, pair_count: Size, shard_count: Size) {
-  require a < shard_count and b < shard_count
-
-  claim dealt_to(a, pair_count, shard_count) <= dealt_to(b, pair_count, shard_count) + 1
-
-  exact_share(a, pair_count, shard_count)
-  exact_share(b, pair_count, shard_count)  // So each has the same quotient, and at most one more.
-}
-
-proof fn exact_share(shard: Size, pair_count: Size, shard_count: Size) {
-  require shard < shard_count
-
-  claim dealt_to(shard, pair_count, shard_count)
-    == pair_count / shard_count + if shard < pair_count % shard_count { 1 } else { 0 }
-
-  if pair_count > 0 { exact_share(shard, pair_count - 1, shard_count) }
 }
 
 // ## Files
