@@ -5,15 +5,10 @@ part of shards
 // A long sync would hold up a shutdown.
 const max_unsynced_size = 32 << 20
 
-// The packed files have a folder inside the hidden one, and it's that which is published.
-pub fn Folders.for_packed(self) -> Folders { Folders { ..self, hidden: "{@hidden}/packed" } }
-
 // Makes the packed files afresh, and returns what they hold.
 pub fn pack(folders: Folders, plain: Tally) -> Tally {
   claim if succeeds {
-    every index in 0..=plain.shard_sizes.size {
-      every side: Side { pack_file(folders, plain, index, side) returned _ }
-    }
+    every id in plain.file_ids() { pack_file(folders, plain, id) returned _ }
   }
 
   to = folders.for_packed().hidden
@@ -23,13 +18,9 @@ pub fn pack(folders: Folders, plain: Tally) -> Tally {
   io.make_folders(to)
 
   shard_count = plain.shard_sizes.size
-  var files = List<Both<Tail>>()
-  for index in 0..=shard_count {
-    files.push(Both {
-      first: pack_file(folders, plain, index, :first),
-      second: pack_file(folders, plain, index, :second),
-    })
-  }
+  empty = Tail { written: 0, trusted: 0, checksum: 0 }
+  var files = List.filled(shard_count + 1, Both { first: empty, second: empty })
+  for id in plain.file_ids() { files[id.pile].at(id.side) = pack_file(folders, plain, id) }
 
   io.sync(to)
   Tally {
@@ -42,25 +33,24 @@ pub fn pack(folders: Folders, plain: Tally) -> Tally {
 }
 
 // The text is checked as it's packed, so there's no moment at which it could change unnoticed.
-fn pack_file(folders: Folders, plain: Tally, index: Size, side: Side) -> Tail {
-  require plain.tail(index, side).trusted == 0  // No release without checksums had gzip runs.
+fn pack_file(folders: Folders, plain: Tally, id: FileId) -> Tail {
+  require plain.tail(id).trusted == 0  // No release without checksums had gzip runs.
 
   claim if succeeds {
-    read_back(folders.hidden, plain.file_name(index, side), plain.tail(index, side)) returned _
+    read_back(folders.hidden, plain.name_of(id), plain.tail(id)) returned _
   }
 
   claim if succeeds {
     after io.File.write_at_yielding(_, _, _) returned _ { io.File.sync returned _ }
   }
 
-  shard_count = plain.shard_sizes.size
-  path = path_of(folders.for_packed().hidden, file_name(index, shard_count, side, :gzip))
+  path = path_of(folders.for_packed().hidden, id.name(plain.shard_sizes.size, :gzip))
   file = io.create_new(path, none)
 
   // Users record the checksums of these bytes, so keep the level and `read_size` as they are.
   var compressor = gzip.Compressor.new(:gzip, :default)
   var packed = Tail { written: 0, trusted: 0, checksum: 0 }
-  read_back(folders.hidden, plain.file_name(index, side), plain.tail(index, side), text => {
+  read_back(folders.hidden, plain.name_of(id), plain.tail(id), text => {
     compressor.write(text, edit packed.waiting)
     packed.write_to(file)
   })

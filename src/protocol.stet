@@ -1,8 +1,8 @@
 // The lines that clients send, and the reasons for refusing them. README.md describes the protocol.
 import ./fastq { Malformed }
+import ./layout { Format, ShardCount }
 import ./pairing { LookAhead }
 import ./runs { Name, Settings }
-import ./shards { Format, ShardCount }
 import ./sides { Side }
 
 pub const max_line_size = 256

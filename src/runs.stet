@@ -4,10 +4,11 @@ import server/saved_state
 import server/store
 import ./checkpoints
 import ./gunzip { Prefix }
+import ./layout { Format, ShardCount }
 import ./memory
 import ./pairing { LookAhead }
 import ./fastq { Position }
-import ./shards { Format, ShardCount, Tally }
+import ./shards { Tally }
 import ./sides { Both, Side }
 import ./unbroken { Cursor, Input }
 import ./unpacking { Place }

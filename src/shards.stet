@@ -7,6 +7,7 @@ import gzip
 import io
 import tasks
 import ./fastq { Record }
+import ./layout { FileId, Folders, Format, ShardCount, path_of }
 import ./pairing { Pair, Step }
 import ./sides { Both, Side }
 import ./unbroken { Cursor, Input, Pile }
@@ -15,20 +16,13 @@ pub const max_parallel_writes = 8
 
 const read_size = 256 << 10
 
-pub type ShardCount = Int where 1 <= it <= 256
-
-pub table Format | extension: Str {
-  plain          | "fastq"
-  gzip           | "fastq.gz"
-}
-
 // How much a run's files hold. Anything past these sizes is left over from an interruption.
 pub data Tally {
   pair_count: Size = 0,
   unpaired_counts: Both<Size> = Both { first: 0, second: 0 },
   shard_sizes: List<Both<Size>>,
   unpaired_sizes: Both<Size> = Both { first: 0, second: 0 },
-  // These are indexed as in `file_name`, and left empty where they can be, since a run is kept in
+  // These are indexed by pile, and left empty where they can be, since a run is kept in
   // memory until it's dropped. With no checksums, all that the files hold is trusted.
   checksums: List<Both<u32>> = [],
   trusted_sizes: List<Both<Size>> = [],  // It's empty if they're all 0.
@@ -51,10 +45,11 @@ pub type Tail {
   waiting: List<u8> = [],
 }
 
-fn Tally.tail(self, index: Size, side: Side) -> Tail {
-  written = (@shard_sizes.get(index) else @unpaired_sizes).at(side)
-  checksums = @checksums.get(index) else return Tail { written, trusted: written, checksum: 0 }
-  trusted = if @trusted_sizes.get(index) is some(sizes) { sizes.at(side) } else { 0 }
+fn Tally.tail(self, id: FileId) -> Tail {
+  FileId { pile, side } = id
+  written = (@shard_sizes.get(pile) else @unpaired_sizes).at(side)
+  checksums = @checksums.get(pile) else return Tail { written, trusted: written, checksum: 0 }
+  trusted = if @trusted_sizes.get(pile) is some(sizes) { sizes.at(side) } else { 0 }
   Tail { written, trusted, checksum: checksums.at(side) }
 }
 
@@ -81,15 +76,16 @@ pub fn Output.new(tally: Tally) -> Output {
   }
 }
 
-fn Tally.tails(self, index: Size) -> Both<Tail> {
-  Both { first: @tail(index, :first), second: @tail(index, :second) }
+fn Tally.tails(self, pile: Size) -> Both<Tail> {
+  Both {
+    first: @tail(FileId { pile, side: :first }),
+    second: @tail(FileId { pile, side: :second }),
+  }
 }
 
 // What the files will hold once all that's waiting has been written.
 fn Output.tally(self) -> Tally {
-  claim every index in 0..=@shards.size {
-    every side: Side { result.tail(index, side).follows(@tail(index, side)) }
-  }
+  claim every id in @file_ids() { result.tail(id).follows(@tail(id)) }
 
   claim every input: Input {
     every cursor: Cursor {
@@ -158,12 +154,6 @@ pub fn Output.add_unpaired(edit self, side: Side, record: Record) {
 
 // ## Files
 
-pub data Folders { parent: Path, hidden: Path, published: Path }
-
-pub fn Folders.new(parent: Path, run: Str) -> Folders {
-  Folders { parent, hidden: "{parent}/.{run}", published: "{parent}/{run}" }
-}
-
 // A file hasn't the size that the run saved, so someone else has changed or removed it.
 pub data WrongSize { file: Text }
 
@@ -176,15 +166,7 @@ pub data StrayFile { file: Text }
 // Creates the files, or cuts them back to the sizes that this output starts from.
 pub fn Output.prepare_files(self, folders: Folders) {
   claim if succeeds {
-    every index in 0..=@shards.size {
-      every side: Side {
-        cut_back(
-          folders.hidden,
-          file_name(index, @shards.size, side),
-          @tail(index, side),
-        ) returned _
-      }
-    }
+    every id in @file_ids() { cut_back(folders.hidden, @name_of(id), @tail(id)) returned _ }
   }
 
   // After an attempt that failed partway, one call would make only the deepest name durable.
@@ -213,22 +195,13 @@ pub fn Output.write(edit self, folders: Folders) -> Tally {
 
   // Each file gets the text that was waiting for it, and no other.
   claim before append(folder, name, tail) {
-    folder == folders.hidden and any index in 0..=output.shards.size {
-      any side: Side {
-        name == file_name(index, output.shards.size, side) and tail == output.tail(index, side)
-      }
-    }
+    folder == folders.hidden
+      and any id in output.file_ids() { name == output.name_of(id) and tail == output.tail(id) }
   }
 
   claim if succeeds {
-    every index in 0..=output.shards.size {
-      every side: Side {
-        append(
-          folders.hidden,
-          file_name(index, output.shards.size, side),
-          output.tail(index, side),
-        ) returned _
-      }
+    every id in output.file_ids() {
+      append(folders.hidden, output.name_of(id), output.tail(id)) returned _
     }
   }
 
@@ -265,27 +238,25 @@ fn append(folder: Path, name: Str, tail: Tail) {
   file.sync()
 }
 
+// Several piles are visited at once, but only one file of each at a time.
 fn Output.each_file(self, visit: concurrent fn(Str, Tail) fails io.Error | WrongSize) {
-  tasks.each_index(@shards.size + 1, max_tasks: max_parallel_writes, index => {
+  tasks.each_index(@shards.size + 1, max_tasks: max_parallel_writes, pile => {
     for side in Side.all {
-      visit(file_name(index, @shards.size, side), @tail(index, side))
+      id = FileId { pile, side }
+      visit(@name_of(id), @tail(id))
     }
   })
 }
 
-// Here and in `tail`, the unpaired list has the index after the last shard's.
-fn file_name(index: Size, shard_count: Size, side: Side, format: Format = :plain) -> Text {
-  stem = if index < shard_count { "shard-{(index + 1).zero_pad(3)}" } else { "unpaired" }
-  "{stem}_R{side.number}.{format.extension}"
-}
+fn Output.file_ids(self) -> List<FileId> { layout.file_ids(@shards.size) }
 
-fn path_of(folder: Path, name: Str) -> Path { "{folder}/{name}" }
+fn Output.name_of(self, id: FileId) -> Text { id.name(@shards.size) }
 
 fn Output.tails(self, index: Size) -> read Both<Tail> {
   if index < @shards.size { @shards[index] } else { @unpaired }
 }
 
-fn Output.tail(self, index: Size, side: Side) -> read Tail { @tails(index).at(side) }
+fn Output.tail(self, id: FileId) -> read Tail { @tails(id.pile).at(id.side) }
 
 // It's safe to call this again after a failure or a crash. It never replaces a published folder,
 // and only takes one for this run's if its files have the tally's sizes and checksums.
@@ -316,21 +287,14 @@ pub fn is_in_place(folders: Folders, tally: Tally) -> Bool {
   true
 }
 
-fn Tally.file_name(self, index: Size, side: Side) -> Text {
-  file_name(index, @shard_sizes.size, side, @format)
-}
+fn Tally.file_ids(self) -> List<FileId> { layout.file_ids(@shard_sizes.size) }
 
-fn Tally.file_names(self) -> Set<Text> {
-  var names = Set<Text>()
-  for index in 0..=@shard_sizes.size {
-    for side in Side.all { names.add(@file_name(index, side)) }
-  }
+fn Tally.name_of(self, id: FileId) -> Text { id.name(@shard_sizes.size, @format) }
 
-  names
-}
+fn Tally.file_names(self) -> List<Text> { @file_ids().map(id => @name_of(id)) }
 
 fn check_names(folder: Path, tally: Tally) {
-  own_names = tally.file_names()
+  own_names = Set.of(tally.file_names())
   for name in io.list_names(folder) {
     if not own_names.has(name) { fail StrayFile { file: name } }
   }
@@ -339,18 +303,14 @@ fn check_names(folder: Path, tally: Tally) {
 fn check_files(folder: Path, tally: Tally) {
   claim if succeeds { check_sizes(folder, tally) returned _ }
   claim if succeeds {
-    every index in 0..=tally.shard_sizes.size {
-      every side: Side {
-        read_back(folder, tally.file_name(index, side), tally.tail(index, side)) returned _
-      }
+    every id in tally.file_ids() {
+      read_back(folder, tally.name_of(id), tally.tail(id)) returned _
     }
   }
 
   stats = check_sizes(folder, tally)
-  for index in 0..=tally.shard_sizes.size {
-    for side in Side.all {
-      read_back(folder, tally.file_name(index, side), tally.tail(index, side), _ => {})
-    }
+  for id in tally.file_ids() {
+    read_back(folder, tally.name_of(id), tally.tail(id), _ => {})
   }
 
   // The first file may have been changed while the later ones were being read.
@@ -401,13 +361,11 @@ fn read_back(folder: Path, name: Str, tail: Tail, use_piece: fn([u8]) fails io.E
 // Returns each file's `Stat`, by its name.
 fn check_sizes(folder: Path, tally: Tally) -> Map<Text, io.Stat> {
   var stats = Map<Text, io.Stat>()
-  for index in 0..=tally.shard_sizes.size {
-    for side in Side.all {
-      name = tally.file_name(index, side)
-      stat = io.stat(path_of(folder, name)) else fail WrongSize { file: name }
-      if stat.size != tally.tail(index, side).written { fail WrongSize { file: name } }
-      stats[name] = stat
-    }
+  for id in tally.file_ids() {
+    name = tally.name_of(id)
+    stat = io.stat(path_of(folder, name)) else fail WrongSize { file: name }
+    if stat.size != tally.tail(id).written { fail WrongSize { file: name } }
+    stats[name] = stat
   }
 
   stats
@@ -419,8 +377,10 @@ fn check_sizes(folder: Path, tally: Tally) -> Map<Text, io.Stat> {
 pub spec fn Tally.is_at(self, input: Input, cursor: Cursor) -> Bool {
   @shard_sizes.size == input.shard_count and @pair_count == cursor.pair_count and every side: Side {
     @pair_count + @unpaired_counts.at(side) == cursor.at(side)
-      and @tail(@shard_sizes.size, side).is_at(input, cursor, :unpaired, side)
-      and every i in 0..@shard_sizes.size { @tail(i, side).is_at(input, cursor, :shard(i), side) }
+      and @tail(FileId { pile: @shard_sizes.size, side }).is_at(input, cursor, :unpaired, side)
+      and every i in 0..@shard_sizes.size {
+        @tail(FileId { pile: i, side }).is_at(input, cursor, :shard(i), side)
+      }
   }
 }
 
@@ -469,7 +429,7 @@ pub spec fn Tail.is_in(self, input: Input, name: Str) -> Bool {
   any index in 0..=input.shard_count {
     any side: Side {
       pile = if index < input.shard_count { Pile.shard(index) } else { Pile.unpaired }
-      name == file_name(index, input.shard_count, side)
+      name == FileId { pile: index, side }.name(input.shard_count)
         and appears_at(input.text(pile, side), @waiting, @written)
     }
   }
@@ -479,8 +439,10 @@ pub spec fn Tail.is_in(self, input: Input, name: Str) -> Bool {
 pub spec fn Tally.is_whole(self, input: Input) -> Bool {
   @shard_sizes.size == input.shard_count and every side: Side {
     @pair_count + @unpaired_counts.at(side) == input.reads(side).size
-      and @tail(@shard_sizes.size, side).is_all_of(input.text(:unpaired, side))
-      and every i in 0..@shard_sizes.size { @tail(i, side).is_all_of(input.text(:shard(i), side)) }
+      and @tail(FileId { pile: @shard_sizes.size, side }).is_all_of(input.text(:unpaired, side))
+      and every i in 0..@shard_sizes.size {
+        @tail(FileId { pile: i, side }).is_all_of(input.text(:shard(i), side))
+      }
   }
 }
 

@@ -6,10 +6,11 @@ import tasks
 import server/saved_state
 import ./checkpoints { Trail }
 import ./fastq { Position }
+import ./layout { Folders }
 import ./memory
 import ./pairing { Pairer }
 import ./runs { Run }
-import ./shards { Folders, Output, Tally }
+import ./shards { Output, Tally }
 import ./sides { Both, Side }
 import ./unbroken { Cursor, Input }
 import ./unpacking { Place }
