@@ -17,19 +17,10 @@ pub fn pack(folders: Folders, plain: Tally) -> Tally {
   _ = check_sizes(folders.hidden, plain)
   io.make_folders(to)
 
-  shard_count = plain.shard_sizes.size
-  empty = Tail { written: 0, trusted: 0, checksum: 0 }
-  var files = List.filled(shard_count + 1, Both { first: empty, second: empty })
-  for id in plain.file_ids() { files[id.pile].at(id.side) = pack_file(folders, plain, id) }
-
+  var piles = List.filled(plain.shard_count() + 1, Both { first: Tail {}, second: Tail {} })
+  for id in plain.file_ids() { piles[id.pile].at(id.side) = pack_file(folders, plain, id) }
   io.sync(to)
-  Tally {
-    ..plain,
-    format: :gzip,
-    shard_sizes: files[..shard_count].map(tails => sizes_of(tails)),
-    unpaired_sizes: sizes_of(files[shard_count]),
-    checksums: files.map(tails => checksums_of(tails)),
-  }
+  Tally.of_piles(plain.pair_count, plain.unpaired_counts, piles, :gzip)
 }
 
 // The text is checked as it's packed, so there's no moment at which it could change unnoticed.
@@ -44,29 +35,29 @@ fn pack_file(folders: Folders, plain: Tally, id: FileId) -> Tail {
     after io.File.write_at_yielding(_, _, _) returned _ { io.File.sync returned _ }
   }
 
-  path = path_of(folders.for_packed().hidden, id.name(plain.shard_sizes.size, :gzip))
+  path = path_of(folders.for_packed().hidden, id.name(plain.shard_count(), :gzip))
   file = io.create_new(path, none)
 
   // Users record the checksums of these bytes, so keep the level and `read_size` as they are.
   var compressor = gzip.Compressor.new(:gzip, :default)
-  var packed = Tail { written: 0, trusted: 0, checksum: 0 }
+  var packed = Tail {}
   read_back(folders.hidden, plain.name_of(id), plain.tail(id), text => {
     compressor.write(text, edit packed.waiting)
-    packed.write_to(file)
+    write_waiting(edit packed, file)
   })
 
   compressor.finish(edit packed.waiting)
-  packed.write_to(file)
+  write_waiting(edit packed, file)
   file.sync()
   packed
 }
 
-fn Tail.write_to(edit self, file: io.File) {
-  file.write_at_yielding(@written, @waiting)
-  if @written % max_unsynced_size + @waiting.size >= max_unsynced_size { file.sync() }
-  @written += @waiting.size
-  @checksum = crc.crc32(@checksum, @waiting)
-  @waiting = []  // `clear` would keep the memory, for each of up to 514 files.
+fn write_waiting(edit tail: Tail, file: io.File) {
+  file.write_at_yielding(tail.written, tail.waiting)
+  if tail.written % max_unsynced_size + tail.waiting.size >= max_unsynced_size { file.sync() }
+  tail.written += tail.waiting.size
+  tail.checksum = crc.crc32(tail.checksum, tail.waiting)
+  tail.waiting = []  // `clear` would keep the memory, for each of up to 514 files.
 }
 
 // Call this once the packed files are published. It's safe to call it again.

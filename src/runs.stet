@@ -8,8 +8,8 @@ import ./layout { Format, ShardCount }
 import ./memory
 import ./pairing { LookAhead }
 import ./fastq { Position }
-import ./shards { Tally }
 import ./sides { Both, Side }
+import ./tallies { Tally }
 import ./unbroken { Cursor, Input }
 import ./unpacking { Place }
 

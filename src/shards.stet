@@ -7,59 +7,22 @@ import gzip
 import io
 import tasks
 import ./fastq { Record }
-import ./layout { FileId, Folders, Format, ShardCount, path_of }
+import ./layout { FileId, Folders, path_of }
 import ./pairing { Pair, Step }
 import ./sides { Both, Side }
-import ./unbroken { Cursor, Input, Pile }
+import ./tallies { Tail, Tally, pile_at }
+import ./unbroken { Cursor, Input }
 
 pub const max_parallel_writes = 8
 
 const read_size = 256 << 10
 
-// How much a run's files hold. Anything past these sizes is left over from an interruption.
-pub data Tally {
-  pair_count: Size = 0,
-  unpaired_counts: Both<Size> = Both { first: 0, second: 0 },
-  shard_sizes: List<Both<Size>>,
-  unpaired_sizes: Both<Size> = Both { first: 0, second: 0 },
-  // These are indexed by pile, and left empty where they can be, since a run is kept in
-  // memory until it's dropped. With no checksums, all that the files hold is trusted.
-  checksums: List<Both<u32>> = [],
-  trusted_sizes: List<Both<Size>> = [],  // It's empty if they're all 0.
-  format: Format = :plain,
-} where shard_sizes.size > 0
-
-pub fn Tally.new(shard_count: ShardCount) -> Tally {
-  claim every input: Input {
-    if input.shard_count == shard_count { result.is_at(input, Cursor {}) }
-  }
-
-  Tally { shard_sizes: List.filled(shard_count, Both<Size> { first: 0, second: 0 }) }
-}
-
-// One file's size on disk, and the text that's waiting to follow it.
-pub type Tail {
-  written: Size,
-  trusted: Size,  // How much was written by a release that kept no checksums.
-  checksum: u32,  // The CRC-32 of what has been written after that.
-  waiting: List<u8> = [],
-}
-
-fn Tally.tail(self, id: FileId) -> Tail {
-  FileId { pile, side } = id
-  written = (@shard_sizes.get(pile) else @unpaired_sizes).at(side)
-  checksums = @checksums.get(pile) else return Tail { written, trusted: written, checksum: 0 }
-  trusted = if @trusted_sizes.get(pile) is some(sizes) { sizes.at(side) } else { 0 }
-  Tail { written, trusted, checksum: checksums.at(side) }
-}
-
 pub type Output {
   pub readonly pair_count: Size,
   unpaired_counts: Both<Size>,
-  shards: List<Both<Tail>>,
-  unpaired: Both<Tail>,
+  piles: List<Both<Tail>>,  // The shards, and then the unpaired list.
   pub readonly waiting_size: Size = 0,
-} where shards.size > 0
+} where piles.size > 1
 
 pub fn Output.new(tally: Tally) -> Output {
   claim every input: Input {
@@ -71,70 +34,36 @@ pub fn Output.new(tally: Tally) -> Output {
   Output {
     pair_count: tally.pair_count,
     unpaired_counts: tally.unpaired_counts,
-    shards: List.filled_by(tally.shard_sizes.size, index => tally.tails(index)),
-    unpaired: tally.tails(tally.shard_sizes.size),
+    piles: tally.piles(),
   }
 }
 
-fn Tally.tails(self, pile: Size) -> Both<Tail> {
-  Both {
-    first: @tail(FileId { pile, side: :first }),
-    second: @tail(FileId { pile, side: :second }),
-  }
-}
+fn Output.shard_count(self) -> Size { @piles.size - 1 }
+
+fn Output.tail(self, id: FileId) -> read Tail { @piles[id.pile].at(id.side) }
 
 // What the files will hold once all that's waiting has been written.
 fn Output.tally(self) -> Tally {
-  claim every id in @file_ids() { result.tail(id).follows(@tail(id)) }
-
   claim every input: Input {
     every cursor: Cursor {
       if @is_at(input, cursor) { result.is_at(input, cursor) }
     }
   }
 
-  trusted_sizes = List.filled_by(@shards.size + 1, index => trusted_sizes_of(@tails(index)))
-  trusts_any = trusted_sizes.any(sizes => sizes.first > 0 or sizes.second > 0)
-  Tally {
-    pair_count: @pair_count,
-    unpaired_counts: @unpaired_counts,
-    shard_sizes: @shards.map(shard => sizes_of(shard)),
-    unpaired_sizes: sizes_of(@unpaired),
-    checksums: List.filled_by(@shards.size + 1, index => checksums_of(@tails(index))),
-    trusted_sizes: if trusts_any { trusted_sizes } else { [] },
-  }
-}
-
-fn trusted_sizes_of(tails: Both<Tail>) -> Both<Size> {
-  Both { first: tails.first.trusted, second: tails.second.trusted }
-}
-
-fn checksums_of(tails: Both<Tail>) -> Both<u32> {
-  Both {
-    first: crc.crc32(tails.first.checksum, tails.first.waiting),
-    second: crc.crc32(tails.second.checksum, tails.second.waiting),
-  }
-}
-
-fn sizes_of(tails: Both<Tail>) -> Both<Size> {
-  Both {
-    first: tails.first.written + tails.first.waiting.size,
-    second: tails.second.written + tails.second.waiting.size,
-  }
+  Tally.of_piles(@pair_count, @unpaired_counts, @piles)
 }
 
 pub fn Output.add_pair(edit self, pair: Pair) {
   // **Matching halves.** The two records go to the ends of one shard's halves, and nowhere else.
-  spec turn = old @pair_count % old @shards.size
+  spec turn = old @pair_count % (old self).shard_count()
 
-  claim @pair_count == old @pair_count + 1 and @shards.size == old @shards.size
-  claim @shards[turn].first.waiting == (old @shards)[turn].first.waiting + pair.first.text
-  claim @shards[turn].second.waiting == (old @shards)[turn].second.waiting + pair.second.text
-  claim every i in 0..@shards.size { i == turn or @shards[i] == (old @shards)[i] }
-  claim @unpaired == old @unpaired
+  claim @pair_count == old @pair_count + 1 and @piles.size == old @piles.size
+  claim @piles[turn].first.waiting == (old @piles)[turn].first.waiting + pair.first.text
+  claim @piles[turn].second.waiting == (old @piles)[turn].second.waiting + pair.second.text
+  claim every i in 0..@piles.size { i == turn or @piles[i] == (old @piles)[i] }
   claim @follows(old self, :paired(pair))
 
-  edit shard = @shards[@pair_count % @shards.size]
+  edit shard = @piles[@pair_count % @shard_count()]
   shard.first.waiting.extend(pair.first.text)
   shard.second.waiting.extend(pair.second.text)
   @pair_count += 1
@@ -142,12 +71,15 @@ pub fn Output.add_pair(edit self, pair: Pair) {
 }
 
 pub fn Output.add_unpaired(edit self, side: Side, record: Record) {
-  claim @unpaired.at(side).waiting == (old @unpaired).at(side).waiting + record.text
-  claim @unpaired.at(side.other()) == (old @unpaired).at(side.other())
-  claim @shards == old @shards and @pair_count == old @pair_count
+  spec last = (old self).shard_count()
+
+  claim @pair_count == old @pair_count and @piles.size == old @piles.size
+  claim @piles[last].at(side).waiting == (old @piles)[last].at(side).waiting + record.text
+  claim @piles[last].at(side.other()) == (old @piles)[last].at(side.other())
+  claim every i in 0..last { @piles[i] == (old @piles)[i] }
   claim @follows(old self, :unpaired(side, record))
 
-  @unpaired.at(side).waiting.extend(record.text)
+  @piles[@shard_count()].at(side).waiting.extend(record.text)
   @unpaired_counts.at(side) += 1
   @waiting_size += record.text.size
 }
@@ -240,7 +172,7 @@ fn append(folder: Path, name: Str, tail: Tail) {
 
 // Several piles are visited at once, but only one file of each at a time.
 fn Output.each_file(self, visit: concurrent fn(Str, Tail) fails io.Error | WrongSize) {
-  tasks.each_index(@shards.size + 1, max_tasks: max_parallel_writes, pile => {
+  tasks.each_index(@piles.size, max_tasks: max_parallel_writes, pile => {
     for side in Side.all {
       id = FileId { pile, side }
       visit(@name_of(id), @tail(id))
@@ -248,15 +180,9 @@ fn Output.each_file(self, visit: concurrent fn(Str, Tail) fails io.Error | Wrong
   })
 }
 
-fn Output.file_ids(self) -> List<FileId> { layout.file_ids(@shards.size) }
+fn Output.file_ids(self) -> List<FileId> { layout.file_ids(@shard_count()) }
 
-fn Output.name_of(self, id: FileId) -> Text { id.name(@shards.size) }
-
-fn Output.tails(self, index: Size) -> read Both<Tail> {
-  if index < @shards.size { @shards[index] } else { @unpaired }
-}
-
-fn Output.tail(self, id: FileId) -> read Tail { @tails(id.pile).at(id.side) }
+fn Output.name_of(self, id: FileId) -> Text { id.name(@shard_count()) }
 
 // It's safe to call this again after a failure or a crash. It never replaces a published folder,
 // and only takes one for this run's if its files have the tally's sizes and checksums.
@@ -286,12 +212,6 @@ pub fn is_in_place(folders: Folders, tally: Tally) -> Bool {
   check_files(folders.published, tally) catch WrongSize(_) | Changed(_) { return false }
   true
 }
-
-fn Tally.file_ids(self) -> List<FileId> { layout.file_ids(@shard_sizes.size) }
-
-fn Tally.name_of(self, id: FileId) -> Text { id.name(@shard_sizes.size, @format) }
-
-fn Tally.file_names(self) -> List<Text> { @file_ids().map(id => @name_of(id)) }
 
 fn check_names(folder: Path, tally: Tally) {
   own_names = Set.of(tally.file_names())
@@ -373,44 +293,13 @@ fn check_sizes(folder: Path, tally: Tally) -> Map<Text, io.Stat> {
 
 // ## Terms for the claims
 
-// Whether these are the counts, sizes and checksums that an unbroken upload has at the cursor.
-pub spec fn Tally.is_at(self, input: Input, cursor: Cursor) -> Bool {
-  @shard_sizes.size == input.shard_count and @pair_count == cursor.pair_count and every side: Side {
-    @pair_count + @unpaired_counts.at(side) == cursor.at(side)
-      and @tail(FileId { pile: @shard_sizes.size, side }).is_at(input, cursor, :unpaired, side)
-      and every i in 0..@shard_sizes.size {
-        @tail(FileId { pile: i, side }).is_at(input, cursor, :shard(i), side)
-      }
-  }
-}
-
-// The same, and each file has an unbroken upload's bytes waiting for it.
+// Whether these are the counts, sizes and checksums that an unbroken upload has at the cursor, and
+// each file has an unbroken upload's bytes waiting for it.
 pub spec fn Output.is_at(self, input: Input, cursor: Cursor) -> Bool {
-  @shards.size == input.shard_count and @pair_count == cursor.pair_count and every side: Side {
+  @shard_count() == input.shard_count and @pair_count == cursor.pair_count and every side: Side {
     @pair_count + @unpaired_counts.at(side) == cursor.at(side)
-      and @unpaired.at(side).is_at(input, cursor, :unpaired, side)
-      and every i, shard in @shards { shard.at(side).is_at(input, cursor, :shard(i), side) }
+      and every i, tails in @piles { tails.at(side).is_at(input, cursor, pile_at(input, i), side) }
   }
-}
-
-// Whether `waiting` is all that this half should have between `written` and the cursor, and the
-// checksum is of what it should have before that.
-spec fn Tail.is_at(self, input: Input, cursor: Cursor, pile: Pile, side: Side) -> Bool {
-  whole = input.text(pile, side)
-  @describes(whole)
-    and whole[@written..] == @waiting + unbroken.text_of(input.still_to_come(cursor, pile, side))
-}
-
-// Whether the text starts with what has been written, as far as the checksum can tell.
-spec fn Tail.describes(self, text: [u8]) -> Bool {
-  @trusted <= @written <= text.size and @checksum == crc.crc32_of(0, text[@trusted..@written])
-}
-
-// Whether this is `earlier` once its waiting text has been written. Nothing more is trusted.
-spec fn Tail.follows(self, earlier: Tail) -> Bool {
-  @written == earlier.written + earlier.waiting.size
-    and @trusted == earlier.trusted
-    and @checksum == crc.crc32_of(earlier.checksum, earlier.waiting)
 }
 
 // Whether this output is one step on from `earlier`, in any upload whose next step that is.
@@ -423,27 +312,3 @@ spec fn Output.follows(self, earlier: Output, step: Step) -> Bool {
     }
   }
 }
-
-// Whether an unbroken upload has the waiting text at just that place, in the file of this name.
-pub spec fn Tail.is_in(self, input: Input, name: Str) -> Bool {
-  any index in 0..=input.shard_count {
-    any side: Side {
-      pile = if index < input.shard_count { Pile.shard(index) } else { Pile.unpaired }
-      name == FileId { pile: index, side }.name(input.shard_count)
-        and appears_at(input.text(pile, side), @waiting, @written)
-    }
-  }
-}
-
-// Whether each file has the size and the checksum that it has at the end of an unbroken upload.
-pub spec fn Tally.is_whole(self, input: Input) -> Bool {
-  @shard_sizes.size == input.shard_count and every side: Side {
-    @pair_count + @unpaired_counts.at(side) == input.reads(side).size
-      and @tail(FileId { pile: @shard_sizes.size, side }).is_all_of(input.text(:unpaired, side))
-      and every i in 0..@shard_sizes.size {
-        @tail(FileId { pile: i, side }).is_all_of(input.text(:shard(i), side))
-      }
-  }
-}
-
-spec fn Tail.is_all_of(self, text: [u8]) -> Bool { @written == text.size and @describes(text) }

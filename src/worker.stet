@@ -10,8 +10,9 @@ import ./layout { Folders }
 import ./memory
 import ./pairing { Pairer }
 import ./runs { Run }
-import ./shards { Output, Tally }
+import ./shards { Output }
 import ./sides { Both, Side }
+import ./tallies { Tally }
 import ./unbroken { Cursor, Input }
 import ./unpacking { Place }
 import ./uploads { Delivery, Worker }
