@@ -7,6 +7,8 @@ import net
 import tasks
 import server/listener
 import server/saved_state
+import ./packing
+import ./publishing
 import ./runs { database }
 import ./talk
 import ./uploads { Uploads }
@@ -19,10 +21,10 @@ claim never uses runs.save_progress except [worker.Job.save]  // That syncs the 
 claim never uses shards.append except [worker.work]
 claim never uses shards.Output.prepare_files except [worker.work]
 claim never uses worker.publish except [worker.work]
-claim never uses shards.pack except [worker.publish]
+claim never uses packing.pack except [worker.publish]
 claim never uses runs.save_packed except [worker.publish]
-claim never uses shards.publish except [worker.publish]
-claim never uses shards.remove_plain_files except [worker.publish]
+claim never uses publishing.move_into_place except [worker.publish]
+claim never uses packing.remove_plain_files except [worker.publish]
 claim never uses runs.mark_published except [worker.publish]
 claim never uses uploads.State.take_delivery except [worker.take_delivery]
 claim never uses uploads.State.deliver except [talk.offer]
@@ -30,7 +32,7 @@ claim never uses talk.offer except [talk.receive_file]
 
 // Likewise for the claims on dropping a run.
 claim never uses uploads.State.request_drop except [talk.drop]
-claim never uses io.remove_tree except [worker.remove, shards.pack]
+claim never uses io.remove_tree except [worker.remove, packing.pack]
 claim never uses runs.forget except [worker.remove]
 claim never uses uploads.State.mark_dropped except [worker.remove]
 claim never uses worker.remove except [worker.drop]

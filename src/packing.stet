@@ -1,6 +1,12 @@
 // A gzip run's files are written plain, and packed once they're complete. So the packed bytes
 // depend on nothing but the plain ones, however the upload went.
-part of shards
+import crc
+import gzip
+import io
+import ./checking { check_names, check_sizes, read_back }
+import ./layout { FileId, Folders, path_of }
+import ./sides { Both }
+import ./tallies { Tail, Tally }
 
 // A long sync would hold up a shutdown.
 const max_unsynced_size = 32 << 20

@@ -8,7 +8,9 @@ import ./checkpoints { Trail }
 import ./fastq { Position }
 import ./layout { Folders }
 import ./memory
+import ./packing
 import ./pairing { Pairer }
+import ./publishing
 import ./runs { Run }
 import ./shards { Output }
 import ./sides { Both, Side }
@@ -30,9 +32,9 @@ pub fn run_workers(config: Config) {
     files.read,
     Output.prepare_files,
     shards.append,
-    shards.pack,
-    shards.publish,
-    shards.remove_plain_files,
+    packing.pack,
+    publishing.move_into_place,
+    packing.remove_plain_files,
     checkpoints.save,
     checkpoints.remove_all,
     remove,
@@ -119,8 +121,8 @@ fn remove(worker: Worker, folders: Folders) {
 fn is_in_place(run: Run, folders: Folders) -> Bool {
   if run.progress.is_apart() { return false }  // Only someone else can have moved its folder.
   match run.settings.format {
-    :plain => run.progress.is_complete() and shards.is_in_place(folders, run.progress.tally)
-    :gzip => run.packed is some(packed) and shards.is_in_place(folders.for_packed(), packed)
+    :plain => run.progress.is_complete() and publishing.was_moved(folders, run.progress.tally)
+    :gzip => run.packed is some(packed) and publishing.was_moved(folders.for_packed(), packed)
   }
 }
 
@@ -197,9 +199,9 @@ fn work(worker: Worker, config: Config) {
 // `run` is as the worker found it.
 fn publish(name: runs.Name, folders: Folders, plain: Tally, run: Run) {
   // A gzip run only publishes what this try or an earlier one has packed.
-  claim before shards.pack(from, tally) { from == folders and tally == plain }
-  claim before runs.save_packed(saved, tally) { saved == name and shards.pack returned tally }
-  claim before shards.publish(from, tally) {
+  claim before packing.pack(from, tally) { from == folders and tally == plain }
+  claim before runs.save_packed(saved, tally) { saved == name and packing.pack returned tally }
+  claim before publishing.move_into_place(from, tally) {
     match run.settings.format {
       :plain => from == folders and tally == plain
       :gzip => from == folders.for_packed()
@@ -208,20 +210,20 @@ fn publish(name: runs.Name, folders: Folders, plain: Tally, run: Run) {
   }
 
   // The plain files are only removed once they're not needed, and before END can get its OK.
-  claim before shards.remove_plain_files(_, _) { shards.publish returned _ }
+  claim before packing.remove_plain_files(_, _) { publishing.move_into_place returned _ }
   claim before runs.mark_published(marked) {
     marked == name
-      and shards.publish returned _
+      and publishing.move_into_place returned _
       and checkpoints.remove_all(folders.hidden) returned _
-      and (run.settings.format is :plain or shards.remove_plain_files(folders, plain) returned _)
+      and (run.settings.format is :plain or packing.remove_plain_files(folders, plain) returned _)
   }
 
   checkpoints.remove_all(folders.hidden)
   match run.settings.format {
-    :plain => shards.publish(folders, plain)
+    :plain => publishing.move_into_place(folders, plain)
     :gzip => {
-      shards.publish(folders.for_packed(), pack(name, folders, plain, run.packed))
-      shards.remove_plain_files(folders, plain)
+      publishing.move_into_place(folders.for_packed(), pack(name, folders, plain, run.packed))
+      packing.remove_plain_files(folders, plain)
     }
   }
 
@@ -231,7 +233,7 @@ fn publish(name: runs.Name, folders: Folders, plain: Tally, run: Run) {
 // An earlier try may have got as far as publishing the folder, and removed the plain files since.
 fn pack(name: runs.Name, folders: Folders, plain: Tally, earlier: Tally?) -> Tally {
   if earlier is some(packed) and io.exists(folders.published) { return packed }
-  packed = shards.pack(folders, plain)
+  packed = packing.pack(folders, plain)
   runs.save_packed(name, packed)
   packed
 }
