@@ -7,6 +7,7 @@ import net
 import tasks
 import server/listener
 import server/saved_state
+import ./jobs
 import ./packing
 import ./publishing
 import ./runs { database }
@@ -17,7 +18,7 @@ import ./shards
 
 // The claims on `work` and `receive_file` cover the whole server, since nothing goes around them.
 claim never uses runs.save_progress except [worker.work]
-claim never uses runs.save_progress except [worker.Job.save]  // That syncs the files first.
+claim never uses runs.save_progress except [jobs.Job.save]  // That syncs the files first.
 claim never uses shards.append except [worker.work]
 claim never uses shards.Output.prepare_files except [worker.work]
 claim never uses worker.publish except [worker.work]
@@ -26,7 +27,7 @@ claim never uses runs.save_packed except [worker.publish]
 claim never uses publishing.move_into_place except [worker.publish]
 claim never uses packing.remove_plain_files except [worker.publish]
 claim never uses runs.mark_published except [worker.publish]
-claim never uses uploads.State.take_delivery except [worker.take_delivery]
+claim never uses uploads.State.take_delivery except [jobs.take_delivery]
 claim never uses uploads.State.deliver except [talk.offer]
 claim never uses talk.offer except [talk.receive_file]
 
@@ -41,7 +42,7 @@ claim never uses worker.drop except [worker.work_or_drop]
 data Options is cli.Cli {
   listen: net.Address,  // where clients connect
   data: cli.File?,  // the folder for shards and saved progress (data by default)
-  save_every: worker.SaveInterval = 32 << 20,  // how many bytes a run places between saves
+  save_every: jobs.SaveInterval = 32 << 20,  // how many bytes a run places between saves
 }
 
 fn serve(address: net.Address, config: worker.Config) {
