@@ -7,6 +7,7 @@ import net
 import tasks
 import server/listener
 import server/saved_state
+import ./dropping
 import ./jobs
 import ./packing
 import ./publishing
@@ -16,28 +17,29 @@ import ./uploads { Uploads }
 import ./worker
 import ./shards
 
-// The claims on `work` and `receive_file` cover the whole server, since nothing goes around them.
+// The claims on `work`, `drop` and `receive_file` cover the whole server, since nothing goes around
+// them.
 claim never uses runs.save_progress except [worker.work]
 claim never uses runs.save_progress except [jobs.Job.save]  // That syncs the files first.
 claim never uses shards.append except [worker.work]
 claim never uses shards.Output.prepare_files except [worker.work]
-claim never uses worker.publish except [worker.work]
-claim never uses packing.pack except [worker.publish]
-claim never uses runs.save_packed except [worker.publish]
-claim never uses publishing.move_into_place except [worker.publish]
-claim never uses packing.remove_plain_files except [worker.publish]
-claim never uses runs.mark_published except [worker.publish]
+claim never uses publishing.publish except [worker.work, dropping.drop]
+claim never uses packing.pack except [publishing.publish]
+claim never uses runs.save_packed except [publishing.publish]
+claim never uses publishing.move_into_place except [publishing.publish]
+claim never uses packing.remove_plain_files except [publishing.publish]
+claim never uses runs.mark_published except [publishing.publish]
 claim never uses uploads.State.take_delivery except [jobs.take_delivery]
 claim never uses uploads.State.deliver except [talk.offer]
 claim never uses talk.offer except [talk.receive_file]
 
 // Likewise for the claims on dropping a run.
 claim never uses uploads.State.request_drop except [talk.drop]
-claim never uses io.remove_tree except [worker.remove, packing.pack]
-claim never uses runs.forget except [worker.remove]
-claim never uses uploads.State.mark_dropped except [worker.remove]
-claim never uses worker.remove except [worker.drop]
-claim never uses worker.drop except [worker.work_or_drop]
+claim never uses io.remove_tree except [dropping.remove, packing.pack]
+claim never uses runs.forget except [dropping.remove]
+claim never uses uploads.State.mark_dropped except [dropping.remove]
+claim never uses dropping.remove except [dropping.drop]
+claim never uses dropping.drop except [worker.work_or_drop]
 
 data Options is cli.Cli {
   listen: net.Address,  // where clients connect

@@ -151,13 +151,20 @@ pub fn find(name: Name) -> Run? { database.state().runs.get(name) }
 // A DROP whose save failed may still have removed the run.
 pub data Dropped {}
 
-// Returns the run that a new worker has to carry on with. This is a write and not just a read,
-// because the last worker's failed save may still have reached the disk. Once this one has too, a
-// crash can't bring back progress whose files the new worker has cut short.
-pub fn begin_attempt(name: Name) -> Run {
+// Returns the run that a new worker has to carry on with, or none if it's published. This is a
+// write and not just a read, because the last worker's failed save may still have reached the disk.
+// Once this one has too, a crash can't bring back progress whose files the new worker has cut
+// short.
+pub fn begin_attempt(name: Name) -> Run? {
+  // A published run never changes, so its senders needn't wait for a write, which might fail.
+  if find(name)?.is_published == true { return none }
+
   database.change(rules.no_caller(), (state, _) => {
     _ = state.runs.update(name, run => if not run.is_published { run.attempts += 1 })
-    state.runs.get(name) else fail Dropped {}
+    run = state.runs.get(name) else fail Dropped {}
+
+    // The save that seemed to fail may have been the one that marked it as published.
+    if run.is_published { none } else { run }
   })
 }
 
