@@ -5,9 +5,10 @@ import ./fastq { Position }
 import ./layout { Folders }
 import ./memory
 import ./pairing { Pairer }
-import ./runs { Run }
+import ./runs { Progress, Run }
 import ./shards { Output }
 import ./sides { Both, Side }
+import ./tallies { Tally }
 import ./unbroken { Cursor, Input }
 import ./unpacking { Place }
 import ./uploads { Delivery, Worker }
@@ -23,12 +24,30 @@ pub type Job {
   folders: Folders,
   pairer: Pairer,
   output: Output,
-  // `save` updates what it has from the pairer, output and trails.
-  pub readonly progress: runs.Progress,
-  received: Both<Position>,  // Where each file's next batch has to start.
-  trails: Both<Trail>,
+  sources: Both<Source>,
 }
   claim every method { @worker == old @worker }
+
+// How far the job has got with one of its two files.
+type Source {
+  placed: Position,    // The records before this are in the output, and no others are.
+  strays: Size,        // How many of those follow the last pair.
+  received: Position,  // Where the next batch has to start.
+  end: Place?,
+  trail: Trail,
+  last_checkpoint: checkpoints.Saved?,  // The one that the store names.
+}
+
+fn Source.new(progress: Progress, side: Side) -> Source {
+  Source {
+    placed: progress.placed.at(side),
+    strays: progress.strays.at(side),
+    received: progress.placed.at(side),
+    end: progress.end(side),
+    trail: Trail(),
+    last_checkpoint: progress.checkpoints.at(side),
+  }
+}
 
 pub fn Job.new(worker: Worker, run: Run, folders: Folders) -> Job {
   claim result.pairer.seen == run.progress.seen
@@ -36,20 +55,19 @@ pub fn Job.new(worker: Worker, run: Run, folders: Folders) -> Job {
     if run.is_part_of(input) { result.is_part_of(input) }
   }
 
-  pairer = Pairer(run.settings.look_ahead, run.progress.misses, run.progress.seen)
+  progress = run.progress
   Job {
     worker,
     folders,
-    pairer,
-    output: Output(run.progress.tally),
-    progress: run.progress,
-    received: run.progress.placed,
-    trails: Both { first: Trail(), second: Trail() },
+    pairer: Pairer(run.settings.look_ahead, progress.misses, progress.seen),
+    output: Output(progress.tally),
+    sources: Both { first: Source(progress, :first), second: Source(progress, :second) },
   }
 }
 
-// Returns false if the senders leave, or the work is canceled, before every record is placed.
-pub fn Job.pair_to_end(edit self, save_every: SaveInterval) -> Bool {
+// Returns what it saved once every record was placed, or none if the senders leave, or the work is
+// canceled, before that.
+pub fn Job.pair_to_end(edit self, save_every: SaveInterval) -> Progress? {
   // **The file that's ahead waits.** Its batch stays in its inbox, and the job never waits for it.
   claim before take_delivery(_, side) { is_needed(side) }
   claim before uploads.State.has_delivery(_, _, side) { is_needed(side) }
@@ -57,61 +75,60 @@ pub fn Job.pair_to_end(edit self, save_every: SaveInterval) -> Bool {
   // **Stopping loses nothing.** When it returns, no record that it has placed is left unwritten.
   claim if succeeds { @output.waiting_size == 0 }
 
-  claim if succeeds and result { @progress.is_complete() }
+  claim if succeeds and result is some(saved) { saved.is_complete() }
   claim every input: Input {
-    if succeeds and result and (old self).is_part_of(input) and is_delivered(input) {
-      @progress.is_part_of(input)
+    if succeeds and result is some(saved) and (old self).is_part_of(input) and is_delivered(input) {
+      saved.is_part_of(input)
     }
   }
 
   @output.prepare_files(@folders)
   starts = Both { first: @load_start(:first), second: @load_start(:second) }
-  ends = Both { first: @progress.end(:first), second: @progress.end(:second) }
-  uploads.change(state => state.open(@worker, starts, ends, @progress.seen))
+  ends = Both { first: @sources.first.end, second: @sources.second.end }
+  uploads.change(state => state.open(@worker, starts, ends, @pairer.seen))
   loop {
     invariant @worker == old @worker
     invariant every input: Input {
       if (old self).is_part_of(input) and is_delivered(input) { @is_part_of(input) }
     }
 
-    if @output.waiting_size >= save_every { @save() }
+    if @output.waiting_size >= save_every { _ = @save() }
     match @pairer.step() {
       :paired(pair) => {
         @output.add_pair(pair)
-        @progress.placed = Both { first: pair.first.end, second: pair.second.end }
-        @progress.strays = Both { first: 0, second: 0 }
+        (@sources.first.placed, @sources.first.strays) = (pair.first.end, 0)
+        (@sources.second.placed, @sources.second.strays) = (pair.second.end, 0)
       }
       :unpaired(side, record) => {
         @output.add_unpaired(side, record)
-        @progress.placed.at(side) = record.end
-        @progress.strays.at(side) += 1
+        @sources.at(side).placed = record.end
+        @sources.at(side).strays += 1
 
         // Looking ahead is slow enough to hold up other runs, if the files don't match at all.
         if not tasks.yield_now() {
-          @save()  // The server is shutting down, or the run is being dropped.
-          return false
+          _ = @save()  // The server is shutting down, or the run is being dropped.
+          return none
         }
       }
-      :needs(side) => @receive(side, @wait_for_delivery(side) else return false)
+      :needs(side) => @receive(side, @wait_for_delivery(side) else return none)
       :finished => {
         @skip_to_ends()
-        @save()
-        return true
+        return @save()
       }
     }
   }
 }
 
 fn Job.load_start(edit self, side: Side) -> Place {
-  checkpoint =
-    @progress.checkpoints.at(side).map(saved => checkpoints.load(@folders.hidden, side, saved))
-  @trails.at(side).add(checkpoint)
-  Place { position: @progress.placed.at(side), checkpoint }
+  edit source = @sources.at(side)
+  checkpoint = source.last_checkpoint.map(saved => checkpoints.load(@folders.hidden, side, saved))
+  source.trail.add(checkpoint)
+  Place { position: source.placed, checkpoint }
 }
 
 // Blank lines may follow a file's last record.
 fn Job.skip_to_ends(edit self) {
-  claim @progress.is_complete()
+  claim @is_complete()
   claim every input: Input {
     if (old self).is_part_of(input) and input.next_move((old self).cursor()) is none {
       @is_part_of(input)
@@ -119,7 +136,7 @@ fn Job.skip_to_ends(edit self) {
   }
 
   for side in Side.all {
-    @progress.placed.at(side) = @progress.ends.at(side) else panic("both files have ended")
+    @sources.at(side).placed = @sources.at(side).end?.position else panic("both files have ended")
   }
 }
 
@@ -144,7 +161,7 @@ fn Job.wait_for_delivery(edit self, side: Side) -> Delivery? {
     }
 
     // Output that's kept in memory could stop the next chunk from being read.
-    if @output.waiting_size > 0 and memory.is_short() { @save() }
+    if @output.waiting_size > 0 and memory.is_short() { _ = @save() }
 
     has_news = uploads.changed.wait_until(
       memory_check_interval,
@@ -154,7 +171,7 @@ fn Job.wait_for_delivery(edit self, side: Side) -> Delivery? {
     if take_delivery(worker, side) is some(next) { return next }
 
     // A sender may come back during the save.
-    if @output.waiting_size > 0 { @save() }
+    if @output.waiting_size > 0 { _ = @save() }
     if tasks.is_canceled() or uploads.change(state => state.close_if_deserted(worker)) {
       return none
     }
@@ -169,10 +186,10 @@ fn take_delivery(worker: Worker, side: Side) -> Delivery? {
 
 fn Job.receive(edit self, side: Side, delivery: Delivery) {
   // No proof follows a batch from its connection's task to this one, so this is checked.
-  require delivery.batch.start == @received.at(side)
+  require delivery.batch.start == @sources.at(side).received
 
   claim if delivery.is_last {
-    @pairer.has_ended(side) and @progress.ends.at(side) == delivery.batch.end
+    @pairer.has_ended(side) and @sources.at(side).end == delivery.end()
   }
 
   claim every input: Input {
@@ -191,17 +208,17 @@ fn Job.receive(edit self, side: Side, delivery: Delivery) {
     @pairer.add(side, record)
   }
 
-  @received.at(side) = delivery.batch.end
-  @trails.at(side).add(delivery.checkpoint)
+  edit source = @sources.at(side)
+  source.received = delivery.batch.end
+  source.trail.add(delivery.checkpoint)
   if delivery.is_last {
+    source.end = delivery.end()
     @pairer.end_file(side)
-    @progress.ends.at(side) = delivery.batch.end
-    @progress.gzipped_ends.at(side) = delivery.checkpoint?.pushed()
   }
 }
 
 // The files are synced first, so saved progress never counts a record that could still be lost.
-fn Job.save(edit self) {
+fn Job.save(edit self) -> Progress {
   claim before runs.save_progress(_, progress) {
     last Output.write returned tally
       and progress.tally == tally
@@ -223,45 +240,75 @@ fn Job.save(edit self) {
   }
 
   claim every input: Input {
-    if succeeds and (old self).is_part_of(input) {
-      @is_part_of(input) and @progress.is_part_of(input)
-    }
+    if succeeds and (old self).is_part_of(input) { @is_part_of(input) and result.is_part_of(input) }
   }
 
   claim if succeeds { @output.waiting_size == 0 }
-  claim @progress.placed == old @progress.placed and @progress.ends == old @progress.ends
+  claim every side: Side {
+    (now, was) = (@sources.at(side), (old @sources).at(side))
+    now.placed == was.placed and now.end == was.end
+  }
 
-  @progress.misses = @pairer.misses
-  @progress.seen = @pairer.seen
+  claim if succeeds and (old self).is_complete() { result.is_complete() }
+
   as_cleanup(() => {  // A shutdown gives this a few seconds to finish.
-    @progress.tally = @output.write(@folders)
-    @progress.checkpoints = Both {
-      first: @save_checkpoint(:first),
-      second: @save_checkpoint(:second),
-    }
-
-    runs.save_progress(@worker.run, @progress)
+    tally = @output.write(@folders)
+    for side in Side.all { @save_checkpoint(side) }
+    progress = @progress(tally)
+    runs.save_progress(@worker.run, progress)
+    progress
   })
 }
 
-fn Job.save_checkpoint(edit self, side: Side) -> checkpoints.Saved? {
-  checkpoint = try @trails.at(side).advance_to(@progress.placed.at(side))
-  checkpoints.save(@folders.hidden, side, checkpoint, @progress.checkpoints.at(side))
+fn Job.save_checkpoint(edit self, side: Side) {
+  edit source = @sources.at(side)
+  source.last_checkpoint = match source.trail.advance_to(source.placed) {
+    some(next) => checkpoints.save(@folders.hidden, side, next, source.last_checkpoint)
+    none => none
+  }
+}
+
+fn Job.progress(self, tally: Tally) -> Progress {
+  var progress = Progress { tally, misses: @pairer.misses, seen: @pairer.seen }
+  for side in Side.all {
+    source = @sources.at(side)
+    progress.placed.at(side) = source.placed
+    progress.strays.at(side) = source.strays
+    progress.checkpoints.at(side) = source.last_checkpoint
+    progress.set_end(side, source.end)
+  }
+
+  progress
 }
 
 // ## Terms for the claims
 
-spec fn Job.cursor(self) -> Cursor { @progress.cursor(@pairer.misses, @output.pair_count) }
+spec fn Job.cursor(self) -> Cursor {
+  Cursor {
+    first: @sources.first.placed.record_count,
+    second: @sources.second.placed.record_count,
+    misses: @pairer.misses,
+    pair_count: @output.pair_count,
+  }
+}
 
 // Whether the job is at a point that an unbroken upload passes through.
 pub spec fn Job.is_part_of(self, input: Input) -> Bool {
-  @progress.has_positions_in(input)
-    and @pairer.is_at(input, @cursor())
+  @pairer.is_at(input, @cursor())
     and @output.is_at(input, @cursor())
-    and input.has_strays(@cursor(), @progress.strays)
+    and input.has_strays(@cursor(), Both {
+      first: @sources.first.strays,
+      second: @sources.second.strays,
+    })
     and every side: Side {
-      @received.at(side).record_count == @cursor().at(side) + @pairer.pending(side).size
+      source = @sources.at(side)
+      runs.are_in(source.placed, source.end?.position, input.files.at(side))
+        and source.received.record_count == @cursor().at(side) + @pairer.pending(side).size
     }
+}
+
+spec fn Job.is_complete(self) -> Bool {
+  every side: Side { @sources.at(side).end?.position == @sources.at(side).placed }
 }
 
 spec fn is_needed(side: Side) -> Bool {

@@ -50,6 +50,11 @@ pub fn Progress.end(self, side: Side) -> Place? {
   Place.at_end(try @ends.at(side), @gzipped_ends.at(side))
 }
 
+pub fn Progress.set_end(edit self, side: Side, end: Place?) {
+  @ends.at(side) = end?.position
+  @gzipped_ends.at(side) = end?.checkpoint?.pushed()
+}
+
 pub fn Progress.is_complete(self) -> Bool {
   claim every input: Input {
     if result and @is_part_of(input) { @tally.is_whole(input) }
@@ -216,23 +221,19 @@ spec fn Settings.are_of(self, input: Input) -> Bool {
 
 // Whether carrying on from here gives just what an unbroken upload has after the tally's sizes.
 pub spec fn Progress.is_part_of(self, input: Input) -> Bool {
-  cursor = @cursor(@misses, @tally.pair_count)
-  @has_positions_in(input) and @tally.is_at(input, cursor) and input.has_strays(cursor, @strays)
-}
-
-pub spec fn Progress.has_positions_in(self, input: Input) -> Bool {
-  every side: Side {
-    file = input.files.at(side)
-    @placed.at(side).is_in(file)
-      and if @ends.at(side) is some(end) { end.is_in(file) and end.offset == file.size }
-  }
-}
-
-pub spec fn Progress.cursor(self, misses: Int, pair_count: Int) -> Cursor {
-  Cursor {
+  cursor = Cursor {
     first: @placed.first.record_count,
     second: @placed.second.record_count,
-    misses,
-    pair_count,
+    misses: @misses,
+    pair_count: @tally.pair_count,
   }
+
+  @tally.is_at(input, cursor) and input.has_strays(cursor, @strays) and every side: Side {
+    are_in(@placed.at(side), @ends.at(side), input.files.at(side))
+  }
+}
+
+// Whether `placed` is a place in the file, and `end` is its end, if that's known.
+pub spec fn are_in(placed: Position, end: Position?, file: [u8]) -> Bool {
+  placed.is_in(file) and if end is some(last) { last.is_in(file) and last.offset == file.size }
 }

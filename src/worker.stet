@@ -132,8 +132,7 @@ fn work(worker: Worker, folders: Folders, save_every: SaveInterval) {
     uploads.change(state => state.mark_complete(worker))
   } else {
     var job = Job(worker, run, folders)
-    if not job.pair_to_end(save_every) { return }
-    run.progress = job.progress
+    run.progress = job.pair_to_end(save_every) else return
   }
 
   if run.progress.is_apart() {
