@@ -3,9 +3,10 @@
 import bytes
 import io
 import ./fastq { Position }
-import ./gunzip { Prefix, Unpacker }
+import ./gunzip { Unpacker }
 import ./sides { Side }
 import ./unpacking { Checkpoint }
+import ./prefixes { Prefix }
 
 // The checkpoints that a file's unplaced records need, in order. A plain file has none.
 pub type Trail { checkpoints: List<Checkpoint> = [] }

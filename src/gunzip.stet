@@ -2,15 +2,9 @@
 import bytes { Bytes }
 import crc
 import ./inflate { Bits, Stop }
+import ./prefixes { Prefix }
 
 pub const magic: [u8] = [0x1f, 0x8b]
-
-// The size and the CRC-32 of the start of a file, which may be all of it.
-pub data Prefix { size: Size = 0, checksum: u32 = 0 }
-
-pub fn Prefix.plus(self, bytes: [u8]) -> Prefix {
-  Prefix { size: @size + bytes.size, checksum: crc.crc32(@checksum, bytes) }
-}
 
 pub type Unpacker {
   dropped: Prefix = Prefix {},  // The bytes before `input`.
@@ -214,10 +208,6 @@ fn Member.step(edit self, edit input: Bits, edit text: List<u8>, room: Size) -> 
 }
 
 // ## Terms for the claims
-
-pub spec fn Prefix.describes(self, bytes: [u8]) -> Bool {
-  @size == bytes.size and @checksum == crc.crc32_of(0, bytes)
-}
 
 // Whether this is the text that has been unpacked since the last trailer, as far as a CRC-32 can
 // tell.

@@ -1,5 +1,6 @@
 import gzip
 import ./samples { Packing, Stretches, from_hex, member }
+import ./prefixes { Prefix }
 
 data Outcome { text: List<u8>, ending: Ending }
 type Ending = whole | cut_short | damaged

@@ -11,7 +11,7 @@ import ./sides { Both, Side }
 import ./tallies { Tally }
 import ./unbroken { Cursor, Input }
 import ./unpacking { Place }
-import ./uploads { Delivery, Worker }
+import ./uploads { Delivery, ResumePoint, Worker }
 
 // How often a worker that's waiting looks at whether others need its memory.
 const memory_check_interval = 1s
@@ -83,9 +83,8 @@ pub fn Job.pair_to_end(edit self, save_every: SaveInterval) -> Progress? {
   }
 
   @output.prepare_files(@folders)
-  starts = Both { first: @load_start(:first), second: @load_start(:second) }
-  ends = Both { first: @sources.first.end, second: @sources.second.end }
-  uploads.change(state => state.open(@worker, starts, ends, @pairer.seen))
+  points = Both { first: @load_resume_point(:first), second: @load_resume_point(:second) }
+  uploads.change(state => state.open(@worker, points))
   loop {
     invariant @worker == old @worker
     invariant every input: Input {
@@ -119,11 +118,12 @@ pub fn Job.pair_to_end(edit self, save_every: SaveInterval) -> Progress? {
   }
 }
 
-fn Job.load_start(edit self, side: Side) -> Place {
+fn Job.load_resume_point(edit self, side: Side) -> ResumePoint {
   edit source = @sources.at(side)
   checkpoint = source.last_checkpoint.map(saved => checkpoints.load(@folders.hidden, side, saved))
   source.trail.add(checkpoint)
-  Place { position: source.placed, checkpoint }
+  start = Place { position: source.placed, checkpoint }
+  ResumePoint { start, end: source.end, seen: @pairer.seen.at(side) }
 }
 
 // Blank lines may follow a file's last record.

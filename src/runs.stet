@@ -3,7 +3,6 @@ import server/rules
 import server/saved_state
 import server/store
 import ./checkpoints
-import ./gunzip { Prefix }
 import ./layout { Format, ShardCount }
 import ./memory
 import ./pairing { LookAhead }
@@ -12,6 +11,7 @@ import ./sides { Both, Side }
 import ./tallies { Tally }
 import ./unbroken { Cursor, Input }
 import ./unpacking { Place }
+import ./prefixes { Prefix }
 
 const max_runs = 1_000_000
 
@@ -27,13 +27,18 @@ fn is_name(text: Str) -> Bool {
 
 pub data Settings { shard_count: ShardCount, look_ahead: LookAhead, format: Format = :plain }
 
-// A moment between two steps of pairing, with all that it takes to carry on from there.
+// A moment between two steps of pairing, with all that it takes to carry on from there. Saved runs
+// force this shape, since each release has had to add its fields beside the earlier ones.
 pub data Progress {
   // The records before these positions are in the run's files, and no others are.
   placed: Both<Position> = Both { first: Position {}, second: Position {} },
+  // A gzipped file's end is partly in `gzipped_ends`, so use `end` and `set_end`.
   ends: Both<Position?> = Both { first: none, second: none },
+  // Both of these count the records that have been placed since the last pair. `misses` is their
+  // total, which steers the pairing, and `strays` says whether the run is apart. One can't be
+  // worked out from the other, since `strays` leaves out what an older release placed.
   misses: Size = 0,
-  strays: Both<Size> = Both { first: 0, second: 0 },  // The records placed since the last pair.
+  strays: Both<Size> = Both { first: 0, second: 0 },
   // Reads were left unpaired because of the records before these, so those mustn't change either.
   seen: Both<Position> = Both { first: Position {}, second: Position {} },
   tally: Tally,

@@ -7,13 +7,13 @@ import server/listener { Connection }
 import server/saved_state
 import ./fastq { Malformed, Parser }
 import ./format
-import ./gunzip { Prefix }
 import ./protocol { Refusal }
 import ./runs { Name }
 import ./shards
 import ./sides { Side }
 import ./unpacking { Place, Unpacking }
 import ./uploads { Delivery, Dropper, Rejection, Sender }
+import ./prefixes { Prefix }
 
 // How long a sender that's ahead may wait while nobody is sending the other file.
 const max_wait_alone = 1m

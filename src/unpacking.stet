@@ -4,8 +4,9 @@
 // last one before the text that's needed, and what it repeats is checked and dropped.
 import tasks
 import ./fastq { Position }
-import ./gunzip { Prefix, Unpacker }
+import ./gunzip { Unpacker }
 import ./inflate { Stop }
+import ./prefixes { Prefix }
 
 // With a chunk's worth that one step may add, this has to stay under 2 MiB of the file as it's
 // sent.

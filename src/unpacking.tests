@@ -1,5 +1,6 @@
 import ./fastq { Parser }
 import ./samples { Packing, member }
+import ./prefixes { Prefix }
 
 data Sent { text: List<u8> = [], places: List<Place> = [] }
 

@@ -310,26 +310,21 @@ pub fn State.assign_worker(edit self) -> Worker? {
   Worker { run, upload_id: upload.id }
 }
 
-pub fn State.open(
-  edit self,
-  worker: Worker,
-  starts: Both<Place>,
-  ends: Both<Place?>,
-  seen: Both<Position>,
-) {
+// What a run's saved progress says about one of its files.
+pub data ResumePoint { start: Place, end: Place? = none, seen: Position = Position {} }
+
+pub fn State.open(edit self, worker: Worker, points: Both<ResumePoint>) {
   claim every side: Side {
-    stream = @stream(worker.run, side)
-    stream.received == starts.at(side)
-      and stream.end == ends.at(side)
-      and stream.seen == seen.at(side)
+    (stream, point) = (@stream(worker.run, side), points.at(side))
+    stream.received == point.start and stream.end == point.end and stream.seen == point.seen
   }
 
   edit upload = @uploads.at_to_edit(worker.run)
   upload.stage = :open
   for side in Side.all {
-    upload.streams.at(side).received = starts.at(side)
-    upload.streams.at(side).end = ends.at(side)
-    upload.streams.at(side).seen = seen.at(side)
+    edit stream = upload.streams.at(side)
+    point = points.at(side)
+    (stream.received, stream.end, stream.seen) = (point.start, point.end, point.seen)
   }
 }
 

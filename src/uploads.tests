@@ -1,4 +1,4 @@
-import ./gunzip
+import ./prefixes { Prefix }
 
 fn at(offset: Size) -> Place { Place { position: Position { offset } } }
 
@@ -8,12 +8,8 @@ fn up_to(offset: Size, is_last: Bool = false) -> Delivery {
 
 fn State.start_worker(edit self, first_end: Place? = none, seen: Position = Position {}) -> Worker {
   worker = @assign_worker() else panic("no upload needs a worker")
-  @open(
-    worker,
-    Both { first: at(10), second: at(20) },
-    Both { first: first_end, second: none },
-    Both { first: seen, second: Position {} },
-  )
+  first = ResumePoint { start: at(10), end: first_end, seen }
+  @open(worker, Both { first, second: ResumePoint { start: at(20) } })
   worker
 }
 
@@ -83,7 +79,7 @@ test "a file has only one end, which reaches the worker once" {
 test "a gzipped file's end has to have the same bytes, and not just the same text" {
   var state = State {}
   sender = state.join("oak", :first)
-  ends = [7, 8].map(size => Place.at_end(at(30).position, gunzip.Prefix { size }))
+  ends = [7, 8].map(size => Place.at_end(at(30).position, Prefix { size }))
   _ = state.start_worker(first_end: ends[0])
   plain = up_to(30, is_last: true)
   expect state.deliver(sender, plain) fails :mismatch

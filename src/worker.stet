@@ -115,13 +115,13 @@ fn work(worker: Worker, folders: Folders, save_every: SaveInterval) {
   }
 
   // Senders start where the saved progress ends, once the files have been cut back to it.
-  claim before uploads.State.open(_, _, starts, ends, seen) {
+  claim before uploads.State.open(_, _, points) {
     Output.prepare_files returned _
       and last runs.begin_attempt returned some(run)
       and every side: Side {
-        starts.at(side).position == run.progress.placed.at(side)
-          and ends.at(side) == run.progress.end(side)
-          and seen.at(side) == run.progress.seen.at(side)
+        points.at(side).start.position == run.progress.placed.at(side)
+          and points.at(side).end == run.progress.end(side)
+          and points.at(side).seen == run.progress.seen.at(side)
       }
   }
 
