@@ -60,7 +60,7 @@ fn run_commands(edit connection: Connection) {
           Malformed(malformed) => fail Refusal.record(malformed)
           unpacking.Failure(:damaged) => fail Refusal.gzip
           unpacking.Failure(:other_file) => fail Refusal.mismatch
-          Rejection(rejection) => fail refusal_for(rejection, name)
+          Rejection(rejection) => fail refusal_for(rejection, name, side)
           listener.EndReason(reason) => fail reason
         }
       }
@@ -89,11 +89,15 @@ fn status(name: Name) -> Text {
   run = runs.find(name) else fail Refusal.unknown
   if not run.is_published { return "OK unfinished {resume_offsets(name, run.progress)}" }
 
-  ends = Side.all.map(side => run.progress.end(side) else panic("a published run is complete"))
+  ends = Side.all.map(side => published_end(run, side))
   sizes = "{ends[0].sent().size} {ends[1].sent().size}"
   tally = run.progress.tally
   unpaired = tally.unpaired_counts
   "OK published {sizes} {tally.pair_count} {unpaired.first} {unpaired.second}"
+}
+
+fn published_end(run: runs.Run, side: Side) -> Place {
+  run.progress.end(side) else panic("a published run is complete")
 }
 
 fn resume_offsets(name: Name, saved: runs.Progress) -> Text {
@@ -103,17 +107,38 @@ fn resume_offsets(name: Name, saved: runs.Progress) -> Text {
   }
 }
 
-fn refusal_for(rejection: Rejection, name: Name) -> Refusal {
+// ## Refusing a sender
+
+fn refusal_for(rejection: Rejection, name: Name, side: Side) -> Refusal {
   match rejection {
     :busy => :busy
     :replaced => :replaced
     :mismatch => :mismatch
     :dropped => :unknown  // After `down`, a client would create the run again.
-    :closed => match runs.find(name) {
-      some(run) if run.is_published => :mismatch
-      some(run) if run.progress.is_apart() => :apart
-      else => :down
-    }
+    :closed => outcome_of(name, side).refusal()
+  }
+}
+
+// What came of an upload that has closed, for the sender of one of its files.
+type Outcome =
+  | published(end: Place)  // That's where the published run's file ends.
+  | apart
+  | interrupted  // The worker failed or was stopped, so the run has to be resumed.
+
+fn outcome_of(name: Name, side: Side) -> Outcome {
+  match runs.find(name) {
+    some(run) if run.is_published => :published(published_end(run, side))
+    some(run) if run.progress.is_apart() => :apart
+    else => :interrupted
+  }
+}
+
+// For a sender that has more to send, or whose file ends somewhere else.
+fn Outcome.refusal(self) -> Refusal {
+  match self {
+    :published(_) => :mismatch
+    :apart => :apart
+    :interrupted => :down
   }
 }
 
@@ -343,7 +368,10 @@ fn wait_for_start(edit connection: Connection, sender: Sender) -> Place {
     wait_until(edit connection, sender, state => state.start_of(sender) is not none)
     uploads.read(state => state.start_of(sender)) else panic("an upload stays open")
   } catch Rejection(:closed) {
-    published_end(sender) else fail Rejection.closed
+    match outcome_of(sender.run, sender.side) {
+      :published(end) => end
+      other => fail other.refusal()
+    }
   }
 }
 
@@ -384,21 +412,24 @@ fn finish(edit connection: Connection, sender: Sender, last: Delivery) {
       and run.progress.end(sender.side) == last.end()
   }
 
-  {
-    deliver(edit connection, sender, last)
-    wait_until(edit connection, sender, _ => false)
-  } catch Rejection(:closed) {}
+  // The upload may be over before END comes, as it is at once if the run was already published.
+  deliver(edit connection, sender, last) catch Rejection(:closed) {
+    return confirm_published(sender, last.end())
+  }
 
-  if published_end(sender) != last.end() { fail Rejection.closed }
+  wait_until(edit connection, sender, state => state.is_closed(sender))
+  confirm_published(sender, last.end())
 }
 
+fn confirm_published(sender: Sender, end: Place) {
+  outcome = outcome_of(sender.run, sender.side)
+  if outcome != Outcome.published(end) { fail outcome.refusal() }
+}
+
+// Where the file ends, if an earlier sender has said so.
 fn end_of(sender: Sender) -> Prefix? {
-  (uploads.read(state => state.end_of(sender)) else published_end(sender))?.sent()
-}
-
-fn published_end(sender: Sender) -> Place? {
-  run = try runs.find(sender.run)
-  if run.is_published { run.progress.end(sender.side) } else { none }
+  if uploads.read(state => state.end_of(sender)) is some(end) { return end.sent() }
+  if outcome_of(sender.run, sender.side) is :published(end) { end.sent() } else { none }
 }
 
 // Fails as soon as the sender is no longer part of the upload.

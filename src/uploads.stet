@@ -94,7 +94,7 @@ pub type Worker { pub readonly run: Name, upload_id: Int }
 pub type Rejection =
   | busy      // Too many runs are being uploaded, or this one is being dropped.
   | replaced  // A newer connection is sending this file.
-  | closed    // The upload is over, because the run is published or apart, or its worker failed.
+  | closed    // The upload is over. The saved run says what came of it.
   | dropped   // The run has been dropped since the sender joined it.
   | mismatch  // The file hasn't the end, or the records, that an earlier sender's had.
 
@@ -179,6 +179,12 @@ fn State.upload_of(self, sender: Sender) -> read Upload fails Rejection {
 
 pub fn State.is_current(self, sender: Sender) -> Bool {
   @uploads.get(sender.run) is some(upload) and upload.streams.at(sender.side).sender_id == sender.id
+}
+
+// Like the other questions, this fails if the sender has been replaced, or its run dropped.
+pub fn State.is_closed(self, sender: Sender) -> Bool {
+  _ = @upload_of(sender) catch :closed { return true }
+  false
 }
 
 // Returns where the sender has to start, or none until the worker has opened the upload.

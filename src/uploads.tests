@@ -43,6 +43,7 @@ test "a newer sender takes over after the last batch that was delivered" {
 
   newer = state.join("oak", :first)
   expect state.deliver(older, up_to(40)) fails :replaced
+  expect state.is_closed(older) fails :replaced
   state.leave(older)
   expect state.start_of(newer) == at(30) and state.has_senders(worker)
   state.leave(newer)
@@ -53,7 +54,9 @@ test "a closed upload's sender and worker can't touch the next one" {
   var state = State {}
   older = state.join("oak", :first)
   worker = state.start_worker()
+  expect not state.is_closed(older)
   state.close(worker)
+  expect state.is_closed(older)
   expect state.deliver(older, up_to(30)) fails :closed
 
   newer = state.join("oak", :first)
