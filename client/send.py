@@ -14,16 +14,44 @@ CHUNK_SIZE = 1 << 20
 SMALL_CHUNK_SIZE = 1 << 14
 MAX_TRIES = 10  # in a row, without getting any further
 MAX_SILENCE = 90  # seconds, which is longer than the server takes to say ERR alone
-WORTH_RETRYING = {"ERR checksum", "ERR alone", "ERR busy", "ERR down"}
-APART_ADVICE = (
-    "The files never got back in step. Check that they belong together, and send them again with"
-    " --start-over, and a larger --look-ahead if one has long gaps."
-)
 printing = threading.Lock()
 
 
 class Refused(Exception):
     """Trying again wouldn't help."""
+
+
+class UnknownRun(Refused):
+    """The server has no run of that name."""
+
+
+class Apart(Refused):
+    """The reply doesn't say what to do about this, so the message does."""
+
+    def __init__(self, reply):
+        super().__init__(
+            f"{reply}\nThe files never got back in step. Check that they belong together, and send"
+            " them again with --start-over, and a larger --look-ahead if one has long gaps."
+        )
+
+
+class RefusedForNow(ConnectionError):
+    """As with a broken connection, another try may work."""
+
+
+class Busy(RefusedForNow):
+    """The server is full, or is dropping the run."""
+
+
+# Any other reply that isn't OK is a plain Refused.
+REFUSALS = {
+    "ERR unknown": UnknownRun,
+    "ERR apart": Apart,
+    "ERR checksum": RefusedForNow,
+    "ERR alone": RefusedForNow,
+    "ERR down": RefusedForNow,
+    "ERR busy": Busy,
+}
 
 
 class Connection:
@@ -51,10 +79,8 @@ class Connection:
         reply = self.replies.readline()
         if not reply.endswith("\n"):
             raise ConnectionError("the server closed the connection")
-        if reply.strip() in WORTH_RETRYING:
-            raise ConnectionError(reply.strip())
         if not reply.startswith("OK"):
-            raise Refused(reply.strip())
+            raise REFUSALS.get(reply.strip(), Refused)(reply.strip())
         return reply.split()[1:]
 
 
@@ -64,15 +90,16 @@ class Sender:
         self.furthest = 0
         self.chunk_size = CHUNK_SIZE
         # The checksum up to each multiple of CHUNK_SIZE, so that a retry needn't read it all again.
-        self.marks = [0]
+        self.checksums = [0]
 
     def checksum_up_to(self, offset):
         """Leaves the file at that offset."""
-        while len(self.marks) <= offset // CHUNK_SIZE:
-            self.file.seek((len(self.marks) - 1) * CHUNK_SIZE)
-            self.marks.append(zlib.crc32(self.file.read(CHUNK_SIZE), self.marks[-1]))
-        self.file.seek(offset - offset % CHUNK_SIZE)
-        return zlib.crc32(self.file.read(offset % CHUNK_SIZE), self.marks[offset // CHUNK_SIZE])
+        index, rest = divmod(offset, CHUNK_SIZE)
+        while len(self.checksums) <= index:
+            self.file.seek((len(self.checksums) - 1) * CHUNK_SIZE)
+            self.checksums.append(zlib.crc32(self.file.read(CHUNK_SIZE), self.checksums[-1]))
+        self.file.seek(offset - rest)
+        return zlib.crc32(self.file.read(rest), self.checksums[index])
 
     def send_rest(self, server, run, number):
         offset_word, checksum_word = server.ask(f"SEND {run} {number}")
@@ -90,39 +117,52 @@ class Sender:
         server.ask(f"END {offset} {checksum:08x}")
 
 
-def wait_or_give_up(subject, error, next_try):
-    with printing:
-        print(f"{subject}: {error}", file=sys.stderr, flush=True)
-        if str(error) == "ERR apart":
-            print(APART_ADVICE, file=sys.stderr, flush=True)
-        if isinstance(error, Refused) or next_try > MAX_TRIES:
-            os._exit(1)  # The other file's thread would wait for this one in vain.
-    time.sleep(0.1 * 2 ** (next_try - 1))
+class Tries:
+    """Counts the tries in a row that have failed. Each one doubles the pause before the next."""
+
+    def __init__(self, subject):
+        self.subject = subject
+        self.failures = 0
+
+    def is_last(self):
+        return self.failures == MAX_TRIES - 1
+
+    def start_afresh(self):
+        self.failures = 0
+
+    def pause_or_give_up(self, error, counts):
+        """Call this when a try has failed. One that doesn't count only gets a pause."""
+        with printing:
+            print(f"{self.subject}: {error}", file=sys.stderr, flush=True)
+            if isinstance(error, Refused) or (counts and self.is_last()):
+                os._exit(1)  # The other file's thread would wait for this one in vain.
+        if counts:
+            self.failures += 1
+        time.sleep(0.1 * 2**self.failures)
 
 
 def drop(options):
     """Returns once the server has no run of that name."""
-    tries, may_be_dropping = 1, False
+    tries, has_timed_out = Tries(options.run), False
     while True:
         try:
             with Connection(options.address) as server:
                 server.ask(f"DROP {options.run}")
                 return
+        except UnknownRun:
+            return
         except (Refused, OSError) as error:
-            if str(error) == "ERR unknown":
-                return
-            may_be_dropping = may_be_dropping or isinstance(error, socket.timeout)
-            tries += 1
-            if may_be_dropping and str(error) == "ERR busy":
-                tries = min(tries, MAX_TRIES)
-            wait_or_give_up(options.run, error, tries)
+            # A DROP that timed out may still be at work, and the server is busy until it's done.
+            # That makes the pauses longer as usual, but it never uses up the last try.
+            has_timed_out = has_timed_out or isinstance(error, socket.timeout)
+            may_be_dropping = has_timed_out and isinstance(error, Busy)
+            tries.pause_or_give_up(error, counts=not (may_be_dropping and tries.is_last()))
 
 
 def upload(options, number, file):
     """Returns the run's status once it's published."""
-    sender = Sender(file)
+    sender, tries = Sender(file), Tries(file.name)
     settings = f"{options.shards} {options.look_ahead}" + (" gzip" if options.gzip else "")
-    tries = 1  # Counts the try that's about to be made, and those since the last that got further.
     while True:
         before, is_server_up = sender.furthest, False
         try:
@@ -136,11 +176,10 @@ def upload(options, number, file):
             may_be_slow = is_server_up and isinstance(error, socket.timeout)
             if may_be_slow:
                 sender.chunk_size = SMALL_CHUNK_SIZE
-            if sender.furthest > before:
-                tries = 1
-            elif not may_be_slow:
-                tries += 1
-            wait_or_give_up(file.name, error, tries)
+            got_further = sender.furthest > before
+            if got_further:
+                tries.start_afresh()
+            tries.pause_or_give_up(error, counts=not (got_further or may_be_slow))
 
 
 def main():
