@@ -6,7 +6,9 @@ pub const max_parallel_writes = 8
 // Creates the files, or cuts them back to the sizes that this output starts from.
 pub fn Output.prepare_files(self, folders: Folders) {
   claim if succeeds {
-    every id in @file_ids() { cut_back(folders.hidden, @name_of(id), @tail(id)) returned _ }
+    every id: FileId {
+      if @has_file(id) { cut_back(folders.hidden, @name_of(id), @tail(id)) returned _ }
+    }
   }
 
   // After an attempt that failed partway, one call would make only the deepest name durable.
@@ -35,13 +37,16 @@ pub fn Output.write(edit self, folders: Folders) -> Tally {
 
   // Each file gets the text that was waiting for it, and no other.
   claim before append(folder, name, tail) {
-    folder == folders.hidden
-      and any id in output.file_ids() { name == output.name_of(id) and tail == output.tail(id) }
+    folder == folders.hidden and any id: FileId {
+      output.has_file(id) and name == output.name_of(id) and tail == output.tail(id)
+    }
   }
 
   claim if succeeds {
-    every id in output.file_ids() {
-      append(folders.hidden, output.name_of(id), output.tail(id)) returned _
+    every id: FileId {
+      if output.has_file(id) {
+        append(folders.hidden, output.name_of(id), output.tail(id)) returned _
+      }
     }
   }
 
@@ -99,8 +104,8 @@ fn Output.each_file(self, visit: concurrent fn(Str, Tail) fails io.Error | Wrong
   })
 }
 
-fn Output.file_ids(self) -> List<FileId> { layout.file_ids(@shard_count()) }
-
 fn Output.name_of(self, id: FileId) -> Text { id.name(@shard_count()) }
 
 fn Output.tail(self, id: FileId) -> read Tail { @piles[id.pile].at(id.side) }
+
+spec fn Output.has_file(self, id: FileId) -> Bool { id.pile < @piles.size }
