@@ -16,11 +16,8 @@ pub fn file_ids(shard_count: Size) -> List<FileId> {
   claim every id: FileId { result.has(id) == (id.pile <= shard_count) }
 
   var ids = List<FileId>()
-  for pile in 0..shard_count + 1 {
-    invariant every id: FileId { ids.has(id) == (id.pile < pile) }
-
-    ids.push(FileId { pile, side: :first })
-    ids.push(FileId { pile, side: :second })
+  for pile in 0..=shard_count {
+    for side in Side.all { ids.push(FileId { pile, side }) }
   }
 
   ids
